@@ -1,0 +1,93 @@
+// A body of water that knows how much of it came from each source. All water is counted in whole
+// milliliters, so nothing is ever lost to rounding.
+import ./sources { Source }
+
+type Parts = [Size; sources.count]
+
+pub type Mix { parts: Parts = [0; sources.count], pub readonly total: Size = 0 }
+  claim @total == @parts.sum()
+
+pub fn Mix.new() -> Mix {
+  claim result.total == 0 and every source: Source { result.part(source) == 0 }
+
+  Mix {}
+}
+
+pub fn Mix.part(self, source: Source) -> Size { @parts[Int(source)] }
+
+// The fraction of this water that came from one source.
+pub fn Mix.share(self, source: Source) -> F32 { F32(@part(source)) / F32(max(@total, 1)) }
+
+pub fn Mix.add(edit self, source: Source, amount: Size) {
+  claim @total == old @total + amount
+  claim every each: Source {
+    @part(each) == (old self).part(each) + (if each == source { amount } else { 0 })
+  }
+
+  @parts[Int(source)] += amount
+  @total += amount
+}
+
+// Moves an amount to another body of water, or all that there is if that's less.
+pub fn Mix.pour_into(edit self, edit other: Mix, amount: Size) {
+  spec moved = min(amount, old @total)
+  claim @total == old @total - moved and other.total == old other.total + moved
+  claim every source: Source {
+    @part(source) + other.part(source) == (old self).part(source) + (old other).part(source)
+  }
+
+  claim every source: Source {
+    is_fair((old self).part(source) - @part(source), (old self).part(source), moved, old @total)
+  }
+
+  (whole, poured) = (@total, min(amount, @total))
+  if poured == 0 { return }
+  divide(edit @parts, edit other.parts, poured, whole)
+  @total -= poured
+  other.total += poured
+}
+
+// Water is well stirred, so a source gives its share of what's poured, to within a milliliter.
+spec fn is_fair(given: Int, part: Int, poured: Int, whole: Int) -> Bool {
+  if poured == 0 { given == 0 } else { -whole < given * whole - poured * part < whole }
+}
+
+// What rounding leaves over from one source is carried to the next, so the shares add up exactly.
+fn divide(edit from: Parts, edit to: Parts, poured: Size, whole: Size) {
+  proved require 0 < poured <= whole and whole == from.sum()
+  claim from.sum() == whole - poured and to.sum() == (old to).sum() + poured
+  claim every k in 0..sources.count { from[k] + to[k] == (old from)[k] + (old to)[k] }
+  claim every k in 0..sources.count {
+    is_fair((old from)[k] - from[k], (old from)[k], poured, whole)
+  }
+
+  var carry = whole / 2
+  spec var moved = 0
+  for k in 0..sources.count {
+    invariant 0 <= carry < whole
+    invariant moved * whole + carry == poured * (old from)[..k].sum() + whole / 2
+    invariant from.sum() == whole - moved and to.sum() == (old to).sum() + moved
+    invariant every j in 0..sources.count { from[j] + to[j] == (old from)[j] + (old to)[j] }
+    invariant every j in k..sources.count { from[j] == (old from)[j] }
+    invariant every j in 0..k {
+      is_fair((old from)[j] - from[j], (old from)[j], poured, whole)
+    }
+
+    if from[k] == 0 { continue }
+    due = poured * from[k] + carry
+    given = due / whole
+    carry = due - given * whole
+    from[k] -= given
+    to[k] += given
+    spec moved += given
+  }
+}
+
+// The two bodies of water as one. It's for reports, and changes neither.
+pub fn Mix.plus(self, other: Mix) -> Mix {
+  claim every source: Source { result.part(source) == @part(source) + other.part(source) }
+
+  var sum = copy self, rest = copy other
+  rest.pour_into(edit sum, rest.total)
+  sum
+}

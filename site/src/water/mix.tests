@@ -1,0 +1,28 @@
+fn mix_of(rain: Size, hose: Size, hydrant: Size = 0) -> Mix {
+  var mix = Mix()
+  mix.add(:rain, rain)
+  mix.add(:hose, hose)
+  mix.add(:hydrant, hydrant)
+  mix
+}
+
+test "pouring takes from each source in proportion" {
+  var puddle = mix_of(900, 300), bucket = Mix()
+  puddle.pour_into(edit bucket, 400)
+  expect bucket == mix_of(300, 100) and puddle == mix_of(600, 200)
+}
+
+test "an amount that doesn't divide evenly is still moved whole" {
+  var puddle = mix_of(1, 1, hydrant: 1), bucket = Mix()
+  puddle.pour_into(edit bucket, 2)
+  expect bucket.total == 2 and puddle.plus(bucket) == mix_of(1, 1, hydrant: 1)
+}
+
+test "pouring more than there is empties the puddle" {
+  var puddle = mix_of(5, 7), bucket = mix_of(1, 0)
+  puddle.pour_into(edit bucket, 1000)
+  expect puddle == Mix() and bucket == mix_of(6, 7)
+}
+
+expect mix_of(1, 3).share(:hose) == 0.75
+expect Mix().share(:hose) == 0.0

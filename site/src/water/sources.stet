@@ -1,0 +1,19 @@
+// The places where water begins. Each has a tint, as 0xrrggbb, that its water keeps wherever it
+// goes.
+
+pub table Source | label: Str           | tint: u32 {
+  rain           | "Rain on the street" | 0x9fd0ee
+  laundry_roof   | "Laundry roof"       | 0x14c4b0
+  bookshop_roof  | "Bookshop roof"      | 0x8a63e8
+  bakery_roof    | "Bakery roof"        | 0xff9420
+  florist_roof   | "Florist roof"       | 0xff8fb8
+  grocer_roof    | "Grocer roof"        | 0x7fd034
+  cafe_roof      | "Café roof"          | 0xf04438
+  hydrant        | "Festival hydrant"   | 0xffdf3d
+  sprinkler      | "Festival sprinkler" | 0xe23fd6
+  hose           | "Your hose"          | 0x2560ff
+}
+
+pub const count = 10
+
+expect Source.all.size == count
