@@ -83,8 +83,9 @@ fn divide(edit from: Parts, edit to: Parts, poured: Size, whole: Size) {
   }
 }
 
-// The two bodies of water as one. It's for reports, and changes neither.
+// The two bodies of water as one.
 pub fn Mix.plus(self, other: Mix) -> Mix {
+  claim result.total == @total + other.total
   claim every source: Source { result.part(source) == @part(source) + other.part(source) }
 
   var sum = copy self, rest = copy other

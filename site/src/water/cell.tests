@@ -1,0 +1,38 @@
+fn flooded(cover: Cover, amount: Size) -> Cell {
+  var cell = Cell(0, cover)
+  cell.puddle.add(:rain, amount)
+  cell
+}
+
+test "a curb holds water back until it's overtopped" {
+  var street = flooded(:paving, 140 * millimeter), curb = Cell(0, :curb)
+  street.spill_into(edit curb, 50 * liter)
+  expect curb.puddle.total == 0
+
+  street.puddle.add(:hose, 3 * liter)
+  street.spill_into(edit curb, 50 * liter)
+  expect curb.puddle.total == 3 * liter
+}
+
+test "only open ground soaks up water" (cover: Cover) {
+  var cell = flooded(cover, liter)
+  cell.soak()
+  expect (cell.soil.total > 0) == (cover is :soil | :hollow)
+}
+
+test "soil stops drinking when it's full" {
+  var garden = flooded(:hollow, 100 * liter)
+  for _ in 0..1000 { garden.soak() }
+  expect (garden.soil.total, garden.puddle.total) == (90 * liter, 10 * liter)
+}
+
+test "a full drain takes only as much as its pipe has carried away" {
+  var drain = flooded(:drain, 3000 * liter), groundwater = Mix(), sewer = Mix()
+  for _ in 0..200 { drain.swallow() }
+  expect drain.has_full_drain() and drain.puddle.total == 1000 * liter
+
+  drain.pass_on(edit groundwater, edit sewer)
+  expect not drain.has_full_drain()
+  drain.swallow()
+  expect (drain.puddle.total, sewer.total, groundwater.total) == (996 * liter, 4 * liter, 0)
+}

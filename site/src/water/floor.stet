@@ -1,0 +1,63 @@
+// The floor of a shop, which lies behind a threshold and level with the doorstep.
+import ./cell { liter }
+import ./mix { Mix }
+import ./sources { Source }
+
+pub const square_meters = 40
+
+// The most that a shopkeeper can mop into the sink in one step.
+pub const mop_rate = liter
+
+// `taken_in` is a record of all that has come over the threshold today, and outlasts the mopping.
+pub type Floor {
+  pub readonly threshold: Size,
+  pub readonly water: Mix = Mix(),
+  pub readonly taken_in: Mix = Mix(),
+}
+
+pub fn Floor.new(threshold: Size) -> Floor {
+  claim result.threshold == threshold and result.water.total == 0 and result.taken_in.total == 0
+
+  Floor { threshold }
+}
+
+pub fn Floor.depth(self) -> Size { @water.total / square_meters }
+
+// Water runs over the threshold from whichever side is higher.
+pub fn Floor.meet(edit self, edit doorstep: Mix) {
+  claim (@water.total > old @water.total) == (old doorstep.total > max(@threshold, old @depth()))
+  claim if @water.total > old @water.total { doorstep.total >= @threshold }
+  claim @taken_in.total == old @taken_in.total + max(@water.total - old @water.total, 0)
+  claim @threshold == old @threshold
+  claim every source: Source {
+    gained = @water.part(source) - (old @water).part(source)
+    doorstep.part(source) == (old doorstep).part(source) - gained
+      and @taken_in.part(source) == (old @taken_in).part(source) + max(gained, 0)
+  }
+
+  (outside, inside) = (max(doorstep.total, @threshold), max(@depth(), @threshold))
+  if outside > inside {
+    var wave = Mix()
+    doorstep.pour_into(edit wave, (outside - inside).ceil_div(4))
+    @taken_in = @taken_in.plus(wave)
+    @water = @water.plus(wave)
+  } else {
+    @water.pour_into(edit doorstep, (inside - outside) / 4)
+  }
+}
+
+pub fn Floor.mop(edit self, edit sewer: Mix) {
+  claim @water.total == max(old @water.total - mop_rate, 0)
+  claim identical(self, Floor { ..old self, water: @water })
+  claim every source: Source {
+    @water.part(source) + sewer.part(source) == (old @water).part(source) + (old sewer).part(source)
+  }
+
+  @water.pour_into(edit sewer, mop_rate)
+}
+
+pub fn Floor.start_day(edit self) {
+  claim @taken_in.total == 0 and identical(self, Floor { ..old self, taken_in: @taken_in })
+
+  @taken_in = Mix()
+}
