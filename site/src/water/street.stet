@@ -1,0 +1,126 @@
+// All of the water in the block. Other modules decide when it's poured and where it runs, but they
+// can only move it through these methods, so the count holds whatever they ask for.
+import ../block { Place, Shop }
+import ./cell { Cell, Cover, held, millimeter }
+import ./floor { Floor }
+import ./mix { Mix }
+import ./sources { Source }
+
+pub type Street {
+  pub readonly cells: List<Cell>,
+  pub readonly floors: List<Floor>,
+  pub readonly groundwater: Mix = Mix(),
+  pub readonly sewer: Mix = Mix(),
+  pub readonly poured: Mix = Mix(),
+} where cells.size == block.cell_count and floors.size == block.shop_count
+  // Every milliliter that a source has poured is somewhere, and is still known to be that source's.
+  claim every source: Source {
+    @poured.part(source)
+      == outdoors(@cells, source)
+        + indoors(@floors, source)
+        + @groundwater.part(source)
+        + @sewer.part(source)
+  }
+
+spec fn outdoors(cells: [Cell], source: Source) -> Int { cells.sum(cell => held(cell, source)) }
+
+spec fn indoors(floors: [Floor], source: Source) -> Int {
+  floors.sum(floor => floor.water.part(source))
+}
+
+pub fn Street.new() -> Street {
+  var cells = List<Cell>(), floors = List<Floor>()
+  for at in 0..block.cell_count { cells.push(Cell(block.base(at), block.first_cover(at))) }
+  for shop in Shop.all { floors.push(Floor(shop.threshold * millimeter)) }
+  Street { cells, floors }
+}
+
+pub fn Street.floor(self, shop: Shop) -> read Floor { @floors[Int(shop)] }
+
+// How deep the water stands outside a shop's door.
+pub fn Street.depth_outside(self, shop: Shop) -> Size { @cells[shop.doorstep()].puddle.total }
+
+pub fn Street.pour(edit self, source: Source, at: Place, amount: Size) {
+  claim @poured.part(source) == (old @poured).part(source) + amount
+  claim @poured.total == old @poured.total + amount
+  claim @cells[at].puddle.total == (old @cells)[at].puddle.total + amount
+  claim identical(@floors, old @floors)
+
+  @cells[at].puddle.add(source, amount)
+  @poured.add(source, amount)
+}
+
+pub fn Street.spill(edit self, from: Place, to: Place, amount: Size) {
+  require from != to
+  claim identical(self, Street { ..old self, cells: @cells })
+
+  @cells.edit_two(from, to, (edit giver, edit taker) => giver.spill_into(edit taker, amount))
+}
+
+// The water in each cell soaks into its soil and falls down its drain.
+pub fn Street.sink(edit self) {
+  claim identical(@floors, old @floors) and identical(@poured, old @poured)
+
+  for edit cell in @cells {
+    cell.pass_on(edit @groundwater, edit @sewer)
+    cell.soak()
+    cell.swallow()
+  }
+}
+
+// This is the only way into a shop.
+pub fn Street.visit(edit self, shop: Shop) {
+  claim if @floor(shop).water.total > (old self).floor(shop).water.total {
+    (old self).depth_outside(shop) > (old self).floor(shop).threshold
+  }
+
+  claim every other: Shop {
+    other == shop or identical(@floor(other), (old self).floor(other))
+  }
+
+  claim identical(@poured, old @poured)
+
+  edit floor = @floors[Int(shop)]
+  floor.mop(edit @sewer)
+  floor.meet(edit @cells[shop.doorstep()].puddle)
+}
+
+// The water that was on the cell stays there, until it runs off.
+pub fn Street.resurface(edit self, at: Place, cover: Cover) {
+  claim @cells[at].cover == cover and identical(self, Street { ..old self, cells: @cells })
+
+  @cells[at].cover = cover
+}
+
+pub fn Street.start_day(edit self) {
+  claim identical(self, Street { ..old self, floors: @floors })
+  claim every k in 0..block.shop_count { identical(@floors[k].water, (old @floors)[k].water) }
+
+  for edit floor in @floors { floor.start_day() }
+}
+
+// Where one source's water is now. The shops' floors are part of the surface.
+pub data Tally { surface: Int, soil: Int, drains: Int }
+
+pub fn Street.tally(self, source: Source) -> Tally {
+  claim result.surface + result.soil + result.drains == @poured.part(source)
+  claim result.soil == @groundwater.part(source) + @cells.sum(cell => cell.soil.part(source))
+  claim result.drains == @sewer.part(source) + @cells.sum(cell => cell.sump.part(source))
+
+  var tally = Tally {
+    surface: @floors.sum(floor => floor.water.part(source)),
+    soil: @groundwater.part(source),
+    drains: @sewer.part(source),
+  }
+
+  for at, cell in @cells {
+    invariant tally.surface + tally.soil + tally.drains + outdoors(@cells[at..], source)
+      == @poured.part(source)
+
+    tally.surface += cell.puddle.part(source)
+    tally.soil += cell.soil.part(source)
+    tally.drains += cell.sump.part(source)
+  }
+
+  tally
+}
