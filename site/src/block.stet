@@ -74,7 +74,7 @@ pub fn porch_at(at: Place) -> Shop? {
   Shop.all.first_where(shop => row(at) == shop.front_row() and (column(at) - shop.door).abs() <= 1)
 }
 
-const town_drains: [(Int, Int); _] = [(21, 14), (26, 21), (45, 14), (45, 21)]
+const town_drains: [(Int, Int); _] = [(26, 21), (41, 14), (45, 14), (45, 21)]
 
 // What covers a cell before anyone has worked on it.
 pub fn first_cover(at: Place) -> Cover {

@@ -12,7 +12,7 @@ pub const drain_capacity = 2000 * liter
 // These are the most water that can pass in one step: through a drain's grate, along its pipe to
 // the sewer, and from the soil to the groundwater.
 pub const grate_rate = 16 * liter
-pub const pipe_rate = 4 * liter
+pub const pipe_rate = 5 * liter
 pub const seep_rate = 45
 
 // `rise` is how far the cover stands above the street, and `soak_rate` is how much water it lets

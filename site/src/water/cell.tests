@@ -34,5 +34,5 @@ test "a full drain takes only as much as its pipe has carried away" {
   drain.pass_on(edit groundwater, edit sewer)
   expect not drain.has_full_drain()
   drain.swallow()
-  expect (drain.puddle.total, sewer.total, groundwater.total) == (996 * liter, 4 * liter, 0)
+  expect (drain.puddle.total, sewer.total, groundwater.total) == (995 * liter, 5 * liter, 0)
 }

@@ -1,0 +1,37 @@
+import ./water/sources { Source }
+
+fn after(seconds: Int, hose: Place? = none) -> Town {
+  var town = Town(), weather = Weather()
+  for _ in 0..seconds * 30 {
+    _ = weather.step()
+    town.step(weather, hose)
+  }
+
+  town
+}
+
+test "the festival wets the street, but no shop" {
+  street = after(25).street
+  expect street.tally(:hydrant).surface > 100 * liter and street.poured.part(:rain) == 0
+  expect street.floors.all(floor => floor.taken_in.total == 0)
+}
+
+test "a roof sheds the rain that falls on it, at its own downspout" (shop: Shop) {
+  var town = Town()
+  town.rain(10)
+  expect town.street.cells[shop.outlet()].puddle.part(shop.roof) == 2600
+  expect town.street.poured.part(shop.roof) == 2600
+  expect town.street.depth_outside(shop) == 0
+}
+
+test "the hose pours where it's pointed, unless that's a roof" {
+  expect after(1, hose: block.place(20, 18)).street.poured.part(:hose) == 270 * liter
+  expect after(1, hose: block.place(20, 3)).street.poured.part(:hose) == 0
+}
+
+test "a cloudburst fills the lowest drain, and most of the water is gone by dawn" {
+  expect after(48).street.cells[block.place(45, 14)].has_full_drain()
+
+  street = after(99).street
+  expect Source.all.sum(source => street.tally(source).surface) < street.poured.total / 10
+}

@@ -1,0 +1,67 @@
+// The course of a day: a water festival, a cloudburst, the clearing up, and a short night.
+import shading { smoothstep }
+import ./water/cell { liter }
+
+pub const steps_per_second = 30
+
+// `starts` is in seconds since dawn.
+pub table Phase | label: Str       | starts: Int {
+  festival      | "Water festival" | 0
+  cloudburst    | "Cloudburst"     | 26
+  clearing      | "Clearing up"    | 52
+  night         | "Night"          | 84
+}
+
+pub const day_seconds = 100
+
+// The rain at the height of each day's storm, in milliliters on a cell in a step. Once the week is
+// over, it begins again.
+const storms: [Int; _] = [30, 24, 34, 38, 27, 44, 52]
+
+const festival_hose_rate = 3 * liter
+
+pub type Weather { pub readonly day: Int = 1, pub readonly steps: Size = 0 }
+
+pub fn Weather.new() -> Weather { Weather {} }
+
+// Returns true if a new day has dawned.
+pub fn Weather.step(edit self) -> Bool {
+  @steps = (@steps + 1) % (day_seconds * steps_per_second)
+  if @steps == 0 { @day += 1 }
+  @steps == 0
+}
+
+pub fn Weather.seconds(self) -> F32 { F32(@steps) / F32(steps_per_second) }
+
+pub fn Weather.phase(self) -> Phase {
+  Phase.all.last_where(phase => phase.starts * steps_per_second <= @steps) else :festival
+}
+
+// Rises from 0.0 to 1.0 after `from`, and falls again before `to`, taking `fade` seconds each time.
+fn Weather.swell(self, from: Int, to: Int, fade: F32) -> F32 {
+  smoothstep(0, fade, @seconds() - F32(from)) * smoothstep(0, fade, F32(to) - @seconds())
+}
+
+// How hard it's raining, from 0.0 to 1.0 of today's storm.
+pub fn Weather.downpour(self) -> F32 { @swell(Phase.cloudburst.starts, Phase.clearing.starts, 7) }
+
+// The festival's hoses are left running well into the rain.
+pub fn Weather.festivity(self) -> F32 { @swell(0, Phase.cloudburst.starts + 14, 2) }
+
+pub fn Weather.cloudiness(self) -> F32 {
+  @swell(Phase.cloudburst.starts - 6, Phase.clearing.starts + 7, 10)
+}
+
+pub fn Weather.darkness(self) -> F32 { @swell(Phase.night.starts - 6, day_seconds, 8) }
+
+pub fn Weather.storm(self) -> Int { storms[(@day - 1) % storms.size] }
+
+// In milliliters on each cell in this step.
+pub fn Weather.rain(self) -> Size {
+  (@downpour() * F32(@storm())).round().to_int_clamped(0, 1000)
+}
+
+// In milliliters from each of the festival's hoses in this step.
+pub fn Weather.hose_flow(self) -> Size {
+  (@festivity() * F32(festival_hose_rate)).to_int_clamped(0, festival_hose_rate)
+}
