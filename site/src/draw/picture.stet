@@ -1,0 +1,42 @@
+// One frame of the world, from the ground up.
+import browser
+import graphics { Frame }
+import shading { Camera2d, srgb }
+import ../world { World }
+import ./ground
+import ./maps { Maps }
+import ./paint { Scene, box }
+import ./puddles
+
+const backdrop = srgb(0x18222d)
+
+pub fn draw(world: World, canvas: HTMLCanvasElement, camera: Camera2d) {
+  var frame = Frame.new(canvas)
+  scene = Scene {
+    time: world.time(),
+    pixel: camera.size.y / F32(frame.height),
+    rain: world.weather.downpour(),
+  }
+
+  cells = Maps.new(edit frame, world.town, world.dampness)
+
+  frame.render_to_screen(backdrop, (edit pass) => {
+    pass.camera = camera
+    pass.fill(pixel => {
+      at = pixel.position_2d()
+      ground.color_at(at, cells.land_at(at), scene)
+    })
+
+    pass.fill_with_alpha(
+      :premultiplied,
+      pixel => puddles.color_at(pixel.position_2d(), cells, scene),
+    )
+
+    // The block is cut out like a model, with whatever overhangs its edge.
+    pass.fill_with_alpha(:alpha, pixel => {
+      backdrop.with_alpha(
+        1 - scene.inside(box(pixel.position_2d() - maps.size / 2, maps.size / 2, 0.7))
+      )
+    })
+  })
+}
