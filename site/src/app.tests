@@ -1,4 +1,4 @@
-import test_tabs { css, open_blank_tab, open_tab, wait }
+import test_tabs { BrowserTab, TestColor, css, open_blank_tab, open_tab, wait }
 
 with test_tabs
 
@@ -8,15 +8,78 @@ test "a browser with no GPU is told so" {
   expect tab.is_visible("This page needs WebGPU.")
 }
 
-test "the road is gray, and the hydrant's water runs yellow along the sidewalk" {
-  set_time_limit(120s)
+// A tab with a GPU. It's small and has few frames, since the GPU is drawn in software.
+fn open_world() -> BrowserTab {
   tab = open_blank_tab()
   tab.add_gpu()
   tab.resize(540, 360)
+  tab.set_frame_rate(4)
+  tab.set_gpu_drawing(false)
   tab.visit("/")
-  wait(50ms)
-  road = tab.color_at(css("canvas"), 50.0, 165.0)
-  expect 100 < road.r < 150 and road.r <= road.b < 160
-  water = tab.color_at(css("canvas"), 200.0, 106.0)
-  expect water.r > 200 and water.g > 170 and water.b < 150
+  tab
+}
+
+fn draw(tab: BrowserTab) {
+  tab.set_gpu_drawing(true)
+  wait(500ms)
+  tab.set_gpu_drawing(false)
+}
+
+// Where a point of the block is on the canvas, when all of the block is in view.
+fn pixel_at(tab: BrowserTab, x: F64, y: F64) -> (F64, F64) {
+  frame = tab.bounding_box(css("canvas"))
+  scale = min(frame.width / 54.0, frame.height / 36.0)
+  (frame.width / 2.0 + (x - 27.0) * scale, frame.height / 2.0 + (y - 18.0) * scale)
+}
+
+fn color(tab: BrowserTab, x: F64, y: F64) -> TestColor {
+  (across, down) = pixel_at(tab, x, y)
+  tab.color_at(css("canvas"), across, down)
+}
+
+// Names a color roughly, as a person would.
+fn hue(color: TestColor) -> Str {
+  (r, g, b) = (Int(color.r), Int(color.g), Int(color.b))
+  (most, spread) = (max(r, max(g, b)), max(r, max(g, b)) - min(r, min(g, b)))
+  if spread * 5 < most { return "gray" }
+
+  turn = if most == r {
+    60 * (g - b)
+  } else if most == g {
+    120 * spread + 60 * (b - r)
+  } else {
+    240 * spread + 60 * (r - g)
+  }
+
+  match (turn / spread).floor_mod(360) {
+    15..=42 => "orange"
+    43..=69 => "yellow"
+    70..=149 => "green"
+    150..=189 => "teal"
+    190..=244 => "blue"
+    245..=284 => "violet"
+    285..=344 => "pink"
+    else => "red"
+  }
+}
+
+test "the first screen has the road, the lawn, each roof and the festival's water" {
+  set_time_limit(120s)
+  tab = open_world()
+  draw(tab)
+  expect hue(color(tab, 5.0, 16.5)) == "gray" and hue(color(tab, 1.0, 35.0)) == "green"
+  expect [5.0, 22.0, 33.0, 48.0].map(x => hue(color(tab, x, 3.5)))
+    == ["teal", "violet", "orange", "pink"]
+  expect [35.0, 48.0].map(x => hue(color(tab, x, 32.5))) == ["green", "red"]
+  expect hue(color(tab, 18.5, 10.9)) == "yellow"
+}
+
+test "a cloudburst tints the street by its roofs, and floods the florist's floor" {
+  set_time_limit(120s)
+  tab = open_world()
+  draw(tab)
+  expect hue(color(tab, 49.0, 8.5)) == "gray" and hue(color(tab, 4.0, 11.0)) == "gray"
+  wait(36s)
+  draw(tab)
+  expect hue(color(tab, 49.0, 8.5)) == "pink" and hue(color(tab, 4.0, 11.0)) == "teal"
 }

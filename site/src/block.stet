@@ -38,12 +38,12 @@ pub fn under(point: Vec2) -> Place? {
 // `left`, `right`, `door` and `spout` are columns, and `threshold` is in millimeters.
 pub table Shop | label: Str | roof: Source | left: Int | right: Int | door: Int | spout: Int
     | threshold: Size {
-  laundry  | "Laundry"  | :laundry_roof  | 0  | 11 | 7  | 1  | 40
+  laundry  | "Laundry"  | :laundry_roof  | 0  | 11 | 7  | 0  | 40
   bookshop | "Bookshop" | :bookshop_roof | 17 | 27 | 24 | 17 | 50
   bakery   | "Bakery"   | :bakery_roof   | 27 | 37 | 30 | 36 | 30
-  florist  | "Florist"  | :florist_roof  | 42 | 54 | 46 | 52 | 50
-  grocer   | "Grocer"   | :grocer_roof   | 29 | 41 | 37 | 30 | 30
-  cafe     | "Café"     | :cafe_roof     | 41 | 54 | 45 | 52 | 40
+  florist  | "Florist"  | :florist_roof  | 42 | 54 | 46 | 53 | 50
+  grocer   | "Grocer"   | :grocer_roof   | 29 | 41 | 37 | 29 | 30
+  cafe     | "Café"     | :cafe_roof     | 41 | 54 | 45 | 53 | 40
 }
 
 pub const shop_count = 6
@@ -59,6 +59,9 @@ fn Shop.front_row(self) -> Int {
 
 // The cell just outside the door.
 pub fn Shop.doorstep(self) -> Place { place(@door, @front_row()) }
+
+// The middle of the threshold.
+pub fn Shop.doorway(self) -> Vec2 { center(@doorstep()) - vec2(0, F32(@facing()) / 2) }
 
 // The cell that the roof's downspout empties on.
 pub fn Shop.outlet(self) -> Place { place(@spout, @front_row()) }

@@ -23,6 +23,10 @@ pub fn Paint.wash(edit self, color: Rgb, opacity: F32) {
   @color = @color.mix(color.opaque(), opacity)
 }
 
+pub fn Paint.lay(edit self, premultiplied: Rgba) {
+  @color = @color * (1 - premultiplied.a) + premultiplied
+}
+
 pub fn Paint.fill(edit self, shape: F32, color: Rgb) { @wash(color, @scene.inside(shape)) }
 
 pub fn Paint.shadow(edit self, shape: F32, blur: F32) {

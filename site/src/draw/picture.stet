@@ -1,8 +1,11 @@
 // One frame of the world, from the ground up.
 import browser
-import graphics { Frame }
+import gpu
+import graphics { Frame, RenderPass }
 import shading { Camera2d, srgb }
 import ../world { World }
+import ../block { Shop }
+import ./buildings { Building }
 import ./ground
 import ./maps { Maps }
 import ./paint { Scene, box }
@@ -32,6 +35,8 @@ pub fn draw(world: World, canvas: HTMLCanvasElement, camera: Camera2d) {
       pixel => puddles.color_at(pixel.position_2d(), cells, scene),
     )
 
+    draw_buildings(edit pass, world, scene)
+
     // The block is cut out like a model, with whatever overhangs its edge.
     pass.fill_with_alpha(:alpha, pixel => {
       backdrop.with_alpha(
@@ -39,4 +44,20 @@ pub fn draw(world: World, canvas: HTMLCanvasElement, camera: Camera2d) {
       )
     })
   })
+}
+
+fn draw_buildings(edit pass: RenderPass, world: World, scene: Scene) {
+  shops = gpu.Buffer.of(Shop.all.map(shop => Building.of(shop, world.town.street)))
+  pass.draw_quads(
+    shops,
+    :alpha,
+    shop => shop.quad(),
+    (pixel, shop) => shop.shadow_at(pixel.position_2d()),
+  )
+  pass.draw_quads(
+    shops,
+    :premultiplied,
+    shop => shop.quad(),
+    (pixel, shop) => shop.color_at(pixel.position_2d(), scene),
+  )
 }

@@ -16,11 +16,11 @@ fn all_tints() -> [Rgb; sources.count] {
 }
 
 // A film that's thinner than this many millimeters only darkens the ground.
-const shore_depth: F32 = 2.2
+const shore_depth: F32 = 3.2
 
 pub fn color_at(at: Vec2, maps: Maps, scene: Scene) -> Rgba {
   flow = maps.flow_at(at + wobble(at))
-  if flow.depth < shore_depth * 0.4 { return transparent }
+  if flow.depth < shore_depth * 0.7 { return transparent }
 
   grain = drifting_grain(at, flow.velocity, scene.time)
   surface(at, flow.depth, marbled(maps.dyes_at(at + wobble(at)), grain), grain, scene)
@@ -34,12 +34,15 @@ fn wobble(at: Vec2) -> Vec2 {
 // Water of some depth and color, with its shine and the rings that raindrops make. It's
 // premultiplied.
 pub fn surface(at: Vec2, depth: F32, color: Rgb, grain: F32, scene: Scene) -> Rgba {
-  wet = smoothstep(shore_depth * 0.4, shore_depth * 1.3, depth)
+  wet = smoothstep(shore_depth * 0.7, shore_depth, depth)
   deep = smoothstep(15, 160, depth)
   glints = smoothstep(0.035, 0, abs(fract(grain * 2 + scene.time * 0.05) - 0.5))
     * noise(at * 1.4 + scene.time * 0.4)
   shine = (glints * 0.5 + raindrop_rings(at, scene) * 0.5) * smoothstep(2, 10, depth)
-  opacity = wet * (0.3 + smoothstep(2, 18, depth) * 0.45 + deep * 0.17)
+
+  // A pale tint is clearer than a strong one, so plain rain doesn't hide the street.
+  strength = smoothstep(0.4, 0.2, min(color.r, min(color.g, color.b)))
+  opacity = wet * (mix(0.14, 0.42, strength) + smoothstep(3, 26, depth) * 0.33 + deep * 0.17)
   (color * mix(1, 0.62, deep)).mix(white, shine).opaque() * opacity
 }
 
