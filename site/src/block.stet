@@ -38,8 +38,8 @@ pub fn under(point: Vec2) -> Place? {
 // `left`, `right`, `door` and `spout` are columns, and `threshold` is in millimeters.
 pub table Shop | label: Str | roof: Source | left: Int | right: Int | door: Int | spout: Int
     | threshold: Size {
-  laundry  | "Laundry"  | :laundry_roof  | 0  | 11 | 7  | 0  | 40
-  bookshop | "Bookshop" | :bookshop_roof | 17 | 27 | 24 | 17 | 50
+  laundry  | "Laundry"  | :laundry_roof  | 0  | 11 | 7  | 0  | 42
+  bookshop | "Bookshop" | :bookshop_roof | 17 | 27 | 24 | 17 | 52
   bakery   | "Bakery"   | :bakery_roof   | 27 | 37 | 30 | 36 | 30
   florist  | "Florist"  | :florist_roof  | 42 | 54 | 46 | 53 | 50
   grocer   | "Grocer"   | :grocer_roof   | 29 | 41 | 37 | 29 | 30

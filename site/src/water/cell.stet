@@ -6,22 +6,22 @@ import ./sources { Source }
 pub const millimeter = 1000
 pub const liter = 1000
 
-pub const soil_capacity = 90 * liter
+pub const soil_capacity = 220 * liter
 pub const drain_capacity = 2000 * liter
 
 // These are the most water that can pass in one step: through a drain's grate, along its pipe to
 // the sewer, and from the soil to the groundwater.
 pub const grate_rate = 16 * liter
 pub const pipe_rate = 5 * liter
-pub const seep_rate = 45
+pub const seep_rate = 90
 
 // `rise` is how far the cover stands above the street, and `soak_rate` is how much water it lets
 // into the soil in one step.
 pub table Cover | rise: Int         | soak_rate: Size {
   paving        | 0                 | 0
-  curb          | 140 * millimeter  | 0
-  soil          | -5 * millimeter   | 130
-  hollow        | -90 * millimeter  | 260
+  curb          | 80 * millimeter   | 0
+  soil          | -5 * millimeter   | 170
+  hollow        | -140 * millimeter | 480
   drain         | -25 * millimeter  | 0
   building      | 6000 * millimeter | 0
 }

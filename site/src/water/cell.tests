@@ -5,7 +5,7 @@ fn flooded(cover: Cover, amount: Size) -> Cell {
 }
 
 test "a curb holds water back until it's overtopped" {
-  var street = flooded(:paving, 140 * millimeter), curb = Cell(0, :curb)
+  var street = flooded(:paving, 80 * millimeter), curb = Cell(0, :curb)
   street.spill_into(edit curb, 50 * liter)
   expect curb.puddle.total == 0
 
@@ -21,9 +21,9 @@ test "only open ground soaks up water" (cover: Cover) {
 }
 
 test "soil stops drinking when it's full" {
-  var garden = flooded(:hollow, 100 * liter)
+  var garden = flooded(:hollow, 230 * liter)
   for _ in 0..1000 { garden.soak() }
-  expect (garden.soil.total, garden.puddle.total) == (90 * liter, 10 * liter)
+  expect (garden.soil.total, garden.puddle.total) == (220 * liter, 10 * liter)
 }
 
 test "a full drain takes only as much as its pipe has carried away" {

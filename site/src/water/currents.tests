@@ -33,7 +33,7 @@ test "a ring of curbs keeps its water" {
     street.resurface(block.place(x, y), :curb)
   }
 
-  street.pour(:hose, block.place(10, 16), 100 * liter)
+  street.pour(:hose, block.place(10, 16), 60 * liter)
   _ = run(edit street, 50)
-  expect street.cells[block.place(10, 16)].puddle.total == 100 * liter
+  expect street.cells[block.place(10, 16)].puddle.total == 60 * liter
 }

@@ -5,7 +5,7 @@ test "each source's water is tallied where it has gone" {
   street.pour(:hose, block.place(12, 3), 10 * liter)
   street.pour(:rain, block.place(45, 14), 20 * liter)
   for _ in 0..2 { street.sink() }
-  expect street.tally(:hose) == Tally { surface: 9740, soil: 260, drains: 0 }
+  expect street.tally(:hose) == Tally { surface: 9660, soil: 340, drains: 0 }
   expect street.tally(:rain) == Tally { surface: 0, soil: 0, drains: 20 * liter }
   expect street.tally(:hydrant) == Tally { surface: 0, soil: 0, drains: 0 }
 }

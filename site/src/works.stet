@@ -1,0 +1,77 @@
+// What the neighborhood has built, and the fund that pays for it.
+import ./block { Place, Shop }
+import ./water/cell { Cover }
+
+pub const first_fund = 160
+
+// Each shop that stays dry for a day gives this much.
+pub const thanks = 6
+
+pub table price(cover: Cover) -> Size {
+  :soil   => 1
+  :hollow => 2
+  :curb   => 4
+  :drain  => 40
+  else    => 0
+}
+
+pub table Refusal | message: Str {
+  indoors         | "That's someone's shop. Work on the street around it."
+  porch           | "A doorway has to stay clear for customers."
+  town_drain      | "The town's own drains have to stay."
+  too_dear        | "The fund can't cover that. Take something back, or keep shops dry to earn more."
+}
+
+// `built` has only the cells that differ from how they began.
+pub type Works {
+  built: Map<Place, Cover> = Map(),
+  raised: Int = first_fund,
+  pub readonly coins: Size = first_fund,
+}
+  // Every coin is in the fund or in the street, so taking a work back always returns its price.
+  claim @coins + @built.values().sum(price) == @raised
+
+pub fn Works.new() -> Works { Works {} }
+
+pub fn Works.cover(self, at: Place) -> Cover { @built.get(at) else block.first_cover(at) }
+
+pub fn Works.build(edit self, at: Place, cover: Cover) {
+  claim if fails { identical(self, old self) } else { @cover(at) == cover }
+  claim if block.porch_at(at) is not none or block.first_cover(at) == :building { fails }
+
+  first = block.first_cover(at)
+  if first == :building { fail Refusal.indoors }
+  if first == :drain { fail Refusal.town_drain }
+  if block.porch_at(at) is not none { fail Refusal.porch }
+
+  refund = price(@built.get(at) else :paving)
+  cost = if cover == first { 0 } else { price(cover) }
+  if cost > @coins + refund { fail Refusal.too_dear }
+
+  @coins = @coins + refund - cost
+  if cover == first { _ = @built.swap_remove(at) } else { @built[at] = cover }
+}
+
+pub fn Works.raise(edit self, coins: Size) {
+  @coins += coins
+  @raised += coins
+}
+
+// The curbs that make up a shop's barrier.
+pub fn Works.barrier(self, shop: Shop) -> List<Place> {
+  @built.keys().filter(at => @cover(at) == :curb and barrier_owner(at) == shop)
+}
+
+const barrier_reach: F32 = 5.5
+
+// A curb belongs to the nearest door, if there's one within reach.
+pub fn barrier_owner(at: Place) -> Shop? {
+  nearest = try Shop.all.min_by(shop => (shop.doorway() - block.center(at)).length())
+  if (nearest.doorway() - block.center(at)).length() <= barrier_reach { nearest } else { none }
+}
+
+// The cells that close off a shop's porch.
+pub fn ring_around(shop: Shop) -> List<Place> {
+  (door, outward) = (shop.doorstep(), shop.facing() * block.width)
+  [door - 2, door + 2] + List.filled_by(5, k => door + outward + k - 2)
+}
