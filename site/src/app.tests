@@ -83,3 +83,14 @@ test "a cloudburst tints the street by its roofs, and floods the florist's floor
   draw(tab)
   expect hue(color(tab, 49.0, 8.5)) == "pink" and hue(color(tab, 4.0, 11.0)) == "teal"
 }
+
+test "the bakery has a pale barrier, and a drain's ring turns red when it's full" {
+  set_time_limit(120s)
+  tab = open_world()
+  draw(tab)
+  expect color(tab, 30.5, 11.45).b > 200 and color(tab, 30.5, 10.5).b < 200
+  expect color(tab, 45.5, 14.5).r < 90 and hue(color(tab, 46.15, 14.55)) != "red"
+  wait(38s)
+  draw(tab)
+  expect hue(color(tab, 46.15, 14.55)) == "red"
+}

@@ -49,7 +49,22 @@ fn Town.rain(edit self, amount: Size) {
   }
 }
 
-pub fn Town.resurface(edit self, at: Place, cover: Cover) { @street.resurface(at, cover) }
+// The water where a curb goes is swept toward the road first. Otherwise it would be lifted with the
+// curb, and half of it would fall behind the very barrier that's being built.
+pub fn Town.resurface(edit self, at: Place, cover: Cover) {
+  if cover == :curb and @clear_ground_past(at) is some(outside) { @street.shove(at, outside) }
+  @street.resurface(at, cover)
+}
+
+fn Town.clear_ground_past(self, at: Place) -> Place? {
+  roadward = if block.row(at) < block.height / 2 { 1 } else { -1 }
+  for distance in 1..block.road_bottom - block.road_top {
+    next = try block.find(block.column(at), block.row(at) + roadward * distance)
+    if @street.cells[next].cover is not :curb | :building { return next }
+  }
+
+  none
+}
 
 pub fn Town.start_day(edit self) {
   @street.start_day()

@@ -35,3 +35,11 @@ test "a cloudburst fills the lowest drain, and most of the water is gone by dawn
   street = after(99).street
   expect Source.all.sum(source => street.tally(source).surface) < street.poured.total / 10
 }
+
+test "a new curb sweeps its water toward the road, past any other curbs" {
+  var town = Town()
+  town.street.pour(:hose, block.place(22, 10), 20 * liter)
+  town.resurface(block.place(22, 11), :curb)
+  town.resurface(block.place(22, 10), :curb)
+  expect town.street.cells[block.place(22, 12)].puddle.total == 20 * liter
+}

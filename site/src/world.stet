@@ -1,32 +1,46 @@
 // Everything that changes as time passes. It's all on the CPU, so losing the GPU loses nothing.
-import ./block
+import ./block { Place, Shop }
+import ./patches { Patch }
 import ./town { Town }
-import ./water/cell { millimeter }
+import ./water/cell { Cover }
 import ./weather { Weather }
+import ./what_if { WhatIf }
+import ./works { Works }
 
 const step_seconds = 1.0 / F64(weather.steps_per_second)
 
 // The page opens on a festival that's already under way.
 const opening_seconds = 10.0
 
-// `dampness` is only for show. It runs from 0.0 to 1.0 for each cell, and fades after water leaves.
+// `hose` is where the player is spraying, and `dry_days` has how many shops stayed dry on each day.
 pub type World {
   pub readonly town: Town,
-  pub readonly weather: Weather,
-  pub readonly dampness: List<F32>,
+  pub readonly works: Works = Works(),
+  pub readonly what_if: WhatIf,
+  pub readonly weather: Weather = Weather(),
+  pub readonly patches: List<Patch> = List.filled(block.cell_count, Patch {}),
+  pub readonly dry_days: List<Int> = [],
+  pub hose: Place? = none,
   seconds: F64 = 0.0,
   unspent: F64 = step_seconds / 4.0,
 }
 
+// The baker, who was flooded last time, has already put up a barrier.
 pub fn World.new() -> World {
-  var world = World {
-    town: Town(),
-    weather: Weather(),
-    dampness: List.filled(block.cell_count, 0.0),
+  town = Town()
+  var world = World { town, what_if: WhatIf(town, Works()) }
+  for at in works.ring_around(:bakery) {
+    world.build(at, :curb) catch _ { panic("the first fund covers one barrier") }
   }
 
   world.advance(opening_seconds)
   world
+}
+
+pub fn World.build(edit self, at: Place, cover: Cover) {
+  @works.build(at, cover)
+  @what_if.resurface(@town, at, cover)
+  @town.resurface(at, cover)
 }
 
 // The water's steps are all the same length, whatever the screen's rate.
@@ -40,11 +54,18 @@ pub fn World.advance(edit self, seconds: F64) {
 }
 
 fn World.step(edit self) {
-  if @weather.step() { @town.start_day() }
-  @town.step(@weather, none)
-  for at, here in @town.street.cells {
-    @dampness[at] = max(@dampness[at] - 0.002, min(F32(here.puddle.total) / F32(millimeter), 1))
-  }
+  if @weather.step() { @start_day() }
+  @town.step(@weather, @hose)
+  @what_if.step(@weather, @hose)
+  for at, here in @town.street.cells { @patches[at].step(at, here) }
+}
+
+fn World.start_day(edit self) {
+  dry = Shop.all.count(shop => @town.street.floor(shop).taken_in.total == 0)
+  @dry_days.push(dry)
+  @works.raise(dry * works.thanks)
+  @town.start_day()
+  @what_if = WhatIf(@town, @works)
 }
 
 // Seconds for animations. It starts again each hour, before an F32 gets too coarse.

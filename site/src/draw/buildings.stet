@@ -41,7 +41,7 @@ pub fn Building.of(shop: Shop, street: Street) -> Building {
     facing: F32(shop.facing()),
     door: F32(shop.door - shop.left) + 0.5,
     spout: F32(shop.spout - shop.left) + 0.5,
-    tint: srgb(shop.roof.tint),
+    tint: puddles.tint(shop.roof),
     flood_liters: F32(flood.total) / F32(liter),
     dyes: Dyes.of(flood),
   }

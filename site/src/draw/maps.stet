@@ -3,6 +3,7 @@ import gpu
 import graphics { Frame, Texture }
 import shading { Rgba, Vec2, rgba, saturate, sqrt, transparent, vec2 }
 import ../block
+import ../patches { Patch }
 import ../town { Town }
 import ../water/cell { Cell }
 import ../water/mix { Mix }
@@ -19,12 +20,12 @@ data Tile { flow: Rgba, land: Rgba, dyes: Dyes }
 
 pub type Maps { flow: Texture, land: Texture, first: Texture, second: Texture, third: Texture }
 
-pub fn Maps.new(edit frame: Frame, town: Town, dampness: [F32]) -> Maps {
+pub fn Maps.new(edit frame: Frame, town: Town, patches: [Patch]) -> Maps {
   velocities = town.currents.velocities()
   tiles = gpu.Buffer.of(
     List.filled_by(
       block.cell_count,
-      at => tile(town.street.cells[at], velocities[at], dampness[at]),
+      at => tile(town.street.cells[at], velocities[at], patches[at].dampness),
     )
   )
 

@@ -6,9 +6,12 @@ import shading { Camera2d, srgb }
 import ../world { World }
 import ../block { Shop }
 import ./buildings { Building }
+import ./curbs
+import ./drains
 import ./ground
 import ./maps { Maps }
 import ./paint { Scene, box }
+import ./plants
 import ./puddles
 
 const backdrop = srgb(0x18222d)
@@ -21,7 +24,7 @@ pub fn draw(world: World, canvas: HTMLCanvasElement, camera: Camera2d) {
     rain: world.weather.downpour(),
   }
 
-  cells = Maps.new(edit frame, world.town, world.dampness)
+  cells = Maps.new(edit frame, world.town, world.patches)
 
   frame.render_to_screen(backdrop, (edit pass) => {
     pass.camera = camera
@@ -35,6 +38,7 @@ pub fn draw(world: World, canvas: HTMLCanvasElement, camera: Camera2d) {
       pixel => puddles.color_at(pixel.position_2d(), cells, scene),
     )
 
+    draw_works(edit pass, world, scene)
     draw_buildings(edit pass, world, scene)
 
     // The block is cut out like a model, with whatever overhangs its edge.
@@ -44,6 +48,13 @@ pub fn draw(world: World, canvas: HTMLCanvasElement, camera: Camera2d) {
       )
     })
   })
+}
+
+fn draw_works(edit pass: RenderPass, world: World, scene: Scene) {
+  street = world.town.street
+  plants.draw(edit pass, street, world.patches, scene)
+  drains.draw(edit pass, street, street.covered_by(:drain), scene)
+  curbs.draw(edit pass, street, street.covered_by(:curb), scene)
 }
 
 fn draw_buildings(edit pass: RenderPass, world: World, scene: Scene) {

@@ -15,6 +15,8 @@ fn all_tints() -> [Rgb; sources.count] {
   colors
 }
 
+pub fn tint(source: Source) -> Rgb { tints[Int(source)] }
+
 // A film that's thinner than this many millimeters only darkens the ground.
 const shore_depth: F32 = 3.2
 

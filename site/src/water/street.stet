@@ -6,6 +6,10 @@ import ./floor { Floor }
 import ./mix { Mix }
 import ./sources { Source }
 
+// A shopkeeper sponges this much off the doorstep in a step. Otherwise the rain that drips behind a
+// barrier would build up from day to day.
+const sweep_rate = 120
+
 pub type Street {
   pub readonly cells: List<Cell>,
   pub readonly floors: List<Floor>,
@@ -37,6 +41,15 @@ pub fn Street.new() -> Street {
 
 pub fn Street.floor(self, shop: Shop) -> read Floor { @floors[Int(shop)] }
 
+pub fn Street.covered_by(self, cover: Cover) -> List<Place> {
+  var places = List<Place>()
+  for at, cell in @cells {
+    if cell.cover == cover { places.push(at) }
+  }
+
+  places
+}
+
 // How deep the water stands outside a shop's door.
 pub fn Street.depth_outside(self, shop: Shop) -> Size { @cells[shop.doorstep()].puddle.total }
 
@@ -55,6 +68,18 @@ pub fn Street.spill(edit self, from: Place, to: Place, amount: Size) {
   claim identical(self, Street { ..old self, cells: @cells })
 
   @cells.edit_two(from, to, (edit giver, edit taker) => giver.spill_into(edit taker, amount))
+}
+
+// Moves all of a cell's puddle, even uphill, as a builder's broom does.
+pub fn Street.shove(edit self, from: Place, to: Place) {
+  require from != to
+  claim @cells[from].puddle.total == 0 and identical(self, Street { ..old self, cells: @cells })
+
+  @cells.edit_two(
+    from,
+    to,
+    (edit giver, edit taker) => giver.puddle.pour_into(edit taker.puddle, giver.puddle.total),
+  )
 }
 
 // The water in each cell soaks into its soil and falls down its drain.
@@ -81,8 +106,10 @@ pub fn Street.visit(edit self, shop: Shop) {
   claim identical(@poured, old @poured)
 
   edit floor = @floors[Int(shop)]
+  edit doorstep = @cells[shop.doorstep()].puddle
   floor.mop(edit @sewer)
-  floor.meet(edit @cells[shop.doorstep()].puddle)
+  floor.meet(edit doorstep)
+  doorstep.pour_into(edit @sewer, sweep_rate)
 }
 
 // The water that was on the cell stays there, until it runs off.

@@ -1,0 +1,38 @@
+fn build_all(edit world: World, places: [Place], cover: Cover) {
+  for at in places { world.build(at, cover) }
+}
+
+test "left alone, three shops stay dry on the first day, and give their thanks" {
+  var world = World()
+  expect world.works.coins == 132
+  world.advance(91.0)
+  expect world.dry_days == [3] and world.works.coins == 150
+  expect Shop.all.all(shop => world.what_if.effect(world.town, :bakery, shop) == 0)
+
+  // The bakery's barrier is judged afresh on the second day.
+  world.advance(60.0)
+  expect world.what_if.effect(world.town, :bakery, :bookshop) > 0
+}
+
+test "the first fund is enough to keep every shop dry" {
+  var world = World()
+  for shop in [Shop.bookshop, Shop.florist, Shop.cafe] {
+    build_all(edit world, works.ring_around(shop), :curb)
+  }
+
+  build_all(edit world, List.filled_by(24, k => block.place(36 + k / 2, 19 + k % 2)), :hollow)
+  world.advance(91.0)
+  expect world.dry_days == [6]
+}
+
+test "the rain that drips behind a barrier doesn't build up" {
+  var world = World()
+  world.advance(89.0)
+  expect world.town.street.depth_outside(:bakery) == 0
+}
+
+test "a work that's refused changes nothing in the street" {
+  var world = World()
+  expect world.build(Shop.cafe.doorstep(), :curb) fails works.Refusal.porch
+  expect world.town.street.cells[Shop.cafe.doorstep()].cover == :paving
+}
