@@ -12,7 +12,7 @@ test "a browser with no GPU is told so" {
 fn open_world() -> BrowserTab {
   tab = open_blank_tab()
   tab.add_gpu()
-  tab.resize(540, 360)
+  tab.resize(900, 500)
   tab.set_frame_rate(4)
   tab.set_gpu_drawing(false)
   tab.visit("/")
@@ -93,4 +93,74 @@ test "the bakery has a pale barrier, and a drain's ring turns red when it's full
   wait(38s)
   draw(tab)
   expect hue(color(tab, 46.15, 14.55)) == "red"
+}
+
+fn aim(tab: BrowserTab, x: F64, y: F64) {
+  (across, down) = pixel_at(tab, x, y)
+  tab.point_at(css("canvas"), across, down)
+}
+
+fn touch(tab: BrowserTab, x: F64, y: F64) { drag(tab, x, y, x, y) }
+
+fn drag(tab: BrowserTab, x: F64, y: F64, to_x: F64, to_y: F64) {
+  aim(tab, x, y)
+  tab.pointer_down()
+  aim(tab, to_x, to_y)
+  tab.pointer_up()
+  wait(500ms)
+}
+
+test "each tool changes the street where it's used, and is paid for" {
+  set_time_limit(120s)
+  tab = open_world()
+  wait(500ms)
+  expect tab.texts(css(".fund")) == ["132 coins"]
+  tab.click("Curb")
+  drag(tab, 2.5, 16.5, 6.5, 16.5)
+  tab.click("Lift paving")
+  touch(tab, 22.0, 17.0)
+  tab.click("Hollow")
+  touch(tab, 27.0, 17.0)
+  tab.press("6")
+  touch(tab, 32.5, 16.5)
+  draw(tab)
+  expect tab.texts(css(".fund")) == ["60 coins"]
+  expect color(tab, 4.5, 16.45).r > 220 and color(tab, 8.5, 16.45).r < 150
+  expect hue(color(tab, 22.0, 17.0)) == "green" and color(tab, 32.5, 16.5).r < 90
+  expect color(tab, 27.0, 17.0).b < 90 and color(tab, 27.0, 17.0).g < color(tab, 22.0, 17.0).g
+
+  tab.click("Take back")
+  drag(tab, 1.5, 16.5, 7.5, 16.5)
+  draw(tab)
+  expect tab.texts(css(".fund")) == ["80 coins"] and color(tab, 4.5, 16.45).r < 150
+}
+
+test "the hose pours blue water while it's held" {
+  set_time_limit(120s)
+  tab = open_world()
+  wait(500ms)
+  tab.click("Hose")
+  aim(tab, 4.5, 15.5)
+  tab.pointer_down()
+  wait(4s)
+  draw(tab)
+  expect hue(color(tab, 7.5, 14.8)) == "blue" and color(tab, 7.5, 14.8).b > 180
+}
+
+test "a doorway can't be built on, and the page says why" {
+  set_time_limit(120s)
+  tab = open_world()
+  wait(500ms)
+  tab.click("Curb")
+  touch(tab, 24.5, 10.5)
+  expect tab.is_visible("A doorway has to stay clear for customers.")
+  expect tab.texts(css(".fund")) == ["132 coins"]
+}
+
+test "the keyboard can build too" {
+  tab = open_tab("/")
+  tab.press("3")
+  for name in ["enter", "right", "enter"] { tab.press_in(css("canvas"), name) }
+  wait(500ms)
+  expect tab.texts(css(".fund")) == ["124 coins"]
 }

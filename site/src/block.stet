@@ -8,6 +8,7 @@ import ./water/sources { Source }
 pub const width = 54
 pub const height = 36
 pub const cell_count = width * height
+pub const size: Vec2 = vec2(F32(width), F32(height))
 
 pub const north_fronts = 10
 pub const road_top = 14

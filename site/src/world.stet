@@ -1,11 +1,13 @@
 // Everything that changes as time passes. It's all on the CPU, so losing the GPU loses nothing.
+import shading { Vec2 }
 import ./block { Place, Shop }
 import ./patches { Patch }
+import ./tools { Tool }
 import ./town { Town }
 import ./water/cell { Cover }
 import ./weather { Weather }
 import ./what_if { WhatIf }
-import ./works { Works }
+import ./works { Refusal, Works }
 
 const step_seconds = 1.0 / F64(weather.steps_per_second)
 
@@ -41,6 +43,23 @@ pub fn World.build(edit self, at: Place, cover: Cover) {
   @works.build(at, cover)
   @what_if.resurface(@town, at, cover)
   @town.resurface(at, cover)
+}
+
+// Changes every cell along a stroke that it can. It fails if the fund runs out, or if it could
+// change none, but not for brushing against a wall.
+pub fn World.work(edit self, tool: Tool, from: Vec2, to: Vec2) {
+  var refusal: Refusal? = none, has_built = false
+  for at in tool.reach(from, to) {
+    @build(at, tool.cover() else block.first_cover(at)) catch reason {
+      if reason == :too_dear { fail reason }
+      refusal = reason
+      continue
+    }
+
+    has_built = true
+  }
+
+  if refusal is some(reason) and not has_built { fail reason }
 }
 
 // The water's steps are all the same length, whatever the screen's rate.

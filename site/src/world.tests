@@ -36,3 +36,12 @@ test "a work that's refused changes nothing in the street" {
   expect world.build(Shop.cafe.doorstep(), :curb) fails works.Refusal.porch
   expect world.town.street.cells[Shop.cafe.doorstep()].cover == :paving
 }
+
+test "a stroke builds around what's in its way, and stops where the fund runs out" {
+  var world = World()
+  world.work(:curb, shading.vec2(4.5, 10.5), shading.vec2(9.5, 10.5))
+  expect world.works.coins == 132 - 3 * 4
+
+  expect world.work(:curb, shading.vec2(0.5, 17.5), shading.vec2(50.5, 17.5)) fails Refusal.too_dear
+  expect world.town.street.covered_by(:curb).size == 7 + 3 + 30
+}

@@ -2,13 +2,11 @@
 import gpu
 import graphics { Frame, Texture }
 import shading { Rgba, Vec2, rgba, saturate, sqrt, transparent, vec2 }
-import ../block
+import ../block { size }
 import ../patches { Patch }
 import ../town { Town }
 import ../water/cell { Cell }
 import ../water/mix { Mix }
-
-pub const size: Vec2 = vec2(F32(block.width), F32(block.height))
 
 // The share of each source, in the order of their table, four to a color.
 pub data Dyes { first: Rgba, second: Rgba, third: Rgba }

@@ -2,9 +2,11 @@
 import browser
 import gpu
 import graphics { Frame, RenderPass }
-import shading { Camera2d, srgb }
+import shading { Camera2d, Vec2, srgb }
+import ../tools { Tool }
 import ../world { World }
 import ../block { Shop }
+import ./brush
 import ./buildings { Building }
 import ./curbs
 import ./drains
@@ -16,7 +18,7 @@ import ./puddles
 
 const backdrop = srgb(0x18222d)
 
-pub fn draw(world: World, canvas: HTMLCanvasElement, camera: Camera2d) {
+pub fn draw(world: World, canvas: HTMLCanvasElement, camera: Camera2d, tool: Tool, aim: Vec2?) {
   var frame = Frame.new(canvas)
   scene = Scene {
     time: world.time(),
@@ -41,10 +43,12 @@ pub fn draw(world: World, canvas: HTMLCanvasElement, camera: Camera2d) {
     draw_works(edit pass, world, scene)
     draw_buildings(edit pass, world, scene)
 
+    if aim is some(point) { brush.draw(edit pass, tool, point, scene) }
+
     // The block is cut out like a model, with whatever overhangs its edge.
     pass.fill_with_alpha(:alpha, pixel => {
       backdrop.with_alpha(
-        1 - scene.inside(box(pixel.position_2d() - maps.size / 2, maps.size / 2, 0.7))
+        1 - scene.inside(box(pixel.position_2d() - block.size / 2, block.size / 2, 0.7))
       )
     })
   })

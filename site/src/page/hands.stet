@@ -1,0 +1,98 @@
+// The player's hands: the tool that they hold, and what their pointer and keys do to the canvas.
+import shading { Vec2, vec2 }
+import extra/gestures { Motion }
+import ../block
+import ../tools { Tool }
+import ../viewport { Viewport }
+
+// The world belongs to the task that runs it, so handlers leave their orders here.
+pub type Order = work(tool: Tool, from: Vec2, to: Vec2)
+
+pub var tool = Tool.trace
+pub var view_of = Viewport {}
+
+// Where the tool is aimed, in the block's meters.
+pub var aim: Vec2? = none
+
+var pointers = gestures.Pointers.new()
+var is_key_held = false
+var orders: List<Order> = []
+
+pub fn choose(chosen: Tool) { @tool = chosen }
+
+pub fn take_orders() -> List<Order> { replace(edit @orders, []) }
+
+pub fn spraying_at() -> Vec2? {
+  if @tool == :hose and (@pointers.count() == 1 or @is_key_held) { @aim } else { none }
+}
+
+pub fn resize(width: F64, height: F64) {
+  if (width, height) != (@view_of.width, @view_of.height) {
+    @view_of = Viewport { ..@view_of, width, height }
+  }
+}
+
+pub fn zoom_by(scale: F64) {
+  @view_of.follow(Motion { x: @view_of.width / 2.0, y: @view_of.height / 2.0, scale })
+}
+
+// ## The pointer
+
+pub fn press(event: PointerEvent) {
+  if event.button != 0 { return }
+  @pointers.press(event)
+  @aim = @view_of.point_at(event.x, event.y)
+}
+
+// Nothing is built until a press has become a drag or a tap, since it may be the start of a pinch.
+pub fn move(event: PointerEvent) {
+  @aim = @view_of.point_at(event.x, event.y)
+  motion = @pointers.move(event) else return
+  if motion.pointer_count > 1 or @tool == :trace {
+    @view_of.follow(motion)
+  } else if @tool.builds() and @tool != :drain {
+    from = @view_of.point_at(motion.x - motion.dx, motion.y - motion.dy)
+    @orders.push(:work(@tool, from, @view_of.point_at(motion.x, motion.y)))
+  }
+}
+
+pub fn lift(event: PointerEvent) {
+  if @pointers.lift(event) { tap(@view_of.point_at(event.x, event.y)) }
+}
+
+pub fn cancel(event: PointerEvent) { @pointers.cancel(event) }
+
+pub fn leave() { @aim = none }
+
+pub fn turn_wheel(event: PointerEvent) {
+  event.prevent_default()
+  @view_of.follow(gestures.wheel(event, always_zooms: true))
+}
+
+fn tap(point: Vec2) {
+  if @tool.builds() { @orders.push(:work(@tool, point, point)) }
+}
+
+// ## The keyboard
+
+// The arrows aim the tool, and Enter uses it.
+pub fn press_key(event: KeyEvent) {
+  from = @aim else block.size / 2 + 0.4
+  if event.key == "Enter" {
+    (@aim, @is_key_held) = (from, true)
+    tap(from)
+  } else if arrow(event.key) is some(step) {
+    event.prevent_default()
+    @aim = (from + step).max(vec2(0.4, 0.4)).min(block.size - 0.6)
+  }
+}
+
+pub fn release_key() { @is_key_held = false }
+
+table arrow(name: Str) -> Vec2? {
+  "ArrowLeft"  => vec2(-1, 0)
+  "ArrowRight" => vec2(1, 0)
+  "ArrowUp"    => vec2(0, -1)
+  "ArrowDown"  => vec2(0, 1)
+  else         => none
+}

@@ -1,0 +1,34 @@
+// The canvas, and what lies over it.
+import browser
+import extra/zoomable/buttons
+import ../viewport
+import ./game
+import ./hands
+
+pub view Stage() {
+  <div class="stage tool-{hands.tool.name}">
+    <canvas
+      role="application"
+      aria-label="A city block seen from above, with water running down its street. The arrow keys aim your tool, and Enter uses it."
+      tabindex="0"
+      on.mount={game.draw_on(element)}
+      on.pointerdown={hands.press(event)}
+      on.pointermove={hands.move(event)}
+      on.pointerup={hands.lift(event)}
+      on.pointercancel={hands.cancel(event)}
+      on.pointerleave={hands.leave()}
+      on.wheel={hands.turn_wheel(event)}
+      on.keydown={hands.press_key(event)}
+      on.keyup={if event.key == "Enter" { hands.release_key() }}
+      on.blur={hands.release_key()}
+    ></canvas>
+    if game.has_gpu == false {
+      <p class="alert warning no-gpu">"This page needs WebGPU."</p>
+    }
+    <buttons.Buttons
+      can_zoom_in={hands.view_of.zoom.scale < viewport.most_zoom}
+      can_zoom_out={hands.view_of.zoom.scale > 1.0}
+      on.zoom={hands.zoom_by(value)}
+    />
+  </div>
+}

@@ -1,0 +1,65 @@
+// The tools, the fund that pays for them, and the speed of time.
+import icons { Drawing, Icon }
+import ../tools { Tool }
+import ../works
+import ./game
+import ./hands
+
+table icon(tool: Tool) -> Drawing {
+  :trace   => icons.route
+  :hose    => icons.droplets
+  :curb    => icons.brick_wall
+  :lift    => icons.shovel
+  :hollow  => icons.sprout
+  :drain   => icons.circle_dot
+  :restore => icons.undo_2
+}
+
+pub view Toolbar() {
+  <footer class="toolbar">
+    <div class="tools" role="group" aria-label="Tools">
+      for tool in Tool.all { <ToolButton tool={tool}/> }
+    </div>
+    <p class="hint">{hands.tool.hint}</p>
+    <p class="fund">
+      <Icon name={icons.coins}/><span>{game.coins.with_noun("coin", "coins")}</span>
+    </p>
+    <div class="row speed">
+      <button
+        class="icon"
+        aria-label="Pause"
+        aria-pressed={game.is_paused}
+        data-tip="Pause"
+        data-tip-keys="P"
+        on.click={game.toggle_pause()}
+      >
+        <Icon name={icons.pause}/>
+      </button>
+      <button
+        class="icon"
+        aria-label="Hurry"
+        aria-pressed={game.is_hurried}
+        data-tip="Hurry"
+        data-tip-keys="H"
+        on.click={game.toggle_hurry()}
+      >
+        <Icon name={icons.fast_forward}/>
+      </button>
+    </div>
+  </footer>
+}
+
+view ToolButton(tool: Tool) {
+  <button
+    class="tool"
+    aria-label={tool.label}
+    aria-pressed={hands.tool == tool}
+    data-tip={tool.hint}
+    data-tip-keys="{Int(tool) + 1}"
+    on.click={hands.choose(tool)}
+  >
+    <Icon name={icon(tool)}/>
+    <span>{tool.label}</span>
+    if tool.cover() is some(cover) { <small>"{works.price(cover)}"</small> }
+  </button>
+}

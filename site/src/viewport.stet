@@ -1,0 +1,42 @@
+// Which part of the block the canvas shows. Pixels are CSS pixels from its top left corner.
+import shading { Camera2d, Vec2, vec2 }
+import extra/gestures { Motion }
+import extra/zoomable/zoom { Extent, Zoom }
+import ./block
+
+pub const most_zoom = 4.0
+
+pub data Viewport { width: F64 = 900.0, height: F64 = 600.0, zoom: Zoom = Zoom() }
+
+// With no zoom, the whole block just fits.
+fn Viewport.extents(self) -> (Extent, Extent) {
+  fit = min(@width / F64(block.width), @height / F64(block.height))
+  (Extent(@width, fit * F64(block.width)), Extent(@height, fit * F64(block.height)))
+}
+
+pub fn Viewport.follow(edit self, motion: Motion) {
+  (across, down) = @extents()
+  @zoom.follow(motion, across, down, most_zoom)
+}
+
+pub fn Viewport.point_at(self, x: F64, y: F64) -> Vec2 {
+  (across, down) = @extents()
+  vec2(
+    F32(zoom.point_at(x, @zoom.x, @zoom.scale, across)),
+    F32(zoom.point_at(y, @zoom.y, @zoom.scale, down)),
+  ) * block.size
+}
+
+pub fn Viewport.pixel_of(self, point: Vec2) -> (F64, F64) {
+  (across, down) = @extents()
+  share = (point / block.size).to_f64()
+  (
+    zoom.drawn_at(share.x, @zoom.x, @zoom.scale, across),
+    zoom.drawn_at(share.y, @zoom.y, @zoom.scale, down),
+  )
+}
+
+pub fn Viewport.camera(self) -> Camera2d {
+  top_left = @point_at(0.0, 0.0)
+  Camera2d { top_left, size: @point_at(@width, @height) - top_left }
+}
