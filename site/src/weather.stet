@@ -18,7 +18,7 @@ pub const day_seconds = 100
 // over, it begins again.
 const storms: [Int; _] = [30, 24, 34, 38, 27, 44, 52]
 
-const festival_hose_rate = 3 * liter
+const festival_hose_rate = 4 * liter
 
 pub type Weather { pub readonly day: Int = 1, pub readonly steps: Size = 0 }
 

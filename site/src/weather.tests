@@ -6,7 +6,7 @@ fn at_second(second: Int) -> Weather {
 
 test "the festival comes first, and then the rain" {
   (morning, storm, after) = (at_second(10), at_second(42), at_second(60))
-  expect (morning.phase(), morning.rain(), morning.hose_flow()) == (:festival, 0, 3000)
+  expect (morning.phase(), morning.rain(), morning.hose_flow()) == (:festival, 0, 4000)
   expect (storm.phase(), storm.rain(), storm.hose_flow()) == (:cloudburst, 30, 0)
   expect (after.phase(), after.rain(), after.hose_flow()) == (:clearing, 0, 0)
 }

@@ -45,8 +45,8 @@ fn is_wall(street: Street, at: Place, dx: Int, dy: Int) -> Bool {
 pub fn Length.quad(self) -> Quad { Quad.square(@from, 1.6) }
 
 // All of the sides are drawn before any of the tops, so that the lengths run together.
-pub fn draw(edit pass: RenderPass, street: Street, curbs: [Place], scene: Scene) {
-  all = gpu.Buffer.of(lengths(street, curbs))
+pub fn draw(edit pass: RenderPass, street: Street, scene: Scene) {
+  all = gpu.Buffer.of(lengths(street, street.covered_by(:curb)))
   pass.draw_quads(
     all,
     :premultiplied,

@@ -20,7 +20,8 @@ const square_center: Vec2 = vec2(13.5, 29.5)
 
 pub fn color_at(at: Vec2, land: Land, scene: Scene) -> Rgb {
   paved = paving(at, scene) * (0.94 + noise(at * 0.35) * 0.08 + noise(at * 9) * 0.04)
-  damp = paved * mix(1, 0.68, smoothstep(0.1, 0.9, land.dampness + (noise(at * 1.7) - 0.5) * 0.2))
+  wetness = smoothstep(0.3, 0.42, land.dampness * (0.7 + noise(at * 1.9) * 0.6)) * land.dampness
+  damp = paved * mix(1, 0.72, wetness)
   if land.soil < 0.2 { return damp }
 
   bed = 0.5 - land.soil

@@ -11,9 +11,9 @@ import ../water/mix { Mix }
 // The share of each source, in the order of their table, four to a color.
 pub data Dyes { first: Rgba, second: Rgba, third: Rgba }
 
-// `flow` has the depth in millimeters, the velocity in cells for each step, and then 1.0 wherever
-// water can stand. `land` has 1.0 for open soil, 1.0 for a hollow, the dampness of the surface, and
-// how full the soil is.
+// `flow` has the square root of the depth, which blends into tighter shores than the depth would,
+// the velocity in cells for each step, and then 1.0 wherever water can stand. `land` has 1.0 for
+// open soil, 1.0 for a hollow, the dampness of the surface, and how full the soil is.
 data Tile { flow: Rgba, land: Rgba, dyes: Dyes }
 
 pub type Maps { flow: Texture, land: Texture, first: Texture, second: Texture, third: Texture }
@@ -46,10 +46,10 @@ fn layer(edit frame: Frame, tiles: gpu.Buffer<Tile>, pick: pure fn(Tile) -> Rgba
 }
 
 fn tile(here: Cell, velocity: Vec2, dampness: F32) -> Tile {
-  depth = F32(here.puddle.total) / F32(cell.millimeter)
+  depth = shown_depth(here)
   is_wall = here.cover == :building or (here.cover == :curb and depth < 1)
   Tile {
-    flow: if is_wall { transparent } else { rgba(depth, velocity.x, velocity.y, 1) },
+    flow: if is_wall { transparent } else { rgba(sqrt(depth), velocity.x, velocity.y, 1) },
     land: rgba(
       if here.cover is :soil | :hollow { 1 } else { 0 },
       if here.cover == :hollow { 1 } else { 0 },
@@ -59,6 +59,13 @@ fn tile(here: Cell, velocity: Vec2, dampness: F32) -> Tile {
     // Deeper water counts for more where neighboring cells are blended.
     dyes: Dyes.of(here.puddle, sqrt(depth)),
   }
+}
+
+// In millimeters. What's below the rim of a hollow counts for little, or it would seem to spill
+// out.
+fn shown_depth(here: Cell) -> F32 {
+  below_rim = if here.cover == :hollow { min(here.puddle.total, -here.cover.rise) } else { 0 }
+  (F32(here.puddle.total) - F32(below_rim) * 0.88) / F32(cell.millimeter)
 }
 
 pub fn Dyes.of(water: Mix, weight: F32 = 1) -> Dyes {
@@ -99,7 +106,7 @@ pub data Flow { depth: F32, velocity: Vec2 }
 // Walls are left out of the blend, so that water comes right up to them.
 pub fn Maps.flow_at(self, at: Vec2) -> Flow {
   sum = blurred(@flow, at, 0.3)
-  Flow { depth: sum.r / max(sum.a, 0.05), velocity: sum.gb() / max(sum.a, 0.05) }
+  Flow { depth: (sum.r / max(sum.a, 0.05)).powi(2), velocity: sum.gb() / max(sum.a, 0.05) }
 }
 
 pub data Land { soil: F32, hollow: F32, dampness: F32, soaked: F32 }

@@ -40,7 +40,7 @@ pub fn draw(world: World, canvas: HTMLCanvasElement, camera: Camera2d, tool: Too
       pixel => puddles.color_at(pixel.position_2d(), cells, scene),
     )
 
-    draw_works(edit pass, world, scene)
+    draw_works(edit pass, world, cells, scene)
     draw_buildings(edit pass, world, scene)
 
     if aim is some(point) { brush.draw(edit pass, tool, point, scene) }
@@ -54,11 +54,11 @@ pub fn draw(world: World, canvas: HTMLCanvasElement, camera: Camera2d, tool: Too
   })
 }
 
-fn draw_works(edit pass: RenderPass, world: World, scene: Scene) {
+fn draw_works(edit pass: RenderPass, world: World, cells: Maps, scene: Scene) {
   street = world.town.street
   plants.draw(edit pass, street, world.patches, scene)
-  drains.draw(edit pass, street, street.covered_by(:drain), scene)
-  curbs.draw(edit pass, street, street.covered_by(:curb), scene)
+  drains.draw(edit pass, street, cells, scene)
+  curbs.draw(edit pass, street, scene)
 }
 
 fn draw_buildings(edit pass: RenderPass, world: World, scene: Scene) {

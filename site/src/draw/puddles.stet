@@ -36,16 +36,23 @@ fn wobble(at: Vec2) -> Vec2 {
 // Water of some depth and color, with its shine and the rings that raindrops make. It's
 // premultiplied.
 pub fn surface(at: Vec2, depth: F32, color: Rgb, grain: F32, scene: Scene) -> Rgba {
-  wet = smoothstep(shore_depth * 0.7, shore_depth, depth)
+  wet = smoothstep(shore_depth * 0.8, shore_depth, depth)
   deep = smoothstep(15, 160, depth)
-  glints = smoothstep(0.035, 0, abs(fract(grain * 2 + scene.time * 0.05) - 0.5))
-    * noise(at * 1.4 + scene.time * 0.4)
-  shine = (glints * 0.5 + raindrop_rings(at, scene) * 0.5) * smoothstep(2, 10, depth)
+  shore = smoothstep(shore_depth * 1.4, shore_depth, depth)
+  shine = max(ripples(at, grain, scene.time) * 0.42, raindrop_rings(at, scene) * 0.6)
 
   // A pale tint is clearer than a strong one, so plain rain doesn't hide the street.
   strength = smoothstep(0.4, 0.2, min(color.r, min(color.g, color.b)))
-  opacity = wet * (mix(0.14, 0.42, strength) + smoothstep(3, 26, depth) * 0.33 + deep * 0.17)
-  (color * mix(1, 0.62, deep)).mix(white, shine).opaque() * opacity
+  body = mix(0.12, 0.5, strength) + smoothstep(3, 26, depth) * 0.3 + deep * 0.15
+  water = (color * mix(1, 0.6, deep) * (0.8 + grain * 0.4)).opaque() * body
+  water.mix(color.mix(white, 0.65).opaque(), max(shine, shore * mix(0.1, 0.4, strength))) * wet
+}
+
+// A net of light that sways with the current, from 0.0 to 1.0.
+fn ripples(at: Vec2, grain: F32, time: F32) -> F32 {
+  one = noise(at * 1.3 + vec2(grain * 4, time * 0.5))
+  other = noise(vec2(at.y, -at.x) * 1.6 - vec2(time * 0.4, grain * 3))
+  (1 - abs(one - other)).powi(22) * smoothstep(0.25, 0.8, one)
 }
 
 // A pattern from 0.0 to 1.0 that's carried along by the water. It would soon be stretched to
