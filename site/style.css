@@ -6,7 +6,7 @@ html, body { height: 100%; margin: 0; background: #18222d; }
 
 main {
   display: grid;
-  grid-template: "stage" minmax(0, 1fr) "toolbar" auto / minmax(0, 1fr);
+  grid-template: "stage panel" minmax(0, 1fr) "toolbar panel" auto / minmax(0, 1fr) 316px;
   gap: 10px 14px;
   box-sizing: border-box;
   height: 100dvh;
@@ -33,3 +33,43 @@ p { margin: 0; }
 .hint { flex: 1 1 120px; max-height: 56px; overflow: hidden; color: var(--muted-foreground); line-height: 1.3; }
 .fund { display: flex; align-items: center; gap: 6px; color: #f5c85b; font-weight: 600; font-variant-numeric: tabular-nums; }
 .speed { --gap: 5px; }
+
+/* The panel */
+.panel { grid-area: panel; display: flex; flex-direction: column; gap: 16px; overflow-y: auto; padding: 2px 4px; font-variant-numeric: tabular-nums; }
+.panel h1 { margin: 0; font-size: 24px; font-weight: 500; letter-spacing: 0; }
+.panel section { display: flex; flex-direction: column; gap: 3px; }
+.panel header { display: flex; align-items: baseline; justify-content: space-between; gap: 8px; margin-bottom: 3px; }
+.panel h2 { margin: 0; font: 600 14px var(--font-sans); }
+.panel h2 svg { margin-right: 6px; vertical-align: -3px; }
+.panel small { color: var(--muted-foreground); font-size: 12px; }
+.panel button.small { margin-top: 8px; }
+
+.timeline { position: relative; height: 8px; margin: 2px 0 5px; border-radius: 4px; background: linear-gradient(90deg, #f5c85b 22%, #4a7fb5 30% 48%, #a9dcec 58% 74%, #e08a66 80%, #323a73 88% 95%, #f5c85b); }
+.timeline i { position: absolute; top: -3px; width: 4px; height: 14px; margin-left: -2px; border-radius: 2px; background: white; box-shadow: 0 0 0 2px #18222d; }
+
+.line { display: grid; grid-template-columns: 10px 116px 1fr 70px; align-items: center; gap: 7px; min-height: 20px; font-size: 13px; text-align: left; white-space: nowrap; }
+.line b { font-weight: 500; text-align: right; }
+.shop { grid-template-columns: 10px 70px 1fr 70px; min-height: 24px; }
+.shop b { color: #8fdc9a; }
+.shop.flooded b { color: #ff8f80; }
+.swatch { width: 10px; height: 10px; border-radius: 50%; }
+
+.bar { position: relative; display: flex; height: 8px; border-radius: 2px; background: #2a3745; }
+.gauge i { background: #6ec6f0; }
+.gauge.over i { background: #ff6a58; }
+.gauge::after { content: ""; position: absolute; top: -3px; left: 50%; width: 2px; height: 14px; background: #e0b04a; }
+.surface { background: #6ec6f0; }
+.soil { background: #86b455; }
+.drains { background: #7a8796; }
+.key i { display: inline-block; width: 8px; height: 8px; margin: 0 4px 0 10px; border-radius: 2px; }
+
+dialog.ledger { width: min(46rem, 94vw); max-width: none; }
+.ledger h2 { font: 500 22px var(--font-heading); }
+.ledger > * + * { margin-top: 12px; }
+
+@media (max-width: 860px) and (orientation: portrait) {
+  main { grid-template: "stage" 68vw "toolbar" auto "panel" minmax(0, 1fr) / minmax(0, 1fr); padding: 8px; }
+  .tools { flex: 1 0 100%; gap: 3px; }
+  .tool { flex: 1; min-width: 0; padding-inline: 0; font-size: 10px; }
+  .hint { font-size: 12px; }
+}

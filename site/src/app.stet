@@ -4,6 +4,7 @@ import widgets/toasts
 import widgets/tooltips
 import ./page/game
 import ./page/hands
+import ./page/panel { Panel }
 import ./page/stage { Stage }
 import ./page/toolbar { Toolbar }
 import ./tools { Tool }
@@ -39,6 +40,7 @@ view Page() {
   >
     <Stage/>
     <Toolbar/>
+    if game.latest is some(latest) { <Panel latest={latest}/> }
     <toasts.ToastList/>
     <tooltips.Tooltips/>
   </main>

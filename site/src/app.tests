@@ -12,7 +12,7 @@ test "a browser with no GPU is told so" {
 fn open_world() -> BrowserTab {
   tab = open_blank_tab()
   tab.add_gpu()
-  tab.resize(900, 500)
+  tab.resize(1000, 560)
   tab.set_frame_rate(4)
   tab.set_gpu_drawing(false)
   tab.visit("/")
@@ -163,4 +163,51 @@ test "the keyboard can build too" {
   for name in ["enter", "right", "enter"] { tab.press_in(css("canvas"), name) }
   wait(500ms)
   expect tab.texts(css(".fund")) == ["124 coins"]
+}
+
+// A tab with no GPU, which is much quicker, and is enough for reading the panel.
+fn open_panel() -> BrowserTab {
+  tab = open_tab("/")
+  tab.set_frame_rate(4)
+  wait(500ms)
+  tab
+}
+
+test "the panel follows the day, and says which shops were flooded" {
+  set_time_limit(120s)
+  tab = open_panel()
+  expect tab.texts(css(".day h2")) == ["Day 1: Water festival"] and tab.is_visible("17 mm of rain")
+  expect tab.texts(css(".shop b")).all(text => text == "Dry")
+  wait(40s)
+  expect tab.texts(css(".day h2")) == ["Day 1: Cloudburst"]
+  expect tab.texts(css(".shop b")).map(text => text == "Dry")
+    == [true, false, true, false, true, false]
+
+  tab.click("Hurry")
+  wait(13s)
+  expect tab.texts(css(".day h2")) == ["Day 2: Water festival"]
+  expect tab.is_visible("3 of 6 shops stayed dry yesterday.") and tab.is_visible("150 coins")
+}
+
+test "the ledger's places add up to what each source poured" {
+  set_time_limit(120s)
+  tab = open_panel()
+  wait(50s)
+  tab.press("p")
+  tab.click("Count every drop")
+  wait(500ms)
+  cells = tab.texts(css(".ledger td"))
+  expect cells.size == 50
+  for row in cells.chunks(5) {
+    amounts = row[1..].map(
+      text => text.replace(",", "").replace(".", "").to_int() else panic("not a number")
+    )
+    expect amounts[0] + amounts[1] + amounts[2] == amounts[3]
+  }
+
+  // 17.1 mm fell on the 260 square meters of the café's roof, and none of it reached any soil.
+  expect cells[30] == "Café roof" and cells[32] == "0.000" and cells[34] == "4,446.000"
+  expect tab.texts(css(".source b"))[6] == "4,446 L"
+  wait(5s)
+  expect tab.texts(css(".ledger td")) == cells
 }

@@ -18,6 +18,7 @@ pub const day_seconds = 100
 // over, it begins again.
 const storms: [Int; _] = [30, 24, 34, 38, 27, 44, 52]
 
+const storm_fade_seconds = 7
 const festival_hose_rate = 4 * liter
 
 pub type Weather { pub readonly day: Int = 1, pub readonly steps: Size = 0 }
@@ -43,7 +44,9 @@ fn Weather.swell(self, from: Int, to: Int, fade: F32) -> F32 {
 }
 
 // How hard it's raining, from 0.0 to 1.0 of today's storm.
-pub fn Weather.downpour(self) -> F32 { @swell(Phase.cloudburst.starts, Phase.clearing.starts, 7) }
+pub fn Weather.downpour(self) -> F32 {
+  @swell(Phase.cloudburst.starts, Phase.clearing.starts, F32(storm_fade_seconds))
+}
 
 // The festival's hoses are left running well into the rain.
 pub fn Weather.festivity(self) -> F32 { @swell(0, Phase.cloudburst.starts + 14, 2) }
@@ -54,7 +57,14 @@ pub fn Weather.cloudiness(self) -> F32 {
 
 pub fn Weather.darkness(self) -> F32 { @swell(Phase.night.starts - 6, day_seconds, 8) }
 
-pub fn Weather.storm(self) -> Int { storms[(@day - 1) % storms.size] }
+fn Weather.storm(self) -> Int { storms[(@day - 1) % storms.size] }
+
+// All of today's rain, in millimeters. The storm's rise and fall each bring half of their time's
+// worth.
+pub fn Weather.forecast(self) -> Int {
+  seconds = Phase.clearing.starts - Phase.cloudburst.starts - storm_fade_seconds
+  @storm() * seconds * steps_per_second / cell.millimeter
+}
 
 // In milliliters on each cell in this step.
 pub fn Weather.rain(self) -> Size {

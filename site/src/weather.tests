@@ -15,3 +15,9 @@ test "each day has its own storm, and the week repeats" {
   expect at_second(99).day == 1 and at_second(100).day == 2
   expect at_second(140).rain() == 24 and at_second(640).rain() == 52 and at_second(740).rain() == 30
 }
+
+test "the forecast is the rain that falls" {
+  var weather = Weather(), fallen = 0
+  while not weather.step() { fallen += weather.rain() }
+  expect Weather().forecast() == 17 and fallen / cell.millimeter == 17
+}

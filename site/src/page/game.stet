@@ -5,18 +5,20 @@ import graphics
 import widgets/toasts
 import ../block
 import ../draw/picture
+import ../report { Report }
 import ../works { Refusal }
 import ../world { World }
 import ./hands { Order }
 
 // A hidden tab gets no frames, so the time that one frame can stand for is limited.
 const longest_frame_seconds = 0.25
+const report_milliseconds = 150.0
 const hurry = 4.0
 
 pub var has_gpu: Bool? = none
 pub var is_paused = false
 pub var is_hurried = false
-pub var coins = 0
+pub var latest: Report? = none
 
 var screen: HTMLCanvasElement? = none
 
@@ -43,19 +45,25 @@ task play {
   run while @screen is some(canvas)
 
   var world = World()
-  var last_frame = await Window.next_frame()
+  @latest = Report.of(world)
+  var last_frame = await Window.next_frame(), last_report = last_frame
   loop {
     now = await Window.next_frame()
     seconds = min((now - last_frame) / 1000.0, longest_frame_seconds)
     last_frame = now
 
-    for order in hands.take_orders() { obey(edit world, order) }
+    orders = hands.take_orders()
+    for order in orders { obey(edit world, order) }
     world.hose = if hands.spraying_at() is some(point) { block.under(point) } else { none }
     if not @is_paused {
       world.advance(if @is_hurried { seconds * hurry } else { seconds })
     }
 
-    @coins = world.works.coins
+    // Figures that changed on every frame would be hard to read.
+    if not orders.is_empty() or now - last_report >= report_milliseconds {
+      (@latest, last_report) = (Report.of(world), now)
+    }
+
     show(world, canvas)
   }
 }

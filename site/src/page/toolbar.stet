@@ -22,7 +22,8 @@ pub view Toolbar() {
     </div>
     <p class="hint">{hands.tool.hint}</p>
     <p class="fund">
-      <Icon name={icons.coins}/><span>{game.coins.with_noun("coin", "coins")}</span>
+      <Icon name={icons.coins}/>
+      <span>{(game.latest?.coins else 0).with_noun("coin", "coins")}</span>
     </p>
     <div class="row speed">
       <button

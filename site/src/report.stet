@@ -1,0 +1,75 @@
+// The figures that the page shows, taken from the world at one moment. Amounts are in milliliters.
+import ./block { Shop }
+import ./water/cell { liter }
+import ./water/sources { Source }
+import ./water/street { Tally }
+import ./weather { Weather }
+import ./world { World }
+
+// A barrier isn't blamed for less than a bucketful.
+const least_blame = 10 * liter
+
+// How much more water has come into a shop today because of another shop's barrier.
+pub data Blame { key barrier: Shop, amount: Int }
+
+// `kept_out` is what the shop's own barrier has spared it, and `blames` has the worst first.
+pub data ShopReport {
+  key shop: Shop,
+  outside: Int,
+  taken_in: Int,
+  kept_out: Int,
+  blames: List<Blame>,
+}
+
+pub data SourceReport { key source: Source, poured: Int, tally: Tally }
+
+pub data Report {
+  weather: Weather,
+  coins: Int,
+  dry_days: List<Int>,
+  shops: List<ShopReport>,
+  sources: List<SourceReport>,
+}
+
+pub fn Report.of(world: World) -> Report {
+  street = world.town.street
+  Report {
+    weather: world.weather,
+    coins: world.works.coins,
+    dry_days: world.dry_days,
+    shops: Shop.all.map(shop => ShopReport.of(world, shop)),
+    sources: Source.all.map(source => SourceReport {
+      source,
+      poured: street.poured.part(source),
+      tally: street.tally(source),
+    }),
+  }
+}
+
+pub fn ShopReport.of(world: World, shop: Shop) -> ShopReport {
+  effects = Shop.all.map(barrier => Blame {
+    barrier,
+    amount: world.what_if.effect(world.town, barrier, shop),
+  })
+
+  ShopReport {
+    shop,
+    outside: world.town.street.depth_outside(shop),
+    taken_in: world.town.street.floor(shop).taken_in.total,
+    kept_out: max(-effects[Int(shop)].amount, 0),
+    blames: effects
+      .filter(each => each.barrier != shop and each.amount >= least_blame)
+      .sorted_by(each => -each.amount),
+  }
+}
+
+pub fn ShopReport.is_flooded(self) -> Bool { @taken_in > 0 }
+
+// This rounds up, so that a little water never reads as none.
+pub fn liters(amount: Int) -> Text { "{amount.ceil_div(liter).with_commas()} L" }
+
+pub fn exact_liters(amount: Int) -> Text {
+  "{(amount / liter).with_commas()}.{(amount % liter).zero_pad(3)}"
+}
+
+pub fn percent(part: Int, whole: Int) -> F64 { F64(part) * 100.0 / F64(max(whole, 1)) }
