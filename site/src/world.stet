@@ -14,7 +14,7 @@ const step_seconds = 1.0 / F64(weather.steps_per_second)
 // The page opens on a festival that's already under way.
 const opening_seconds = 10.0
 
-// `hose` is where the player is spraying, and `dry_days` has how many shops stayed dry on each day.
+// `hose` is where the player is spraying, and `hosed` is where they have today. `dry_days` has how many shops stayed dry on each day.
 pub type World {
   pub readonly town: Town,
   pub readonly works: Works = Works(),
@@ -23,6 +23,7 @@ pub type World {
   pub readonly patches: List<Patch> = List.filled(block.cell_count, Patch {}),
   pub readonly dry_days: List<Int> = [],
   pub hose: Place? = none,
+  pub readonly hosed: List<Place> = [],
   seconds: F64 = 0.0,
   unspent: F64 = step_seconds / 4.0,
 }
@@ -74,6 +75,7 @@ pub fn World.advance(edit self, seconds: F64) {
 
 fn World.step(edit self) {
   if @weather.step() { @start_day() }
+  if @hose is some(at) and not @hosed.has(at) { @hosed.push(at) }
   @town.step(@weather, @hose)
   @what_if.step(@weather, @hose)
   for at, here in @town.street.cells { @patches[at].step(at, here) }
@@ -83,6 +85,7 @@ fn World.start_day(edit self) {
   dry = Shop.all.count(shop => @town.street.floor(shop).taken_in.total == 0)
   @dry_days.push(dry)
   @works.raise(dry * works.thanks)
+  @hosed.clear()
   @town.start_day()
   @what_if = WhatIf(@town, @works)
 }

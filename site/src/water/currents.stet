@@ -20,7 +20,7 @@ const friction = 0.045
 const film_depth = 4000.0
 
 // The border between a cell and its neighbor to the east or the south. `speed` and `flow` are
-// positive in that direction, and `carried` is the net amount that has crossed today.
+// positive in that direction, and `carried` is the net amount that has crossed lately.
 pub type Border {
   pub readonly from: Place,
   pub readonly to: Place,
@@ -82,6 +82,7 @@ pub fn Currents.velocities(self) -> List<Vec2> {
   velocities
 }
 
+// A little is remembered, so that yesterday's puddles can still be traced.
 pub fn Currents.start_day(edit self) {
-  for edit border in @borders { border.carried = 0 }
+  for edit border in @borders { border.carried /= 8 }
 }

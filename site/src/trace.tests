@@ -1,0 +1,53 @@
+import shading { vec2 }
+
+test "a touch on a shop or its porch asks about the doorway" {
+  expect Target.under(vec2(20, 3)) == Target.doorway(:bookshop)
+  expect Target.under(vec2(25.5, 10.5)) == Target.doorway(:bookshop)
+  expect Target.under(vec2(25.5, 11.5)) == Target.puddle(block.place(25, 11))
+  expect Target.under(vec2(-1, 3)) is none
+}
+
+test "the flooded bookshop is traced to what's uphill of it, even after the street has dried" {
+  var world = World()
+  world.advance(80.0)
+  trace = Trace.of(world, :doorway(:bookshop))
+  expect trace.total == world.town.street.floor(:bookshop).taken_in.total
+  expect trace.feeders[0].source == :bookshop_roof and trace.blamed() == [:bakery]
+  expect trace.feeders.map(feeder => feeder.source).sorted_by(source => Int(source))
+    == [:rain, :laundry_roof, :bookshop_roof, :hydrant]
+
+  laundry =
+    trace.feeders.first_where(feeder => feeder.source == :laundry_roof) else panic("it's listed")
+  expect laundry.route.first() == Shop.laundry.outlet()
+    and laundry.route.last() == Shop.bookshop.doorstep()
+}
+
+test "a route goes around a barrier, a cell at a time" {
+  var world = World()
+  world.advance(5.0)
+  [hydrant] = Trace.of(world, :puddle(block.place(35, 10))).feeders else {
+    panic("there's one source")
+  }
+
+  expect hydrant.source == :hydrant and hydrant.share == 1
+  expect hydrant.route.all(at => world.town.street.cells[at].cover == :paving)
+  for k in 1..hydrant.route.size {
+    expect (block.center(hydrant.route[k]) - block.center(hydrant.route[k - 1])).length() == 1
+  }
+}
+
+test "the hose's water is traced to the spraying that's uphill" {
+  var world = World()
+  for at in [block.place(50, 18), block.place(3, 14), block.place(3, 28)] {
+    world.hose = at
+    world.advance(2.0)
+  }
+
+  feeders = Trace.of(world, :puddle(block.place(8, 14))).feeders
+  expect feeders.map(feeder => (feeder.source, feeder.route[0])) == [(:hose, block.place(3, 14))]
+}
+
+test "dry ground has no sources" {
+  trace = Trace.of(World(), :puddle(block.place(2, 18)))
+  expect trace.total == 0 and trace.feeders.is_empty()
+}
