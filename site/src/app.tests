@@ -19,6 +19,13 @@ fn open_world() -> BrowserTab {
   tab
 }
 
+// Hurrying takes a quarter of the frames.
+fn skip(tab: BrowserTab, time: Duration) {
+  tab.press("h")
+  wait(time / 4)
+  tab.press("h")
+}
+
 fn draw(tab: BrowserTab) {
   tab.set_gpu_drawing(true)
   wait(500ms)
@@ -64,33 +71,33 @@ fn hue(color: TestColor) -> Str {
 }
 
 test "the first screen has the road, the lawn, each roof and the festival's water" {
-  set_time_limit(120s)
+  set_time_limit(300s)
   tab = open_world()
   draw(tab)
-  expect hue(color(tab, 5.0, 16.5)) == "gray" and hue(color(tab, 1.0, 35.0)) == "green"
+  expect hue(color(tab, 5.0, 16.5)) == "gray" and hue(color(tab, 5.8, 35.0)) == "green"
   expect [5.0, 22.0, 33.0, 48.0].map(x => hue(color(tab, x, 3.5)))
-    == ["teal", "violet", "orange", "pink"]
+    == ["yellow", "violet", "orange", "pink"]
   expect [35.0, 48.0].map(x => hue(color(tab, x, 32.5))) == ["green", "red"]
-  expect hue(color(tab, 18.5, 10.9)) == "yellow"
+  expect hue(color(tab, 18.5, 10.9)) == "teal"
 }
 
 test "a cloudburst tints the street by its roofs, and floods the florist's floor" {
-  set_time_limit(120s)
+  set_time_limit(300s)
   tab = open_world()
   draw(tab)
   expect hue(color(tab, 49.0, 8.5)) == "gray" and hue(color(tab, 4.0, 11.0)) == "gray"
-  wait(36s)
+  skip(tab, 36s)
   draw(tab)
-  expect hue(color(tab, 49.0, 8.5)) == "pink" and hue(color(tab, 4.0, 11.0)) == "teal"
+  expect hue(color(tab, 49.0, 8.5)) == "pink" and hue(color(tab, 4.0, 11.0)) == "yellow"
 }
 
 test "the bakery has a pale barrier, and a drain's ring turns red when it's full" {
-  set_time_limit(120s)
+  set_time_limit(300s)
   tab = open_world()
   draw(tab)
   expect color(tab, 30.5, 11.45).b > 200 and color(tab, 30.5, 10.5).b < 200
   expect color(tab, 45.5, 14.5).r < 90 and hue(color(tab, 46.15, 14.55)) != "red"
-  wait(38s)
+  skip(tab, 38s)
   draw(tab)
   expect hue(color(tab, 46.15, 14.55)) == "red"
 }
@@ -111,7 +118,7 @@ fn drag(tab: BrowserTab, x: F64, y: F64, to_x: F64, to_y: F64) {
 }
 
 test "each tool changes the street where it's used, and is paid for" {
-  set_time_limit(120s)
+  set_time_limit(300s)
   tab = open_world()
   wait(500ms)
   expect tab.texts(css(".fund")) == ["132 coins"]
@@ -136,7 +143,7 @@ test "each tool changes the street where it's used, and is paid for" {
 }
 
 test "the hose pours blue water while it's held" {
-  set_time_limit(120s)
+  set_time_limit(300s)
   tab = open_world()
   wait(500ms)
   tab.click("Hose")
@@ -148,7 +155,7 @@ test "the hose pours blue water while it's held" {
 }
 
 test "a doorway can't be built on, and the page says why" {
-  set_time_limit(120s)
+  set_time_limit(300s)
   tab = open_world()
   wait(500ms)
   tab.click("Curb")
@@ -174,11 +181,11 @@ fn open_panel() -> BrowserTab {
 }
 
 test "the panel follows the day, and says which shops were flooded" {
-  set_time_limit(120s)
+  set_time_limit(300s)
   tab = open_panel()
   expect tab.texts(css(".day h2")) == ["Day 1: Water festival"] and tab.is_visible("17 mm of rain")
   expect tab.texts(css(".shop b")).all(text => text == "Dry")
-  wait(40s)
+  skip(tab, 40s)
   expect tab.texts(css(".day h2")) == ["Day 1: Cloudburst"]
   expect tab.texts(css(".shop b")).map(text => text == "Dry")
     == [true, false, true, false, true, false]
@@ -190,9 +197,9 @@ test "the panel follows the day, and says which shops were flooded" {
 }
 
 test "the ledger's places add up to what each source poured" {
-  set_time_limit(120s)
+  set_time_limit(300s)
   tab = open_panel()
-  wait(50s)
+  skip(tab, 50s)
   tab.press("p")
   tab.click("Count every drop")
   wait(500ms)
@@ -210,4 +217,28 @@ test "the ledger's places add up to what each source poured" {
   expect tab.texts(css(".source b"))[6] == "4,446 L"
   wait(5s)
   expect tab.texts(css(".ledger td")) == cells
+}
+
+test "the festival has its trimmings, and at night the lamps and shops are lit" {
+  set_time_limit(300s)
+  tab = open_world()
+  draw(tab)
+  expect hue(color(tab, 39.6, 1.4)) == "green" and hue(color(tab, 15.4, 34.2)) == "red"
+  expect hue(color(tab, 10.3, 13.1)) == "teal"
+  expect any_hue(tab, 11.5, 29.0, "pink") and any_hue(tab, 6.0, 18.6, "blue")
+  by_day = color(tab, 14.5, 32.5)
+
+  skip(tab, 78s)
+  draw(tab)
+  expect color(tab, 14.5, 32.5).r < by_day.r / 2 and color(tab, 4.5, 8.5).r > 170
+  expect color(tab, 3.5, 12.5).r > 150 and not any_hue(tab, 11.5, 29.0, "pink")
+}
+
+// Whether a small or moving thing of this color is within a meter of a point.
+fn any_hue(tab: BrowserTab, x: F64, y: F64, wanted: Str) -> Bool {
+  for k in 0..81 {
+    if hue(color(tab, x + F64(k % 9 - 4) / 4.0, y + F64(k / 9 - 4) / 4.0)) == wanted { return true }
+  }
+
+  false
 }

@@ -12,7 +12,11 @@ data Inflow { from: Place, cost: Int }
 // This is Dijkstra's search, run backward from the goal.
 pub fn Routes.new(town: Town, goal: Place) -> Routes {
   inflows = inflows_of(town)
-  var routes = Routes { next: List.filled(block.cell_count, none), cost: List.filled(block.cell_count, Int.max_value()) }
+  var routes = Routes {
+    next: List.filled(block.cell_count, none),
+    cost: List.filled(block.cell_count, Int.max_value()),
+  }
+
   var frontier = Heap<(Int, Place)>()
   routes.cost[goal] = 0
   frontier.push((0, goal), is_cheaper)
@@ -34,8 +38,15 @@ fn is_cheaper(a: (Int, Place), b: (Int, Place)) -> Bool { a.0 < b.0 }
 fn inflows_of(town: Town) -> List<List<Inflow>> {
   var inflows = List.filled(block.cell_count, List<Inflow>())
   for border in town.currents.borders {
-    inflows[border.to].push(Inflow { from: border.from, cost: crossing_cost(town, border.to, border.carried) })
-    inflows[border.from].push(Inflow { from: border.to, cost: crossing_cost(town, border.from, -border.carried) })
+    inflows[border.to].push(Inflow {
+      from: border.from,
+      cost: crossing_cost(town, border.to, border.carried),
+    })
+
+    inflows[border.from].push(Inflow {
+      from: border.to,
+      cost: crossing_cost(town, border.from, -border.carried),
+    })
   }
 
   inflows
@@ -43,7 +54,10 @@ fn inflows_of(town: Town) -> List<List<Inflow>> {
 
 // A busy border is cheap. Going against the flow is dear, but it happens as a pond is stirred.
 fn crossing_cost(town: Town, into: Place, carried: Int) -> Int {
-  if carried > 0 { return 1 + (3000.0 / (1.0 + F64(carried) / F64(liter)).sqrt()).to_int_clamped(0, 3000) }
+  if carried > 0 {
+    return 1 + (3000.0 / (1.0 + F64(carried) / F64(liter)).sqrt()).to_int_clamped(0, 3000)
+  }
+
   if town.street.cells[into].cover == :curb { 100_000 } else { 3000 }
 }
 

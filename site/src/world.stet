@@ -14,7 +14,8 @@ const step_seconds = 1.0 / F64(weather.steps_per_second)
 // The page opens on a festival that's already under way.
 const opening_seconds = 10.0
 
-// `hose` is where the player is spraying, and `hosed` is where they have today. `dry_days` has how many shops stayed dry on each day.
+// `hose` is where the player is spraying, and `hosed` is where they have today. `dry_days` has how
+// many shops stayed dry on each day.
 pub type World {
   pub readonly town: Town,
   pub readonly works: Works = Works(),

@@ -11,10 +11,13 @@ import ./buildings { Building }
 import ./curbs
 import ./drains
 import ./ground
+import ./jets
 import ./maps { Maps }
 import ./paint { Scene, box }
 import ./plants
 import ./puddles
+import ./scenery
+import ./sky
 
 const backdrop = srgb(0x18222d)
 
@@ -43,6 +46,10 @@ pub fn draw(world: World, canvas: HTMLCanvasElement, camera: Camera2d, tool: Too
     draw_works(edit pass, world, cells, scene)
     draw_buildings(edit pass, world, scene)
 
+    jets.draw(edit pass, world, scene)
+    scenery.draw(edit pass, scene)
+    sky.draw_light(edit pass, world.weather, cells, scene)
+    sky.draw_rain(edit pass, scene)
     if aim is some(point) { brush.draw(edit pass, tool, point, scene) }
 
     // The block is cut out like a model, with whatever overhangs its edge.
