@@ -22,6 +22,14 @@ p { margin: 0; }
 .tool-trace canvas { cursor: pointer; }
 .no-gpu { position: absolute; top: 45%; left: 50%; translate: -50%; }
 
+.zoom { position: absolute; bottom: 0; left: 0; width: 126px; }
+.pin { position: absolute; translate: -50% -50%; white-space: nowrap; pointer-events: none; }
+.sign { padding: 1px 0.7em; border-radius: 4px; background: #fbf4e4; box-shadow: 1px 2px 3px #0006; color: #33291f; font: 600 clamp(9px, 1.15vw, 16px) / 1.4 var(--font-heading); pointer-events: auto; }
+.share { display: flex; align-items: center; gap: 5px; padding: 1px 8px; border-radius: 1em; background: #101820; box-shadow: 0 0 0 1px #fff8; color: white; font-size: clamp(9px, 1.1vw, 14px); font-weight: 600; }
+
+.share.beside { translate: 0 -2em; }
+.share.culprit { background: #c22416; }
+
 /* The toolbar */
 .toolbar { grid-area: toolbar; display: flex; flex-wrap: wrap; align-items: center; gap: 8px 16px; }
 .tools { display: flex; gap: 5px; }
@@ -62,6 +70,13 @@ p { margin: 0; }
 .soil { background: #86b455; }
 .drains { background: #7a8796; }
 .key i { display: inline-block; width: 8px; height: 8px; margin: 0 4px 0 10px; border-radius: 2px; }
+
+.findings { padding: 6px 10px 10px; border-radius: var(--radius); background: #243241; }
+.findings header { align-items: center; margin: 0; }
+.findings p { margin-bottom: 3px; font-size: 13px; line-height: 1.35; }
+.blame, .praise { padding-left: 8px; border-left: 3px solid; color: #ff9a8c; }
+.praise { color: #8fdc9a; }
+.feeder .muted { text-align: right; }
 
 dialog.ledger { width: min(46rem, 94vw); max-width: none; }
 .ledger h2 { font: 500 22px var(--font-heading); }

@@ -9,7 +9,7 @@ import ./page/stage { Stage }
 import ./page/toolbar { Toolbar }
 import ./tools { Tool }
 
-type Shortcut = choose(Tool) | pause | hurry
+type Shortcut = choose(Tool) | pause | hurry | stop_tracing
 
 fn commands() -> List<Command<Shortcut>> {
   Tool.all.map(tool => Command {
@@ -20,6 +20,7 @@ fn commands() -> List<Command<Shortcut>> {
     + [
       Command { id: Shortcut.pause, label: "Pause", keys: "p" },
       Command { id: Shortcut.hurry, label: "Hurry", keys: "h" },
+      Command { id: Shortcut.stop_tracing, label: "Stop tracing", keys: "escape" },
     ]
 }
 
@@ -28,6 +29,7 @@ fn run(shortcut: Shortcut) {
     :choose(tool) => hands.choose(tool)
     :pause => game.toggle_pause()
     :hurry => game.toggle_hurry()
+    :stop_tracing => hands.stop_tracing()
   }
 }
 
@@ -40,7 +42,7 @@ view Page() {
   >
     <Stage/>
     <Toolbar/>
-    if game.latest is some(latest) { <Panel latest={latest}/> }
+    if game.latest is some(latest) { <Panel latest={latest} found={game.found}/> }
     <toasts.ToastList/>
     <tooltips.Tooltips/>
   </main>

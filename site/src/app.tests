@@ -76,7 +76,7 @@ test "the first screen has the road, the lawn, each roof and the festival's wate
   draw(tab)
   expect hue(color(tab, 5.0, 16.5)) == "gray" and hue(color(tab, 5.8, 35.0)) == "green"
   expect [5.0, 22.0, 33.0, 48.0].map(x => hue(color(tab, x, 3.5)))
-    == ["yellow", "violet", "orange", "pink"]
+    == ["orange", "violet", "yellow", "pink"]
   expect [35.0, 48.0].map(x => hue(color(tab, x, 32.5))) == ["green", "red"]
   expect hue(color(tab, 18.5, 10.9)) == "teal"
 }
@@ -88,7 +88,7 @@ test "a cloudburst tints the street by its roofs, and floods the florist's floor
   expect hue(color(tab, 49.0, 8.5)) == "gray" and hue(color(tab, 4.0, 11.0)) == "gray"
   skip(tab, 36s)
   draw(tab)
-  expect hue(color(tab, 49.0, 8.5)) == "pink" and hue(color(tab, 4.0, 11.0)) == "yellow"
+  expect hue(color(tab, 49.0, 8.5)) == "pink" and hue(color(tab, 4.0, 11.0)) == "orange"
 }
 
 test "the bakery has a pale barrier, and a drain's ring turns red when it's full" {
@@ -241,4 +241,50 @@ fn any_hue(tab: BrowserTab, x: F64, y: F64, wanted: Str) -> Bool {
   }
 
   false
+}
+
+fn brightness(tab: BrowserTab, x: F64, y: F64) -> Int {
+  found = color(tab, x, y)
+  Int(found.r) + found.g + found.b
+}
+
+test "touching a flooded doorway lights its sources, and the barrier next door" {
+  set_time_limit(300s)
+  tab = open_world()
+  skip(tab, 56s)
+  tab.press("p")
+  draw(tab)
+  expect hue(color(tab, 25.05, 10.0)) == "red" and hue(color(tab, 30.5, 11.5)) == "gray"
+  (laundry, florist) = (brightness(tab, 8.0, 4.0), brightness(tab, 50.0, 4.0))
+
+  touch(tab, 24.5, 10.4)
+  wait(2s)
+  draw(tab)
+  expect brightness(tab, 8.0, 4.0) > laundry and brightness(tab, 50.0, 4.0) < florist * 2 / 3
+  expect hue(color(tab, 30.5, 11.5)) == "red"
+  expect any_hue(tab, 3.0, 10.5, "orange") and any_hue(tab, 13.0, 12.3, "teal")
+  expect tab.texts(css(".findings h2")) == ["1,034 L got into the bookshop"]
+  expect tab.texts(css(".blame")) == ["The bakery's barrier has sent 1,034 L more in here today."]
+  expect tab.texts(css(".feeder span:nth-child(2)"))[..2] == ["Bookshop roof", "Laundry roof"]
+  expect tab.count(css(".share")) == 4 and tab.is_visible("Sent 1,034 L more")
+
+  tab.press("escape")
+  draw(tab)
+  expect brightness(tab, 50.0, 4.0) == florist and tab.count(css(".share")) == 0
+}
+
+test "a puddle, dry ground and a dry shop can each be asked about" {
+  set_time_limit(300s)
+  tab = open_panel()
+  touch(tab, 16.5, 26.5)
+  expect tab.texts(css(".feeder span")) == ["", "Festival sprinkler", "100%"]
+  touch(tab, 30.5, 18.5)
+  expect tab.texts(css(".findings h2")) == ["This spot is dry"]
+
+  tab.click(css(".sign", text: "Bakery"))
+  skip(tab, 56s)
+  expect tab.texts(css(".findings h2")) == ["The bakery is dry"]
+
+  // This is what the bakery takes in on a first day that has no barriers.
+  expect tab.texts(css(".praise")) == ["Its own barrier has kept out 2,165 L today."]
 }

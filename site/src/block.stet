@@ -64,6 +64,14 @@ pub fn Shop.doorstep(self) -> Place { place(@door, @front_row()) }
 // The middle of the threshold.
 pub fn Shop.doorway(self) -> Vec2 { center(@doorstep()) - vec2(0, F32(@facing()) / 2) }
 
+// The roof covers the back of the shop, and is drawn as beginning this many meters from the front.
+pub const room_depth: F32 = 4.4
+
+pub fn Shop.roof_center(self) -> Vec2 {
+  back = (room_depth + F32(north_fronts)) / 2
+  vec2(F32(@left + @right) / 2, @doorway().y - back * F32(@facing()))
+}
+
 // The cell that the roof's downspout empties on.
 pub fn Shop.outlet(self) -> Place { place(@spout, @front_row()) }
 

@@ -1,7 +1,7 @@
 // Follows the water in one place back to the roofs and hoses that fed it.
 import shading { Vec2 }
 import ./block { Place, Shop }
-import ./report { ShopReport }
+import ./report { Blame, ShopReport }
 import ./routes { Routes }
 import ./town
 import ./water/mix { Mix }
@@ -70,8 +70,8 @@ fn outlets(world: World, source: Source) -> List<Place> {
   }
 }
 
-// The shops whose barriers have made this flood worse.
-pub fn Trace.blamed(self) -> List<Shop> {
+// The barriers that have made this flood worse.
+pub fn Trace.blames(self) -> List<Blame> {
   state = @shop else return []
-  state.blames.map(blame => blame.barrier)
+  state.blames
 }

@@ -1,5 +1,7 @@
 // The shops: a front room with whatever water has got in, and behind it a roof in its source's
 // tint.
+import gpu
+import graphics { RenderPass }
 import shading {
   Quad, Rgb, Rgba, Vec2, abs, black, floor, fract, mix, noise, smoothstep, sqrt, srgb, vec2, white,
 }
@@ -20,7 +22,7 @@ const brass = srgb(0xd8a53c)
 const length = F32(block.north_fronts)
 
 // `corner` is the west end of the front wall. `door` and `spout` are measured from there.
-pub data Building {
+data Building {
   shop: Shop,
   corner: Vec2,
   width: F32,
@@ -32,7 +34,23 @@ pub data Building {
   dyes: Dyes,
 }
 
-pub fn Building.of(shop: Shop, street: Street) -> Building {
+pub fn draw(edit pass: RenderPass, street: Street, scene: Scene) {
+  shops = gpu.Buffer.of(Shop.all.map(shop => Building.of(shop, street)))
+  pass.draw_quads(
+    shops,
+    :alpha,
+    shop => shop.quad(),
+    (pixel, shop) => shop.shadow_at(pixel.position_2d()),
+  )
+  pass.draw_quads(
+    shops,
+    :premultiplied,
+    shop => shop.quad(),
+    (pixel, shop) => shop.color_at(pixel.position_2d(), scene),
+  )
+}
+
+fn Building.of(shop: Shop, street: Street) -> Building {
   flood = street.floor(shop).water
   Building {
     shop,
@@ -48,7 +66,7 @@ pub fn Building.of(shop: Shop, street: Street) -> Building {
 }
 
 // This has room for the shadow.
-pub fn Building.quad(self) -> Quad {
+fn Building.quad(self) -> Quad {
   Quad.rectangle(@corner + vec2(@width, -length * @facing) / 2, vec2(@width + 5, length + 5), 0)
 }
 
@@ -59,13 +77,13 @@ fn Building.footprint(self, at: Vec2) -> F32 {
   box(at - vec2(@width / 2, length), vec2(@width / 2, length))
 }
 
-pub fn Building.shadow_at(self, at: Vec2) -> Rgba {
+fn Building.shadow_at(self, at: Vec2) -> Rgba {
   near = @footprint(@local(at - shadow_fall * 0.8))
   far = @footprint(@local(at - shadow_fall * 2.2))
   black.with_alpha(smoothstep(0.35, -0.3, min(near, far)) * 0.3)
 }
 
-pub fn Building.color_at(self, point: Vec2, scene: Scene) -> Rgba {
+fn Building.color_at(self, point: Vec2, scene: Scene) -> Rgba {
   var paint = Paint(scene)
   at = @local(point)
   if @footprint(at) < 0.1 and at.y < rooms.depth { @paint_room(edit paint, at, scene) }
@@ -117,12 +135,12 @@ fn Building.paint_roof(self, edit paint: Paint, at: Vec2) {
   tile = vec2(at.x / 0.55 + floor(course) / 2, course)
   lap = fract(course) + (fract(tile.x) - 0.5).powi(2) * 1.1
   sunward: F32 = if (at.y - ridge) * @facing > 0 { 1.0 } else { 0.74 }
-  color = @tint.mix(slate, 0.42) * sunward
+  color = @tint.mix(slate, 0.3) * sunward
   paint.fill(roof, color * (0.86 + lot(tile) * 0.16) * mix(0.72, 1.05, fract(lap)))
   paint.fill(max(roof, abs(at.y - ridge) - 0.13), color * 0.6)
   paint.fill(outline(roof + 0.08, 0.2), masonry)
 
-  chimney = at - vec2(@width - @spout * 0.6 - 2, 8.9)
+  chimney = at - vec2(mix(@width - 1.4, 1.4, @spout / @width), 8.9)
   paint.shadow(box(chimney - shadow_fall * vec2(1, -@facing), vec2(0.65, 0.45)), 0.12)
   paint.fill(box(chimney, vec2(0.6, 0.38), 0.05), plaster * 0.7)
   paint.fill(circle(vec2(abs(chimney.x) - 0.27, chimney.y), 0.17), masonry * 0.4)

@@ -7,7 +7,7 @@ import ../water/cell { millimeter }
 import ../water/street { Street }
 import ./paint { Paint, Scene, shadow_fall, stroke }
 
-const stone = srgb(0xfbf6ea)
+pub const stone = srgb(0xfbf6ea)
 const stone_side = srgb(0x6e655c)
 const radius: F32 = 0.42
 
@@ -45,8 +45,8 @@ fn is_wall(street: Street, at: Place, dx: Int, dy: Int) -> Bool {
 pub fn Length.quad(self) -> Quad { Quad.square(@from, 1.6) }
 
 // All of the sides are drawn before any of the tops, so that the lengths run together.
-pub fn draw(edit pass: RenderPass, street: Street, scene: Scene) {
-  all = gpu.Buffer.of(lengths(street, street.covered_by(:curb)))
+pub fn draw(edit pass: RenderPass, street: Street, curbs: [Place], color: Rgb, scene: Scene) {
+  all = gpu.Buffer.of(lengths(street, curbs))
   pass.draw_quads(
     all,
     :premultiplied,
@@ -57,7 +57,7 @@ pub fn draw(edit pass: RenderPass, street: Street, scene: Scene) {
     all,
     :premultiplied,
     each => each.quad(),
-    (pixel, each) => each.top_at(pixel.position_2d(), scene),
+    (pixel, each) => each.top_at(pixel.position_2d(), color, scene),
   )
 }
 
@@ -67,11 +67,11 @@ fn Length.side_at(self, at: Vec2, scene: Scene) -> Rgba {
   paint.color * (1 - @drowned * 0.85)
 }
 
-fn Length.top_at(self, at: Vec2, scene: Scene) -> Rgba {
+fn Length.top_at(self, at: Vec2, color: Rgb, scene: Scene) -> Rgba {
   var paint = Paint(scene)
   paint.fill(
     stroke(at + shadow_fall * 0.1, @from, @to, radius - 0.07),
-    stone * (0.86 + noise(at * 6) * 0.14),
+    color * (0.86 + noise(at * 6) * 0.14),
   )
   paint.color * (1 - @drowned * 0.85)
 }

@@ -4,9 +4,9 @@ import shading {
   Rgb, Rgba, Vec2, abs, black, floor, random, saturate, smoothstep, transparent, vec2,
 }
 
-// What every shader may need to know. `pixel` is the width of one in meters, and `rain` runs from
-// 0.0 to 1.0.
-pub data Scene { time: F32, pixel: F32, rain: F32 }
+// What every shader may need to know. `time` is the world's seconds, and `clock` runs on during a
+// pause. `pixel` is the width of one in meters, and `rain` runs from 0.0 to 1.0.
+pub data Scene { time: F32, clock: F32, pixel: F32, rain: F32 }
 
 // The sun is in the northwest, so a thing that's one meter high casts its shadow this far.
 pub const shadow_fall: Vec2 = vec2(0.32, 0.4)

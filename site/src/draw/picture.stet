@@ -1,13 +1,13 @@
 // One frame of the world, from the ground up.
 import browser
-import gpu
 import graphics { Frame, RenderPass }
 import shading { Camera2d, Vec2, srgb }
 import ../tools { Tool }
+import ../trace { Trace }
 import ../world { World }
-import ../block { Shop }
+import ../block
 import ./brush
-import ./buildings { Building }
+import ./buildings
 import ./curbs
 import ./drains
 import ./ground
@@ -18,68 +18,72 @@ import ./plants
 import ./puddles
 import ./scenery
 import ./sky
+import ./spotlight
 
 const backdrop = srgb(0x18222d)
 
-pub fn draw(world: World, canvas: HTMLCanvasElement, camera: Camera2d, tool: Tool, aim: Vec2?) {
+// How the player is looking at the world. `trace_age` is the seconds since they asked for the
+// trace.
+pub data Viewer {
+  camera: Camera2d,
+  clock: F32,
+  tool: Tool,
+  aim: Vec2?,
+  trace: Trace?,
+  trace_age: F32,
+}
+
+pub fn draw(world: World, canvas: HTMLCanvasElement, viewer: Viewer) {
   var frame = Frame.new(canvas)
+  cells = Maps.new(edit frame, world.town, world.patches)
   scene = Scene {
     time: world.time(),
-    pixel: camera.size.y / F32(frame.height),
+    clock: viewer.clock,
+    pixel: viewer.camera.size.y / F32(frame.height),
     rain: world.weather.downpour(),
   }
 
-  cells = Maps.new(edit frame, world.town, world.patches)
-
   frame.render_to_screen(backdrop, (edit pass) => {
-    pass.camera = camera
-    pass.fill(pixel => {
-      at = pixel.position_2d()
-      ground.color_at(at, cells.land_at(at), scene)
-    })
-
-    pass.fill_with_alpha(
-      :premultiplied,
-      pixel => puddles.color_at(pixel.position_2d(), cells, scene),
-    )
-
-    draw_works(edit pass, world, cells, scene)
-    draw_buildings(edit pass, world, scene)
-
+    pass.camera = viewer.camera
+    draw_street(edit pass, world, cells, scene)
+    buildings.draw(edit pass, world.town.street, scene)
     jets.draw(edit pass, world, scene)
     scenery.draw(edit pass, scene)
     sky.draw_light(edit pass, world.weather, cells, scene)
     sky.draw_rain(edit pass, scene)
-    if aim is some(point) { brush.draw(edit pass, tool, point, scene) }
-
-    // The block is cut out like a model, with whatever overhangs its edge.
-    pass.fill_with_alpha(:alpha, pixel => {
-      backdrop.with_alpha(
-        1 - scene.inside(box(pixel.position_2d() - block.size / 2, block.size / 2, 0.7))
-      )
-    })
+    draw_marks(edit pass, world, viewer, scene)
+    cut_out_block(edit pass, scene)
   })
 }
 
-fn draw_works(edit pass: RenderPass, world: World, cells: Maps, scene: Scene) {
+fn draw_street(edit pass: RenderPass, world: World, cells: Maps, scene: Scene) {
   street = world.town.street
+  pass.fill(
+    pixel => ground.color_at(pixel.position_2d(), cells.land_at(pixel.position_2d()), scene)
+  )
+  pass.fill_with_alpha(:premultiplied, pixel => puddles.color_at(pixel.position_2d(), cells, scene))
   plants.draw(edit pass, street, world.patches, scene)
   drains.draw(edit pass, street, cells, scene)
-  curbs.draw(edit pass, street, scene)
+  curbs.draw(edit pass, street, street.covered_by(:curb), curbs.stone, scene)
 }
 
-fn draw_buildings(edit pass: RenderPass, world: World, scene: Scene) {
-  shops = gpu.Buffer.of(Shop.all.map(shop => Building.of(shop, world.town.street)))
-  pass.draw_quads(
-    shops,
+fn draw_marks(edit pass: RenderPass, world: World, viewer: Viewer, scene: Scene) {
+  if viewer.trace is some(found) {
+    spotlight.draw(edit pass, world, found, viewer.trace_age, scene)
+  } else {
+    spotlight.draw_alarms(edit pass, world, scene)
+  }
+
+  if viewer.tool.builds() and viewer.aim is some(point) {
+    brush.draw(edit pass, viewer.tool, point, scene)
+  }
+}
+
+// The block is cut out like a model, with whatever overhangs its edge.
+fn cut_out_block(edit pass: RenderPass, scene: Scene) {
+  half = block.size / 2
+  pass.fill_with_alpha(
     :alpha,
-    shop => shop.quad(),
-    (pixel, shop) => shop.shadow_at(pixel.position_2d()),
-  )
-  pass.draw_quads(
-    shops,
-    :premultiplied,
-    shop => shop.quad(),
-    (pixel, shop) => shop.color_at(pixel.position_2d(), scene),
+    pixel => backdrop.with_alpha(1 - scene.inside(box(pixel.position_2d() - half, half, 0.7))),
   )
 }

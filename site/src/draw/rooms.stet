@@ -4,7 +4,7 @@ import shading { Rgb, Vec2, abs, direction, floor, fract, mix, smoothstep, srgb,
 import ../block { Shop }
 import ./paint { Paint, box, circle, from_lines, lot, outline }
 
-pub const depth: F32 = 4.4
+pub const depth = block.room_depth
 
 const boards = srgb(0xd9b382)
 const tiles = srgb(0xf3ede0)
@@ -18,6 +18,12 @@ const bright: [Rgb; 5] = [
 ]
 
 pub fn bright_color(chance: F32) -> Rgb { bright[(chance * 5).to_int_clamped(0, 4)] }
+
+// The middle of a shop's room in the block, and half of its size.
+pub fn bounds(shop: Shop) -> (Vec2, Vec2) {
+  half = vec2(F32(shop.right - shop.left), depth) / 2
+  (vec2(F32(shop.left) + half.x, shop.doorway().y - half.y * F32(shop.facing())), half)
+}
 
 pub fn flooring(shop: Shop, at: Vec2) -> Rgb {
   if shop is :bookshop | :cafe | :grocer {

@@ -17,17 +17,11 @@ const sunset = rgb(0.95, 0.6, 0.46)
 const moonlight = rgb(0.11, 0.15, 0.33)
 const lamplight = rgb(1, 0.76, 0.42)
 
-// The middle and half of the size of each shop's front room.
 const shop_rooms: [(Vec2, Vec2); block.shop_count] = all_rooms()
 
 fn all_rooms() -> [(Vec2, Vec2); block.shop_count] {
   var found = [(Vec2.zero(), Vec2.zero()); block.shop_count]
-  for shop in Shop.all {
-    half = vec2(F32(shop.right - shop.left), rooms.depth) / 2
-    found[Int(shop)] =
-      (vec2(F32(shop.left) + half.x, shop.doorway().y - half.y * F32(shop.facing())), half)
-  }
-
+  for shop in Shop.all { found[Int(shop)] = rooms.bounds(shop) }
   found
 }
 

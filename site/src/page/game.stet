@@ -4,11 +4,12 @@ import gpu
 import graphics
 import widgets/toasts
 import ../block
-import ../draw/picture
+import ../draw/picture { Viewer }
 import ../report { Report }
+import ../trace { Trace }
 import ../works { Refusal }
 import ../world { World }
-import ./hands { Order }
+import ./hands
 
 // A hidden tab gets no frames, so the time that one frame can stand for is limited.
 const longest_frame_seconds = 0.25
@@ -19,6 +20,7 @@ pub var has_gpu: Bool? = none
 pub var is_paused = false
 pub var is_hurried = false
 pub var latest: Report? = none
+pub var found: Trace? = none
 
 var screen: HTMLCanvasElement? = none
 
@@ -41,37 +43,45 @@ task find_gpu {
   }
 }
 
+// Frame times are in milliseconds.
 task play {
   run while @screen is some(canvas)
 
   var world = World()
-  @latest = Report.of(world)
-  var last_frame = await Window.next_frame(), last_report = last_frame
+  publish(world)
+  var last_frame = await Window.next_frame(), last_report = last_frame, touched = last_frame
   loop {
     now = await Window.next_frame()
-    seconds = min((now - last_frame) / 1000.0, longest_frame_seconds)
+    orders = hands.take_orders()
+    for order in orders {
+      world.work(order.tool, order.from, order.to) catch refusal { explain(refusal) }
+    }
+
+    pass_time(edit world, min((now - last_frame) / 1000.0, longest_frame_seconds))
     last_frame = now
 
-    orders = hands.take_orders()
-    for order in orders { obey(edit world, order) }
-    world.hose = if hands.spraying_at() is some(point) { block.under(point) } else { none }
-    if not @is_paused {
-      world.advance(if @is_hurried { seconds * hurry } else { seconds })
-    }
-
     // Figures that changed on every frame would be hard to read.
-    if not orders.is_empty() or now - last_report >= report_milliseconds {
-      (@latest, last_report) = (Report.of(world), now)
+    is_new_trace = hands.target != @found?.target
+    if is_new_trace { touched = now }
+    if is_new_trace or not orders.is_empty() or now - last_report >= report_milliseconds {
+      publish(world)
+      last_report = now
     }
 
-    show(world, canvas)
+    show(world, canvas, now, touched)
   }
 }
 
-fn obey(edit world: World, order: Order) {
-  match order {
-    :work(tool, from, to) => world.work(tool, from, to) catch refusal { explain(refusal) }
+fn pass_time(edit world: World, seconds: F64) {
+  world.hose = if hands.spraying_at() is some(point) { block.under(point) } else { none }
+  if not @is_paused {
+    world.advance(if @is_hurried { seconds * hurry } else { seconds })
   }
+}
+
+fn publish(world: World) {
+  @latest = Report.of(world)
+  @found = hands.target.map(target => Trace.of(world, target))
 }
 
 // A drag may be refused at every move, and once is enough to say so.
@@ -82,9 +92,16 @@ action explain(refusal: Refusal) {
   await sleep(4s)
 }
 
-fn show(world: World, canvas: HTMLCanvasElement) {
+fn show(world: World, canvas: HTMLCanvasElement, now: F64, touched: F64) {
   hands.resize(F64(max(canvas.client_width, 1)), F64(max(canvas.client_height, 1)))
   if @has_gpu != true { return }
   graphics.resize_to_display(canvas)
-  picture.draw(world, canvas, hands.view_of.camera(), hands.tool, hands.aim)
+  picture.draw(world, canvas, Viewer {
+    camera: hands.view_of.camera(),
+    clock: F32(now / 1000.0 % 3600.0),
+    tool: hands.tool,
+    aim: hands.aim,
+    trace: @found,
+    trace_age: F32((now - touched) / 1000.0),
+  })
 }

@@ -3,10 +3,11 @@ import shading { Vec2, vec2 }
 import extra/gestures { Motion }
 import ../block
 import ../tools { Tool }
+import ../trace { Target }
 import ../viewport { Viewport }
 
 // The world belongs to the task that runs it, so handlers leave their orders here.
-pub type Order = work(tool: Tool, from: Vec2, to: Vec2)
+pub data Order { tool: Tool, from: Vec2, to: Vec2 }
 
 pub var tool = Tool.trace
 pub var view_of = Viewport {}
@@ -14,11 +15,24 @@ pub var view_of = Viewport {}
 // Where the tool is aimed, in the block's meters.
 pub var aim: Vec2? = none
 
+pub var target: Target? = none
+
 var pointers = gestures.Pointers.new()
 var is_key_held = false
 var orders: List<Order> = []
 
-pub fn choose(chosen: Tool) { @tool = chosen }
+// A trace dims the street, which would be a nuisance with any other tool.
+pub fn choose(chosen: Tool) {
+  @tool = chosen
+  if chosen != :trace { stop_tracing() }
+}
+
+// Asking about the same place again puts the trace away.
+pub fn ask_about(asked: Target?) {
+  @target = if asked == @target { none } else { asked }
+}
+
+pub fn stop_tracing() { @target = none }
 
 pub fn take_orders() -> List<Order> { replace(edit @orders, []) }
 
@@ -52,7 +66,7 @@ pub fn move(event: PointerEvent) {
     @view_of.follow(motion)
   } else if @tool.builds() and @tool != :drain {
     from = @view_of.point_at(motion.x - motion.dx, motion.y - motion.dy)
-    @orders.push(:work(@tool, from, @view_of.point_at(motion.x, motion.y)))
+    @orders.push(Order { tool: @tool, from, to: @view_of.point_at(motion.x, motion.y) })
   }
 }
 
@@ -70,7 +84,8 @@ pub fn turn_wheel(event: PointerEvent) {
 }
 
 fn tap(point: Vec2) {
-  if @tool.builds() { @orders.push(:work(@tool, point, point)) }
+  if @tool == :trace { ask_about(Target.under(point)) }
+  if @tool.builds() { @orders.push(Order { tool: @tool, from: point, to: point }) }
 }
 
 // ## The keyboard

@@ -2,8 +2,10 @@
 import icons { Drawing, Icon }
 import ../block
 import ../report { Report, ShopReport, SourceReport, liters, percent }
+import ../trace { Trace }
 import ../water/cell { millimeter }
 import ../weather { Phase, Weather }
+import ./findings { Findings }
 import ./ledger { Ledger }
 import ./swatch { Swatch }
 
@@ -14,12 +16,13 @@ table icon(phase: Phase) -> Drawing {
   :night      => icons.moon
 }
 
-pub view Panel(latest: Report) {
+pub view Panel(latest: Report, found: Trace?) {
   var shows_ledger = false
 
   <aside class="panel">
     <h1>"Where the Street Drains"</h1>
     <Day today={latest.weather} dry_days={latest.dry_days}/>
+    if found is some(traced) { <Findings found={traced}/> }
     <section>
       <header><h2>"Shops"</h2><small>"Water at the door, and the threshold"</small></header>
       for each in latest.shops { <ShopRow state={each}/> }

@@ -4,6 +4,7 @@ import extra/zoomable/buttons
 import ../viewport
 import ./game
 import ./hands
+import ./signs { Signs }
 
 pub view Stage() {
   <div class="stage tool-{hands.tool.name}">
@@ -22,13 +23,16 @@ pub view Stage() {
       on.keyup={if event.key == "Enter" { hands.release_key() }}
       on.blur={hands.release_key()}
     ></canvas>
+    <Signs found={game.found}/>
     if game.has_gpu == false {
       <p class="alert warning no-gpu">"This page needs WebGPU."</p>
     }
-    <buttons.Buttons
-      can_zoom_in={hands.view_of.zoom.scale < viewport.most_zoom}
-      can_zoom_out={hands.view_of.zoom.scale > 1.0}
-      on.zoom={hands.zoom_by(value)}
-    />
+    <div class="zoom">
+      <buttons.Buttons
+        can_zoom_in={hands.view_of.zoom.scale < viewport.most_zoom}
+        can_zoom_out={hands.view_of.zoom.scale > 1.0}
+        on.zoom={hands.zoom_by(value)}
+      />
+    </div>
   </div>
 }

@@ -3,9 +3,9 @@
 
 pub table Source | label: Str           | tint: u32 {
   rain           | "Rain on the street" | 0xa0d4f4
-  laundry_roof   | "Laundry roof"       | 0xffd92e
+  laundry_roof   | "Laundry roof"       | 0xff8a1c
   bookshop_roof  | "Bookshop roof"      | 0x8a63e8
-  bakery_roof    | "Bakery roof"        | 0xff8a1c
+  bakery_roof    | "Bakery roof"        | 0xffd92e
   florist_roof   | "Florist roof"       | 0xff77aa
   grocer_roof    | "Grocer roof"        | 0x7fd034
   cafe_roof      | "Café roof"          | 0xf04438

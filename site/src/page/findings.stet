@@ -1,0 +1,57 @@
+// What a trace has found, in words.
+import icons { Icon }
+import ../report { ShopReport, liters }
+import ../trace { Feeder, Trace }
+import ../water/cell { millimeter }
+import ./hands
+import ./swatch { Swatch }
+
+pub view Findings(found: Trace) {
+  <section class="findings" aria-label="Where the water came from">
+    <header>
+      <h2>{heading(found)}</h2>
+      <button class="icon ghost small" aria-label="Stop tracing" on.click={hands.stop_tracing()}>
+        <Icon name={icons.x}/>
+      </button>
+    </header>
+    if found.shop is some(state) { <Verdict state={state}/> }
+    for feeder in found.feeders { <FeederRow feeder={feeder}/> }
+  </section>
+}
+
+fn heading(found: Trace) -> Text {
+  state = found.shop
+    else return if found.total == 0 {
+      "This spot is dry"
+    } else {
+      "{liters(found.total)} at this spot"
+    }
+
+  name = state.shop.label.lower_ascii()
+  if state.is_flooded() { "{liters(found.total)} got into the {name}" } else { "The {name} is dry" }
+}
+
+view Verdict(state: ShopReport) {
+  <p class="muted">
+    "{state.outside / millimeter} mm stands at its {state.shop.threshold} mm threshold."
+  </p>
+  for blame in state.blames {
+    <p class="blame">
+      "The {blame.barrier.label.lower_ascii()}'s barrier has sent {liters(blame.amount)} more in here today."
+    </p>
+  }
+  if state.kept_out > 0 {
+    <p class="praise">"Its own barrier has kept out {liters(state.kept_out)} today."</p>
+  }
+}
+
+pub fn share_text(feeder: Feeder) -> Text { "{(feeder.share * 100).to_fixed(0)}%" }
+
+view FeederRow(feeder: Feeder) {
+  <div class="feeder line">
+    <Swatch source={feeder.source}/>
+    <span>{feeder.source.label}</span>
+    <span class="muted">{share_text(feeder)}</span>
+    <b>{liters(feeder.amount)}</b>
+  </div>
+}

@@ -1,0 +1,43 @@
+// Words that are pinned to places in the block: the shops' names, and each traced source's share.
+import shading { Vec2, vec2 }
+import ../block { Shop }
+import ../draw/trails
+import ../report { liters }
+import ../trace { Trace }
+import ./findings { share_text }
+import ./hands
+import ./swatch { Swatch }
+
+pub view Signs(found: Trace?) {
+  for shop in Shop.all {
+    <Pin at={shop.roof_center() - vec2(0, F32(shop.facing()) * 1.7)}>
+      <button class="plain sign" on.click={hands.ask_about(:doorway(shop))}>{shop.label}</button>
+    </Pin>
+  }
+
+  if found is some(traced) { <Shares found={traced}/> }
+}
+
+view Shares(found: Trace) {
+  for feeder in found.feeders {
+    origin = trails.origin(feeder) else continue
+    <Pin at={origin}>
+      <span class="share" class.beside={feeder.source is :hydrant | :sprinkler | :hose}>
+        <Swatch source={feeder.source}/>
+        {share_text(feeder)}
+      </span>
+    </Pin>
+  }
+
+  for blame in found.blames() {
+    <Pin at={blame.barrier.doorway() + vec2(0, F32(blame.barrier.facing()) * 3.1)}>
+      <span class="share culprit">"Sent {liters(blame.amount)} more"</span>
+    </Pin>
+  }
+}
+
+view Pin(at: Vec2, children: view()) {
+  (x, y) = hands.view_of.pixel_of(at)
+
+  <div class="pin" style.left="{x}px" style.top="{y}px">children()</div>
+}
