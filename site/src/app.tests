@@ -1,5 +1,7 @@
 import test_tabs { BrowserTab, TestColor, css, open_blank_tab, open_tab, wait }
 
+import ./world { World }
+
 with test_tabs
 
 test "a browser with no GPU is told so" {
@@ -287,4 +289,21 @@ test "a puddle, dry ground and a dry shop can each be asked about" {
 
   // This is what the bakery takes in on a first day that has no barriers.
   expect tab.texts(css(".praise")) == ["Its own barrier has kept out 2,165 L today."]
+}
+
+test "people and ducks are drawn where they are, even after the GPU has been lost" {
+  set_time_limit(300s)
+  tab = open_world()
+  tab.press("p")
+  wait(500ms)
+  tab.lose_gpu()
+  wait(10s)
+  draw(tab)
+
+  // The page was paused at once, so it still shows a new world. A few may be under the bunting.
+  world = World()
+  ducks = world.flock.ducks.map(duck => duck.at.to_f64())
+  expect ducks.size == 6 and ducks.count(at => hue(color(tab, at.x, at.y)) == "yellow") >= 5
+  heads = world.crowd.people.map(person => person.at.to_f64())
+  expect heads.count(at => color(tab, at.x, at.y).b < 75) >= 22
 }

@@ -1,7 +1,9 @@
 // Everything that changes as time passes. It's all on the CPU, so losing the GPU loses nothing.
 import shading { Vec2 }
 import ./block { Place, Shop }
+import ./ducks { Flock }
 import ./patches { Patch }
+import ./people { Crowd }
 import ./tools { Tool }
 import ./town { Town }
 import ./water/cell { Cover }
@@ -22,6 +24,9 @@ pub type World {
   pub readonly what_if: WhatIf,
   pub readonly weather: Weather = Weather(),
   pub readonly patches: List<Patch> = List.filled(block.cell_count, Patch {}),
+  pub readonly velocities: List<Vec2> = List.filled(block.cell_count, Vec2.zero()),
+  pub readonly crowd: Crowd = Crowd(),
+  pub readonly flock: Flock = Flock(),
   pub readonly dry_days: List<Int> = [],
   pub hose: Place? = none,
   pub readonly hosed: List<Place> = [],
@@ -64,14 +69,26 @@ pub fn World.work(edit self, tool: Tool, from: Vec2, to: Vec2) {
   if refusal is some(reason) and not has_built { fail reason }
 }
 
-// The water's steps are all the same length, whatever the screen's rate.
 pub fn World.advance(edit self, seconds: F64) {
+  var left = seconds
+  while left > 0.0 {
+    @pass(min(left, step_seconds))
+    left -= step_seconds
+  }
+}
+
+// The water's steps are all the same length, whatever the screen's rate. People and ducks move on
+// every frame.
+fn World.pass(edit self, seconds: F64) {
   @seconds += seconds
   @unspent += seconds
-  while @unspent >= step_seconds {
+  if @unspent >= step_seconds {
     @step()
     @unspent -= step_seconds
   }
+
+  @crowd.move(@town.street, @weather, F32(seconds))
+  @flock.move(@town.street, @velocities, @weather, F32(seconds))
 }
 
 fn World.step(edit self) {
@@ -79,6 +96,7 @@ fn World.step(edit self) {
   if @hose is some(at) and not @hosed.has(at) { @hosed.push(at) }
   @town.step(@weather, @hose)
   @what_if.step(@weather, @hose)
+  @velocities = @town.currents.velocities()
   for at, here in @town.street.cells { @patches[at].step(at, here) }
 }
 

@@ -45,3 +45,23 @@ test "a stroke builds around what's in its way, and stops where the fund runs ou
   expect world.work(:curb, shading.vec2(0.5, 17.5), shading.vec2(50.5, 17.5)) fails Refusal.too_dear
   expect world.town.street.covered_by(:curb).size == 7 + 3 + 30
 }
+
+test "people and ducks keep out of the walls, and the ducks are carried downhill" {
+  var world = World()
+  for _ in 0..60 {
+    world.advance(1.0)
+    for point in world.crowd.people.map(person => person.at)
+        + world.flock.ducks.map(duck => duck.at) {
+      expect block.under(point) is some(at) and block.shop_at(at) is none
+    }
+  }
+
+  expect world.flock.ducks.size == 16 and world.flock.ducks.count(duck => duck.at.x > 22) >= 12
+}
+
+test "the water is the same at any frame rate" {
+  var smooth = World(), jerky = World()
+  for _ in 0..720 { smooth.advance(1.0 / 144.0) }
+  for _ in 0..20 { jerky.advance(0.25) }
+  expect smooth.town == jerky.town
+}

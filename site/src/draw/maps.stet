@@ -3,10 +3,9 @@ import gpu
 import graphics { Frame, Texture }
 import shading { Rgba, Vec2, rgba, saturate, sqrt, transparent, vec2 }
 import ../block { size }
-import ../patches { Patch }
-import ../town { Town }
 import ../water/cell { Cell }
 import ../water/mix { Mix }
+import ../world { World }
 
 // The share of each source, in the order of their table, four to a color.
 pub data Dyes { first: Rgba, second: Rgba, third: Rgba }
@@ -18,12 +17,11 @@ data Tile { flow: Rgba, land: Rgba, dyes: Dyes }
 
 pub type Maps { flow: Texture, land: Texture, first: Texture, second: Texture, third: Texture }
 
-pub fn Maps.new(edit frame: Frame, town: Town, patches: [Patch]) -> Maps {
-  velocities = town.currents.velocities()
+pub fn Maps.new(edit frame: Frame, world: World) -> Maps {
   tiles = gpu.Buffer.of(
     List.filled_by(
       block.cell_count,
-      at => tile(town.street.cells[at], velocities[at], patches[at].dampness),
+      at => tile(world.town.street.cells[at], world.velocities[at], world.patches[at].dampness),
     )
   )
 

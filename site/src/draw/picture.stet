@@ -10,6 +10,7 @@ import ./brush
 import ./buildings
 import ./curbs
 import ./drains
+import ./figures
 import ./ground
 import ./jets
 import ./maps { Maps }
@@ -35,7 +36,7 @@ pub data Viewer {
 
 pub fn draw(world: World, canvas: HTMLCanvasElement, viewer: Viewer) {
   var frame = Frame.new(canvas)
-  cells = Maps.new(edit frame, world.town, world.patches)
+  cells = Maps.new(edit frame, world)
   scene = Scene {
     time: world.time(),
     clock: viewer.clock,
@@ -47,6 +48,7 @@ pub fn draw(world: World, canvas: HTMLCanvasElement, viewer: Viewer) {
     pass.camera = viewer.camera
     draw_street(edit pass, world, cells, scene)
     buildings.draw(edit pass, world.town.street, scene)
+    figures.draw(edit pass, world, scene)
     jets.draw(edit pass, world, scene)
     scenery.draw(edit pass, scene)
     sky.draw_light(edit pass, world.weather, cells, scene)
