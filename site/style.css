@@ -14,13 +14,13 @@ main {
   background: #18222d;
 }
 p { margin: 0; }
-.toasts { --toasts-inset: 24px auto auto 24px; }
+.toasts { --toasts-inset: auto auto 132px 24px; }
 
 /* The canvas */
 .stage { grid-area: stage; position: relative; overflow: hidden; border-radius: 14px; }
 .stage canvas { position: absolute; inset: 0; width: 100%; height: 100%; touch-action: none; cursor: crosshair; outline-offset: -2px; }
 .tool-trace canvas { cursor: pointer; }
-.no-gpu { position: absolute; top: 45%; left: 50%; translate: -50%; }
+.no-gpu { position: absolute; top: 45%; left: 50%; translate: -50%; pointer-events: none; }
 
 .zoom { position: absolute; bottom: 0; left: 0; width: 126px; }
 .pin { position: absolute; translate: -50% -50%; white-space: nowrap; pointer-events: none; }
@@ -35,7 +35,7 @@ p { margin: 0; }
 .tools { display: flex; gap: 5px; }
 .tool { position: relative; flex-direction: column; gap: 2px; min-width: 66px; height: 56px; padding: 4px 6px; font-size: 12px; }
 .tool svg { width: 21px; height: 21px; }
-.tool small { position: absolute; top: 3px; right: 6px; color: #f5c85b; font-size: 11px; }
+.tool small { position: absolute; top: 3px; right: 4px; color: #f5c85b; font-size: 11px; }
 .toolbar button[aria-pressed="true"] { background: #e9f5fb; color: #14202b; }
 .toolbar button[aria-pressed="true"] small { color: #85600a; }
 .hint { flex: 1 1 120px; max-height: 56px; overflow: hidden; color: var(--muted-foreground); line-height: 1.3; }
@@ -82,9 +82,19 @@ dialog.ledger { width: min(46rem, 94vw); max-width: none; }
 .ledger h2 { font: 500 22px var(--font-heading); }
 .ledger > * + * { margin-top: 12px; }
 
+@media (max-width: 1260px) {
+  .tools { flex: 1 0 100%; gap: 3px; }
+  .tool { flex: 1; min-width: 0; height: 48px; padding-inline: 0; }
+}
+
+@media (max-height: 480px) {
+  .tool { height: 32px; }
+  .tool span, .hint { display: none; }
+  .tools { flex: 1 0 0; }
+}
+
 @media (max-width: 860px) and (orientation: portrait) {
   main { grid-template: "stage" 68vw "toolbar" auto "panel" minmax(0, 1fr) / minmax(0, 1fr); padding: 8px; }
-  .tools { flex: 1 0 100%; gap: 3px; }
-  .tool { flex: 1; min-width: 0; padding-inline: 0; font-size: 10px; }
+  .tool { font-size: 10px; }
   .hint { font-size: 12px; }
 }

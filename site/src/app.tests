@@ -87,10 +87,10 @@ test "a cloudburst tints the street by its roofs, and floods the florist's floor
   set_time_limit(300s)
   tab = open_world()
   draw(tab)
-  expect hue(color(tab, 49.0, 8.5)) == "gray" and hue(color(tab, 4.0, 11.0)) == "gray"
+  expect hue(color(tab, 43.0, 9.2)) == "gray" and hue(color(tab, 4.0, 11.0)) == "gray"
   skip(tab, 36s)
   draw(tab)
-  expect hue(color(tab, 49.0, 8.5)) == "pink" and hue(color(tab, 4.0, 11.0)) == "orange"
+  expect hue(color(tab, 43.0, 9.2)) == "pink" and hue(color(tab, 4.0, 11.0)) == "orange"
 }
 
 test "the bakery has a pale barrier, and a drain's ring turns red when it's full" {
@@ -196,6 +196,7 @@ test "the panel follows the day, and says which shops were flooded" {
   wait(13s)
   expect tab.texts(css(".day h2")) == ["Day 2: Water festival"]
   expect tab.is_visible("3 of 6 shops stayed dry yesterday.") and tab.is_visible("150 coins")
+  expect tab.is_visible("3 shops stayed dry, and gave 18 coins.")
 }
 
 test "the ledger's places add up to what each source poured" {
@@ -306,4 +307,34 @@ test "people and ducks are drawn where they are, even after the GPU has been los
   expect ducks.size == 6 and ducks.count(at => hue(color(tab, at.x, at.y)) == "yellow") >= 5
   heads = world.crowd.people.map(person => person.at.to_f64())
   expect heads.count(at => color(tab, at.x, at.y).b < 75) >= 22
+}
+
+test "the page speaks up when a barrier soaks the shop next door" {
+  set_time_limit(300s)
+  tab = open_panel()
+  tab.click("Curb")
+  skip(tab, 30s)
+  expect tab.is_visible("The bakery's barrier is soaking the bookshop.")
+  tab.click("Show me")
+  wait(500ms)
+  expect tab.has_text(css(".findings h2"), "got into the bookshop")
+}
+
+test "on a phone it all fits, and a pinch zooms without building anything" {
+  set_time_limit(300s)
+  tab = open_panel()
+  tab.resize(390, 800)
+  tab.click("Curb")
+  wait(500ms)
+  expect not tab.overflows_horizontally(css("html"))
+    and not tab.overflows_horizontally(css(".panel"))
+
+  tab.finger_down(css("canvas"), 170.0, 130.0)
+  tab.finger_down(css("canvas"), 200.0, 130.0, finger: 2)
+  tab.finger_move(css("canvas"), 260.0, 130.0, finger: 2)
+  tab.finger_up(finger: 2)
+  tab.finger_move(css("canvas"), 160.0, 130.0)
+  tab.finger_up()
+  wait(500ms)
+  expect not tab.is_disabled("Zoom out") and tab.texts(css(".fund")) == ["132 coins"]
 }

@@ -49,6 +49,9 @@ pub table Shop | label: Str | roof: Source | left: Int | right: Int | door: Int 
 
 pub const shop_count = 6
 
+// Its name in the middle of a sentence.
+pub fn Shop.noun(self) -> Text { @label.lower_ascii() }
+
 // The way that a shop's door faces: 1 is south, and -1 is north.
 pub fn Shop.facing(self) -> Int {
   if self is :grocer | :cafe { -1 } else { 1 }

@@ -65,6 +65,12 @@ pub fn ShopReport.of(world: World, shop: Shop) -> ShopReport {
 
 pub fn ShopReport.is_flooded(self) -> Bool { @taken_in > 0 }
 
+// The shop whose barrier is behind most of this one's flood, if there is one.
+pub fn ShopReport.culprit(self) -> Shop? {
+  worst = try @blames.first()
+  if worst.amount * 2 > @taken_in { worst.barrier } else { none }
+}
+
 // This rounds up, so that a little water never reads as none.
 pub fn liters(amount: Int) -> Text { "{amount.ceil_div(liter).with_commas()} L" }
 

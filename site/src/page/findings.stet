@@ -27,7 +27,7 @@ fn heading(found: Trace) -> Text {
       "{liters(found.total)} at this spot"
     }
 
-  name = state.shop.label.lower_ascii()
+  name = state.shop.noun()
   if state.is_flooded() { "{liters(found.total)} got into the {name}" } else { "The {name} is dry" }
 }
 
@@ -37,7 +37,7 @@ view Verdict(state: ShopReport) {
   </p>
   for blame in state.blames {
     <p class="blame">
-      "The {blame.barrier.label.lower_ascii()}'s barrier has sent {liters(blame.amount)} more in here today."
+      "The {blame.barrier.noun()}'s barrier has sent {liters(blame.amount)} more in here today."
     </p>
   }
   if state.kept_out > 0 {

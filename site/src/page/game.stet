@@ -10,6 +10,7 @@ import ../trace { Trace }
 import ../works { Refusal }
 import ../world { World }
 import ./hands
+import ./news
 
 // A hidden tab gets no frames, so the time that one frame can stand for is limited.
 const longest_frame_seconds = 0.25
@@ -80,7 +81,9 @@ fn pass_time(edit world: World, seconds: F64) {
 }
 
 fn publish(world: World) {
-  @latest = Report.of(world)
+  figures = Report.of(world)
+  news.follow(figures)
+  @latest = figures
   @found = hands.target.map(target => Trace.of(world, target))
 }
 

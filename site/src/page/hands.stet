@@ -1,7 +1,7 @@
 // The player's hands: the tool that they hold, and what their pointer and keys do to the canvas.
 import shading { Vec2, vec2 }
 import extra/gestures { Motion }
-import ../block
+import ../block { Shop }
 import ../tools { Tool }
 import ../trace { Target }
 import ../viewport { Viewport }
@@ -18,6 +18,9 @@ pub var aim: Vec2? = none
 pub var target: Target? = none
 
 var pointers = gestures.Pointers.new()
+
+// The finger that's left when a pinch ends shouldn't start to build.
+var has_pinched = false
 var is_key_held = false
 var orders: List<Order> = []
 
@@ -29,15 +32,18 @@ pub fn choose(chosen: Tool) {
 
 // Asking about the same place again puts the trace away.
 pub fn ask_about(asked: Target?) {
-  @target = if asked == @target { none } else { asked }
+  (@tool, @target) = (:trace, if asked == @target { none } else { asked })
 }
+
+pub fn trace_doorway(shop: Shop) { (@tool, @target) = (:trace, Target.doorway(shop)) }
 
 pub fn stop_tracing() { @target = none }
 
 pub fn take_orders() -> List<Order> { replace(edit @orders, []) }
 
 pub fn spraying_at() -> Vec2? {
-  if @tool == :hose and (@pointers.count() == 1 or @is_key_held) { @aim } else { none }
+  is_pressed = @pointers.count() == 1 and not @has_pinched
+  if @tool == :hose and (is_pressed or @is_key_held) { @aim } else { none }
 }
 
 pub fn resize(width: F64, height: F64) {
@@ -55,6 +61,7 @@ pub fn zoom_by(scale: F64) {
 pub fn press(event: PointerEvent) {
   if event.button != 0 { return }
   @pointers.press(event)
+  @has_pinched = @pointers.count() > 1
   @aim = @view_of.point_at(event.x, event.y)
 }
 
@@ -62,7 +69,7 @@ pub fn press(event: PointerEvent) {
 pub fn move(event: PointerEvent) {
   @aim = @view_of.point_at(event.x, event.y)
   motion = @pointers.move(event) else return
-  if motion.pointer_count > 1 or @tool == :trace {
+  if @has_pinched or @tool == :trace {
     @view_of.follow(motion)
   } else if @tool.builds() and @tool != :drain {
     from = @view_of.point_at(motion.x - motion.dx, motion.y - motion.dy)
@@ -94,8 +101,8 @@ fn tap(point: Vec2) {
 pub fn press_key(event: KeyEvent) {
   from = @aim else block.size / 2 + 0.4
   if event.key == "Enter" {
+    if not @is_key_held { tap(from) }
     (@aim, @is_key_held) = (from, true)
-    tap(from)
   } else if arrow(event.key) is some(step) {
     event.prevent_default()
     @aim = (from + step).max(vec2(0.4, 0.4)).min(block.size - 0.6)
