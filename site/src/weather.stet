@@ -14,9 +14,9 @@ pub table Phase | label: Str       | starts: Int {
 
 pub const day_seconds = 100
 
-// The rain at the height of each day's storm, in milliliters on a cell in a step. Once the week is
-// over, it begins again.
-const storms: [Int; _] = [30, 24, 34, 38, 27, 44, 52]
+// The rain at the height of each day's storm, in milliliters on a cell in a step. The week ends
+// with a shower, which lets the street drain, and then begins again.
+const storms: [Int; _] = [30, 24, 38, 27, 44, 52, 14]
 
 const storm_fade_seconds = 7
 const festival_hose_rate = 4 * liter

@@ -13,7 +13,7 @@ test "the festival comes first, and then the rain" {
 
 test "each day has its own storm, and the week repeats" {
   expect at_second(99).day == 1 and at_second(100).day == 2
-  expect at_second(140).rain() == 24 and at_second(640).rain() == 52 and at_second(740).rain() == 30
+  expect at_second(140).rain() == 24 and at_second(540).rain() == 52 and at_second(740).rain() == 30
 }
 
 test "the forecast is the rain that falls" {

@@ -37,7 +37,8 @@ pub fn Works.cover(self, at: Place) -> Cover { @built.get(at) else block.first_c
 
 pub fn Works.build(edit self, at: Place, cover: Cover) {
   claim if fails { identical(self, old self) } else { @cover(at) == cover }
-  claim if block.porch_at(at) is not none or block.first_cover(at) == :building { fails }
+  claim if block.porch_at(at) is not none or block.first_cover(at) is :building | :drain { fails }
+  claim @raised == old @raised
 
   first = block.first_cover(at)
   if first == :building { fail Refusal.indoors }
@@ -53,6 +54,8 @@ pub fn Works.build(edit self, at: Place, cover: Cover) {
 }
 
 pub fn Works.raise(edit self, coins: Size) {
+  claim @coins == old @coins + coins
+
   @coins += coins
   @raised += coins
 }

@@ -1,3 +1,6 @@
+import ./water/cell { liter }
+import ./water/sources { Source }
+
 fn build_all(edit world: World, places: [Place], cover: Cover) {
   for at in places { world.build(at, cover) }
 }
@@ -64,4 +67,43 @@ test "the water is the same at any frame rate" {
   for _ in 0..720 { smooth.advance(1.0 / 144.0) }
   for _ in 0..20 { jerky.advance(0.25) }
   expect smooth.town == jerky.town
+}
+
+data Stroke { tool: Tool, x: u8, y: u8, across: i8, down: i8 }
+
+// Every cell's and every floor's water is added up here, apart from the street's own tally.
+fn all_water(world: World) -> Int {
+  street = world.town.street
+  outdoors = street.cells.sum(here => here.puddle.total + here.soil.total + here.sump.total)
+  indoors = street.floors.sum(floor => floor.water.total)
+  outdoors + indoors + street.groundwater.total + street.sewer.total
+}
+
+test "whatever the player does, the street matches the works and no water is lost" (
+  strokes: [Stroke; 6],
+) {
+  set_time_limit(120s)
+  var world = World()
+  for stroke in strokes {
+    from = shading.vec2(F32(stroke.x) / 4 - 5, F32(stroke.y) / 6 - 3)
+    to = from + shading.vec2(F32(stroke.across), F32(stroke.down)) / 16
+    world.hose = if stroke.tool == :hose { block.under(from) } else { none }
+    if stroke.tool.builds() {
+      world.work(stroke.tool, from, to) catch _ {}
+    }
+
+    world.advance(0.5)
+  }
+
+  for at, here in world.town.street.cells { expect here.cover == world.works.cover(at) }
+  expect all_water(world) == world.town.street.poured.total
+}
+
+test "left alone, the street has drained by the end of the week" {
+  set_time_limit(300s)
+  var world = World()
+  world.advance(689.0)
+  expect Source.all.sum(source => world.town.street.tally(source).surface) < 2000 * liter
+  expect all_water(world) == world.town.street.poured.total
+  expect world.dry_days.min() == 1
 }

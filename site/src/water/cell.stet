@@ -64,6 +64,7 @@ pub fn Cell.spill_into(edit self, edit other: Cell, amount: Size) {
 }
 
 pub fn Cell.soak(edit self) {
+  claim @puddle.total + @soil.total == old @puddle.total + old @soil.total
   claim @soil.total
     == min(old @soil.total + min(old @puddle.total, @cover.soak_rate), soil_capacity)
   claim if @cover is not :soil | :hollow { @soil.total == old @soil.total }

@@ -25,6 +25,7 @@ pub type Street {
         + @groundwater.part(source)
         + @sewer.part(source)
   }
+  claim every shop: Shop { @floors[Int(shop)].threshold == shop.threshold * millimeter }
 
 spec fn outdoors(cells: [Cell], source: Source) -> Int { cells.sum(cell => held(cell, source)) }
 
@@ -33,6 +34,8 @@ spec fn indoors(floors: [Floor], source: Source) -> Int {
 }
 
 pub fn Street.new() -> Street {
+  claim result.poured.total == 0
+
   var cells = List<Cell>(), floors = List<Floor>()
   for at in 0..block.cell_count { cells.push(Cell(block.base(at), block.first_cover(at))) }
   for shop in Shop.all { floors.push(Floor(shop.threshold * millimeter)) }
@@ -66,6 +69,9 @@ pub fn Street.pour(edit self, source: Source, at: Place, amount: Size) {
 pub fn Street.spill(edit self, from: Place, to: Place, amount: Size) {
   require from != to
   claim identical(self, Street { ..old self, cells: @cells })
+  claim if (old @cells)[from].level() <= (old @cells)[to].ground() {
+    @cells[to].puddle.total == (old @cells)[to].puddle.total
+  }
 
   @cells.edit_two(from, to, (edit giver, edit taker) => giver.spill_into(edit taker, amount))
 }
@@ -96,7 +102,11 @@ pub fn Street.sink(edit self) {
 // This is the only way into a shop.
 pub fn Street.visit(edit self, shop: Shop) {
   claim if @floor(shop).water.total > (old self).floor(shop).water.total {
-    (old self).depth_outside(shop) > (old self).floor(shop).threshold
+    (old self).depth_outside(shop) > shop.threshold * millimeter
+  }
+
+  claim if (old self).depth_outside(shop) <= shop.threshold * millimeter {
+    @floor(shop).taken_in.total == (old self).floor(shop).taken_in.total
   }
 
   claim every other: Shop {
