@@ -1,5 +1,8 @@
-import test_tabs { BrowserTab, TestColor, css, open_blank_tab, open_tab, wait }
+import test_tabs { css, open_tab, wait }
 
+import ./helpers {
+  aim, any_hue, brightness, color, drag, draw, hue, open_panel, open_world, skip, touch,
+}
 import ./world { World }
 
 with test_tabs
@@ -8,68 +11,6 @@ test "a browser with no GPU is told so" {
   tab = open_tab("/")
   wait(100ms)
   expect tab.is_visible("This page needs WebGPU.")
-}
-
-// A tab with a GPU. It's small and has few frames, since the GPU is drawn in software.
-fn open_world() -> BrowserTab {
-  tab = open_blank_tab()
-  tab.add_gpu()
-  tab.resize(1000, 560)
-  tab.set_frame_rate(4)
-  tab.set_gpu_drawing(false)
-  tab.visit("/")
-  tab
-}
-
-// Hurrying takes a quarter of the frames.
-fn skip(tab: BrowserTab, time: Duration) {
-  tab.press("h")
-  wait(time / 4)
-  tab.press("h")
-}
-
-fn draw(tab: BrowserTab) {
-  tab.set_gpu_drawing(true)
-  wait(500ms)
-  tab.set_gpu_drawing(false)
-}
-
-// Where a point of the block is on the canvas, when all of the block is in view.
-fn pixel_at(tab: BrowserTab, x: F64, y: F64) -> (F64, F64) {
-  frame = tab.bounding_box(css("canvas"))
-  scale = min(frame.width / 54.0, frame.height / 36.0)
-  (frame.width / 2.0 + (x - 27.0) * scale, frame.height / 2.0 + (y - 18.0) * scale)
-}
-
-fn color(tab: BrowserTab, x: F64, y: F64) -> TestColor {
-  (across, down) = pixel_at(tab, x, y)
-  tab.color_at(css("canvas"), across, down)
-}
-
-// Names a color roughly, as a person would.
-fn hue(color: TestColor) -> Str {
-  (r, g, b) = (Int(color.r), Int(color.g), Int(color.b))
-  (most, spread) = (max(r, max(g, b)), max(r, max(g, b)) - min(r, min(g, b)))
-  if spread * 5 < most { return "gray" }
-
-  turn = if most == r {
-    60 * (g - b)
-  } else if most == g {
-    120 * spread + 60 * (b - r)
-  } else {
-    240 * spread + 60 * (r - g)
-  }
-
-  match (turn / spread).floor_mod(360) {
-    15..=42 => "orange"
-    43..=69 => "yellow"
-    70..=149 => "green"
-    150..=189 => "teal"
-    190..=244 => "blue"
-    245..=284 => "violet"
-    285..=344 => "pink"
-    else => "red"
-  }
 }
 
 test "the first screen has the road, the lawn, each roof and the festival's water" {
@@ -102,21 +43,6 @@ test "the bakery has a pale barrier, and a drain's ring turns red when it's full
   skip(tab, 38s)
   draw(tab)
   expect hue(color(tab, 46.15, 14.55)) == "red"
-}
-
-fn aim(tab: BrowserTab, x: F64, y: F64) {
-  (across, down) = pixel_at(tab, x, y)
-  tab.point_at(css("canvas"), across, down)
-}
-
-fn touch(tab: BrowserTab, x: F64, y: F64) { drag(tab, x, y, x, y) }
-
-fn drag(tab: BrowserTab, x: F64, y: F64, to_x: F64, to_y: F64) {
-  aim(tab, x, y)
-  tab.pointer_down()
-  aim(tab, to_x, to_y)
-  tab.pointer_up()
-  wait(500ms)
 }
 
 test "each tool changes the street where it's used, and is paid for" {
@@ -174,14 +100,6 @@ test "the keyboard can build too" {
   expect tab.texts(css(".fund")) == ["124 coins"]
 }
 
-// A tab with no GPU, which is much quicker, and is enough for reading the panel.
-fn open_panel() -> BrowserTab {
-  tab = open_tab("/")
-  tab.set_frame_rate(4)
-  wait(500ms)
-  tab
-}
-
 test "the panel follows the day, and says which shops were flooded" {
   set_time_limit(300s)
   tab = open_panel()
@@ -191,6 +109,8 @@ test "the panel follows the day, and says which shops were flooded" {
   expect tab.texts(css(".day h2")) == ["Day 1: Cloudburst"]
   expect tab.texts(css(".shop b")).map(text => text == "Dry")
     == [true, false, true, false, true, false]
+
+  expect tab.count(css(".gauge.over")) == 3
 
   tab.click("Hurry")
   wait(13s)
@@ -218,6 +138,8 @@ test "the ledger's places add up to what each source poured" {
   // 17.1 mm fell on the 260 square meters of the café's roof, and none of it reached any soil.
   expect cells[30] == "Café roof" and cells[32] == "0.000" and cells[34] == "4,446.000"
   expect tab.texts(css(".source b"))[6] == "4,446 L"
+  expect tab.attribute(css(".source:nth-of-type(7) .soil"), "style") == "width: 0%;"
+  expect tab.attribute(css(".source:nth-of-type(2) .soil"), "style") != "width: 0%;"
   wait(5s)
   expect tab.texts(css(".ledger td")) == cells
 }
@@ -235,20 +157,6 @@ test "the festival has its trimmings, and at night the lamps and shops are lit" 
   draw(tab)
   expect color(tab, 14.5, 32.5).r < by_day.r / 2 and color(tab, 4.5, 8.5).r > 170
   expect color(tab, 3.5, 12.5).r > 150 and not any_hue(tab, 11.5, 29.0, "pink")
-}
-
-// Whether a small or moving thing of this color is within a meter of a point.
-fn any_hue(tab: BrowserTab, x: F64, y: F64, wanted: Str) -> Bool {
-  for k in 0..81 {
-    if hue(color(tab, x + F64(k % 9 - 4) / 4.0, y + F64(k / 9 - 4) / 4.0)) == wanted { return true }
-  }
-
-  false
-}
-
-fn brightness(tab: BrowserTab, x: F64, y: F64) -> Int {
-  found = color(tab, x, y)
-  Int(found.r) + found.g + found.b
 }
 
 test "touching a flooded doorway lights its sources, and the barrier next door" {
@@ -337,4 +245,41 @@ test "on a phone it all fits, and a pinch zooms without building anything" {
   tab.finger_up()
   wait(500ms)
   expect not tab.is_disabled("Zoom out") and tab.texts(css(".fund")) == ["132 coins"]
+}
+
+test "a hollow in the sprinkler's stream fills, and then flowers in its tint" {
+  set_time_limit(300s)
+  tab = open_world()
+  wait(500ms)
+  tab.click("Hollow")
+  touch(tab, 22.0, 21.0)
+  aim(tab, 33.0, 18.9)
+  draw(tab)
+  expect brightness(tab, 32.0, 19.0) > 650 and brightness(tab, 33.0, 19.0) < 450
+
+  skip(tab, 60s)
+  draw(tab)
+  expect any_hue(tab, 22.0, 21.0, "pink") and any_hue(tab, 22.0, 21.0, "green")
+}
+
+test "zooming in enlarges the picture, and a touch still lands under the pointer" {
+  set_time_limit(300s)
+  tab = open_world()
+  wait(500ms)
+  tab.click("Zoom in")
+  tab.click("Drain")
+
+  // At twice the scale, the canvas has the block's (31.5, 18.5) where (36, 19) was.
+  touch(tab, 36.0, 19.0)
+  tab.click("Show all")
+  draw(tab)
+  expect color(tab, 31.5, 18.5).r < 90 and color(tab, 36.5, 19.5).r > 100
+  tab.click("Zoom in")
+  draw(tab)
+  expect color(tab, 36.0, 19.0).r < 90
+}
+
+test "nothing that's clicked at random breaks the page" {
+  set_time_limit(300s)
+  open_panel().run_random_steps(25)
 }

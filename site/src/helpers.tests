@@ -1,0 +1,101 @@
+// Steps for the page's tests. Places are in the block's meters.
+import test_tabs { BrowserTab, TestColor, css, open_blank_tab, open_tab, wait }
+
+// A tab with a GPU. It's small and has few frames, since the GPU is drawn in software.
+pub fn open_world() -> BrowserTab {
+  tab = open_blank_tab()
+  tab.add_gpu()
+  tab.resize(1000, 560)
+  tab.set_frame_rate(4)
+  tab.set_gpu_drawing(false)
+  tab.visit("/")
+  tab
+}
+
+// Hurrying takes a quarter of the frames.
+pub fn skip(tab: BrowserTab, time: Duration) {
+  tab.press("h")
+  wait(time / 4)
+  tab.press("h")
+}
+
+pub fn draw(tab: BrowserTab) {
+  tab.set_gpu_drawing(true)
+  wait(500ms)
+  tab.set_gpu_drawing(false)
+}
+
+// Where a point of the block is on the canvas, when all of the block is in view.
+pub fn pixel_at(tab: BrowserTab, x: F64, y: F64) -> (F64, F64) {
+  frame = tab.bounding_box(css("canvas"))
+  scale = min(frame.width / 54.0, frame.height / 36.0)
+  (frame.width / 2.0 + (x - 27.0) * scale, frame.height / 2.0 + (y - 18.0) * scale)
+}
+
+pub fn color(tab: BrowserTab, x: F64, y: F64) -> TestColor {
+  (across, down) = pixel_at(tab, x, y)
+  tab.color_at(css("canvas"), across, down)
+}
+
+// Names a color roughly, as a person would.
+pub fn hue(color: TestColor) -> Str {
+  (r, g, b) = (Int(color.r), Int(color.g), Int(color.b))
+  (most, spread) = (max(r, max(g, b)), max(r, max(g, b)) - min(r, min(g, b)))
+  if spread * 5 < most { return "gray" }
+
+  turn = if most == r {
+    60 * (g - b)
+  } else if most == g {
+    120 * spread + 60 * (b - r)
+  } else {
+    240 * spread + 60 * (r - g)
+  }
+
+  match (turn / spread).floor_mod(360) {
+    15..=42 => "orange"
+    43..=69 => "yellow"
+    70..=149 => "green"
+    150..=189 => "teal"
+    190..=244 => "blue"
+    245..=284 => "violet"
+    285..=344 => "pink"
+    else => "red"
+  }
+}
+
+pub fn aim(tab: BrowserTab, x: F64, y: F64) {
+  (across, down) = pixel_at(tab, x, y)
+  tab.point_at(css("canvas"), across, down)
+}
+
+pub fn touch(tab: BrowserTab, x: F64, y: F64) { drag(tab, x, y, x, y) }
+
+pub fn drag(tab: BrowserTab, x: F64, y: F64, to_x: F64, to_y: F64) {
+  aim(tab, x, y)
+  tab.pointer_down()
+  aim(tab, to_x, to_y)
+  tab.pointer_up()
+  wait(500ms)
+}
+
+// A tab with no GPU, which is much quicker, and is enough for reading the panel.
+pub fn open_panel() -> BrowserTab {
+  tab = open_tab("/")
+  tab.set_frame_rate(4)
+  wait(500ms)
+  tab
+}
+
+// Whether a small or moving thing of this color is within a meter of a point.
+pub fn any_hue(tab: BrowserTab, x: F64, y: F64, wanted: Str) -> Bool {
+  for k in 0..81 {
+    if hue(color(tab, x + F64(k % 9 - 4) / 4.0, y + F64(k / 9 - 4) / 4.0)) == wanted { return true }
+  }
+
+  false
+}
+
+pub fn brightness(tab: BrowserTab, x: F64, y: F64) -> Int {
+  found = color(tab, x, y)
+  Int(found.r) + found.g + found.b
+}
