@@ -9,6 +9,10 @@ import ./world { World }
 // A barrier isn't blamed for less than a bucketful.
 const least_blame = 10 * liter
 
+// As a flood begins, a barrier that only brought it on a moment sooner seems to be all of its
+// cause.
+const least_scandal = 200 * liter
+
 // How much more water has come into a shop today because of another shop's barrier.
 pub data Blame { key barrier: Shop, amount: Int }
 
@@ -68,7 +72,7 @@ pub fn ShopReport.is_flooded(self) -> Bool { @taken_in > 0 }
 // The shop whose barrier is behind most of this one's flood, if there is one.
 pub fn ShopReport.culprit(self) -> Shop? {
   worst = try @blames.first()
-  if worst.amount * 2 > @taken_in { worst.barrier } else { none }
+  if worst.amount >= least_scandal and worst.amount * 2 > @taken_in { worst.barrier } else { none }
 }
 
 // This rounds up, so that a little water never reads as none.

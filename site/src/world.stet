@@ -53,7 +53,8 @@ pub fn World.build(edit self, at: Place, cover: Cover) {
 }
 
 // Changes every cell along a stroke that it can. It fails if the fund runs out, or if it could
-// change none, but not for brushing against a wall.
+// change none, but not for brushing against a wall. Where nothing can be built, there's nothing to
+// take back.
 pub fn World.work(edit self, tool: Tool, from: Vec2, to: Vec2) {
   var refusal: Refusal? = none, has_built = false
   for at in tool.reach(from, to) {
@@ -66,7 +67,7 @@ pub fn World.work(edit self, tool: Tool, from: Vec2, to: Vec2) {
     has_built = true
   }
 
-  if refusal is some(reason) and not has_built { fail reason }
+  if refusal is some(reason) and not has_built and tool != :restore { fail reason }
 }
 
 pub fn World.advance(edit self, seconds: F64) {

@@ -107,3 +107,9 @@ test "left alone, the street has drained by the end of the week" {
   expect all_water(world) == world.town.street.poured.total
   expect world.dry_days.min() == 1
 }
+
+test "taking back what was never built is no mistake" {
+  var world = World()
+  world.work(:restore, Shop.cafe.doorway(), Shop.cafe.roof_center())
+  expect world.works.coins == 132
+}
