@@ -1,4 +1,4 @@
-import test_tabs { css, open_tab, wait }
+import test_tabs { BrowserTab, css, open_tab, wait }
 
 import ./helpers {
   aim, any_hue, brightness, color, drag, draw, hue, open_panel, open_world, skip, touch,
@@ -282,4 +282,34 @@ test "zooming in enlarges the picture, and a touch still lands under the pointer
 test "nothing that's clicked at random breaks the page" {
   set_time_limit(300s)
   open_panel().run_random_steps(25)
+}
+
+test "rain streaks the roofs, and a drain's ring fills clockwise" {
+  set_time_limit(300s)
+  tab = open_world()
+  draw(tab)
+  expect streaks_on_cafe_roof(tab) == 0 and color(tab, 27.0, 21.05).b < 120
+  skip(tab, 27s)
+  draw(tab)
+  expect streaks_on_cafe_roof(tab) > 0
+  expect color(tab, 27.0, 21.05).b > 170 and color(tab, 26.05, 21.0).b < 120
+}
+
+// The roof is red, so it has little green but where a streak crosses it.
+fn streaks_on_cafe_roof(tab: BrowserTab) -> Int {
+  List
+    .filled_by(200, k => color(tab, 43.0 + F64(k % 100) / 10.0, 31.5 + F64(k / 100)))
+    .count(found => Int(found.g) * 100 > Int(found.r) * 52)
+}
+
+test "each shop's sign is on its own roof" {
+  set_time_limit(300s)
+  tab = open_panel()
+  frame = tab.bounding_box(css("canvas"))
+  for (name, x, y) in [("Laundry", 5.5, 1.1), ("Bakery", 32.0, 1.1), ("Café", 47.5, 34.9)] {
+    sign = tab.bounding_box(css(".sign", text: name))
+    (across, down) = helpers.pixel_at(tab, x, y)
+    expect (sign.x + sign.width / 2.0 - frame.x - across).abs() < 2.0
+    expect (sign.y + sign.height / 2.0 - frame.y - down).abs() < 2.0
+  }
 }

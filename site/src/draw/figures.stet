@@ -35,14 +35,16 @@ data Figure {
   has_mop: Bool = false,
 }
 
-pub fn draw(edit pass: RenderPass, world: World, scene: Scene) {
+pub fn draw_ducks(edit pass: RenderPass, world: World, scene: Scene) {
   pass.draw_quads(
     gpu.Buffer.of(world.flock.ducks),
     :premultiplied,
     duck => Quad.square(duck.at, 0.9),
     (pixel, duck) => duck_at(duck, pixel.position_2d() - duck.at, scene),
   )
+}
 
+pub fn draw_people(edit pass: RenderPass, world: World, scene: Scene) {
   figures = world.crowd.people.map(person => neighbor(person, world))
     + Shop.all.map(shop => shopkeeper(shop, world.town.street, scene.time))
   pass.draw_quads(

@@ -48,7 +48,7 @@ pub fn draw(world: World, canvas: HTMLCanvasElement, viewer: Viewer) {
     pass.camera = viewer.camera
     draw_street(edit pass, world, cells, scene)
     buildings.draw(edit pass, world.town.street, scene)
-    figures.draw(edit pass, world, scene)
+    figures.draw_people(edit pass, world, scene)
     jets.draw(edit pass, world, scene)
     scenery.draw(edit pass, scene)
     sky.draw_light(edit pass, world.weather, cells, scene)
@@ -65,6 +65,9 @@ fn draw_street(edit pass: RenderPass, world: World, cells: Maps, scene: Scene) {
   )
   pass.fill_with_alpha(:premultiplied, pixel => puddles.color_at(pixel.position_2d(), cells, scene))
   plants.draw(edit pass, street, world.patches, scene)
+
+  // Ducks gather at the drains, and would hide their rings if they were drawn later.
+  figures.draw_ducks(edit pass, world, scene)
   drains.draw(edit pass, street, cells, scene)
   curbs.draw(edit pass, street, street.covered_by(:curb), curbs.stone, scene)
 }
