@@ -173,7 +173,10 @@ test "touching a flooded doorway lights its sources, and the barrier next door" 
   draw(tab)
   expect brightness(tab, 8.0, 4.0) > laundry and brightness(tab, 50.0, 4.0) < florist * 2 / 3
   expect hue(color(tab, 30.5, 11.5)) == "red"
-  expect any_hue(tab, 3.0, 10.5, "orange") and any_hue(tab, 13.0, 12.3, "teal")
+
+  // Nothing but the laundry's trail is this bright where it crosses the dimmed sidewalk.
+  expect List.filled_by(20, k => color(tab, 14.0, 9.5 + F64(k) / 10.0)).any(found => found.r > 240)
+  expect any_hue(tab, 13.0, 12.3, "teal")
   expect tab.texts(css(".findings h2")) == ["1,034 L got into the bookshop"]
   expect tab.texts(css(".blame")) == ["The bakery's barrier has sent 1,034 L more in here today."]
   expect tab.texts(css(".feeder span:nth-child(2)"))[..2] == ["Bookshop roof", "Laundry roof"]
