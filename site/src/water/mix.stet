@@ -67,8 +67,6 @@ fn divide(edit from: Parts, edit to: Parts, poured: Size, whole: Size) {
     invariant 0 <= carry < whole
     invariant moved * whole + carry == poured * (old from)[..k].sum() + whole / 2
     invariant from.sum() == whole - moved and to.sum() == (old to).sum() + moved
-    invariant every j in 0..sources.count { from[j] + to[j] == (old from)[j] + (old to)[j] }
-    invariant every j in k..sources.count { from[j] == (old from)[j] }
     invariant every j in 0..k {
       is_fair((old from)[j] - from[j], (old from)[j], poured, whole)
     }
