@@ -1,7 +1,8 @@
-import test_tabs { BrowserTab, css, open_tab, wait }
+import test_tabs { BrowserTab, css, in_row, open_tab, wait }
 
 import ./helpers {
-  aim, any_hue, brightness, color, drag, draw, hue, open_panel, open_world, skip, touch,
+  aim, any_hue, brightness, color, drag, draw, hue, open_panel, open_world, raise_curbs, skip,
+  touch,
 }
 import ./world { World }
 
@@ -229,6 +230,28 @@ test "the page speaks up when a barrier soaks the shop next door" {
   tab.click("Show me")
   wait(500ms)
   expect tab.has_text(css(".findings h2"), "got into the bookshop")
+}
+
+test "a barrier that soaks its own shop is announced once, named, labeled and lit" {
+  set_time_limit(300s)
+  tab = open_world()
+  raise_curbs(tab, 9.0, 10.0, 9.0, 12.0)
+  notice = css(".toast", showing: "The laundry's own barrier is soaking it.")
+  skip(tab, 30s)
+  expect tab.count(notice) == 1
+  tab.click(in_row("The laundry's own barrier is soaking it.", "Show me"))
+  for _ in 0..10 {
+    skip(tab, 5s)
+    expect tab.count(notice) == 0
+  }
+
+  draw(tab)
+  expect tab.texts(css(".day h2")) == ["Day 1: Night"]
+  expect tab.texts(css(".findings h2")) == ["2,635 L got into the laundry"]
+  expect tab.texts(css(".blame")) == ["Its own barrier has sent 2,635 L more in here today."]
+  expect tab.count(css(".praise")) == 0 and tab.texts(css(".culprit")) == ["Sent 2,635 L more"]
+  expect [10.5, 11.5, 12.5].all(y => hue(color(tab, 9.5, y)) == "red")
+  expect hue(color(tab, 30.5, 11.5)) != "red"
 }
 
 test "on a phone it all fits, and a pinch zooms without building anything" {

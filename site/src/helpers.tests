@@ -78,6 +78,17 @@ pub fn drag(tab: BrowserTab, x: F64, y: F64, to_x: F64, to_y: F64) {
   wait(500ms)
 }
 
+// Raises a line of curbs between two cells. Call it as the page opens, before the water's next
+// step.
+pub fn raise_curbs(tab: BrowserTab, x: F64, y: F64, to_x: F64, to_y: F64) {
+  tab.press("p")
+  wait(500ms)
+  tab.click("Curb")
+  drag(tab, x + 0.5, y + 0.5, to_x + 0.5, to_y + 0.5)
+  tab.click("Trace")
+  tab.press("p")
+}
+
 // A tab with no GPU, which is much quicker, and is enough for reading the panel.
 pub fn open_panel() -> BrowserTab {
   tab = open_tab("/")

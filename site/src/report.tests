@@ -14,3 +14,54 @@ test "the first storm's flood in the bookshop is all the fault of the bakery's b
   expect cafe.blames.size == 1 and cafe.culprit() is none
   expect not bakery.is_flooded() and bakery.kept_out > 1000 * liter and bakery.blames.is_empty()
 }
+
+// A new world on its first night, with a straight line of curbs that was built before any step.
+fn first_night(from: (Int, Int), to: (Int, Int)) -> World {
+  var world = World()
+  for x in from.0..=to.0 {
+    for y in from.1..=to.1 { world.build(block.place(x, y), :curb) }
+  }
+
+  world.advance(80.0)
+  world
+}
+
+fn blamed(state: ShopReport) -> List<(Shop, Text)> {
+  state.blames.map(blame => (blame.barrier, liters(blame.amount)))
+}
+
+test "curbs just downhill of the laundry's door are blamed for all of its flood" {
+  set_time_limit(120s)
+  laundry = ShopReport.of(first_night((9, 10), (9, 12)), :laundry)
+  expect liters(laundry.taken_in) == "2,635 L" and blamed(laundry) == [(:laundry, "2,635 L")]
+  expect laundry.kept_out == 0 and laundry.culprit() == :laundry
+}
+
+test "a shop's own barrier is listed before one that did less harm" {
+  set_time_limit(120s)
+  bookshop = ShopReport.of(first_night((26, 10), (26, 12)), :bookshop)
+  expect liters(bookshop.taken_in) == "3,276 L" and bookshop.culprit() == :bookshop
+  expect blamed(bookshop) == [(:bookshop, "2,243 L"), (:bakery, "68 L")]
+}
+
+test "a shop's own barrier is listed after one that did more, and the two can exceed the flood" {
+  set_time_limit(120s)
+  bookshop = ShopReport.of(first_night((22, 11), (26, 11)), :bookshop)
+  expect liters(bookshop.taken_in) == "1,690 L" and bookshop.culprit() == :bakery
+  expect blamed(bookshop) == [(:bakery, "1,687 L"), (:bookshop, "656 L")]
+}
+
+test "a shop's own barrier is only praised when it has kept water out" {
+  set_time_limit(120s)
+  bookshop = ShopReport.of(first_night((22, 10), (22, 12)), :bookshop)
+  expect not bookshop.is_flooded() and liters(bookshop.kept_out) == "1,034 L"
+  expect bookshop.blames.is_empty()
+}
+
+test "with no new curbs, the bakery's barrier is the only one that's blamed for the bookshop" {
+  set_time_limit(120s)
+  var world = World()
+  world.advance(80.0)
+  bookshop = ShopReport.of(world, :bookshop)
+  expect liters(bookshop.taken_in) == "1,034 L" and blamed(bookshop) == [(:bakery, "1,034 L")]
+}
