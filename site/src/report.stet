@@ -51,6 +51,21 @@ pub fn Report.of(world: World) -> Report {
 }
 
 pub fn ShopReport.of(world: World, shop: Shop) -> ShopReport {
+  // A barrier is named, with its own amount, just when it has sent in 10 L more.
+  claim every barrier: Shop {
+    sent = world.what_if.effect(world.town, barrier, shop)
+    result.blames.any(blame => blame.barrier == barrier) == (sent >= 10 * liter)
+  }
+
+  claim every blame in result.blames {
+    blame.amount == world.what_if.effect(world.town, blame.barrier, shop)
+  }
+
+  claim every k in 1..result.blames.size { result.blames[k - 1].amount >= result.blames[k].amount }
+
+  // No barrier is both praised and blamed.
+  claim if result.kept_out > 0 { result.blames.all(blame => blame.barrier != shop) }
+
   effects = Shop.all.map(barrier => Blame {
     barrier,
     amount: world.what_if.effect(world.town, barrier, shop),

@@ -43,6 +43,8 @@ pub data Feeder { key source: Source, amount: Int, share: F32, route: List<Place
 pub data Trace { target: Target, total: Int, feeders: List<Feeder>, shop: ShopReport? }
 
 pub fn Trace.of(world: World, target: Target) -> Trace {
+  claim if target is :doorway(shop) { result.shop == ShopReport.of(world, shop) }
+
   water = target.water(world.town.street)
   routes = Routes(world.town, target.place())
   feeders = Source.all.filter(source => water.share(source) >= 0.01).map(source => Feeder {
