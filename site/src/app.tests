@@ -1,4 +1,4 @@
-import test_tabs { BrowserTab, css, in_row, open_tab, wait }
+import test_tabs { BrowserTab, css, open_tab, wait }
 
 import ./helpers {
   aim, any_hue, brightness, color, drag, draw, hue, open_panel, open_world, raise_curbs, skip,
@@ -239,7 +239,9 @@ test "a barrier that soaks its own shop is announced once, named, labeled and li
   notice = css(".toast", showing: "The laundry's own barrier is soaking it.")
   skip(tab, 30s)
   expect tab.count(notice) == 1
-  tab.click(in_row("The laundry's own barrier is soaking it.", "Show me"))
+
+  // The other notice is the bookshop's.
+  tab.click(css(".toast:last-child button", text: "Show me"))
   for _ in 0..10 {
     skip(tab, 5s)
     expect tab.count(notice) == 0

@@ -13,7 +13,7 @@ const least_blame = 10 * liter
 // cause.
 const least_scandal = 200 * liter
 
-// How much more water has come into a shop today because of another shop's barrier.
+// How much more water has come into a shop today because of a barrier, which may be its own.
 pub data Blame { key barrier: Shop, amount: Int }
 
 // `kept_out` is what the shop's own barrier has spared it, and `blames` has the worst first.
@@ -76,9 +76,7 @@ pub fn ShopReport.of(world: World, shop: Shop) -> ShopReport {
     outside: world.town.street.depth_outside(shop),
     taken_in: world.town.street.floor(shop).taken_in.total,
     kept_out: max(-effects[Int(shop)].amount, 0),
-    blames: effects
-      .filter(each => each.barrier != shop and each.amount >= least_blame)
-      .sorted_by(each => -each.amount),
+    blames: effects.filter(each => each.amount >= least_blame).sorted_by(each => -each.amount),
   }
 }
 

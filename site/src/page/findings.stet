@@ -36,9 +36,8 @@ view Verdict(state: ShopReport) {
     "{state.outside / millimeter} mm stands at its {state.shop.threshold} mm threshold."
   </p>
   for blame in state.blames {
-    <p class="blame">
-      "The {blame.barrier.noun()}'s barrier has sent {liters(blame.amount)} more in here today."
-    </p>
+    whose = if blame.barrier == state.shop { "Its own" } else { "The {blame.barrier.noun()}'s" }
+    <p class="blame">"{whose} barrier has sent {liters(blame.amount)} more in here today."</p>
   }
   if state.kept_out > 0 {
     <p class="praise">"Its own barrier has kept out {liters(state.kept_out)} today."</p>

@@ -35,6 +35,11 @@ fn morning_news(dry: Int) -> Text {
 action accuse(barrier: Shop, soaked: Shop) {
   overlap if running
 
-  news = "The {barrier.noun()}'s barrier is soaking the {soaked.noun()}."
+  news = if barrier == soaked {
+    "The {soaked.noun()}'s own barrier is soaking it."
+  } else {
+    "The {barrier.noun()}'s barrier is soaking the {soaked.noun()}."
+  }
+
   if await toasts.show_with_button(news, "Show me", kind: :warning) { hands.trace_doorway(soaked) }
 }
