@@ -256,6 +256,18 @@ test "a barrier that soaks its own shop is announced once, named, labeled and li
   expect hue(color(tab, 30.5, 11.5)) != "red"
 }
 
+test "curbs in front of the bakery turn red along with the baker's own" {
+  set_time_limit(300s)
+  tab = open_world()
+  raise_curbs(tab, 27.0, 10.0, 27.0, 12.0)
+  skip(tab, 80s)
+  touch(tab, 24.5, 10.4)
+  draw(tab)
+  expect tab.texts(css(".blame")) == ["The bakery's barrier has sent 2,261 L more in here today."]
+  expect [10.5, 11.5, 12.5].all(y => hue(color(tab, 27.5, y)) == "red")
+  expect hue(color(tab, 30.5, 11.5)) == "red"
+}
+
 test "on a phone it all fits, and a pinch zooms without building anything" {
   set_time_limit(300s)
   tab = open_panel()

@@ -65,3 +65,20 @@ test "with no new curbs, the bakery's barrier is the only one that's blamed for 
   bookshop = ShopReport.of(world, :bookshop)
   expect liters(bookshop.taken_in) == "1,034 L" and blamed(bookshop) == [(:bakery, "1,034 L")]
 }
+
+test "curbs in front of the bakery are its barrier, though the bookshop's door is as near" {
+  set_time_limit(120s)
+  world = first_night((27, 10), (27, 12))
+  bookshop = ShopReport.of(world, :bookshop)
+  expect liters(bookshop.taken_in) == "2,261 L" and blamed(bookshop) == [(:bakery, "2,261 L")]
+  expect world.works.barrier(:bakery).size == 10 and world.works.barrier(:bookshop).is_empty()
+}
+
+test "curbs in front of the café are its barrier, though the grocer's door is as near" {
+  set_time_limit(120s)
+  world = first_night((41, 23), (41, 25))
+  expect world.works.barrier(:cafe) == [23, 24, 25].map(y => block.place(41, y))
+  expect world.works.barrier(:grocer).is_empty()
+  expect liters(ShopReport.of(world, :cafe).kept_out) == "18 L"
+  expect blamed(ShopReport.of(world, :florist)) == [(:bakery, "81 L"), (:cafe, "40 L")]
+}
