@@ -40,3 +40,26 @@ test "the curbs around a door are that shop's barrier, and far ones are nobody's
     expect works.barrier(each) == (if each == shop { ring_around(shop) } else { [] })
   }
 }
+
+// The square of the distance from a cell's middle to a shop's door, in half meters so that it's
+// exact.
+fn squared_gap(at: Place, shop: Shop) -> Int {
+  front = if shop.facing() == 1 { block.north_fronts } else { block.south_fronts }
+  (2 * (block.column(at) - shop.door)).pow(2) + (2 * (block.row(at) - front) + 1).pow(2)
+}
+
+test "every cell's curb belongs to the nearest door in reach, or in a tie to the shop behind it" {
+  for at in 0..block.cell_count {
+    in_reach = Shop.all.filter(shop => squared_gap(at, shop) <= 11 * 11)
+    var owners = in_reach.filter(shop => {
+      in_reach.all(other => squared_gap(at, shop) <= squared_gap(at, other))
+    })
+
+    if owners.size > 1 {
+      owners.retain(shop => shop.left <= block.column(at) < shop.right)
+      expect owners.size == 1
+    }
+
+    expect barrier_owner(at) == owners.first()
+  }
+}
