@@ -67,9 +67,14 @@ pub fn Works.barrier(self, shop: Shop) -> List<Place> {
 
 const barrier_reach: F32 = 5.5
 
-// A curb belongs to the nearest door, if there's one within reach.
+// A curb belongs to the nearest door, if there's one within reach. If two are equally near, it
+// belongs to the shop that it stands in front of.
 pub fn barrier_owner(at: Place) -> Shop? {
-  nearest = try Shop.all.min_by(shop => (shop.doorway() - block.center(at)).length())
+  nearest = try Shop.all.min_by(shop => {
+    is_in_front = shop.left <= block.column(at) < shop.right
+    ((shop.doorway() - block.center(at)).length(), not is_in_front)
+  })
+
   if (nearest.doorway() - block.center(at)).length() <= barrier_reach { nearest } else { none }
 }
 
