@@ -256,6 +256,29 @@ test "a barrier that soaks its own shop is announced once, named, labeled and li
   expect hue(color(tab, 30.5, 11.5)) != "red"
 }
 
+test "two neighbors' barriers are both red, and both labels can be read, on a phone too" {
+  set_time_limit(300s)
+  tab = open_world()
+  raise_curbs(tab, 26.0, 10.0, 26.0, 12.0)
+  skip(tab, 80s)
+  tab.press("p")
+  touch(tab, 24.5, 10.4)
+  draw(tab)
+  expect tab.texts(css(".blame")) == [
+    "Its own barrier has sent 2,243 L more in here today.",
+    "The bakery's barrier has sent 68 L more in here today.",
+  ]
+  expect hue(color(tab, 26.5, 11.5)) == "red" and hue(color(tab, 30.5, 11.5)) == "red"
+  expect tab.texts(css(".culprit")) == ["Sent 2,243 L more", "Sent 68 L more"]
+
+  for (width, height) in [(1000, 560), (1600, 900), (390, 800), (320, 568), (844, 390)] {
+    tab.resize(width, height)
+    wait(500ms)
+    [own, bakers] = tab.bounding_boxes(css(".culprit")) else { panic("there are two labels") }
+    expect not own.overlaps(bakers) and own.x < bakers.x
+  }
+}
+
 test "curbs in front of the bakery turn red along with the baker's own" {
   set_time_limit(300s)
   tab = open_world()
