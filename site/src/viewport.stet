@@ -36,6 +36,11 @@ pub fn Viewport.pixel_of(self, point: Vec2) -> (F64, F64) {
   )
 }
 
+// How much of the block this many pixels span.
+pub fn Viewport.meters(self, pixels: F64) -> F32 {
+  @point_at(pixels, 0.0).x - @point_at(0.0, 0.0).x
+}
+
 pub fn Viewport.camera(self) -> Camera2d {
   top_left = @point_at(0.0, 0.0)
   Camera2d { top_left, size: @point_at(@width, @height) - top_left }

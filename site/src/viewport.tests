@@ -10,6 +10,7 @@ test "zooming keeps the point that's under the pointer" {
   viewport.follow(Motion { x: 300.0, y: 100.0, scale: 2.0 })
   expect is_near(viewport.point_at(300.0, 100.0), vec2(30, 10))
   expect is_near(viewport.camera().size, vec2(27, 18))
+  expect (viewport.meters(40.0) - 2).abs() < 0.01
   (x, y) = viewport.pixel_of(vec2(31, 12))
   expect (x.round(), y.round()) == (320.0, 140.0)
 }

@@ -1,12 +1,17 @@
 // Words that are pinned to places in the block: the shops' names, and each traced source's share.
 import shading { Vec2, vec2 }
+import viewport
 import ../block { Shop }
 import ../draw/trails
+import ../labels
 import ../report { liters }
 import ../trace { Trace }
 import ./findings { share_text }
 import ./hands
 import ./swatch { Swatch }
+
+// A trace's text, in pixels. It's set here and not in the styles, since labels are laid out by it.
+live text_size = (F64(viewport.width) * 0.011).clamp(9.0, 14.0)
 
 pub view Signs(found: Trace?) {
   for shop in Shop.all {
@@ -15,7 +20,9 @@ pub view Signs(found: Trace?) {
     </Pin>
   }
 
-  if found is some(traced) { <Shares found={traced}/> }
+  if found is some(traced) {
+    <div style.font-size="{@text_size}px"><Shares found={traced}/></div>
+  }
 }
 
 view Shares(found: Trace) {
@@ -29,9 +36,10 @@ view Shares(found: Trace) {
     </Pin>
   }
 
-  for blame in found.blames() {
-    <Pin at={blame.barrier.doorway() + vec2(0, F32(blame.barrier.facing()) * 3.1)}>
-      <span class="share culprit">"Sent {liters(blame.amount)} more"</span>
+  for label in labels.lay_out(found.blames(), hands.view_of.meters(@text_size))
+      key label.blame.barrier {
+    <Pin at={label.at}>
+      <span class="share culprit">"Sent {liters(label.blame.amount)} more"</span>
     </Pin>
   }
 }

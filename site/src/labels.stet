@@ -1,0 +1,29 @@
+// Where the labels of the barriers that are to blame go. Lengths are in the block's meters.
+import shading { Vec2, vec2 }
+import ./report { Blame }
+
+// The room that a label is given, in ems. It's enough for five digits in a wide font.
+pub const room: Vec2 = vec2(14, 2)
+
+// `at` is the label's middle.
+pub data Label { blame: Blame, at: Vec2 }
+
+fn Label.covers(self, other: Label, em: F32) -> Bool {
+  (@at.x - other.at.x).abs() < room.x * em and (@at.y - other.at.y).abs() < room.y * em
+}
+
+// `em` is the size of the labels' text on the map, which is larger on a smaller screen.
+pub fn lay_out(blames: [Blame], em: F32) -> List<Label> {
+  claim result.map(label => label.blame) == blames
+  claim every later in 0..result.size {
+    every earlier in 0..later { not result[later].covers(result[earlier], em) }
+  }
+
+  var labels = List<Label>()
+  for blame in blames {
+    outward = vec2(0, F32(blame.barrier.facing()))
+    labels.push(Label { blame, at: blame.barrier.doorway() + outward * 3.1 })
+  }
+
+  labels
+}
