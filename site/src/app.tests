@@ -4,6 +4,7 @@ import ./helpers {
   aim, any_hue, brightness, color, drag, draw, hue, open_panel, open_world, raise_curbs, skip,
   touch,
 }
+import ./labels
 import ./world { World }
 
 with test_tabs
@@ -271,11 +272,15 @@ test "two neighbors' barriers are both red, and both labels can be read, on a ph
   expect hue(color(tab, 26.5, 11.5)) == "red" and hue(color(tab, 30.5, 11.5)) == "red"
   expect tab.texts(css(".culprit")) == ["Sent 2,243 L more", "Sent 68 L more"]
 
-  for (width, height) in [(1000, 560), (1600, 900), (390, 800), (320, 568), (844, 390)] {
+  for (width, height, em) in [
+    (1000, 560, 11.0), (1600, 900, 14.0), (390, 800, 9.0), (320, 568, 9.0), (844, 390, 9.284),
+  ] {
     tab.resize(width, height)
     wait(500ms)
     [own, bakers] = tab.bounding_boxes(css(".culprit")) else { panic("there are two labels") }
     expect not own.overlaps(bakers) and own.x < bakers.x
+    expect own.width < F64(labels.room.x) * em and own.height < F64(labels.room.y) * em
+    expect 2.0 * em - 0.1 < bakers.y - own.y < 2.3 * em
   }
 }
 

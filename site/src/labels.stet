@@ -5,6 +5,10 @@ import ./report { Blame }
 // The room that a label is given, in ems. It's enough for five digits in a wide font.
 pub const room: Vec2 = vec2(14, 2)
 
+// This doesn't divide the room's height, so rounding can't make a label twitch as the map is
+// panned.
+const nudge: F32 = 0.3
+
 // `at` is the label's middle.
 pub data Label { blame: Blame, at: Vec2 }
 
@@ -12,7 +16,8 @@ fn Label.covers(self, other: Label, em: F32) -> Bool {
   (@at.x - other.at.x).abs() < room.x * em and (@at.y - other.at.y).abs() < room.y * em
 }
 
-// `em` is the size of the labels' text on the map, which is larger on a smaller screen.
+// Each label goes in front of its shop's door, and then out into the road until it's clear of those
+// before it. `em` is the size of their text on the map, which is larger on a smaller screen.
 pub fn lay_out(blames: [Blame], em: F32) -> List<Label> {
   claim result.map(label => label.blame) == blames
   claim every later in 0..result.size {
@@ -22,7 +27,9 @@ pub fn lay_out(blames: [Blame], em: F32) -> List<Label> {
   var labels = List<Label>()
   for blame in blames {
     outward = vec2(0, F32(blame.barrier.facing()))
-    labels.push(Label { blame, at: blame.barrier.doorway() + outward * 3.1 })
+    var label = Label { blame, at: blame.barrier.doorway() + outward * 3.1 }
+    while labels.any(other => label.covers(other, em)) { label.at += outward * (nudge * em) }
+    labels.push(label)
   }
 
   labels

@@ -15,6 +15,7 @@ test "whichever barriers are blamed, each label is clear of the rest and in line
     shop = label.blame.barrier
     from_door = label.at - shop.doorway()
     expect from_door.x == 0 and from_door.y * F32(shop.facing()) > 3
+    expect from_door.length() < 3.2 + F32(k) * 4.3 * em
     for other in labels[..k] {
       gap = (label.at - other.at).abs() / em
       expect gap.x > 13.9 or gap.y > 1.9
