@@ -47,6 +47,14 @@ pub spec fn held(cell: Cell, source: Source) -> Int {
   cell.puddle.part(source) + cell.soil.part(source) + cell.sump.part(source)
 }
 
+// The two differ in nothing but their puddles.
+pub spec fn is_same_ground(a: Cell, b: Cell) -> Bool {
+  identical(a, Cell { ..b, puddle: a.puddle })
+}
+
+// The two differ in nothing but their covers.
+pub spec fn is_same_water(a: Cell, b: Cell) -> Bool { identical(a, Cell { ..b, cover: a.cover }) }
+
 pub fn Cell.ground(self) -> Int { @base + @cover.rise }
 
 pub fn Cell.level(self) -> Int { @ground() + @puddle.total }

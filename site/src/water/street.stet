@@ -1,7 +1,7 @@
 // All of the water in the block. Other modules decide when it's poured and where it runs, but they
 // can only move it through these methods, so the count holds whatever they ask for.
 import ../block { Place, Shop }
-import ./cell { Cell, Cover, held, millimeter }
+import ./cell { Cell, Cover, held, is_same_ground, is_same_water, millimeter }
 import ./floor { Floor }
 import ./mix { Mix }
 import ./sources { Source }
@@ -26,6 +26,10 @@ pub type Street {
         + @sewer.part(source)
   }
   claim every shop: Shop { @floors[Int(shop)].threshold == shop.threshold * millimeter }
+  // No method that's added later can flood a shop, repave a cell or make up water either.
+  claim every method except [visit, start_day] { identical(@floors, old @floors) }
+  claim every method except [resurface] { has_same_covers(self, old self) }
+  claim every method except [pour] { identical(@poured, old @poured) }
 
 spec fn outdoors(cells: [Cell], source: Source) -> Int { cells.sum(cell => held(cell, source)) }
 
@@ -33,8 +37,24 @@ spec fn indoors(floors: [Floor], source: Source) -> Int {
   floors.sum(floor => floor.water.part(source))
 }
 
+pub spec fn has_same_covers(a: Street, b: Street) -> Bool {
+  every at in 0..block.cell_count { a.cells[at].cover == b.cells[at].cover }
+}
+
+// The two differ in nothing but their cells' puddles.
+pub spec fn differs_in_puddles(a: Street, b: Street) -> Bool {
+  identical(a, Street { ..b, cells: a.cells })
+    and every at in 0..block.cell_count { is_same_ground(a.cells[at], b.cells[at]) }
+}
+
+// Every cell is the same in both, apart from the listed ones.
+pub spec fn is_same_except(a: Street, b: Street, places: [Int]) -> Bool {
+  every at in 0..block.cell_count { places.has(at) or identical(a.cells[at], b.cells[at]) }
+}
+
 pub fn Street.new() -> Street {
   claim result.poured.total == 0
+  claim every at in 0..block.cell_count { result.cells[at].cover == block.first_cover(at) }
 
   var cells = List<Cell>(), floors = List<Floor>()
   for at in 0..block.cell_count { cells.push(Cell(block.base(at), block.first_cover(at))) }
@@ -57,10 +77,14 @@ pub fn Street.covered_by(self, cover: Cover) -> List<Place> {
 pub fn Street.depth_outside(self, shop: Shop) -> Size { @cells[shop.doorstep()].puddle.total }
 
 pub fn Street.pour(edit self, source: Source, at: Place, amount: Size) {
-  claim @poured.part(source) == (old @poured).part(source) + amount
+  claim every each: Source {
+    @poured.part(each) == (old @poured).part(each) + (if each == source { amount } else { 0 })
+  }
+
   claim @poured.total == old @poured.total + amount
   claim @cells[at].puddle.total == (old @cells)[at].puddle.total + amount
-  claim identical(@floors, old @floors)
+  claim is_same_ground(@cells[at], (old @cells)[at]) and is_same_except(self, old self, [at])
+  claim identical(self, Street { ..old self, cells: @cells, poured: @poured })
 
   @cells[at].puddle.add(source, amount)
   @poured.add(source, amount)
@@ -68,7 +92,11 @@ pub fn Street.pour(edit self, source: Source, at: Place, amount: Size) {
 
 pub fn Street.spill(edit self, from: Place, to: Place, amount: Size) {
   require from != to
-  claim identical(self, Street { ..old self, cells: @cells })
+  spec sill = max((old @cells)[from].ground(), (old @cells)[to].ground())
+  spec moved = min(amount, max((old @cells)[from].level() - sill, 0))
+  claim @cells[from].puddle.total == (old @cells)[from].puddle.total - moved
+  claim @cells[to].puddle.total == (old @cells)[to].puddle.total + moved
+  claim differs_in_puddles(self, old self) and is_same_except(self, old self, [from, to])
   claim if (old @cells)[from].level() <= (old @cells)[to].ground() {
     @cells[to].puddle.total == (old @cells)[to].puddle.total
   }
@@ -79,7 +107,9 @@ pub fn Street.spill(edit self, from: Place, to: Place, amount: Size) {
 // Moves all of a cell's puddle, even uphill, as a builder's broom does.
 pub fn Street.shove(edit self, from: Place, to: Place) {
   require from != to
-  claim @cells[from].puddle.total == 0 and identical(self, Street { ..old self, cells: @cells })
+  claim @cells[from].puddle.total == 0
+  claim @cells[to].puddle.total == (old @cells)[to].puddle.total + (old @cells)[from].puddle.total
+  claim differs_in_puddles(self, old self) and is_same_except(self, old self, [from, to])
 
   @cells.edit_two(
     from,
@@ -125,6 +155,7 @@ pub fn Street.visit(edit self, shop: Shop) {
 // The water that was on the cell stays there, until it runs off.
 pub fn Street.resurface(edit self, at: Place, cover: Cover) {
   claim @cells[at].cover == cover and identical(self, Street { ..old self, cells: @cells })
+  claim is_same_water(@cells[at], (old @cells)[at]) and is_same_except(self, old self, [at])
 
   @cells[at].cover = cover
 }
