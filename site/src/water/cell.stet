@@ -103,4 +103,30 @@ pub fn Cell.pass_on(edit self, edit groundwater: Mix, edit sewer: Mix) {
   @sump.pour_into(edit sewer, pipe_rate)
 }
 
+// How much a cell's soil and its drain hold after a step in which `water` reached them. Each first
+// passes some on, and then takes what its rate and its room allow.
+pub spec fn soil_after(cell: Cell, water: Int) -> Int {
+  offered = if cell.cover is :soil | :hollow { min(water, cell.cover.soak_rate) } else { 0 }
+  min(max(cell.soil.total - seep_rate, 0) + offered, soil_capacity)
+}
+
+pub spec fn sump_after(cell: Cell, water: Int) -> Int {
+  offered = if cell.cover == :drain { min(water, grate_rate) } else { 0 }
+  min(max(cell.sump.total - pipe_rate, 0) + offered, drain_capacity)
+}
+
+pub spec fn seeping(cell: Cell) -> Int { min(cell.soil.total, seep_rate) }
+
+pub spec fn piping(cell: Cell) -> Int { min(cell.sump.total, pipe_rate) }
+
+// The cell has had one turn to soak and drain, and its puddle gave all that they took.
+pub spec fn has_sunk(before: Cell, after: Cell) -> Bool {
+  after.soil.total == soil_after(before, before.puddle.total)
+    and after.sump.total == sump_after(before, before.puddle.total)
+    and after.puddle.total + after.soil.total + after.sump.total + seeping(before) + piping(before)
+      == before.puddle.total + before.soil.total + before.sump.total
+    and after.cover == before.cover
+    and after.base == before.base
+}
+
 pub fn Cell.has_full_drain(self) -> Bool { @sump.total == drain_capacity }

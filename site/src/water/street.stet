@@ -1,8 +1,10 @@
 // All of the water in the block. Other modules decide when it's poured and where it runs, but they
 // can only move it through these methods, so the count holds whatever they ask for.
 import ../block { Place, Shop }
-import ./cell { Cell, Cover, held, is_same_ground, is_same_water, millimeter }
-import ./floor { Floor }
+import ./cell {
+  Cell, Cover, has_sunk, piping, seeping, held, is_same_ground, is_same_water, millimeter,
+}
+import ./floor { Floor, mop_rate, square_meters }
 import ./mix { Mix }
 import ./sources { Source }
 
@@ -120,6 +122,9 @@ pub fn Street.shove(edit self, from: Place, to: Place) {
 
 // The water in each cell soaks into its soil and falls down its drain.
 pub fn Street.sink(edit self) {
+  claim every at in 0..block.cell_count { has_sunk((old @cells)[at], @cells[at]) }
+  claim @groundwater.total == old @groundwater.total + (old @cells).sum(seeping)
+  claim @sewer.total == old @sewer.total + (old @cells).sum(piping)
   claim identical(@floors, old @floors) and identical(@poured, old @poured)
 
   for edit cell in @cells {
@@ -129,8 +134,30 @@ pub fn Street.sink(edit self) {
   }
 }
 
-// This is the only way into a shop.
+// This is the only way into a shop. The shopkeeper mops, water crosses the threshold, and then the
+// doorstep is swept.
 pub fn Street.visit(edit self, shop: Shop) {
+  spec was = (old self).floor(shop)
+  spec outside = (old self).depth_outside(shop)
+  spec mopped = min(was.water.total, mop_rate)
+  spec left = was.water.total - mopped
+
+  // Water comes in just when it's above both the threshold and the depth inside, and is recorded.
+  claim (@floor(shop).water.total > left)
+    == (outside > max(shop.threshold * millimeter, left / square_meters))
+  claim @floor(shop).taken_in.total == was.taken_in.total + max(@floor(shop).water.total - left, 0)
+
+  // The sewer gets what's mopped and swept, and the rest stays on the doorstep.
+  claim {
+    unswept = outside + left - @floor(shop).water.total
+    @sewer.total == old @sewer.total + mopped + min(unswept, sweep_rate)
+      and @depth_outside(shop) == max(unswept - sweep_rate, 0)
+  }
+
+  claim is_same_ground(@cells[shop.doorstep()], (old @cells)[shop.doorstep()])
+  claim is_same_except(self, old self, [shop.doorstep()])
+  claim identical(@groundwater, old @groundwater)
+
   claim if @floor(shop).water.total > (old self).floor(shop).water.total {
     (old self).depth_outside(shop) > shop.threshold * millimeter
   }
