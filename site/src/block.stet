@@ -101,6 +101,11 @@ pub fn first_cover(at: Place) -> Cover {
   if is_garden or is_lawn { :soil } else { :paving }
 }
 
+// Shops, their porches and the town's drains have to stay as they are.
+pub spec fn is_workable(at: Place) -> Bool {
+  shop_at(at) is none and porch_at(at) is none and first_cover(at) != :drain
+}
+
 // The height of the ground under a cell's cover.
 pub fn base(at: Place) -> Int {
   (x, y) = (column(at), row(at))

@@ -30,15 +30,37 @@ pub type Works {
 }
   // Every coin is in the fund or in the street, so taking a work back always returns its price.
   claim @coins + @built.values().sum(price) == @raised
+  claim every at, cover in @built { block.is_workable(at) and cover != block.first_cover(at) }
+  claim every method except [raise] { @raised == old @raised }
 
-pub fn Works.new() -> Works { Works {} }
+// What a cell's cover costs. Putting it back as it began is free.
+pub spec fn worth(at: Place, cover: Cover) -> Int {
+  if cover == block.first_cover(at) { 0 } else { price(cover) }
+}
+
+pub fn Works.new() -> Works {
+  claim result.coins == first_fund
+  claim every at: Place { result.cover(at) == block.first_cover(at) }
+
+  Works {}
+}
 
 pub fn Works.cover(self, at: Place) -> Cover { @built.get(at) else block.first_cover(at) }
 
 pub fn Works.build(edit self, at: Place, cover: Cover) {
+  spec balance = old @coins + worth(at, (old self).cover(at)) - worth(at, cover)
+  claim succeeds == (block.is_workable(at) and balance >= 0)
+  claim if succeeds { @coins == balance }
+  claim every other: Place { other == at or @cover(other) == (old self).cover(other) }
   claim if fails { identical(self, old self) } else { @cover(at) == cover }
   claim if block.porch_at(at) is not none or block.first_cover(at) is :building | :drain { fails }
   claim @raised == old @raised
+
+  // A refusal gives the true reason.
+  claim if fails :indoors { block.shop_at(at) is not none }
+  claim if fails :porch { block.porch_at(at) is not none }
+  claim if fails :town_drain { block.first_cover(at) == :drain }
+  claim if fails :too_dear { block.is_workable(at) }
 
   first = block.first_cover(at)
   if first == :building { fail Refusal.indoors }
@@ -54,7 +76,7 @@ pub fn Works.build(edit self, at: Place, cover: Cover) {
 }
 
 pub fn Works.raise(edit self, coins: Size) {
-  claim @coins == old @coins + coins
+  claim @coins == old @coins + coins and identical(@built, old @built)
 
   @coins += coins
   @raised += coins
@@ -62,6 +84,12 @@ pub fn Works.raise(edit self, coins: Size) {
 
 // The curbs that make up a shop's barrier.
 pub fn Works.barrier(self, shop: Shop) -> List<Place> {
+  claim every at: Place {
+    result.has(at) == (@cover(at) == :curb and barrier_owner(at) == shop)
+  }
+
+  claim every at in result { block.is_workable(at) }
+
   @built.keys().filter(at => @cover(at) == :curb and barrier_owner(at) == shop)
 }
 
