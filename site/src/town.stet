@@ -1,8 +1,9 @@
 // One step in the life of the block: water arrives, runs, sinks away and calls at the shops.
 import ./block { Place, Shop }
-import ./water/cell { Cover, liter }
+import ./water/cell { Cover, has_had_turn, is_same_ground, liter }
 import ./water/currents { Currents }
-import ./water/street { Street }
+import ./water/sources { Source }
+import ./water/street { Street, has_kept_threshold, has_same_covers }
 import ./weather { Weather }
 
 // The roofs go on beyond the edge of the map.
@@ -26,11 +27,21 @@ fn open_places() -> List<Place> {
 }
 
 pub type Town { pub readonly street: Street, pub readonly currents: Currents }
+  claim every shop: Shop { @street.cells[shop.doorstep()].cover == :paving }
 
 pub fn Town.new() -> Town { Town { street: Street(), currents: Currents() } }
 
 // `hose` is where the player is spraying.
 pub fn Town.step(edit self, weather: Weather, hose: Place?) {
+  claim every shop: Shop { has_kept_threshold((old @street).floor(shop), @street, shop) }
+  claim every at in 0..block.cell_count { has_had_turn((old @street).cells[at], @street.cells[at]) }
+  claim every source: Source {
+    @street.poured.part(source) == (old @street).poured.part(source) + due(source, weather, hose)
+  }
+
+  claim has_same_covers(@street, old @street)
+  claim Street.shove never called
+
   @rain(weather.rain())
   @street.pour(:hydrant, hydrant_splash, weather.hose_flow())
   @street.pour(:sprinkler, sprinkler_splash, weather.hose_flow())
@@ -38,13 +49,76 @@ pub fn Town.step(edit self, weather: Weather, hose: Place?) {
 
   @currents.step(edit @street)
   @street.sink()
-  for shop in Shop.all { @street.visit(shop) }
+  spec sunk = @street
+  for k, shop in Shop.all {
+    invariant has_same_covers(@street, sunk)
+    invariant every each: Shop {
+      if Int(each) < k {
+        has_kept_threshold(sunk.floor(each), @street, each)
+      } else {
+        identical(@street.floor(each), sunk.floor(each))
+      }
+    }
+
+    invariant every at in 0..block.cell_count {
+      is_same_ground(@street.cells[at], sunk.cells[at])
+        and (sunk.cells[at].cover == :paving or identical(@street.cells[at], sunk.cells[at]))
+    }
+
+    @street.visit(shop)
+  }
+}
+
+// What a source pours in one step.
+pub spec fn due(source: Source, weather: Weather, hose: Place?) -> Int {
+  match source {
+    :hydrant | :sprinkler => weather.hose_flow()
+    :hose => if hose is some(at) and block.shop_at(at) is none { hose_rate } else { 0 }
+    else => weather.rain() * catchment(source)
+  }
+}
+
+// The square meters whose rain counts as a source's.
+spec fn catchment(source: Source) -> Int {
+  match source {
+    :rain => under_the_sky.size
+    :hydrant | :sprinkler | :hose => 0
+    else => roof_square_meters
+  }
+}
+
+spec fn has_same_floors_and_ground(a: Street, b: Street) -> Bool {
+  identical(a.floors, b.floors)
+    and every at in 0..block.cell_count { is_same_ground(a.cells[at], b.cells[at]) }
 }
 
 fn Town.rain(edit self, amount: Size) {
+  claim every source: Source {
+    @street.poured.part(source) == (old @street).poured.part(source) + amount * catchment(source)
+  }
+
+  claim has_same_floors_and_ground(@street, old @street)
+
   if amount == 0 { return }
-  for at in under_the_sky { @street.pour(:rain, at, amount) }
-  for shop in Shop.all {
+  for k, at in under_the_sky {
+    invariant has_same_floors_and_ground(@street, old @street)
+    invariant every source: Source {
+      @street.poured.part(source)
+        == (old @street).poured.part(source) + (if source == :rain { amount * k } else { 0 })
+    }
+
+    @street.pour(:rain, at, amount)
+  }
+
+  spec wetted = @street
+  for k, shop in Shop.all {
+    invariant has_same_floors_and_ground(@street, old @street)
+    invariant every source: Source {
+      is_done = Shop.all[..k].any(each => each.roof == source)
+      @street.poured.part(source)
+        == wetted.poured.part(source) + (if is_done { amount * roof_square_meters } else { 0 })
+    }
+
     @street.pour(shop.roof, shop.outlet(), amount * roof_square_meters)
   }
 }
@@ -52,6 +126,8 @@ fn Town.rain(edit self, amount: Size) {
 // The water where a curb goes is swept toward the road first. Otherwise it would be lifted with the
 // curb, and half of it would fall behind the very barrier that's being built.
 pub fn Town.resurface(edit self, at: Place, cover: Cover) {
+  proved require block.is_workable(at)
+
   if cover == :curb and @clear_ground_past(at) is some(outside) { @street.shove(at, outside) }
   @street.resurface(at, cover)
 }

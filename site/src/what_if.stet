@@ -31,6 +31,8 @@ pub fn WhatIf.step(edit self, weather: Weather, hose: Place?) {
 // Call this before the real town is changed, since a shop's first curb is where its twin parts
 // ways.
 pub fn WhatIf.resurface(edit self, town: Town, at: Place, cover: Cover) {
+  proved require block.is_workable(at)
+
   owner = if cover == :curb { works.barrier_owner(at) } else { none }
   if owner is some(shop) and not @twins.any(twin => twin.without == shop) {
     @twins.push(Twin { without: shop, town })

@@ -129,4 +129,13 @@ pub spec fn has_sunk(before: Cell, after: Cell) -> Bool {
     and after.base == before.base
 }
 
+// The same turn, seen across a whole step, in which any amount of water may have come and gone. If
+// some is left standing, the soil and the drain took all that they could.
+pub spec fn has_had_turn(before: Cell, after: Cell) -> Bool {
+  (most_soil, most_sump) = (soil_after(before, soil_capacity), sump_after(before, drain_capacity))
+  soil_after(before, 0) <= after.soil.total <= most_soil
+    and sump_after(before, 0) <= after.sump.total <= most_sump
+    and (after.puddle.total == 0 or (after.soil.total, after.sump.total) == (most_soil, most_sump))
+}
+
 pub fn Cell.has_full_drain(self) -> Bool { @sump.total == drain_capacity }

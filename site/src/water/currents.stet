@@ -3,7 +3,7 @@
 import shading { Vec2, vec2 }
 import ../block { Place }
 import ./cell { Cell, millimeter }
-import ./street { Street }
+import ./street { Street, differs_in_puddles }
 
 // The speed that's gained in one step from a micrometer's difference in level.
 const gravity = 1.3e-6
@@ -48,6 +48,10 @@ pub fn Currents.new() -> Currents {
 
 // Every flow is chosen before any water moves, so that no direction is favored.
 pub fn Currents.step(edit self, edit street: Street) {
+  // Whatever the floats come to, water only runs from puddle to puddle, and never up a step.
+  claim differs_in_puddles(street, old street)
+  claim Street.shove never called
+
   for edit border in @borders {
     border.accelerate(street.cells[border.from], street.cells[border.to])
   }

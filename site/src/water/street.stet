@@ -157,6 +157,7 @@ pub fn Street.visit(edit self, shop: Shop) {
   claim is_same_ground(@cells[shop.doorstep()], (old @cells)[shop.doorstep()])
   claim is_same_except(self, old self, [shop.doorstep()])
   claim identical(@groundwater, old @groundwater)
+  claim has_kept_threshold(was, self, shop)
 
   claim if @floor(shop).water.total > (old self).floor(shop).water.total {
     (old self).depth_outside(shop) > shop.threshold * millimeter
@@ -177,6 +178,18 @@ pub fn Street.visit(edit self, shop: Shop) {
   floor.mop(edit @sewer)
   floor.meet(edit doorstep)
   doorstep.pour_into(edit @sewer, sweep_rate)
+}
+
+// The threshold's rule, seen across a whole step. A shop that took in water is left with it at the
+// brim, but for what was swept, and water that's left above both the threshold and the depth inside
+// has come in. The floor has gained nothing else.
+pub spec fn has_kept_threshold(before: Floor, street: Street, shop: Shop) -> Bool {
+  (after, outside) = (street.floor(shop), street.depth_outside(shop))
+  came_in = after.taken_in.total - before.taken_in.total
+  came_in >= 0
+    and (came_in == 0 or outside + sweep_rate >= shop.threshold * millimeter)
+    and (came_in > 0 or outside <= max(shop.threshold * millimeter, after.depth()))
+    and after.water.total <= max(before.water.total - mop_rate, 0) + came_in
 }
 
 // The water that was on the cell stays there, until it runs off.
