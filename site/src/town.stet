@@ -1,9 +1,9 @@
 // One step in the life of the block: water arrives, runs, sinks away and calls at the shops.
 import ./block { Place, Shop }
-import ./water/cell { Cover, has_had_turn, is_same_ground, liter }
+import ./water/cell { Cover, has_had_turn, is_same_ground, is_same_water, liter }
 import ./water/currents { Currents }
 import ./water/sources { Source }
-import ./water/street { Street, has_kept_threshold, has_same_covers }
+import ./water/street { Street, differs_in_cells, has_kept_threshold, has_same_covers }
 import ./weather { Weather }
 
 // The roofs go on beyond the edge of the map.
@@ -127,12 +127,35 @@ fn Town.rain(edit self, amount: Size) {
 // curb, and half of it would fall behind the very barrier that's being built.
 pub fn Town.resurface(edit self, at: Place, cover: Cover) {
   proved require block.is_workable(at)
+  claim every each in 0..block.cell_count {
+    @street.cells[each].cover == (if each == at { cover } else { (old @street).cells[each].cover })
+  }
 
-  if cover == :curb and @clear_ground_past(at) is some(outside) { @street.shove(at, outside) }
+  claim differs_in_cells(@street, old @street)
+  claim identical(@currents, old @currents)
+
+  // Only a new curb moves any water, and never onto anyone's doorstep.
+  claim if cover != :curb or (old @street).cells[at].cover == :curb {
+    every each in 0..block.cell_count {
+      is_same_water(@street.cells[each], (old @street).cells[each])
+    }
+  }
+
+  claim every shop: Shop {
+    @street.depth_outside(shop) == (old @street).depth_outside(shop)
+  }
+
+  is_new_curb = cover == :curb and @street.cells[at].cover != :curb
+  if is_new_curb and @clear_ground_past(at) is some(outside) { @street.shove(at, outside) }
   @street.resurface(at, cover)
 }
 
 fn Town.clear_ground_past(self, at: Place) -> Place? {
+  proved require block.is_workable(at)
+  claim if result is some(next) {
+    every shop: Shop { next != shop.doorstep() }
+  }
+
   roadward = if block.row(at) < block.height / 2 { 1 } else { -1 }
   for distance in 1..block.road_bottom - block.road_top {
     next = try block.find(block.column(at), block.row(at) + roadward * distance)

@@ -43,3 +43,11 @@ test "a new curb sweeps its water toward the road, past any other curbs" {
   town.resurface(block.place(22, 10), :curb)
   expect town.street.cells[block.place(22, 12)].puddle.total == 20 * liter
 }
+
+test "raising a curb where there already is one doesn't bail the water off it" {
+  var town = Town()
+  town.resurface(block.place(22, 10), :curb)
+  town.street.pour(:hose, block.place(22, 10), 20 * liter)
+  town.resurface(block.place(22, 10), :curb)
+  expect town.street.cells[block.place(22, 10)].puddle.total == 20 * liter
+}

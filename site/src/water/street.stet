@@ -43,9 +43,14 @@ pub spec fn has_same_covers(a: Street, b: Street) -> Bool {
   every at in 0..block.cell_count { a.cells[at].cover == b.cells[at].cover }
 }
 
+// The two differ in nothing but their cells.
+pub spec fn differs_in_cells(a: Street, b: Street) -> Bool {
+  identical(a, Street { ..b, cells: a.cells })
+}
+
 // The two differ in nothing but their cells' puddles.
 pub spec fn differs_in_puddles(a: Street, b: Street) -> Bool {
-  identical(a, Street { ..b, cells: a.cells })
+  differs_in_cells(a, b)
     and every at in 0..block.cell_count { is_same_ground(a.cells[at], b.cells[at]) }
 }
 
