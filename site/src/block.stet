@@ -62,7 +62,11 @@ fn Shop.front_row(self) -> Int {
 }
 
 // The cell just outside the door.
-pub fn Shop.doorstep(self) -> Place { place(@door, @front_row()) }
+pub fn Shop.doorstep(self) -> Place {
+  claim shop_at(result) is none and porch_at(result) == self
+
+  place(@door, @front_row())
+}
 
 // The middle of the threshold.
 pub fn Shop.doorway(self) -> Vec2 { center(@doorstep()) - vec2(0, F32(@facing()) / 2) }
@@ -76,7 +80,11 @@ pub fn Shop.roof_center(self) -> Vec2 {
 }
 
 // The cell that the roof's downspout empties on.
-pub fn Shop.outlet(self) -> Place { place(@spout, @front_row()) }
+pub fn Shop.outlet(self) -> Place {
+  claim shop_at(result) is none
+
+  place(@spout, @front_row())
+}
 
 pub fn shop_at(at: Place) -> Shop? {
   Shop.all.first_where(shop => {

@@ -3,7 +3,9 @@ import ./block { Place, Shop }
 import ./water/cell { Cover, has_had_turn, is_same_ground, is_same_water, liter }
 import ./water/currents { Currents }
 import ./water/sources { Source }
-import ./water/street { Street, differs_in_cells, has_kept_threshold, has_same_covers }
+import ./water/street {
+  Street, differs_in_cells, has_dry_buildings, has_kept_threshold, has_same_covers,
+}
 import ./weather { Weather }
 
 // The roofs go on beyond the edge of the map.
@@ -15,10 +17,12 @@ pub const hose_rate = 9 * liter
 pub const hydrant_splash = block.place(15, 11)
 pub const sprinkler_splash = block.place(13, 29)
 
-const under_the_sky: List<Place> = open_places()
+type Outdoors = Place where block.shop_at(it) is none
 
-fn open_places() -> List<Place> {
-  var places = List<Place>()
+const under_the_sky: List<Outdoors> = open_places()
+
+fn open_places() -> List<Outdoors> {
+  var places = List<Outdoors>()
   for at in 0..block.cell_count {
     if block.shop_at(at) is none and block.porch_at(at) is none { places.push(at) }
   }
@@ -28,6 +32,11 @@ fn open_places() -> List<Place> {
 
 pub type Town { pub readonly street: Street, pub readonly currents: Currents }
   claim every shop: Shop { @street.cells[shop.doorstep()].cover == :paving }
+  claim every at: Place {
+    block.shop_at(at) is none or @street.cells[at].cover == :building
+  }
+  // A shop's door is the only way in, so no water ever lies within its walls on the map.
+  claim has_dry_buildings(@street)
 
 pub fn Town.new() -> Town { Town { street: Street(), currents: Currents() } }
 
@@ -35,42 +44,34 @@ pub fn Town.new() -> Town { Town { street: Street(), currents: Currents() } }
 pub fn Town.step(edit self, weather: Weather, hose: Place?) {
   claim every shop: Shop { has_kept_threshold((old @street).floor(shop), @street, shop) }
   claim every at in 0..block.cell_count { has_had_turn((old @street).cells[at], @street.cells[at]) }
-  claim every source: Source {
-    @street.poured.part(source) == (old @street).poured.part(source) + due(source, weather, hose)
-  }
-
+  claim has_poured(old @street, @street, weather, hose)
   claim has_same_covers(@street, old @street)
   claim Street.shove never called
+
+  @pour(weather, hose)
+  @currents.step(edit @street)
+  @street.sink()
+  @visit_shops()
+}
+
+fn Town.pour(edit self, weather: Weather, hose: Place?) {
+  claim has_same_floors_and_ground(@street, old @street)
+  claim has_poured(old @street, @street, weather, hose)
 
   @rain(weather.rain())
   @street.pour(:hydrant, hydrant_splash, weather.hose_flow())
   @street.pour(:sprinkler, sprinkler_splash, weather.hose_flow())
   if hose is some(at) and block.shop_at(at) is none { @street.pour(:hose, at, hose_rate) }
+}
 
-  @currents.step(edit @street)
-  @street.sink()
-  spec sunk = @street
-  for k, shop in Shop.all {
-    invariant has_same_covers(@street, sunk)
-    invariant every each: Shop {
-      if Int(each) < k {
-        has_kept_threshold(sunk.floor(each), @street, each)
-      } else {
-        identical(@street.floor(each), sunk.floor(each))
-      }
-    }
-
-    invariant every at in 0..block.cell_count {
-      is_same_ground(@street.cells[at], sunk.cells[at])
-        and (sunk.cells[at].cover == :paving or identical(@street.cells[at], sunk.cells[at]))
-    }
-
-    @street.visit(shop)
+// Each source has poured just what's due in one step.
+pub spec fn has_poured(before: Street, after: Street, weather: Weather, hose: Place?) -> Bool {
+  every source: Source {
+    after.poured.part(source) == before.poured.part(source) + due(source, weather, hose)
   }
 }
 
-// What a source pours in one step.
-pub spec fn due(source: Source, weather: Weather, hose: Place?) -> Int {
+spec fn due(source: Source, weather: Weather, hose: Place?) -> Int {
   match source {
     :hydrant | :sprinkler => weather.hose_flow()
     :hose => if hose is some(at) and block.shop_at(at) is none { hose_rate } else { 0 }
@@ -101,7 +102,7 @@ fn Town.rain(edit self, amount: Size) {
 
   if amount == 0 { return }
   for k, at in under_the_sky {
-    invariant has_same_floors_and_ground(@street, old @street)
+    invariant has_same_floors_and_ground(@street, old @street) and has_dry_buildings(@street)
     invariant every source: Source {
       @street.poured.part(source)
         == (old @street).poured.part(source) + (if source == :rain { amount * k } else { 0 })
@@ -112,7 +113,7 @@ fn Town.rain(edit self, amount: Size) {
 
   spec wetted = @street
   for k, shop in Shop.all {
-    invariant has_same_floors_and_ground(@street, old @street)
+    invariant has_same_floors_and_ground(@street, old @street) and has_dry_buildings(@street)
     invariant every source: Source {
       is_done = Shop.all[..k].any(each => each.roof == source)
       @street.poured.part(source)
@@ -120,6 +121,32 @@ fn Town.rain(edit self, amount: Size) {
     }
 
     @street.pour(shop.roof, shop.outlet(), amount * roof_square_meters)
+  }
+}
+
+fn Town.visit_shops(edit self) {
+  claim every shop: Shop { has_kept_threshold((old @street).floor(shop), @street, shop) }
+  claim differs_on_paving(@street, old @street) and identical(@street.poured, old @street.poured)
+
+  for k, shop in Shop.all {
+    invariant differs_on_paving(@street, old @street) and has_dry_buildings(@street)
+    invariant every each: Shop {
+      if Int(each) < k {
+        has_kept_threshold((old @street).floor(each), @street, each)
+      } else {
+        identical(@street.floor(each), (old @street).floor(each))
+      }
+    }
+
+    @street.visit(shop)
+  }
+}
+
+// The cells differ only in the puddles that lie on paving.
+spec fn differs_on_paving(a: Street, b: Street) -> Bool {
+  every at in 0..block.cell_count {
+    is_same_ground(a.cells[at], b.cells[at])
+      and (b.cells[at].cover == :paving or identical(a.cells[at], b.cells[at]))
   }
 }
 

@@ -3,7 +3,7 @@
 import shading { Vec2, vec2 }
 import ../block { Place }
 import ./cell { Cell, millimeter }
-import ./street { Street, differs_in_puddles }
+import ./street { Street, differs_in_puddles, has_dry_buildings }
 
 // The speed that's gained in one step from a micrometer's difference in level.
 const gravity = 1.3e-6
@@ -28,6 +28,7 @@ pub type Border {
   flow: Int = 0,
   pub readonly carried: Int = 0,
 }
+  claim block.shop_at(@from) is none and block.shop_at(@to) is none
 
 pub type Currents { pub readonly borders: List<Border> }
 
@@ -51,6 +52,7 @@ pub fn Currents.step(edit self, edit street: Street) {
   // Whatever the floats come to, water only runs from puddle to puddle, and never up a step.
   claim differs_in_puddles(street, old street)
   claim Street.shove never called
+  claim if has_dry_buildings(old street) { has_dry_buildings(street) }
 
   for edit border in @borders {
     border.accelerate(street.cells[border.from], street.cells[border.to])

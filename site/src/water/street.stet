@@ -59,7 +59,14 @@ pub spec fn is_same_except(a: Street, b: Street, places: [Int]) -> Bool {
   every at in 0..block.cell_count { places.has(at) or identical(a.cells[at], b.cells[at]) }
 }
 
+pub spec fn has_dry_buildings(street: Street) -> Bool {
+  every at: Place {
+    block.shop_at(at) is none or street.cells[at].puddle.total == 0
+  }
+}
+
 pub fn Street.new() -> Street {
+  claim has_dry_buildings(result)
   claim result.poured.total == 0
   claim every at in 0..block.cell_count { result.cells[at].cover == block.first_cover(at) }
 
@@ -128,6 +135,7 @@ pub fn Street.shove(edit self, from: Place, to: Place) {
 // The water in each cell soaks into its soil and falls down its drain.
 pub fn Street.sink(edit self) {
   claim every at in 0..block.cell_count { has_sunk((old @cells)[at], @cells[at]) }
+  claim if has_dry_buildings(old self) { has_dry_buildings(self) }
   claim @groundwater.total == old @groundwater.total + (old @cells).sum(seeping)
   claim @sewer.total == old @sewer.total + (old @cells).sum(piping)
   claim identical(@floors, old @floors) and identical(@poured, old @poured)
