@@ -154,20 +154,7 @@ spec fn differs_on_paving(a: Street, b: Street) -> Bool {
 // curb, and half of it would fall behind the very barrier that's being built.
 pub fn Town.resurface(edit self, at: Place, cover: Cover) {
   proved require block.is_workable(at)
-  claim every each in 0..block.cell_count {
-    @street.cells[each].cover == (if each == at { cover } else { (old @street).cells[each].cover })
-  }
-
-  claim differs_in_cells(@street, old @street)
-  claim identical(@currents, old @currents)
-
-  // Only a new curb moves any water, and never onto anyone's doorstep.
-  claim if cover != :curb or (old @street).cells[at].cover == :curb {
-    every each in 0..block.cell_count {
-      is_same_water(@street.cells[each], (old @street).cells[each])
-    }
-  }
-
+  claim is_repaved(old self, self, at, cover)
   claim every shop: Shop {
     @street.depth_outside(shop) == (old @street).depth_outside(shop)
   }
@@ -175,6 +162,18 @@ pub fn Town.resurface(edit self, at: Place, cover: Cover) {
   is_new_curb = cover == :curb and @street.cells[at].cover != :curb
   if is_new_curb and @clear_ground_past(at) is some(outside) { @street.shove(at, outside) }
   @street.resurface(at, cover)
+}
+
+// One cell has a new cover, and no water has moved unless that's a new curb.
+pub spec fn is_repaved(before: Town, after: Town, at: Place, cover: Cover) -> Bool {
+  is_new_curb = cover == :curb and before.street.cells[at].cover != :curb
+  differs_in_cells(after.street, before.street)
+    and (is_new_curb or has_same_water(after, before))
+    and identical(after.currents, before.currents)
+    and every each: Place {
+      after.street.cells[each].cover
+        == (if each == at { cover } else { before.street.cells[each].cover })
+    }
 }
 
 fn Town.clear_ground_past(self, at: Place) -> Place? {
@@ -195,4 +194,18 @@ fn Town.clear_ground_past(self, at: Place) -> Place? {
 pub fn Town.start_day(edit self) {
   @street.start_day()
   @currents.start_day()
+}
+
+// This gives claims a name for the town that a step leaves.
+pub fn stepped(town: Town, weather: Weather, hose: Place?) -> Town {
+  var after = copy town
+  after.step(weather, hose)
+  after
+}
+
+// The two differ in nothing but their covers.
+pub spec fn has_same_water(a: Town, b: Town) -> Bool {
+  differs_in_cells(a.street, b.street)
+    and identical(a.currents, b.currents)
+    and every at in 0..block.cell_count { is_same_water(a.street.cells[at], b.street.cells[at]) }
 }

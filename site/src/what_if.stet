@@ -1,23 +1,79 @@
 // To tell what a barrier has done, the same day is lived twice: once in the real town, and once in
 // a copy that has the same weather, hose and works, but not that barrier.
 import ./block { Place, Shop }
-import ./town { Town }
+import ./town { Town, has_poured, has_same_water, is_repaved, stepped }
 import ./water/cell { Cover }
+import ./water/sources { Source }
+import ./water/street { has_same_covers }
 import ./weather { Weather }
 import ./works { Works }
 
 type Twin { without: Shop, town: Town }
 
 pub type WhatIf { twins: List<Twin> }
+  claim every i, a in @twins {
+    every j, b in @twins { i == j or a.without != b.without }
+  }
+
+pub spec fn WhatIf.has_twin(self, barrier: Shop) -> Bool {
+  @twins.any(twin => twin.without == barrier)
+}
+
+// The town as it would be without a barrier. If there has been none today, that's the real one.
+pub spec fn WhatIf.without(self, barrier: Shop, town: Town) -> Town {
+  if @twins.first_where(twin => twin.without == barrier) is some(twin) { twin.town } else { town }
+}
+
+// What a cell that has this cover in the real town has without a barrier.
+pub spec fn cover_without(barrier: Shop, at: Place, cover: Cover) -> Cover {
+  if cover == :curb and works.barrier_owner(at) == barrier { block.first_cover(at) } else { cover }
+}
+
+// The copy has all of the town's covers but for the barrier's curbs, and has been poured as much.
+pub spec fn lacks_only(barrier: Shop, other: Town, town: Town) -> Bool {
+  every at: Place {
+    other.street.cells[at].cover == cover_without(barrier, at, town.street.cells[at].cover)
+  }
+    and every source: Source {
+      other.street.poured.part(source) == town.street.poured.part(source)
+    }
+}
 
 // Begins the comparison afresh from the town as it is now.
 pub fn WhatIf.new(town: Town, works: Works) -> WhatIf {
+  proved require every at: Place { town.street.cells[at].cover == works.cover(at) }
+  claim every barrier: Shop { lacks_only(barrier, result.without(barrier, town), town) }
+  claim every barrier: Shop { has_same_water(result.without(barrier, town), town) }
+
   var twins = List<Twin>()
-  for shop in Shop.all {
+  for k, shop in Shop.all {
+    invariant every twin in twins {
+      Int(twin.without) < k
+        and lacks_only(twin.without, twin.town, town)
+        and has_same_water(twin.town, town)
+    }
+
+    invariant every each: Shop {
+      Int(each) >= k or lacks_only(each, town, town) or twins.any(twin => twin.without == each)
+    }
+
     barrier = works.barrier(shop)
     if barrier.is_empty() { continue }
     var twin = Twin { without: shop, town }
-    for at in barrier { twin.town.resurface(at, block.first_cover(at)) }
+    for done, at in barrier {
+      invariant twin.without == shop and has_same_water(twin.town, town)
+      invariant every each: Place {
+        twin.town.street.cells[each].cover
+          == (if barrier[..done].has(each) {
+            block.first_cover(each)
+          } else {
+            town.street.cells[each].cover
+          })
+      }
+
+      twin.town.resurface(at, block.first_cover(at))
+    }
+
     twins.push(twin)
   }
 
@@ -25,6 +81,13 @@ pub fn WhatIf.new(town: Town, works: Works) -> WhatIf {
 }
 
 pub fn WhatIf.step(edit self, weather: Weather, hose: Place?) {
+  claim @twins.size == old @twins.size
+  claim every k, twin in old @twins {
+    identical(@twins[k], Twin { ..twin, town: stepped(twin.town, weather, hose) })
+      and has_poured(twin.town.street, @twins[k].town.street, weather, hose)
+      and has_same_covers(@twins[k].town.street, twin.town.street)
+  }
+
   for edit twin in @twins { twin.town.step(weather, hose) }
 }
 
@@ -32,13 +95,30 @@ pub fn WhatIf.step(edit self, weather: Weather, hose: Place?) {
 // ways.
 pub fn WhatIf.resurface(edit self, town: Town, at: Place, cover: Cover) {
   proved require block.is_workable(at)
+  claim every barrier: Shop {
+    is_its_curb = cover == :curb and works.barrier_owner(at) == barrier
+    @has_twin(barrier) == ((old self).has_twin(barrier) or is_its_curb)
+  }
+
+  claim every twin in @twins {
+    was = (old self).without(twin.without, town)
+    is_repaved(was, twin.town, at, cover_without(twin.without, at, cover))
+  }
 
   owner = if cover == :curb { works.barrier_owner(at) } else { none }
   if owner is some(shop) and not @twins.any(twin => twin.without == shop) {
     @twins.push(Twin { without: shop, town })
   }
 
-  for edit twin in @twins {
+  spec before = @twins
+  for k, edit twin in @twins {
+    invariant @twins.size == before.size
+    invariant every j in 0..before.size { @twins[j].without == before[j].without }
+    invariant every j in k..before.size { identical(@twins[j], before[j]) }
+    invariant every j in 0..k {
+      is_repaved(before[j].town, @twins[j].town, at, cover_without(before[j].without, at, cover))
+    }
+
     twin.town.resurface(at, if owner == twin.without { block.first_cover(at) } else { cover })
   }
 }
@@ -46,6 +126,10 @@ pub fn WhatIf.resurface(edit self, town: Town, at: Place, cover: Cover) {
 // How much more water has come into a shop today because of one shop's barrier. It's negative if
 // the barrier has kept water out.
 pub fn WhatIf.effect(self, town: Town, barrier: Shop, shop: Shop) -> Int {
+  claim result
+    == town.street.floor(shop).taken_in.total
+      - @without(barrier, town).street.floor(shop).taken_in.total
+
   twin = @twins.first_where(twin => twin.without == barrier) else return 0
   town.street.floor(shop).taken_in.total - twin.town.street.floor(shop).taken_in.total
 }

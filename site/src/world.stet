@@ -5,10 +5,11 @@ import ./ducks { Flock }
 import ./patches { Patch }
 import ./people { Crowd }
 import ./tools { Tool }
-import ./town { Town }
+import ./town { Town, stepped }
 import ./water/cell { Cover }
+import ./water/street { has_same_covers }
 import ./weather { Weather }
-import ./what_if { WhatIf }
+import ./what_if { WhatIf, lacks_only }
 import ./works { Refusal, Works }
 
 const step_seconds = 1.0 / F64(weather.steps_per_second)
@@ -33,6 +34,11 @@ pub type World {
   seconds: F64 = 0.0,
   unspent: F64 = step_seconds / 4.0,
 }
+  // The street is what was paid for.
+  claim every at: Place { @town.street.cells[at].cover == @works.cover(at) }
+  claim every barrier: Shop { lacks_only(barrier, @what_if.without(barrier, @town), @town) }
+
+spec fn World.without(self, barrier: Shop) -> Town { @what_if.without(barrier, @town) }
 
 // The baker, who was flooded last time, has already put up a barrier.
 pub fn World.new() -> World {
@@ -95,10 +101,24 @@ fn World.pass(edit self, seconds: F64) {
 fn World.step(edit self) {
   if @weather.step() { @start_day() }
   if @hose is some(at) and not @hosed.has(at) { @hosed.push(at) }
-  @town.step(@weather, @hose)
-  @what_if.step(@weather, @hose)
+  @run_water()
   @velocities = @town.currents.velocities()
   for at, here in @town.street.cells { @patches[at].step(at, here) }
+}
+
+// The town and its copies take the very same step.
+fn World.run_water(edit self) {
+  claim identical(self, World { ..old self, town: @town, what_if: @what_if })
+  claim identical(@town, stepped(old @town, @weather, @hose))
+  claim every barrier: Shop {
+    identical(@without(barrier), stepped((old self).without(barrier), @weather, @hose))
+  }
+
+  @town.step(@weather, @hose)
+  @what_if.step(@weather, @hose)
+  prove every barrier: Shop {
+    has_same_covers(@without(barrier).street, (old self).without(barrier).street)
+  }
 }
 
 fn World.start_day(edit self) {
