@@ -60,7 +60,7 @@ pub fn Works.build(edit self, at: Place, cover: Cover) {
   claim if fails :indoors { block.shop_at(at) is not none }
   claim if fails :porch { block.porch_at(at) is not none }
   claim if fails :town_drain { block.first_cover(at) == :drain }
-  claim if fails :too_dear { block.is_workable(at) }
+  claim (fails :too_dear) == (block.is_workable(at) and balance < 0)
 
   first = block.first_cover(at)
   if first == :building { fail Refusal.indoors }

@@ -5,12 +5,12 @@ import ./ducks { Flock }
 import ./patches { Patch }
 import ./people { Crowd }
 import ./tools { Tool }
-import ./town { Town, stepped }
+import ./town { Town, is_repaved, stepped }
 import ./water/cell { Cover }
 import ./water/street { has_same_covers }
 import ./weather { Weather }
-import ./what_if { WhatIf, lacks_only }
-import ./works { Refusal, Works }
+import ./what_if { WhatIf, cover_without, lacks_only }
+import ./works { Refusal, Works, worth }
 
 const step_seconds = 1.0 / F64(weather.steps_per_second)
 
@@ -53,6 +53,25 @@ pub fn World.new() -> World {
 }
 
 pub fn World.build(edit self, at: Place, cover: Cover) {
+  spec balance = old @works.coins + worth(at, (old @works).cover(at)) - worth(at, cover)
+  claim succeeds == (block.is_workable(at) and balance >= 0)
+  claim if fails { identical(self, old self) }
+  claim (fails :too_dear) == (block.is_workable(at) and balance < 0)
+  claim if succeeds {
+    @works.coins == balance and is_repaved(old @town, @town, at, cover)
+  }
+
+  claim if succeeds {
+    every barrier: Shop {
+      is_repaved(
+        (old self).without(barrier),
+        @without(barrier),
+        at,
+        cover_without(barrier, at, cover),
+      )
+    }
+  }
+
   @works.build(at, cover)
   @what_if.resurface(@town, at, cover)
   @town.resurface(at, cover)
@@ -62,8 +81,38 @@ pub fn World.build(edit self, at: Place, cover: Cover) {
 // change none, but not for brushing against a wall. Where nothing can be built, there's nothing to
 // take back.
 pub fn World.work(edit self, tool: Tool, from: Vec2, to: Vec2) {
+  spec reach = tool.reach(from, to)
+  claim every at: Place {
+    @works.cover(at) == (old @works).cover(at)
+      or (reach.has(at) and @works.cover(at) == laid(tool, at))
+  }
+
+  claim if succeeds {
+    every at in reach {
+      not block.is_workable(at) or @works.cover(at) == laid(tool, at)
+    }
+  }
+
+  claim if fails :too_dear {
+    any at in reach {
+      worth(at, laid(tool, at)) > @works.coins + worth(at, @works.cover(at))
+    }
+  } else if fails {
+    identical(self, old self) and every at in reach { not block.is_workable(at) }
+  }
+
+  // No stroke floods a shop, or changes the water at its door.
+  claim identical(@town.street.floors, old @town.street.floors)
+  claim every shop: Shop {
+    @town.street.depth_outside(shop) == (old @town).street.depth_outside(shop)
+  }
+
   var refusal: Refusal? = none, has_built = false
-  for at in tool.reach(from, to) {
+  for k, at in tool.reach(from, to) {
+    invariant refusal != :too_dear
+    invariant has_built or identical(self, old self)
+    invariant has_built or every done in reach[..k] { not block.is_workable(done) }
+
     @build(at, tool.cover() else block.first_cover(at)) catch reason {
       if reason == :too_dear { fail reason }
       refusal = reason
@@ -75,6 +124,8 @@ pub fn World.work(edit self, tool: Tool, from: Vec2, to: Vec2) {
 
   if refusal is some(reason) and not has_built and tool != :restore { fail reason }
 }
+
+spec fn laid(tool: Tool, at: Place) -> Cover { tool.cover() else block.first_cover(at) }
 
 pub fn World.advance(edit self, seconds: F64) {
   var left = seconds
