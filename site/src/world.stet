@@ -5,9 +5,9 @@ import ./ducks { Flock }
 import ./patches { Patch }
 import ./people { Crowd }
 import ./tools { Tool }
-import ./town { Town, is_repaved, stepped }
-import ./water/cell { Cover }
-import ./water/street { has_same_covers }
+import ./town { Town, has_poured, has_same_water, is_repaved, stepped }
+import ./water/cell { Cover, has_had_turn }
+import ./water/street { has_kept_threshold, has_same_covers }
 import ./weather { Weather }
 import ./what_if { WhatIf, cover_without, lacks_only }
 import ./works { Refusal, Works, worth }
@@ -128,6 +128,9 @@ pub fn World.work(edit self, tool: Tool, from: Vec2, to: Vec2) {
 spec fn laid(tool: Tool, at: Place) -> Cover { tool.cover() else block.first_cover(at) }
 
 pub fn World.advance(edit self, seconds: F64) {
+  // Time builds nothing, and costs nothing.
+  claim has_same_covers(@town.street, old @town.street) and @works.coins >= old @works.coins
+
   var left = seconds
   while left > 0.0 {
     @pass(min(left, step_seconds))
@@ -138,6 +141,12 @@ pub fn World.advance(edit self, seconds: F64) {
 // The water's steps are all the same length, whatever the screen's rate. People and ducks move on
 // every frame.
 fn World.pass(edit self, seconds: F64) {
+  claim if old @unspent + seconds >= step_seconds {
+    has_stepped(old self, self)
+  } else {
+    identical((@town, @what_if, @works, @weather), old (@town, @what_if, @works, @weather))
+  }
+
   @seconds += seconds
   @unspent += seconds
   if @unspent >= step_seconds {
@@ -149,7 +158,30 @@ fn World.pass(edit self, seconds: F64) {
   @flock.move(@town.street, @velocities, @weather, F32(seconds))
 }
 
+// The town's rules hold across the step, even one that begins a day. Only then is the fund thanked.
+spec fn has_stepped(before: World, after: World) -> Bool {
+  (was, street) = (before.town.street, after.town.street)
+  is_dawn = after.weather.steps == 0
+  dry = Shop.all.count(shop => was.floor(shop).taken_in.total == 0)
+  every shop: Shop {
+    has_kept_threshold(
+      if is_dawn { was.floor(shop).at_dawn() } else { was.floor(shop) },
+      street,
+      shop,
+    )
+  }
+    and every at in 0..block.cell_count { has_had_turn(was.cells[at], street.cells[at]) }
+    and after.weather.steps
+      == (before.weather.steps + 1) % (weather.day_seconds * weather.steps_per_second)
+    and has_poured(was, street, after.weather, before.hose)
+    and has_same_covers(street, was)
+    and after.works.coins == before.works.coins + (if is_dawn { dry * works.thanks } else { 0 })
+    and after.dry_days == (if is_dawn { before.dry_days + [dry] } else { before.dry_days })
+}
+
 fn World.step(edit self) {
+  claim has_stepped(old self, self)
+
   if @weather.step() { @start_day() }
   if @hose is some(at) and not @hosed.has(at) { @hosed.push(at) }
   @run_water()
@@ -173,6 +205,13 @@ fn World.run_water(edit self) {
 }
 
 fn World.start_day(edit self) {
+  // No barrier is blamed for yesterday.
+  claim every barrier: Shop { has_same_water(@without(barrier), @town) }
+  claim identical(@town.street.cells, old @town.street.cells)
+  claim every shop: Shop {
+    identical(@town.street.floor(shop), (old @town).street.floor(shop).at_dawn())
+  }
+
   dry = Shop.all.count(shop => @town.street.floor(shop).taken_in.total == 0)
   @dry_days.push(dry)
   @works.raise(dry * works.thanks)

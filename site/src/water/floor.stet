@@ -56,6 +56,8 @@ pub fn Floor.mop(edit self, edit sewer: Mix) {
   @water.pour_into(edit sewer, mop_rate)
 }
 
+pub spec fn Floor.at_dawn(self) -> Floor { Floor { ..self, taken_in: Mix() } }
+
 pub fn Floor.start_day(edit self) {
   claim @taken_in.total == 0 and identical(self, Floor { ..old self, taken_in: @taken_in })
 

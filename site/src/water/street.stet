@@ -215,7 +215,7 @@ pub fn Street.resurface(edit self, at: Place, cover: Cover) {
 
 pub fn Street.start_day(edit self) {
   claim identical(self, Street { ..old self, floors: @floors })
-  claim every k in 0..block.shop_count { identical(@floors[k].water, (old @floors)[k].water) }
+  claim every k in 0..block.shop_count { identical(@floors[k], (old @floors)[k].at_dawn()) }
 
   for edit floor in @floors { floor.start_day() }
 }
