@@ -4,7 +4,8 @@ import ./block { Place, Shop }
 import ./report { Blame, ShopReport }
 import ./routes { Routes }
 import ./town
-import ./water/mix { Mix }
+import ./water/cell { held }
+import ./water/mix { Mix, is_share, parts_add_up }
 import ./water/sources { Source }
 import ./water/street { Street }
 import ./world { World }
@@ -28,6 +29,8 @@ pub fn Target.place(self) -> Place {
 
 // For a shop that has flooded today, it's all that came in. Anywhere else, it's what is there now.
 fn Target.water(self, street: Street) -> Mix {
+  claim every source: Source { result.part(source) == traced(street, self, source) }
+
   if self is :doorway(shop) and street.floor(shop).taken_in.total > 0 {
     return street.floor(shop).taken_in
   }
@@ -42,12 +45,51 @@ pub data Feeder { key source: Source, amount: Int, share: F32, route: List<Place
 // `feeders` has the largest first. A source that gave under a hundredth is left out of it.
 pub data Trace { target: Target, total: Int, feeders: List<Feeder>, shop: ShopReport? }
 
+// How much of the water that's asked about came from one source.
+spec fn traced(street: Street, target: Target, source: Source) -> Int {
+  match target {
+    :puddle(at) => held(street.cells[at], source)
+    :doorway(shop) if street.floor(shop).taken_in.total > 0 =>
+      street.floor(shop).taken_in.part(source)
+    :doorway(shop) => held(street.cells[shop.doorstep()], source)
+  }
+}
+
 pub fn Trace.of(world: World, target: Target) -> Trace {
+  spec street = world.town.street
+  claim result.target == target
+  claim result.total == Source.all.sum(source => traced(street, target, source))
+
+  // A source is named just when it gave a hundredth, and then once, with its own amount and share.
+  claim every source: Source {
+    gave = traced(street, target, source)
+    result.feeders.any(feeder => feeder.source == source)
+      == (gave > 0 and gave * 100 >= result.total)
+  }
+
+  claim every feeder in result.feeders {
+    feeder.amount == traced(street, target, feeder.source)
+      and is_share(feeder.share, feeder.amount, result.total)
+  }
+
+  claim every later, feeder in result.feeders {
+    every earlier in result.feeders[..later] {
+      earlier.source != feeder.source and earlier.amount >= feeder.amount
+    }
+  }
+
+  // No source is said to have given more than it ever poured.
+  claim if target is :puddle(_) {
+    every feeder in result.feeders { feeder.amount <= street.poured.part(feeder.source) }
+  }
+
+  claim if target is :puddle(_) { result.shop is none }
   claim if target is :doorway(shop) { result.shop == ShopReport.of(world, shop) }
 
   water = target.water(world.town.street)
+  proof parts_add_up(water)
   routes = Routes(world.town, target.place())
-  feeders = Source.all.filter(source => water.share(source) >= 0.01).map(source => Feeder {
+  feeders = water.main_sources().map(source => Feeder {
     source,
     amount: water.part(source),
     share: water.share(source),
@@ -57,7 +99,7 @@ pub fn Trace.of(world: World, target: Target) -> Trace {
   Trace {
     target,
     total: water.total,
-    feeders: feeders.sorted_by(feeder => -feeder.amount),
+    feeders,
     shop: if target is :doorway(shop) { ShopReport.of(world, shop) } else { none },
   }
 }
@@ -74,6 +116,8 @@ fn outlets(world: World, source: Source) -> List<Place> {
 
 // The barriers that have made this flood worse.
 pub fn Trace.blames(self) -> List<Blame> {
+  claim if @shop is some(state) { result == state.blames } else { result.is_empty() }
+
   state = @shop else return []
   state.blames
 }

@@ -15,8 +15,37 @@ pub fn Mix.new() -> Mix {
 
 pub fn Mix.part(self, source: Source) -> Size { @parts[Int(source)] }
 
+pub proof fn parts_add_up(water: Mix) {
+  claim water.total == Source.all.sum(source => water.part(source))
+}
+
 // The fraction of this water that came from one source.
-pub fn Mix.share(self, source: Source) -> F32 { F32(@part(source)) / F32(max(@total, 1)) }
+pub fn Mix.share(self, source: Source) -> F32 {
+  claim is_share(result, @part(source), @total)
+
+  F32(@part(source)) / F32(max(@total, 1))
+}
+
+// A share is right to within a millionth.
+pub spec fn is_share(share: F32, part: Size, whole: Size) -> Bool {
+  (F64(share) - F64(part) / F64(max(whole, 1))).abs() <= 1e-6
+}
+
+// The sources that gave at least a hundredth, largest first.
+pub fn Mix.main_sources(self) -> List<Source> {
+  claim every source: Source {
+    result.has(source) == (@part(source) > 0 and @part(source) * 100 >= @total)
+  }
+
+  claim every later in 0..result.size {
+    every earlier in 0..later {
+      result[earlier] != result[later] and @part(result[earlier]) >= @part(result[later])
+    }
+  }
+
+  least = max(@total.ceil_div(100), 1)
+  Source.all.filter(source => @part(source) >= least).sorted_by(source => -@part(source))
+}
 
 pub fn Mix.add(edit self, source: Source, amount: Size) {
   claim @total == old @total + amount

@@ -26,3 +26,12 @@ test "pouring more than there is empties the puddle" {
 
 expect mix_of(1, 3).share(:hose) == 0.75
 expect Mix().share(:hose) == 0.0
+
+test "a source is among the main ones from exactly a hundredth, however much water there is" {
+  expect mix_of(1, 99).main_sources() == [:hose, :rain] and mix_of(1, 100).main_sources() == [:hose]
+  expect Mix().main_sources().is_empty()
+
+  // As an F32, this share of rain rounds up to a hundredth.
+  expect mix_of(200_000, 19_800_001).share(:rain) == 0.01
+  expect mix_of(200_000, 19_800_001).main_sources() == [:hose]
+}
