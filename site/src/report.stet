@@ -36,6 +36,17 @@ pub data Report {
 }
 
 pub fn Report.of(world: World) -> Report {
+  claim result.coins == world.works.coins and result.dry_days == world.dry_days
+  claim result.shops == Shop.all.map(shop => ShopReport.of(world, shop))
+
+  // The ledger has a row for each source, with its own tally, which adds up to what it poured.
+  claim result.sources.map(row => row.source) == Source.all
+  claim every row in result.sources {
+    row.tally == world.town.street.tally(row.source)
+      and row.poured == world.town.street.poured.part(row.source)
+      and row.tally.surface + row.tally.soil + row.tally.drains == row.poured
+  }
+
   street = world.town.street
   Report {
     weather: world.weather,
@@ -51,6 +62,10 @@ pub fn Report.of(world: World) -> Report {
 }
 
 pub fn ShopReport.of(world: World, shop: Shop) -> ShopReport {
+  claim result.shop == shop and result.outside == world.town.street.depth_outside(shop)
+  claim result.taken_in == world.town.street.floor(shop).taken_in.total
+  claim result.kept_out == max(-world.what_if.effect(world.town, shop, shop), 0)
+
   // A barrier is named, with its own amount, just when it has sent in 10 L more.
   claim every barrier: Shop {
     sent = world.what_if.effect(world.town, barrier, shop)
@@ -62,6 +77,12 @@ pub fn ShopReport.of(world: World, shop: Shop) -> ShopReport {
   }
 
   claim every k in 1..result.blames.size { result.blames[k - 1].amount >= result.blames[k].amount }
+
+  // No barrier is named twice, or blamed for more than all of the flood.
+  claim every later, blame in result.blames {
+    blame.amount <= result.taken_in
+      and result.blames[..later].all(other => other.barrier != blame.barrier)
+  }
 
   // No barrier is both praised and blamed.
   claim if result.kept_out > 0 { result.blames.all(blame => blame.barrier != shop) }
@@ -84,6 +105,14 @@ pub fn ShopReport.is_flooded(self) -> Bool { @taken_in > 0 }
 
 // The shop whose barrier is behind most of this one's flood, if there is one.
 pub fn ShopReport.culprit(self) -> Shop? {
+  claim every barrier: Shop {
+    (result == barrier)
+      == (@blames.first() is some(worst)
+        and worst.barrier == barrier
+        and worst.amount >= 200 * liter
+        and worst.amount * 2 > @taken_in)
+  }
+
   worst = try @blames.first()
   if worst.amount >= least_scandal and worst.amount * 2 > @taken_in { worst.barrier } else { none }
 }
