@@ -1,4 +1,5 @@
 import ./water/cell { liter }
+import ./world { World }
 
 // Lives through the first day's storm, with rings of curbs that are built before it or during it.
 fn after_storm(early: [Shop], late: [Shop] = []) -> (Town, WhatIf) {
@@ -47,4 +48,120 @@ test "barriers that are built during the day are each judged with the others in 
     expect what_if.effect(town, :cafe, shop) == taken_in(town, shop) - taken_in(no_cafe, shop)
     expect what_if.effect(town, :bakery, shop) == taken_in(town, shop) - taken_in(no_bakery, shop)
   }
+}
+
+// A few cells between the bookshop's door and the bakery's, so that moves often meet. The baker's
+// first barrier already covers two of them.
+table Spot      | x: Int | y: Int {
+  by_books      | 26     | 10
+  before_books  | 26     | 11
+  between       | 27     | 10
+  by_bakery     | 28     | 10
+  before_bakery | 28     | 11
+  road          | 27     | 17
+}
+
+table Spot.owner(self) -> Shop? {
+  :by_books or :before_books => :bookshop
+  :road                      => none
+  else                       => :bakery
+}
+
+fn Spot.place(self) -> Place { block.place(@x, @y) }
+
+// A town that's built from the first morning with one shop's curbs left out, or with none.
+data Replay { without: Shop?, town: Town = Town(), weather: Weather = Weather() }
+
+fn Replay.build(edit self, at: Place, cover: Cover, owner: Shop?) {
+  is_left_out = cover == :curb and owner is not none and owner == @without
+  @town.resurface(at, if is_left_out { :paving } else { cover })
+}
+
+fn Replay.catch_up(edit self, world: World) {
+  while @weather != world.weather {
+    _ = @weather.step()
+    @town.step(@weather, world.hose)
+  }
+}
+
+// A world, beside plain replays of all that's done to it on its first day.
+data Trial { world: World, replays: List<Replay> }
+
+fn Trial.new() -> Trial {
+  var trial = Trial {
+    world: World(),
+    replays: [Replay { without: none }, Replay { without: :bookshop }, Replay { without: :bakery }],
+  }
+
+  for edit replay in trial.replays {
+    for at in works.ring_around(:bakery) { replay.build(at, :curb, :bakery) }
+    replay.catch_up(trial.world)
+  }
+
+  trial
+}
+
+fn Trial.build(edit self, spot: Spot, cover: Cover) {
+  @world.build(spot.place(), cover) catch :too_dear { return }
+  for edit replay in @replays { replay.build(spot.place(), cover, spot.owner()) }
+}
+
+fn Trial.spray(edit self, hose: Place?, seconds: F64) {
+  @world.hose = hose
+  @world.advance(seconds)
+  for edit replay in @replays { replay.catch_up(@world) }
+}
+
+fn Trial.effect(self, barrier: Shop, shop: Shop) -> Int {
+  @world.what_if.effect(@world.town, barrier, shop)
+}
+
+fn Trial.expect_agreement(self) {
+  expect @world.town == @replays[0].town
+  for replay in @replays[1..] {
+    barrier = replay.without else panic("only the first replay has every curb")
+    twin = @world.what_if.twins.first_where(twin => twin.without == barrier)
+    expect (twin?.town else @world.town) == replay.town
+    for shop in Shop.all {
+      expect @effect(barrier, shop) == taken_in(@world.town, shop) - taken_in(replay.town, shop)
+    }
+  }
+}
+
+type Work = curb | soil | hollow | drain | paving
+data Move { spot: Spot, work: Work, hose: Spot? }
+
+test "each copy is the town that never had that barrier, whatever is built, undone or sprayed" (
+  moves: [Move; 8],
+) {
+  set_time_limit(120s)
+  var trial = Trial()
+  for move in moves {
+    trial.build(move.spot, Cover.from_name(move.work.name) else panic("each work is a cover"))
+    trial.spray(move.hose.map(spot => spot.place()), 0.3)
+    trial.expect_agreement()
+  }
+}
+
+test "a barrier is blamed for the hose's water, even after its curbs are taken back or replaced" {
+  set_time_limit(120s)
+  var trial = Trial()
+  trial.build(:by_books, :hollow)
+  for spot in [Spot.by_books, :before_books] { trial.build(spot, :curb) }
+  trial.spray(block.place(23, 10), 8.0)
+  trial.expect_agreement()
+  expect trial.effect(:bookshop, :bookshop) > 10 * liter
+
+  trial.build(:by_books, :paving)
+  trial.build(:before_books, :hollow)
+  trial.spray(block.place(23, 10), 4.0)
+  trial.expect_agreement()
+  expect trial.world.works.barrier(:bookshop).is_empty()
+  expect trial.effect(:bookshop, :bookshop) > 10 * liter
+
+  // By the next day's storm it has been forgotten.
+  trial.world.hose = none
+  trial.world.advance(120.0)
+  expect taken_in(trial.world.town, :bookshop) > 0
+  expect Shop.all.all(shop => trial.effect(:bookshop, shop) == 0)
 }
