@@ -5,6 +5,8 @@ import ./helpers {
   touch,
 }
 import ./labels
+import ./report
+import ./water/sources { Source }
 import ./world { World }
 
 with test_tabs
@@ -146,6 +148,29 @@ test "the ledger's places add up to what each source poured" {
   expect tab.texts(css(".ledger td")) == cells
 }
 
+test "each of the ledger's figures is under its own heading" {
+  set_time_limit(300s)
+  tab = open_tab("/")
+  tab.press("p")
+  wait(500ms)
+  tab.click("Count every drop")
+  wait(500ms)
+
+  // The page was paused at once, so it still shows a new world.
+  street = World().town.street
+  expect tab.texts(css(".ledger th"))
+    == ["Source", "On the surface", "In the soil", "Down the drains", "Poured"]
+  expect tab.texts(css(".ledger td")) == Source.all.flat_map(source => {
+    tally = street.tally(source)
+    amounts = [tally.surface, tally.soil, tally.drains, street.poured.part(source)]
+    ["{source.label}"] + amounts.map(report.exact_liters)
+  })
+
+  // No two columns could be swapped unnoticed.
+  sprinkled = street.tally(:sprinkler)
+  expect sprinkled.surface > sprinkled.drains > sprinkled.soil
+}
+
 test "the festival has its trimmings, and at night the lamps and shops are lit" {
   set_time_limit(300s)
   tab = open_world()
@@ -182,6 +207,15 @@ test "touching a flooded doorway lights its sources, and the barrier next door" 
   expect tab.texts(css(".findings h2")) == ["1,034 L got into the bookshop"]
   expect tab.texts(css(".blame")) == ["The bakery's barrier has sent 1,034 L more in here today."]
   expect tab.texts(css(".feeder span:nth-child(2)"))[..2] == ["Bookshop roof", "Laundry roof"]
+
+  // These are worked out from the bookshop's own record, and not from a trace.
+  var world = World()
+  world.advance(56.0)
+  flood = world.town.street.floor(:bookshop).taken_in
+  parts = [Source.bookshop_roof, :laundry_roof, :rain, :hydrant].map(source => flood.part(source))
+  expect tab.texts(css(".feeder b")) == parts.map(part => "{part.ceil_div(1000)} L")
+  expect tab.texts(css(".feeder .muted"))
+    == parts.map(part => "{(part * 100 + flood.total / 2) / flood.total}%")
   expect tab.count(css(".share")) == 4 and tab.is_visible("Sent 1,034 L more")
 
   tab.press("escape")
@@ -255,6 +289,30 @@ test "a barrier that soaks its own shop is announced once, named, labeled and li
   expect tab.count(css(".praise")) == 0 and tab.texts(css(".culprit")) == ["Sent 2,635 L more"]
   expect [10.5, 11.5, 12.5].all(y => hue(color(tab, 9.5, y)) == "red")
   expect hue(color(tab, 30.5, 11.5)) != "red"
+}
+
+test "a barrier that's been taken back is still blamed for today, but has no curbs to light" {
+  set_time_limit(300s)
+  tab = open_world()
+  raise_curbs(tab, 9.0, 10.0, 9.0, 12.0)
+  skip(tab, 80s)
+  touch(tab, 7.5, 10.4)
+  draw(tab)
+  expect lit_curbs_by_laundry(tab) == 3
+
+  tab.click("Take back")
+  drag(tab, 9.5, 10.5, 9.5, 12.5)
+  tab.click("Trace")
+  touch(tab, 7.5, 10.4)
+  draw(tab)
+  expect tab.texts(css(".fund")) == ["132 coins"]
+  expect tab.texts(css(".blame")) == ["Its own barrier has sent 2,635 L more in here today."]
+  expect lit_curbs_by_laundry(tab) == 0
+}
+
+// The laundry's orange water has a reddish hue at night, but far more green than a lit curb.
+fn lit_curbs_by_laundry(tab: BrowserTab) -> Int {
+  [10.5, 11.5, 12.5].map(y => color(tab, 9.5, y)).count(found => found.g < found.r / 2)
 }
 
 test "two neighbors' barriers are both red, and both labels can be read, on a phone too" {

@@ -52,3 +52,16 @@ test "dry ground has no sources" {
   trace = Trace.of(World(), :puddle(block.place(2, 18)))
   expect trace.total == 0 and trace.feeders.is_empty()
 }
+
+test "each source's route begins where it pours" {
+  var world = World()
+  world.advance(25.0)
+  for (source, x, y) in [
+    (Source.laundry_roof, 0, 10), (:bookshop_roof, 17, 10), (:bakery_roof, 36, 10),
+    (:florist_roof, 53, 10), (:grocer_roof, 29, 25), (:cafe_roof, 53, 25), (:hydrant, 15, 11),
+    (:sprinkler, 13, 29),
+  ] {
+    feeders = Trace.of(world, :puddle(block.place(x, y))).feeders
+    expect feeders.any(feeder => feeder.source == source and feeder.route == [block.place(x, y)])
+  }
+}

@@ -36,3 +36,13 @@ test "a full drain takes only as much as its pipe has carried away" {
   drain.swallow()
   expect (drain.puddle.total, sewer.total, groundwater.total) == (995 * liter, 5 * liter, 0)
 }
+
+// The claims share the code's rates, so the numbers are written out here.
+test "in one step, soil takes 170 mL, a hollow 480 mL and a drain 16 L" {
+  var soil = flooded(:soil, 100 * liter), hollow = flooded(:hollow, 100 * liter)
+  var drain = flooded(:drain, 100 * liter)
+  soil.soak()
+  hollow.soak()
+  drain.swallow()
+  expect (soil.soil.total, hollow.soil.total, drain.sump.total) == (170, 480, 16_000)
+}
