@@ -160,6 +160,12 @@ pub fn Street.visit(edit self, shop: Shop) {
     == (outside > max(shop.threshold * millimeter, left / square_meters))
   claim @floor(shop).taken_in.total == was.taken_in.total + max(@floor(shop).water.total - left, 0)
 
+  // A flood is only put down to sources whose water was on the doorstep.
+  claim every source: Source {
+    recorded = @floor(shop).taken_in.part(source) - was.taken_in.part(source)
+    0 <= recorded <= (old @cells)[shop.doorstep()].puddle.part(source)
+  }
+
   // The sewer gets what's mopped and swept, and the rest stays on the doorstep.
   claim {
     unswept = outside + left - @floor(shop).water.total
