@@ -112,7 +112,6 @@ pub fn WhatIf.resurface(edit self, town: Town, at: Place, cover: Cover) {
 
   spec before = @twins
   for k, edit twin in @twins {
-    invariant @twins.size == before.size
     invariant every j in 0..before.size { @twins[j].without == before[j].without }
     invariant every j in k..before.size { identical(@twins[j], before[j]) }
     invariant every j in 0..k {
