@@ -155,6 +155,11 @@ spec fn differs_on_paving(a: Street, b: Street) -> Bool {
 pub fn Town.resurface(edit self, at: Place, cover: Cover) {
   proved require block.is_workable(at)
   claim is_repaved(old self, self, at, cover)
+  claim every each: Place {
+    (was, now) = ((old @street).cells[each], @street.cells[each])
+    identical((now.soil, now.sump), (was.soil, was.sump))
+  }
+
   claim every shop: Shop {
     @street.depth_outside(shop) == (old @street).depth_outside(shop)
   }

@@ -36,6 +36,7 @@ pub type World {
 }
   // The street is what was paid for.
   claim every at: Place { @town.street.cells[at].cover == @works.cover(at) }
+  // A barrier's copy of the town differs by just that barrier.
   claim every barrier: Shop { lacks_only(barrier, @what_if.without(barrier, @town), @town) }
 
 spec fn World.without(self, barrier: Shop) -> Town { @what_if.without(barrier, @town) }
@@ -75,6 +76,16 @@ pub fn World.build(edit self, at: Place, cover: Cover) {
   @works.build(at, cover)
   @what_if.resurface(@town, at, cover)
   @town.resurface(at, cover)
+
+  // Stating this first makes the proof of the world's own claims much quicker.
+  prove every barrier: Shop {
+    is_repaved(
+      (old self).without(barrier),
+      @without(barrier),
+      at,
+      cover_without(barrier, at, cover),
+    )
+  }
 }
 
 // Changes every cell along a stroke that it can. It fails if the fund runs out, or if it could
@@ -185,6 +196,13 @@ spec fn has_stepped(before: World, after: World) -> Bool {
 
 fn World.step(edit self) {
   claim has_stepped(old self, self)
+
+  // The copies only begin again at dawn.
+  claim if @weather.steps > 0 {
+    every barrier: Shop {
+      identical(@without(barrier), stepped((old self).without(barrier), @weather, @hose))
+    }
+  }
 
   if @weather.step() { @start_day() }
   if @hose is some(at) and not @hosed.has(at) { @hosed.push(at) }

@@ -99,6 +99,7 @@ pub fn Street.pour(edit self, source: Source, at: Place, amount: Size) {
   claim @cells[at].puddle.total == (old @cells)[at].puddle.total + amount
   claim is_same_ground(@cells[at], (old @cells)[at]) and is_same_except(self, old self, [at])
   claim identical(self, Street { ..old self, cells: @cells, poured: @poured })
+  claim if has_dry_buildings(old self) and block.shop_at(at) is none { has_dry_buildings(self) }
 
   @cells[at].puddle.add(source, amount)
   @poured.add(source, amount)
