@@ -123,6 +123,21 @@ test "the panel follows the day, and says which shops were flooded" {
   expect tab.is_visible("3 shops stayed dry, and gave 18 coins.")
 }
 
+test "a shop isn't called dry until yesterday's flood has been mopped up" {
+  set_time_limit(300s)
+  tab = open_panel()
+  skip(tab, 92s)
+  tab.press("p")
+  tab.click(css(".sign", text: "Florist"))
+  wait(500ms)
+  expect tab.texts(css(".day h2")) == ["Day 2: Water festival"]
+  expect tab.texts(css(".shop b")) == ["Dry", "Dry", "Dry", "833 L left", "Dry", "588 L left"]
+  expect tab.texts(css(".findings h2")) == ["833 L is left in the florist"]
+
+  skip(tab, 29s)
+  expect tab.texts(css(".findings h2")) == ["The florist is dry"]
+}
+
 test "the ledger's places add up to what each source poured" {
   set_time_limit(300s)
   tab = open_panel()

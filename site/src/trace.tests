@@ -65,3 +65,15 @@ test "each source's route begins where it pours" {
     expect feeders.any(feeder => feeder.source == source and feeder.route == [block.place(x, y)])
   }
 }
+
+test "a shop that's still being mopped after dawn is traced by the water on its floor" {
+  set_time_limit(120s)
+  var world = World()
+  world.advance(92.0)
+  floor = world.town.street.floor(:florist)
+  expect floor.taken_in.total == 0 and floor.water.total > 800_000
+
+  trace = Trace.of(world, :doorway(:florist))
+  expect trace.total == floor.water.total
+  expect trace.feeders[0].amount == floor.water.part(trace.feeders[0].source)
+}
