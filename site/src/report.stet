@@ -64,6 +64,7 @@ pub fn Report.of(world: World) -> Report {
 pub fn ShopReport.of(world: World, shop: Shop) -> ShopReport {
   claim result.shop == shop and result.outside == world.town.street.depth_outside(shop)
   claim result.taken_in == world.town.street.floor(shop).taken_in.total
+  claim result.is_dry() == (result.taken_in == 0 and world.town.street.floor(shop).water.total == 0)
   claim result.kept_out == max(-world.what_if.effect(world.town, shop, shop), 0)
 
   // A barrier is named, with its own amount, just when it has sent in 10 L more.
@@ -102,6 +103,8 @@ pub fn ShopReport.of(world: World, shop: Shop) -> ShopReport {
 }
 
 pub fn ShopReport.is_flooded(self) -> Bool { @taken_in > 0 }
+
+pub fn ShopReport.is_dry(self) -> Bool { not @is_flooded() }
 
 // The shop whose barrier is behind most of this one's flood, if there is one.
 pub fn ShopReport.culprit(self) -> Shop? {

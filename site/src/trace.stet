@@ -51,6 +51,7 @@ spec fn traced(street: Street, target: Target, source: Source) -> Int {
     :puddle(at) => held(street.cells[at], source)
     :doorway(shop) if street.floor(shop).taken_in.total > 0 =>
       street.floor(shop).taken_in.part(source)
+    :doorway(shop) if street.floor(shop).water.total > 0 => street.floor(shop).water.part(source)
     :doorway(shop) => held(street.cells[shop.doorstep()], source)
   }
 }

@@ -28,7 +28,7 @@ fn heading(found: Trace) -> Text {
     }
 
   name = state.shop.noun()
-  if state.is_flooded() { "{liters(found.total)} got into the {name}" } else { "The {name} is dry" }
+  if state.is_dry() { "The {name} is dry" } else { "{liters(found.total)} got into the {name}" }
 }
 
 view Verdict(state: ShopReport) {

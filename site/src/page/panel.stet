@@ -71,7 +71,7 @@ view ShopRow(state: ShopReport) {
       <i style.width="{min(percent(state.outside, threshold * 2), 100.0)}%"></i>
     </span>
     <b>
-      if state.is_flooded() { "{liters(state.taken_in)} in" } else { "Dry" }
+      if state.is_dry() { "Dry" } else { "{liters(state.taken_in)} in" }
     </b>
   </div>
 }
