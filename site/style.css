@@ -58,7 +58,7 @@ p { margin: 0; }
 .line { display: grid; grid-template-columns: 10px 116px 1fr 70px; align-items: center; gap: 7px; min-height: 20px; font-size: 13px; text-align: left; white-space: nowrap; }
 .line b { font-weight: 500; text-align: right; }
 .shop { grid-template-columns: 10px 70px 1fr 70px; min-height: 24px; }
-.shop b { color: #8fdc9a; }
+.shop.dry b { color: #8fdc9a; }
 .shop.flooded b { color: #ff8f80; }
 .swatch { width: 10px; height: 10px; border-radius: 50%; }
 

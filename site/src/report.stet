@@ -16,10 +16,12 @@ const least_scandal = 200 * liter
 // How much more water has come into a shop today because of a barrier, which may be its own.
 pub data Blame { key barrier: Shop, amount: Int }
 
-// `kept_out` is what the shop's own barrier has spared it, and `blames` has the worst first.
+// `inside` is what's on its floor now. `kept_out` is what the shop's own barrier has spared it, and
+// `blames` has the worst first.
 pub data ShopReport {
   key shop: Shop,
   outside: Int,
+  inside: Int,
   taken_in: Int,
   kept_out: Int,
   blames: List<Blame>,
@@ -64,6 +66,7 @@ pub fn Report.of(world: World) -> Report {
 pub fn ShopReport.of(world: World, shop: Shop) -> ShopReport {
   claim result.shop == shop and result.outside == world.town.street.depth_outside(shop)
   claim result.taken_in == world.town.street.floor(shop).taken_in.total
+  claim result.inside == world.town.street.floor(shop).water.total
   claim result.is_dry() == (result.taken_in == 0 and world.town.street.floor(shop).water.total == 0)
   claim result.kept_out == max(-world.what_if.effect(world.town, shop, shop), 0)
 
@@ -96,6 +99,7 @@ pub fn ShopReport.of(world: World, shop: Shop) -> ShopReport {
   ShopReport {
     shop,
     outside: world.town.street.depth_outside(shop),
+    inside: world.town.street.floor(shop).water.total,
     taken_in: world.town.street.floor(shop).taken_in.total,
     kept_out: max(-effects[Int(shop)].amount, 0),
     blames: effects.filter(each => each.amount >= least_blame).sorted_by(each => -each.amount),
@@ -104,7 +108,8 @@ pub fn ShopReport.of(world: World, shop: Shop) -> ShopReport {
 
 pub fn ShopReport.is_flooded(self) -> Bool { @taken_in > 0 }
 
-pub fn ShopReport.is_dry(self) -> Bool { not @is_flooded() }
+// A flood can outlast its day, so a shop that hasn't flooded today may still be wet.
+pub fn ShopReport.is_dry(self) -> Bool { not @is_flooded() and @inside == 0 }
 
 // The shop whose barrier is behind most of this one's flood, if there is one.
 pub fn ShopReport.culprit(self) -> Shop? {

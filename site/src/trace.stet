@@ -27,12 +27,15 @@ pub fn Target.place(self) -> Place {
   }
 }
 
-// For a shop that has flooded today, it's all that came in. Anywhere else, it's what is there now.
+// For a shop that has flooded today, it's all that came in, and for one that's still being mopped
+// it's what is left on the floor. Anywhere else, it's what is there now.
 fn Target.water(self, street: Street) -> Mix {
   claim every source: Source { result.part(source) == traced(street, self, source) }
 
-  if self is :doorway(shop) and street.floor(shop).taken_in.total > 0 {
-    return street.floor(shop).taken_in
+  if self is :doorway(shop) {
+    floor = street.floor(shop)
+    if floor.taken_in.total > 0 { return floor.taken_in }
+    if floor.water.total > 0 { return floor.water }
   }
 
   here = street.cells[@place()]

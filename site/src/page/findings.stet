@@ -27,8 +27,9 @@ fn heading(found: Trace) -> Text {
       "{liters(found.total)} at this spot"
     }
 
-  name = state.shop.noun()
-  if state.is_dry() { "The {name} is dry" } else { "{liters(found.total)} got into the {name}" }
+  (name, amount) = (state.shop.noun(), liters(found.total))
+  if state.is_dry() { return "The {name} is dry" }
+  if state.is_flooded() { "{amount} got into the {name}" } else { "{amount} is left in the {name}" }
 }
 
 view Verdict(state: ShopReport) {

@@ -64,14 +64,20 @@ view Day(today: Weather, dry_days: List<Int>) {
 view ShopRow(state: ShopReport) {
   threshold = state.shop.threshold * millimeter
 
-  <div class="shop line" class.flooded={state.is_flooded()}>
+  <div class="shop line" class.dry={state.is_dry()} class.flooded={state.is_flooded()}>
     <Swatch source={state.shop.roof}/>
     <span>{state.shop.label}</span>
     <span class="bar gauge" class.over={state.outside > threshold}>
       <i style.width="{min(percent(state.outside, threshold * 2), 100.0)}%"></i>
     </span>
     <b>
-      if state.is_dry() { "Dry" } else { "{liters(state.taken_in)} in" }
+      if state.is_dry() {
+        "Dry"
+      } else if state.is_flooded() {
+        "{liters(state.taken_in)} in"
+      } else {
+        "{liters(state.inside)} left"
+      }
     </b>
   </div>
 }
