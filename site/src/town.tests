@@ -51,3 +51,10 @@ test "raising a curb where there already is one doesn't bail the water off it" {
   town.resurface(block.place(22, 10), :curb)
   expect town.street.cells[block.place(22, 10)].puddle.total == 20 * liter
 }
+
+test "a new curb sweeps its water past a long line of curbs too" {
+  var town = Town()
+  town.street.pour(:hose, block.place(13, 2), 20 * liter)
+  for y in reverse 2..12 { town.resurface(block.place(13, y), :curb) }
+  expect town.street.cells[block.place(13, 12)].puddle.total == 20 * liter
+}

@@ -113,3 +113,13 @@ test "taking back what was never built is no mistake" {
   world.work(:restore, Shop.cafe.doorway(), Shop.cafe.roof_center())
   expect world.works.coins == 132
 }
+
+test "a dam that's dragged across the pond doesn't throw its water at the florist's door" {
+  set_time_limit(120s)
+  var world = World()
+  world.advance(60.0)
+  sidewalk = List.filled_by(2, k => block.place(46, block.north_fronts + k))
+  before = sidewalk.map(at => world.town.street.cells[at].puddle.total)
+  world.work(:curb, shading.vec2(46.5, 12.5), shading.vec2(46.5, 21.5))
+  expect sidewalk.map(at => world.town.street.cells[at].puddle.total) == before
+}
