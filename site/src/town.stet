@@ -164,6 +164,19 @@ pub fn Town.resurface(edit self, at: Place, cover: Cover) {
     @street.depth_outside(shop) == (old @street).depth_outside(shop)
   }
 
+  // Water only moves toward the road, and none stays on a new curb if there's clear ground that
+  // way.
+  claim every each: Place {
+    @street.cells[each].puddle.total <= (old @street).cells[each].puddle.total
+      or is_toward_road(at, each)
+  }
+
+  claim if cover == :curb and (old @street).cells[at].cover != :curb {
+    @street.cells[at].puddle.total == 0 or every each: Place {
+      not is_toward_road(at, each) or @street.cells[each].cover is :curb | :building
+    }
+  }
+
   is_new_curb = cover == :curb and @street.cells[at].cover != :curb
   if is_new_curb and @clear_ground_past(at) is some(outside) { @street.shove(at, outside) }
   @street.resurface(at, cover)
@@ -179,6 +192,13 @@ pub spec fn is_repaved(before: Town, after: Town, at: Place, cover: Cover) -> Bo
       after.street.cells[each].cover
         == (if each == at { cover } else { before.street.cells[each].cover })
     }
+}
+
+// `to` is straight toward the middle of the road, and at most one cell over it.
+spec fn is_toward_road(from: Place, to: Place) -> Bool {
+  (start, end) = (block.row(from), block.row(to))
+  middle = (block.road_top + block.road_bottom) / 2
+  block.column(to) == block.column(from) and (start < end <= middle or middle - 1 <= end < start)
 }
 
 fn Town.clear_ground_past(self, at: Place) -> Place? {
