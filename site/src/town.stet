@@ -204,12 +204,17 @@ spec fn is_toward_road(from: Place, to: Place) -> Bool {
 fn Town.clear_ground_past(self, at: Place) -> Place? {
   proved require block.is_workable(at)
   claim if result is some(next) {
-    every shop: Shop { next != shop.doorstep() }
+    is_toward_road(at, next) and every shop: Shop { next != shop.doorstep() }
+  } else {
+    every each: Place {
+      not is_toward_road(at, each) or @street.cells[each].cover is :curb | :building
+    }
   }
 
-  roadward = if block.row(at) < block.height / 2 { 1 } else { -1 }
-  for distance in 1..block.road_bottom - block.road_top {
-    next = try block.find(block.column(at), block.row(at) + roadward * distance)
+  (x, y, middle) = (block.column(at), block.row(at), block.height / 2)
+  (roadward, reach) = if y < middle { (1, middle - y) } else { (-1, y - middle + 1) }
+  for distance in 1..=reach {
+    next = block.place(x, y + roadward * distance)
     if @street.cells[next].cover is not :curb | :building { return next }
   }
 
