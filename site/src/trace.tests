@@ -77,3 +77,16 @@ test "a shop that's still being mopped after dawn is traced by the water on its 
   expect trace.total == floor.water.total
   expect trace.feeders[0].amount == floor.water.part(trace.feeders[0].source)
 }
+
+test "a gutter that a whole storm has rinsed isn't traced to the morning's hose" {
+  set_time_limit(120s)
+  var world = World()
+  world.hose = block.place(6, 14)
+  world.advance(2.0)
+  world.hose = none
+  world.advance(80.0)
+  for x in 3..14 {
+    feeders = Trace.of(world, :puddle(block.place(x, 14))).feeders
+    expect feeders.filter(feeder => feeder.source == :hose).map(feeder => feeder.share) == []
+  }
+}
