@@ -35,3 +35,21 @@ test "a source is among the main ones from exactly a hundredth, however much wat
   expect mix_of(200_000, 19_800_001).share(:rain) == 0.01
   expect mix_of(200_000, 19_800_001).main_sources() == [:hose]
 }
+
+type Spoonful = Int where 1 <= it <= 30
+type Percent = Int where 1 <= it <= 99
+
+test "however small the spoonfuls, half of the water takes half of each source's with it" (
+  source: Source,
+  other: Source,
+  share: Percent,
+  spoonful: Spoonful,
+) {
+  var water = Mix(), gone = Mix()
+  water.add(source, share * 200)
+  water.add(other, (100 - share) * 200)
+  while gone.total < 10_000 { water.pour_into(edit gone, spoonful) }
+
+  // Each source began with at least 200 mL, so one that never moved would be out by that much.
+  for each in [source, other] { expect (water.part(each) - gone.part(each)).abs() < 100 }
+}
