@@ -90,11 +90,12 @@ fn divide(edit from: Parts, edit to: Parts, poured: Size, whole: Size) {
     is_fair((old from)[k] - from[k], (old from)[k], poured, whole)
   }
 
-  var carry = whole / 2
+  start = first_carry(whole)
+  var carry = start
   spec var moved = 0
   for k in 0..sources.count {
     invariant 0 <= carry < whole
-    invariant moved * whole + carry == poured * (old from)[..k].sum() + whole / 2
+    invariant moved * whole + carry == poured * (old from)[..k].sum() + start
     invariant from.sum() == whole - moved and to.sum() == (old to).sum() + moved
     invariant every j in 0..k {
       is_fair((old from)[j] - from[j], (old from)[j], poured, whole)
@@ -108,6 +109,14 @@ fn divide(edit from: Parts, edit to: Parts, poured: Size, whole: Size) {
     to[k] += given
     spec moved += given
   }
+}
+
+// This decides which shares round up. It's spread evenly as the amount changes, by steps of the
+// golden ratio. If it were always a half, a source's last few milliliters would never move.
+fn first_carry(whole: Size) -> Int {
+  claim if whole > 0 { 0 <= result < whole }
+
+  whole * (whole % 65_536 * 40_503 % 65_536) / 65_536
 }
 
 // The two bodies of water as one.
