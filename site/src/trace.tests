@@ -81,12 +81,54 @@ test "a shop that's still being mopped after dawn is traced by the water on its 
 test "a gutter that a whole storm has rinsed isn't traced to the morning's hose" {
   set_time_limit(120s)
   var world = World()
-  world.hose = block.place(6, 14)
-  world.advance(2.0)
-  world.hose = none
+  spray(edit world, block.place(6, 14), 2.0)
   world.advance(80.0)
   for x in 3..14 {
     feeders = Trace.of(world, :puddle(block.place(x, 14))).feeders
     expect feeders.filter(feeder => feeder.source == :hose).map(feeder => feeder.share) == []
   }
+}
+
+fn hose_start(world: World, at: Place) -> Place? {
+  feeders = Trace.of(world, :puddle(at)).feeders
+  hose = feeders.first_where(feeder => feeder.source == :hose) else panic("it's the hose's water")
+  hose.route.first()
+}
+
+fn spray(edit world: World, at: Place, seconds: F64) {
+  world.hose = at
+  world.advance(seconds)
+  world.hose = none
+}
+
+test "last night's spraying is still traced after dawn, even once the hose has moved on" {
+  set_time_limit(120s)
+  (tap, puddle) = (block.place(3, 14), block.place(8, 14))
+  var world = World()
+  world.advance(85.0)
+  spray(edit world, tap, 3.0)
+  world.advance(2.5)
+  expect world.weather.day == 2 and hose_start(world, puddle) == tap
+
+  spray(edit world, block.place(50, 18), 0.2)
+  expect hose_start(world, puddle) == tap
+}
+
+test "a roof that the hose was pointed at isn't where its water came from" {
+  set_time_limit(120s)
+  var world = World()
+  world.advance(85.0)
+  spray(edit world, block.place(3, 14), 3.0)
+  world.advance(2.5)
+  spray(edit world, block.place(20, 3), 0.2)
+  expect hose_start(world, block.place(8, 14)) == block.place(3, 14)
+}
+
+test "spraying that the rain has washed away isn't mistaken for today's" {
+  set_time_limit(120s)
+  var world = World()
+  spray(edit world, block.place(6, 14), 2.0)
+  world.advance(90.0)
+  spray(edit world, block.place(3, 14), 3.0)
+  expect hose_start(world, block.place(8, 14)) == block.place(3, 14)
 }
