@@ -38,6 +38,9 @@ pub type World {
   claim every at: Place { @town.street.cells[at].cover == @works.cover(at) }
   // A barrier's copy of the town differs by just that barrier.
   claim every barrier: Shop { lacks_only(barrier, @what_if.without(barrier, @town), @town) }
+  // Once the hose has poured, there's always somewhere to trace it to, and that's never a roof.
+  claim @town.street.poured.part(:hose) == 0 or not @hosed.is_empty()
+  claim every at in @hosed { block.shop_at(at) is none }
 
 spec fn World.without(self, barrier: Shop) -> Town { @what_if.without(barrier, @town) }
 
@@ -213,6 +216,7 @@ fn World.step(edit self) {
 
 // The town and its copies take the very same step.
 fn World.run_water(edit self) {
+  proved require if @hose is some(at) and block.shop_at(at) is none { not @hosed.is_empty() }
   claim identical(self, World { ..old self, town: @town, what_if: @what_if })
   claim identical(@town, stepped(old @town, @weather, @hose))
   claim every barrier: Shop {
