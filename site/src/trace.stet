@@ -38,8 +38,7 @@ fn Target.water(self, street: Street) -> Mix {
     if floor.water.total > 0 { return floor.water }
   }
 
-  here = street.cells[@place()]
-  here.puddle.plus(here.soil).plus(here.sump)
+  street.cells[@place()].water()
 }
 
 // One source's part of the traced water. Rain falls everywhere, so its route is empty.

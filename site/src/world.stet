@@ -17,8 +17,8 @@ const step_seconds = 1.0 / F64(weather.steps_per_second)
 // The page opens on a festival that's already under way.
 const opening_seconds = 10.0
 
-// `hose` is where the player is spraying, and `hosed` is where they have today. `dry_days` has how
-// many shops stayed dry on each day.
+// `hose` is where the player is spraying. `hosed` is where they have lately, and `hosed_on` is the
+// last day that they did. `dry_days` has how many shops stayed dry on each day.
 pub type World {
   pub readonly town: Town,
   pub readonly works: Works = Works(),
@@ -31,6 +31,7 @@ pub type World {
   pub readonly dry_days: List<Int> = [],
   pub hose: Place? = none,
   pub readonly hosed: List<Place> = [],
+  hosed_on: Int = 1,
   seconds: F64 = 0.0,
   unspent: F64 = step_seconds / 4.0,
 }
@@ -208,10 +209,25 @@ fn World.step(edit self) {
   }
 
   if @weather.step() { @start_day() }
-  if @hose is some(at) and not @hosed.has(at) { @hosed.push(at) }
+  if @hose is some(at) and block.shop_at(at) is none { @remember_hose(at) }
   @run_water()
   @velocities = @town.currents.velocities()
   for at, here in @town.street.cells { @patches[at].step(at, here) }
+}
+
+// When the hose is first used on a day, the earlier places that its water has left are forgotten,
+// so that they aren't mistaken for today's.
+fn World.remember_hose(edit self, at: Place) {
+  proved require block.shop_at(at) is none
+  claim @hosed.has(at)
+  claim identical(self, World { ..old self, hosed: @hosed, hosed_on: @hosed_on })
+
+  if @hosed_on != @weather.day {
+    @hosed = @hosed.filter(each => @town.street.cells[each].water().main_sources().has(:hose))
+    @hosed_on = @weather.day
+  }
+
+  if not @hosed.has(at) { @hosed.push(at) }
 }
 
 // The town and its copies take the very same step.
@@ -241,7 +257,6 @@ fn World.start_day(edit self) {
   dry = Shop.all.count(shop => @town.street.floor(shop).taken_in.total == 0)
   @dry_days.push(dry)
   @works.raise(dry * works.thanks)
-  @hosed.clear()
   @town.start_day()
   @what_if = WhatIf(@town, @works)
 }

@@ -55,6 +55,13 @@ pub spec fn is_same_ground(a: Cell, b: Cell) -> Bool {
 // The two differ in nothing but their covers.
 pub spec fn is_same_water(a: Cell, b: Cell) -> Bool { identical(a, Cell { ..b, cover: a.cover }) }
 
+// All that's on the cell, in its soil and in its drain.
+pub fn Cell.water(self) -> Mix {
+  claim every source: Source { result.part(source) == held(self, source) }
+
+  @puddle.plus(@soil).plus(@sump)
+}
+
 pub fn Cell.ground(self) -> Int { @base + @cover.rise }
 
 pub fn Cell.level(self) -> Int { @ground() + @puddle.total }
