@@ -132,3 +132,20 @@ test "spraying that the rain has washed away isn't mistaken for today's" {
   spray(edit world, block.place(3, 14), 3.0)
   expect hose_start(world, block.place(8, 14)) == block.place(3, 14)
 }
+
+test "yesterday's flows fade at dawn, but its routes still hold" {
+  set_time_limit(120s)
+  var world = World()
+  world.advance(89.9)
+  night = copy world
+  world.advance(0.2)
+  routes = [night, world].map(
+    each => Trace.of(each, :doorway(:florist)).feeders
+      .filter(feeder => feeder.source == :laundry_roof)
+      .flat_map(feeder => feeder.route)
+  )
+  expect routes[0].size > 46 and routes[1] == routes[0]
+
+  flows = [night, world].map(each => each.town.currents.borders.sum(border => border.carried.abs()))
+  expect world.weather.day == 2 and flows[0] / 9 < flows[1] < flows[0] / 7
+}
