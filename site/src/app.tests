@@ -104,6 +104,17 @@ test "the keyboard can build too" {
   expect tab.texts(css(".fund")) == ["124 coins"]
 }
 
+test "the keyboard shows where a trace is aimed" {
+  set_time_limit(300s)
+  tab = open_world()
+  tab.press("p")
+  draw(tab)
+  expect brightness(tab, 27.0, 18.5) < 450
+  tab.press_in(css("canvas"), "left")
+  draw(tab)
+  expect brightness(tab, 27.0, 18.5) > 650
+}
+
 test "the panel follows the day, and says which shops were flooded" {
   set_time_limit(300s)
   tab = open_panel()
