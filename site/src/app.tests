@@ -6,6 +6,7 @@ import ./helpers {
 }
 import ./labels
 import ./report
+import ./tools { Tool }
 import ./water/sources { Source }
 import ./world { World }
 
@@ -104,15 +105,20 @@ test "the keyboard can build too" {
   expect tab.texts(css(".fund")) == ["124 coins"]
 }
 
-test "the keyboard shows where a trace is aimed" {
+test "the keyboard shows where each tool is aimed" {
   set_time_limit(300s)
   tab = open_world()
   tab.press("p")
   draw(tab)
   expect brightness(tab, 27.0, 18.5) < 450
   tab.press_in(css("canvas"), "left")
-  draw(tab)
-  expect brightness(tab, 27.0, 18.5) > 650
+  unseen = Tool.all.filter(tool => {
+    tab.press("{Int(tool) + 1}")
+    draw(tab)
+    brightness(tab, 27.0, 18.5) <= 650
+  })
+
+  expect unseen == []
 }
 
 test "the panel follows the day, and says which shops were flooded" {
