@@ -1,4 +1,4 @@
-// An outline of the cells that the player's tool is about to change.
+// An outline of the cells that the player's tool is aimed at.
 import gpu
 import graphics { RenderPass }
 import shading { Quad, Vec2, black, white }

@@ -79,9 +79,7 @@ fn draw_marks(edit pass: RenderPass, world: World, viewer: Viewer, scene: Scene)
     spotlight.draw_alarms(edit pass, world, scene)
   }
 
-  if viewer.tool.builds() and viewer.aim is some(point) {
-    brush.draw(edit pass, viewer.tool, point, scene)
-  }
+  if viewer.aim is some(point) { brush.draw(edit pass, viewer.tool, point, scene) }
 }
 
 // The block is cut out like a model, with whatever overhangs its edge.
