@@ -437,6 +437,32 @@ test "zooming in enlarges the picture, and a touch still lands under the pointer
   expect color(tab, 36.0, 19.0).r < 90
 }
 
+fn is_on_map(tab: BrowserTab, sign: Str) -> Bool {
+  tab.bounding_box(css(".sign", text: sign)).overlaps(tab.bounding_box(css(".stage")))
+}
+
+test "the arrows can reach a corner of the block that's been zoomed out of view" {
+  set_time_limit(300s)
+  tab = open_panel()
+  tab.click("Zoom in")
+  expect not is_on_map(tab, "Laundry")
+  for _ in 0..22 {
+    for name in ["left", "up"] { tab.press_in(css("canvas"), name) }
+  }
+
+  expect is_on_map(tab, "Laundry")
+}
+
+test "tabbing to a sign that's out of view doesn't push the map out of its frame" {
+  set_time_limit(300s)
+  tab = open_panel()
+  tab.click("Zoom in")
+  tab.focus(css("canvas"))
+  for _ in 0..6 { tab.press("tab") }
+  expect tab.is_focused(css(".sign", text: "Café")) and is_on_map(tab, "Café")
+  expect tab.bounding_box(css("canvas")) == tab.bounding_box(css(".stage"))
+}
+
 test "nothing that's clicked at random breaks the page" {
   set_time_limit(300s)
   open_panel().run_random_steps(25)
