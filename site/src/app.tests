@@ -1,4 +1,4 @@
-import test_tabs { BrowserTab, css, open_tab, wait }
+import test_tabs { BoundingBox, BrowserTab, css, open_tab, wait }
 
 import ./helpers {
   aim, any_hue, brightness, color, drag, draw, hue, open_panel, open_world, raise_curbs, skip,
@@ -461,6 +461,52 @@ test "tabbing to a sign that's out of view doesn't push the map out of its frame
   for _ in 0..6 { tab.press("tab") }
   expect tab.is_focused(css(".sign", text: "Café")) and is_on_map(tab, "Café")
   expect tab.bounding_box(css("canvas")) == tab.bounding_box(css(".stage"))
+}
+
+// Where a point of the block is on the screen, at any zoom, going by two of the signs.
+fn spot_on_screen(tab: BrowserTab, x: F64, y: F64) -> (F64, F64) {
+  laundry = middle(tab.bounding_box(css(".sign", text: "Laundry")))
+  scale = (middle(tab.bounding_box(css(".sign", text: "Café"))).0 - laundry.0) / 42.0
+  (laundry.0 + (x - 5.5) * scale, laundry.1 + (y - 1.1) * scale)
+}
+
+fn middle(box: BoundingBox) -> (F64, F64) { (box.x + box.width / 2.0, box.y + box.height / 2.0) }
+
+fn is_in_frame(tab: BrowserTab, spot: (F64, F64)) -> Bool {
+  frame = tab.bounding_box(css(".stage"))
+  tab.bounding_box(css("canvas")) == frame
+    and frame.x < spot.0 < frame.x + frame.width
+    and frame.y < spot.1 < frame.y + frame.height
+}
+
+test "at any zoom, on a phone too, whatever the keyboard is on is in view" {
+  set_time_limit(300s)
+  for (width, height, zooms) in [(1000, 560, 1), (1000, 560, 2), (390, 800, 2)] {
+    tab = open_panel()
+    tab.resize(width, height)
+    tab.press("p")
+    for _ in 0..zooms { tab.click("Zoom in") }
+    wait(500ms)
+
+    var x = 27.4, y = 18.4
+    for (name, dx, dy, presses) in [
+      ("left", -1.0, 0.0, 27), ("up", 0.0, -1.0, 18), ("right", 1.0, 0.0, 53),
+      ("down", 0.0, 1.0, 35),
+    ] {
+      for _ in 0..presses {
+        tab.press_in(css("canvas"), name)
+        (x, y) = (x + dx, y + dy)
+        expect is_in_frame(tab, spot_on_screen(tab, x, y))
+      }
+    }
+
+    for name in List.filled(6, "tab") + List.filled(5, "shift+tab") {
+      tab.press(name)
+      expect is_in_frame(tab, middle(tab.bounding_box(css(".sign:focus"))))
+    }
+
+    tab.close()
+  }
 }
 
 test "nothing that's clicked at random breaks the page" {
