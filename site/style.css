@@ -16,8 +16,8 @@ main {
 p { margin: 0; }
 .toasts { --toasts-inset: auto auto 132px 24px; }
 
-/* The canvas */
-.stage { grid-area: stage; position: relative; overflow: hidden; border-radius: 14px; }
+/* The canvas. A frame that only hid its overflow would be scrolled to a sign that has the focus. */
+.stage { grid-area: stage; position: relative; overflow: clip; border-radius: 14px; }
 .stage canvas { position: absolute; inset: 0; width: 100%; height: 100%; touch-action: none; cursor: crosshair; outline-offset: -2px; }
 .tool-trace canvas { cursor: pointer; }
 .no-gpu { position: absolute; top: 45%; left: 50%; translate: -50%; pointer-events: none; }

@@ -6,6 +6,9 @@ import ./block
 
 pub const most_zoom = 4.0
 
+// What's brought into view is given this many meters on each side, as far as the block goes.
+const margin: F32 = 3
+
 pub data Viewport { width: F64 = 900.0, height: F64 = 600.0, zoom: Zoom = Zoom() }
 
 // With no zoom, the whole block just fits.
@@ -18,6 +21,16 @@ pub fn Viewport.follow(edit self, motion: Motion) {
   (across, down) = @extents()
   @zoom.follow(motion, across, down, most_zoom)
 }
+
+// Pans no farther than it has to.
+pub fn Viewport.bring_into_view(edit self, point: Vec2) {
+  seen = @camera()
+  nearest = point.max(seen.top_left + margin).min(seen.top_left + seen.size - margin)
+  (from, to) = (@pixel_of(point), @pixel_of(nearest))
+  @follow(Motion { x: to.0, y: to.1, dx: to.0 - from.0, dy: to.1 - from.1 })
+}
+
+pub fn Viewport.middle(self) -> Vec2 { @point_at(@width / 2.0, @height / 2.0) }
 
 pub fn Viewport.point_at(self, x: F64, y: F64) -> Vec2 {
   (across, down) = @extents()

@@ -14,3 +14,14 @@ test "zooming keeps the point that's under the pointer" {
   (x, y) = viewport.pixel_of(vec2(31, 12))
   expect (x.round(), y.round()) == (320.0, 140.0)
 }
+
+test "a point is brought just into view, and one that's there already moves nothing" {
+  var viewport = Viewport { width: 540.0, height: 360.0 }
+  viewport.follow(Motion { x: 270.0, y: 180.0, scale: 2.0 })
+  viewport.bring_into_view(vec2(20, 22))
+  expect is_near(viewport.middle(), vec2(27, 18))
+  viewport.bring_into_view(vec2(10, 22))
+  expect is_near(viewport.camera().top_left, vec2(7, 9))
+  viewport.bring_into_view(vec2(53.4, 0.4))
+  expect is_near(viewport.camera().top_left, vec2(27, 0))
+}

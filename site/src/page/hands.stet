@@ -99,15 +99,24 @@ fn tap(point: Vec2) {
 
 // The arrows aim the tool, and Enter uses it.
 pub fn press_key(event: KeyEvent) {
-  from = @aim else block.size / 2 + 0.4
+  from = @aim else @view_of.middle().map(F32.round) + 0.4
   if event.key == "Enter" {
     if not @is_key_held { tap(from) }
-    (@aim, @is_key_held) = (from, true)
+    @is_key_held = true
+    aim_at(from)
   } else if arrow(event.key) is some(step) {
     event.prevent_default()
-    @aim = (from + step).max(vec2(0.4, 0.4)).min(block.size - 0.6)
+    aim_at((from + step).max(vec2(0.4, 0.4)).min(block.size - 0.6))
   }
 }
+
+fn aim_at(point: Vec2) {
+  @aim = point
+  look_at(point)
+}
+
+// The keyboard has no drag, so the map follows it.
+pub fn look_at(point: Vec2) { @view_of.bring_into_view(point) }
 
 pub fn release_key() { @is_key_held = false }
 

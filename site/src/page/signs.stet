@@ -15,8 +15,16 @@ live text_size = (F64(viewport.width) * 0.011).clamp(9.0, 14.0)
 
 pub view Signs(found: Trace?) {
   for shop in Shop.all {
-    <Pin at={shop.roof_center() - vec2(0, F32(shop.facing()) * 1.7)}>
-      <button class="plain sign" on.click={hands.ask_about(:doorway(shop))}>{shop.label}</button>
+    at = shop.roof_center() - vec2(0, F32(shop.facing()) * 1.7)
+    <Pin at={at}>
+      // A click gives the focus too, and panning then would move the sign from under the pointer.
+      <button
+        class="plain sign"
+        on.click={hands.ask_about(:doorway(shop))}
+        on.keyup={if event.key == "Tab" { hands.look_at(at) }}
+      >
+        {shop.label}
+      </button>
     </Pin>
   }
 
