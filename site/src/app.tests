@@ -463,21 +463,18 @@ test "tabbing to a sign that's out of view doesn't push the map out of its frame
   expect tab.bounding_box(css("canvas")) == tab.bounding_box(css(".stage"))
 }
 
-// Where a point of the block is on the screen, at any zoom, going by two of the signs.
-fn spot_on_screen(tab: BrowserTab, x: F64, y: F64) -> (F64, F64) {
-  laundry = middle(tab.bounding_box(css(".sign", text: "Laundry")))
-  scale = (middle(tab.bounding_box(css(".sign", text: "Café"))).0 - laundry.0) / 42.0
-  (laundry.0 + (x - 5.5) * scale, laundry.1 + (y - 1.1) * scale)
+// Whether the canvas fills its frame, and has this point of the block on it. That's worked out from
+// where two of the signs are.
+fn is_in_view(tab: BrowserTab, x: F64, y: F64) -> Bool {
+  boxes = tab.bounding_boxes(css(".stage, canvas, .sign"))
+  (frame, canvas, laundry, cafe) = (boxes[0], boxes[1], middle(boxes[2]), middle(boxes[7]))
+  scale = (cafe.0 - laundry.0) / 42.0
+  canvas == frame
+    and frame.x < laundry.0 + (x - 5.5) * scale < frame.x + frame.width
+    and frame.y < laundry.1 + (y - 1.1) * scale < frame.y + frame.height
 }
 
 fn middle(box: BoundingBox) -> (F64, F64) { (box.x + box.width / 2.0, box.y + box.height / 2.0) }
-
-fn is_in_frame(tab: BrowserTab, spot: (F64, F64)) -> Bool {
-  frame = tab.bounding_box(css(".stage"))
-  tab.bounding_box(css("canvas")) == frame
-    and frame.x < spot.0 < frame.x + frame.width
-    and frame.y < spot.1 < frame.y + frame.height
-}
 
 test "at any zoom, on a phone too, whatever the keyboard is on is in view" {
   set_time_limit(300s)
@@ -496,13 +493,14 @@ test "at any zoom, on a phone too, whatever the keyboard is on is in view" {
       for _ in 0..presses {
         tab.press_in(css("canvas"), name)
         (x, y) = (x + dx, y + dy)
-        expect is_in_frame(tab, spot_on_screen(tab, x, y))
+        expect is_in_view(tab, x, y)
       }
     }
 
-    for name in List.filled(6, "tab") + List.filled(5, "shift+tab") {
-      tab.press(name)
-      expect is_in_frame(tab, middle(tab.bounding_box(css(".sign:focus"))))
+    signs = [(5.5, 1.1), (22.0, 1.1), (32.0, 1.1), (48.0, 1.1), (35.0, 34.9), (47.5, 34.9)]
+    for k, (across, down) in signs + signs[..5].reversed() {
+      tab.press(if k < signs.size { "tab" } else { "shift+tab" })
+      expect is_in_view(tab, across, down)
     }
 
     tab.close()
