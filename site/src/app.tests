@@ -121,6 +121,14 @@ test "the keyboard shows where each tool is aimed" {
   expect unseen == []
 }
 
+test "a shortcut that's held down acts once" {
+  tab = open_panel()
+  tab.key_down("p")
+  tab.key_repeat("p")
+  tab.key_up("p")
+  expect tab.attribute("Pause", "aria-pressed") == "true"
+}
+
 test "the panel follows the day, and says which shops were flooded" {
   set_time_limit(300s)
   tab = open_panel()
