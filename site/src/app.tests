@@ -121,12 +121,24 @@ test "the keyboard shows where each tool is aimed" {
   expect unseen == []
 }
 
-test "a shortcut that's held down acts once" {
+test "holding P leaves the game paused" {
   tab = open_panel()
   tab.key_down("p")
   tab.key_repeat("p")
   tab.key_up("p")
   expect tab.attribute("Pause", "aria-pressed") == "true"
+}
+
+test "a shortcut that's held down acts once" {
+  set_time_limit(300s)
+  for command in commands() {
+    tab = open_panel()
+    tab.key_down(command.keys)
+    pressed = tab.texts(css("[aria-pressed=true]"))
+    tab.key_repeat(command.keys)
+    expect tab.texts(css("[aria-pressed=true]")) == pressed
+    tab.close()
+  }
 }
 
 test "the panel follows the day, and says which shops were flooded" {
