@@ -38,7 +38,9 @@ view Page() {
 
   <main
     class="dark"
-    on.keydown={if @listener.press(event, commands()) is some(shortcut) { run(shortcut) }}
+    on.keydown={
+      if @listener.press(event, commands()) is some(shortcut) and not event.repeat { run(shortcut) }
+    }
   >
     <Stage/>
     <Toolbar/>
