@@ -319,6 +319,20 @@ test "the page speaks up when a barrier soaks the shop next door" {
   expect tab.has_text(css(".findings h2"), "got into the bookshop")
 }
 
+// The buttons of the map and the toolbar that the first day's notice covers, in a window this big.
+fn buttons_under_notice(tab: BrowserTab, width: Int, height: Int) -> Int {
+  tab.resize(width, height)
+  notice = tab.bounding_box(css(".toast"))
+  tab.bounding_boxes(css(".zoom button, .toolbar button")).count(button => button.overlaps(notice))
+}
+
+test "a notice covers none of the map's or the toolbar's buttons" {
+  set_time_limit(300s)
+  tab = open_panel()
+  skip(tab, 30s)
+  expect buttons_under_notice(tab, 1000, 560) == 0
+}
+
 test "a barrier that soaks its own shop is announced once, named, labeled and lit" {
   set_time_limit(300s)
   tab = open_world()
