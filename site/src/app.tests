@@ -330,7 +330,12 @@ test "a notice covers none of the map's or the toolbar's buttons" {
   set_time_limit(300s)
   tab = open_panel()
   skip(tab, 30s)
-  expect buttons_under_notice(tab, 1000, 560) == 0
+  windows = [
+    (1920, 1080), (1280, 720), (1260, 700), (1000, 560), (700, 500), (844, 390), (568, 320),
+    (768, 1024), (390, 800), (320, 568),
+  ]
+
+  expect windows.filter(((width, height)) => buttons_under_notice(tab, width, height) > 0) == []
 }
 
 test "a barrier that soaks its own shop is announced once, named, labeled and lit" {
