@@ -83,11 +83,13 @@ dialog.ledger { width: min(46rem, 94vw); max-width: none; }
 .ledger > * + * { margin-top: 12px; }
 
 @media (max-width: 1260px) {
+  .toasts { --toasts-inset: auto auto 184px 24px; }
   .tools { flex: 1 0 100%; gap: 3px; }
   .tool { flex: 1; min-width: 0; height: 48px; padding-inline: 0; }
 }
 
 @media (max-height: 480px) {
+  .toasts { --toasts-inset: auto auto 144px 24px; }
   .tool { height: 32px; }
   .tool span, .hint { display: none; }
   .tools { flex: 1 0 0; }
@@ -95,6 +97,7 @@ dialog.ledger { width: min(46rem, 94vw); max-width: none; }
 
 @media (max-width: 860px) and (orientation: portrait) {
   main { grid-template: "stage" 68vw "toolbar" auto "panel" minmax(0, 1fr) / minmax(0, 1fr); padding: 8px; }
+  .toasts { --toasts-inset: auto auto 16px 16px; }
   .tool { font-size: 10px; }
   .hint { font-size: 12px; }
 }
