@@ -164,13 +164,13 @@ pub fn Town.resurface(edit self, at: Place, cover: Cover) {
     @street.depth_outside(shop) == (old @street).depth_outside(shop)
   }
 
-  // Water only moves toward the road, and none stays on a new curb if there's clear ground that
-  // way.
+  // Only this cell's water moves, and only toward the road.
   claim every each: Place {
-    @street.cells[each].puddle.total <= (old @street).cells[each].puddle.total
-      or is_toward_road(at, each)
+    gained = @street.cells[each].puddle.total - (old @street).cells[each].puddle.total
+    (gained >= 0 or each == at) and (gained <= 0 or is_toward_road(at, each))
   }
 
+  // None stays on a new curb if there's clear ground that way.
   claim if cover == :curb and (old @street).cells[at].cover != :curb {
     @street.cells[at].puddle.total == 0 or every each: Place {
       not is_toward_road(at, each) or @street.cells[each].cover is :curb | :building
