@@ -82,3 +82,10 @@ test "curbs in front of the café are its barrier, though the grocer's door is a
   expect liters(ShopReport.of(world, :cafe).kept_out) == "18 L"
   expect blamed(ShopReport.of(world, :florist)) == [(:bakery, "81 L"), (:cafe, "40 L")]
 }
+
+test "a dam that's far from every door is blamed for the flood that it causes" {
+  set_time_limit(120s)
+  laundry = ShopReport.of(first_night((13, 10), (13, 13)), :laundry)
+  expect liters(laundry.taken_in) == "45 L"
+  expect laundry.blames.map(blame => liters(blame.amount)) == ["45 L", "24 L"]
+}
