@@ -45,6 +45,13 @@ pub type World {
 
 spec fn World.without(self, barrier: Shop) -> Town { @what_if.without(barrier, @town) }
 
+// No curb escapes judgment, or is judged twice: it's missing from just one barrier's copy.
+pub proof fn judges_every_curb(world: World, at: Place) {
+  claim if world.town.street.cells[at].cover == :curb {
+    Shop.all.count(barrier => world.without(barrier).street.cells[at].cover != :curb) == 1
+  }
+}
+
 // The baker, who was flooded last time, has already put up a barrier.
 pub fn World.new() -> World {
   town = Town()
