@@ -425,6 +425,48 @@ test "curbs in front of the bakery turn red along with the baker's own" {
   expect hue(color(tab, 30.5, 11.5)) == "red"
 }
 
+test "the street's curbs are named, labeled and lit, but only in a flood that they've added to" {
+  set_time_limit(300s)
+  tab = open_world()
+  raise_curbs(tab, 13.0, 10.0, 13.0, 13.0)
+  for _ in 0..8 {
+    skip(tab, 10s)
+    expect tab.count(css(".toast", showing: "laundry")) == 0
+  }
+
+  tab.press("p")
+  touch(tab, 7.5, 10.4)
+  draw(tab)
+  expect tab.texts(css(".findings h2")) == ["45 L got into the laundry"]
+  expect tab.texts(css(".blame")) == [
+    "The street's curbs have sent 45 L more in here today.",
+    "The bakery's barrier has sent 24 L more in here today.",
+  ]
+  expect tab.texts(css(".culprit")).sorted() == ["Sent 24 L more", "Sent 45 L more"]
+  expect lit_curbs_in_dam(tab) == 4 and hue(color(tab, 30.5, 11.5)) == "red"
+
+  touch(tab, 24.5, 10.4)
+  draw(tab)
+  expect tab.texts(css(".findings h2")) == ["992 L got into the bookshop"]
+  expect tab.count(css(".blame")) == 1 and tab.has_text(css(".blame"), "The bakery's barrier")
+  expect lit_curbs_in_dam(tab) == 0 and hue(color(tab, 30.5, 11.5)) == "red"
+}
+
+fn lit_curbs_in_dam(tab: BrowserTab) -> Int {
+  [10.5, 11.5, 12.5, 13.5].map(y => color(tab, 13.5, y)).count(found => found.g < found.r / 2)
+}
+
+test "the page speaks up when the street's curbs soak a shop" {
+  set_time_limit(300s)
+  tab = open_panel()
+  raise_curbs(tab, 18.0, 10.0, 18.0, 13.0)
+  notice = "The street's curbs are soaking the laundry."
+  skip(tab, 32s)
+  expect not tab.is_visible(notice)
+  skip(tab, 3s)
+  expect tab.is_visible(notice)
+}
+
 test "on a phone it all fits, and a pinch zooms without building anything" {
   set_time_limit(300s)
   tab = open_panel()

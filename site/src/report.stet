@@ -4,6 +4,7 @@ import ./water/cell { liter }
 import ./water/sources { Source }
 import ./water/street { Tally }
 import ./weather { Weather }
+import ./works { Barrier }
 import ./world { World }
 
 // A barrier isn't blamed for less than a bucketful.
@@ -14,7 +15,7 @@ const least_blame = 10 * liter
 const least_scandal = 200 * liter
 
 // How much more water has come into a shop today because of a barrier, which may be its own.
-pub data Blame { key barrier: Shop, amount: Int }
+pub data Blame { key barrier: Barrier, amount: Int }
 
 // `inside` is what's on its floor now. `kept_out` is what the shop's own barrier has spared it, and
 // `blames` has the worst first.
@@ -68,10 +69,10 @@ pub fn ShopReport.of(world: World, shop: Shop) -> ShopReport {
   claim result.taken_in == world.town.street.floor(shop).taken_in.total
   claim result.inside == world.town.street.floor(shop).water.total
   claim result.is_dry() == (result.taken_in == 0 and world.town.street.floor(shop).water.total == 0)
-  claim result.kept_out == max(-world.what_if.effect(world.town, shop, shop), 0)
+  claim result.kept_out == max(-world.what_if.effect(world.town, :shop(shop), shop), 0)
 
   // A barrier is named, with its own amount, just when it has sent in 10 L more.
-  claim every barrier: Shop {
+  claim every barrier: Barrier {
     sent = world.what_if.effect(world.town, barrier, shop)
     result.blames.any(blame => blame.barrier == barrier) == (sent >= 10 * liter)
   }
@@ -80,7 +81,11 @@ pub fn ShopReport.of(world: World, shop: Shop) -> ShopReport {
     blame.amount == world.what_if.effect(world.town, blame.barrier, shop)
   }
 
-  claim every k in 1..result.blames.size { result.blames[k - 1].amount >= result.blames[k].amount }
+  // The worst comes first, and in a tie the street's curbs come last.
+  claim every k in 1..result.blames.size {
+    (worse, next) = (result.blames[k - 1], result.blames[k])
+    worse.amount > next.amount or (worse.amount == next.amount and worse.barrier != :street)
+  }
 
   // No barrier is named twice, or blamed for more than all of the flood.
   claim every later, blame in result.blames {
@@ -89,20 +94,24 @@ pub fn ShopReport.of(world: World, shop: Shop) -> ShopReport {
   }
 
   // No barrier is both praised and blamed.
-  claim if result.kept_out > 0 { result.blames.all(blame => blame.barrier != shop) }
+  claim if result.kept_out > 0 { result.blames.all(blame => blame.barrier != :shop(shop)) }
 
-  effects = Shop.all.map(barrier => Blame {
+  effects = works.barriers.map(barrier => Blame {
     barrier,
     amount: world.what_if.effect(world.town, barrier, shop),
   })
 
+  spec harms = effects.filter(each => each.amount >= least_blame)
+  blames = effects.filter(each => each.amount >= least_blame).sorted_by(each => -each.amount)
+  prove harms.all_distinct(each => each.barrier)
+  proof permutation_distinct(harms, blames, each => each.barrier)
   ShopReport {
     shop,
     outside: world.town.street.depth_outside(shop),
     inside: world.town.street.floor(shop).water.total,
     taken_in: world.town.street.floor(shop).taken_in.total,
     kept_out: max(-effects[Int(shop)].amount, 0),
-    blames: effects.filter(each => each.amount >= least_blame).sorted_by(each => -each.amount),
+    blames,
   }
 }
 
@@ -111,9 +120,9 @@ pub fn ShopReport.is_flooded(self) -> Bool { @taken_in > 0 }
 // A flood can outlast its day, so a shop that hasn't flooded today may still be wet.
 pub fn ShopReport.is_dry(self) -> Bool { not @is_flooded() and @inside == 0 }
 
-// The shop whose barrier is behind most of this one's flood, if there is one.
-pub fn ShopReport.culprit(self) -> Shop? {
-  claim every barrier: Shop {
+// The barrier that's behind most of this shop's flood, if there is one.
+pub fn ShopReport.culprit(self) -> Barrier? {
+  claim every barrier: Barrier {
     (result == barrier)
       == (@blames.first() is some(worst)
         and worst.barrier == barrier

@@ -6,8 +6,8 @@ test "the first storm's flood in the bookshop is all the fault of the bakery's b
   var world = World()
   world.advance(50.0)
   (bookshop, bakery) = (ShopReport.of(world, :bookshop), ShopReport.of(world, :bakery))
-  expect bookshop.blames == [Blame { barrier: :bakery, amount: bookshop.taken_in }]
-  expect bookshop.kept_out == 0 and bookshop.culprit() == :bakery
+  expect bookshop.blames == [Blame { barrier: :shop(:bakery), amount: bookshop.taken_in }]
+  expect bookshop.kept_out == 0 and bookshop.culprit() == :shop(:bakery)
 
   // The café would have flooded anyway, so the barrier has only a small part in it.
   cafe = ShopReport.of(world, :cafe)
@@ -26,29 +26,29 @@ fn first_night(from: (Int, Int), to: (Int, Int)) -> World {
   world
 }
 
-fn blamed(state: ShopReport) -> List<(Shop, Text)> {
+fn blamed(state: ShopReport) -> List<(Barrier, Text)> {
   state.blames.map(blame => (blame.barrier, liters(blame.amount)))
 }
 
 test "curbs just downhill of the laundry's door are blamed for all of its flood" {
   set_time_limit(120s)
   laundry = ShopReport.of(first_night((9, 10), (9, 12)), :laundry)
-  expect liters(laundry.taken_in) == "2,635 L" and blamed(laundry) == [(:laundry, "2,635 L")]
-  expect laundry.kept_out == 0 and laundry.culprit() == :laundry
+  expect liters(laundry.taken_in) == "2,635 L" and blamed(laundry) == [(:shop(:laundry), "2,635 L")]
+  expect laundry.kept_out == 0 and laundry.culprit() == :shop(:laundry)
 }
 
 test "a shop's own barrier is listed before one that did less harm" {
   set_time_limit(120s)
   bookshop = ShopReport.of(first_night((26, 10), (26, 12)), :bookshop)
-  expect liters(bookshop.taken_in) == "3,276 L" and bookshop.culprit() == :bookshop
-  expect blamed(bookshop) == [(:bookshop, "2,243 L"), (:bakery, "68 L")]
+  expect liters(bookshop.taken_in) == "3,276 L" and bookshop.culprit() == :shop(:bookshop)
+  expect blamed(bookshop) == [(:shop(:bookshop), "2,243 L"), (:shop(:bakery), "68 L")]
 }
 
 test "a shop's own barrier is listed after one that did more, and the two can exceed the flood" {
   set_time_limit(120s)
   bookshop = ShopReport.of(first_night((22, 11), (26, 11)), :bookshop)
-  expect liters(bookshop.taken_in) == "1,690 L" and bookshop.culprit() == :bakery
-  expect blamed(bookshop) == [(:bakery, "1,687 L"), (:bookshop, "656 L")]
+  expect liters(bookshop.taken_in) == "1,690 L" and bookshop.culprit() == :shop(:bakery)
+  expect blamed(bookshop) == [(:shop(:bakery), "1,687 L"), (:shop(:bookshop), "656 L")]
 }
 
 test "a shop's own barrier is only praised when it has kept water out" {
@@ -63,29 +63,70 @@ test "with no new curbs, the bakery's barrier is the only one that's blamed for 
   var world = World()
   world.advance(80.0)
   bookshop = ShopReport.of(world, :bookshop)
-  expect liters(bookshop.taken_in) == "1,034 L" and blamed(bookshop) == [(:bakery, "1,034 L")]
+  expect liters(bookshop.taken_in) == "1,034 L"
+    and blamed(bookshop) == [(:shop(:bakery), "1,034 L")]
 }
 
 test "curbs in front of the bakery are its barrier, though the bookshop's door is as near" {
   set_time_limit(120s)
   world = first_night((27, 10), (27, 12))
   bookshop = ShopReport.of(world, :bookshop)
-  expect liters(bookshop.taken_in) == "2,261 L" and blamed(bookshop) == [(:bakery, "2,261 L")]
-  expect world.works.barrier(:bakery).size == 10 and world.works.barrier(:bookshop).is_empty()
+  expect liters(bookshop.taken_in) == "2,261 L"
+    and blamed(bookshop) == [(:shop(:bakery), "2,261 L")]
+  expect world.works.curbs(:shop(:bakery)).size == 10
+    and world.works.curbs(:shop(:bookshop)).is_empty()
 }
 
 test "curbs in front of the café are its barrier, though the grocer's door is as near" {
   set_time_limit(120s)
   world = first_night((41, 23), (41, 25))
-  expect world.works.barrier(:cafe) == [23, 24, 25].map(y => block.place(41, y))
-  expect world.works.barrier(:grocer).is_empty()
+  expect world.works.curbs(:shop(:cafe)) == [23, 24, 25].map(y => block.place(41, y))
+  expect world.works.curbs(:shop(:grocer)).is_empty()
   expect liters(ShopReport.of(world, :cafe).kept_out) == "18 L"
-  expect blamed(ShopReport.of(world, :florist)) == [(:bakery, "81 L"), (:cafe, "40 L")]
+  expect blamed(ShopReport.of(world, :florist))
+    == [(:shop(:bakery), "81 L"), (:shop(:cafe), "40 L")]
 }
 
 test "a dam that's far from every door is blamed for the flood that it causes" {
   set_time_limit(120s)
-  laundry = ShopReport.of(first_night((13, 10), (13, 13)), :laundry)
-  expect liters(laundry.taken_in) == "45 L"
-  expect laundry.blames.map(blame => liters(blame.amount)) == ["45 L", "24 L"]
+  world = first_night((13, 10), (13, 13))
+  (laundry, bookshop) = (ShopReport.of(world, :laundry), ShopReport.of(world, :bookshop))
+  expect liters(laundry.taken_in) == "45 L" and laundry.culprit() is none
+  expect blamed(laundry) == [(:street, "45 L"), (:shop(:bakery), "24 L")]
+
+  // The dam has spared the bookshop a little, but it's never praised.
+  expect liters(bookshop.taken_in) == "992 L" and bookshop.kept_out == 0
+  expect bookshop.blames.map(blame => blame.barrier) == [:shop(:bakery)]
+}
+
+test "the street's curbs can be a flood's only culprit" {
+  set_time_limit(120s)
+  laundry = ShopReport.of(first_night((18, 10), (18, 13)), :laundry)
+  expect liters(laundry.taken_in) == "305 L" and blamed(laundry) == [(:street, "305 L")]
+  expect laundry.culprit() == :street
+}
+
+test "the street's curbs are listed before a shop's own barrier that did less harm" {
+  set_time_limit(120s)
+  var world = World()
+  for at in works.ring_around(:bakery) { world.build(at, :paving) }
+  for y in 10..=13 { world.build(block.place(36, y), :curb) }
+  world.advance(80.0)
+  bakery = ShopReport.of(world, :bakery)
+  expect liters(bakery.taken_in) == "3,371 L"
+  expect blamed(bakery) == [(:street, "1,186 L"), (:shop(:bakery), "71 L")]
+}
+
+test "the street's curbs come last in a tie" {
+  set_time_limit(120s)
+
+  // Only the first of these is the laundry's, and neither part would flood it without the other.
+  var world = World()
+  for (x, y) in [(12, 10), (13, 11), (13, 12), (13, 13)] { world.build(block.place(x, y), :curb) }
+  world.advance(80.0)
+  laundry = ShopReport.of(world, :laundry)
+  expect laundry.blames[..2] == [
+    Blame { barrier: :shop(:laundry), amount: laundry.taken_in },
+    Blame { barrier: :street, amount: laundry.taken_in },
+  ]
 }

@@ -13,7 +13,7 @@ test "the flooded bookshop is traced to what's uphill of it, even after the stre
   trace = Trace.of(world, :doorway(:bookshop))
   expect trace.total == world.town.street.floor(:bookshop).taken_in.total
   expect trace.feeders[0].source == :bookshop_roof
-    and trace.blames().map(blame => blame.barrier) == [:bakery]
+    and trace.blames().map(blame => blame.barrier) == [:shop(:bakery)]
   expect trace.feeders.map(feeder => feeder.source).sorted_by(source => Int(source))
     == [:rain, :laundry_roof, :bookshop_roof, :hydrant]
 

@@ -6,31 +6,31 @@ import ./water/cell { Cover }
 import ./water/sources { Source }
 import ./water/street { has_same_covers }
 import ./weather { Weather }
-import ./works { Works }
+import ./works { Barrier, Works, barriers }
 
-type Twin { without: Shop, town: Town }
+type Twin { without: Barrier, town: Town }
 
 pub type WhatIf { twins: List<Twin> }
   claim every i, a in @twins {
     every j, b in @twins { i == j or a.without != b.without }
   }
 
-pub spec fn WhatIf.has_twin(self, barrier: Shop) -> Bool {
+pub spec fn WhatIf.has_twin(self, barrier: Barrier) -> Bool {
   @twins.any(twin => twin.without == barrier)
 }
 
 // The town as it would be without a barrier. If there has been none today, that's the real one.
-pub spec fn WhatIf.without(self, barrier: Shop, town: Town) -> Town {
+pub spec fn WhatIf.without(self, barrier: Barrier, town: Town) -> Town {
   if @twins.first_where(twin => twin.without == barrier) is some(twin) { twin.town } else { town }
 }
 
 // What a cell that has this cover in the real town has without a barrier.
-pub spec fn cover_without(barrier: Shop, at: Place, cover: Cover) -> Cover {
-  if cover == :curb and works.barrier_owner(at) == barrier { block.first_cover(at) } else { cover }
+pub spec fn cover_without(barrier: Barrier, at: Place, cover: Cover) -> Cover {
+  if cover == :curb and works.barrier_at(at) == barrier { block.first_cover(at) } else { cover }
 }
 
 // The copy has all of the town's covers but for the barrier's curbs, and has been poured as much.
-pub spec fn lacks_only(barrier: Shop, other: Town, town: Town) -> Bool {
+pub spec fn lacks_only(barrier: Barrier, other: Town, town: Town) -> Bool {
   every at: Place {
     other.street.cells[at].cover == cover_without(barrier, at, town.street.cells[at].cover)
   }
@@ -42,29 +42,29 @@ pub spec fn lacks_only(barrier: Shop, other: Town, town: Town) -> Bool {
 // Begins the comparison afresh from the town as it is now.
 pub fn WhatIf.new(town: Town, works: Works) -> WhatIf {
   proved require every at: Place { town.street.cells[at].cover == works.cover(at) }
-  claim every barrier: Shop { lacks_only(barrier, result.without(barrier, town), town) }
-  claim every barrier: Shop { has_same_water(result.without(barrier, town), town) }
+  claim every barrier: Barrier { lacks_only(barrier, result.without(barrier, town), town) }
+  claim every barrier: Barrier { has_same_water(result.without(barrier, town), town) }
 
   var twins = List<Twin>()
-  for k, shop in Shop.all {
+  for k, barrier in barriers {
     invariant every twin in twins {
-      Int(twin.without) < k
+      twin.without.rank() < k
         and lacks_only(twin.without, twin.town, town)
         and has_same_water(twin.town, town)
     }
 
-    invariant every each: Shop {
-      Int(each) >= k or lacks_only(each, town, town) or twins.any(twin => twin.without == each)
+    invariant every each: Barrier {
+      each.rank() >= k or lacks_only(each, town, town) or twins.any(twin => twin.without == each)
     }
 
-    barrier = works.barrier(shop)
-    if barrier.is_empty() { continue }
-    var twin = Twin { without: shop, town }
-    for done, at in barrier {
-      invariant twin.without == shop and has_same_water(twin.town, town)
+    curbs = works.curbs(barrier)
+    if curbs.is_empty() { continue }
+    var twin = Twin { without: barrier, town }
+    for done, at in curbs {
+      invariant twin.without == barrier and has_same_water(twin.town, town)
       invariant every each: Place {
         twin.town.street.cells[each].cover
-          == (if barrier[..done].has(each) {
+          == (if curbs[..done].has(each) {
             block.first_cover(each)
           } else {
             town.street.cells[each].cover
@@ -91,12 +91,12 @@ pub fn WhatIf.step(edit self, weather: Weather, hose: Place?) {
   for edit twin in @twins { twin.town.step(weather, hose) }
 }
 
-// Call this before the real town is changed, since a shop's first curb is where its twin parts
+// Call this before the real town is changed, since a barrier's first curb is where its twin parts
 // ways.
 pub fn WhatIf.resurface(edit self, town: Town, at: Place, cover: Cover) {
   proved require block.is_workable(at)
-  claim every barrier: Shop {
-    is_its_curb = cover == :curb and works.barrier_owner(at) == barrier
+  claim every barrier: Barrier {
+    is_its_curb = cover == :curb and works.barrier_at(at) == barrier
     @has_twin(barrier) == ((old self).has_twin(barrier) or is_its_curb)
   }
 
@@ -105,9 +105,9 @@ pub fn WhatIf.resurface(edit self, town: Town, at: Place, cover: Cover) {
     is_repaved(was, twin.town, at, cover_without(twin.without, at, cover))
   }
 
-  owner = if cover == :curb { works.barrier_owner(at) } else { none }
-  if owner is some(shop) and not @twins.any(twin => twin.without == shop) {
-    @twins.push(Twin { without: shop, town })
+  owner = if cover == :curb { works.barrier_at(at) } else { none }
+  if owner is some(barrier) and not @twins.any(twin => twin.without == barrier) {
+    @twins.push(Twin { without: barrier, town })
   }
 
   spec before = @twins
@@ -122,9 +122,9 @@ pub fn WhatIf.resurface(edit self, town: Town, at: Place, cover: Cover) {
   }
 }
 
-// How much more water has come into a shop today because of one shop's barrier. It's negative if
-// the barrier has kept water out.
-pub fn WhatIf.effect(self, town: Town, barrier: Shop, shop: Shop) -> Int {
+// How much more water has come into a shop today because of one barrier. It's negative if the
+// barrier has kept water out.
+pub fn WhatIf.effect(self, town: Town, barrier: Barrier, shop: Shop) -> Int {
   claim result
     == town.street.floor(shop).taken_in.total
       - @without(barrier, town).street.floor(shop).taken_in.total

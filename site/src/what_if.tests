@@ -34,8 +34,9 @@ test "the bakery's barrier keeps it dry, and soaks the bookshop next door" {
   expect taken_in(bare, :bookshop) == 0 and taken_in(walled, :bookshop) > 500 * liter
   expect taken_in(walled, :bakery) == 0 and taken_in(bare, :bakery) > 500 * liter
   for shop in Shop.all {
-    expect what_if.effect(walled, :bakery, shop) == taken_in(walled, shop) - taken_in(bare, shop)
-    expect what_if.effect(walled, :cafe, shop) == 0
+    expect what_if.effect(walled, :shop(:bakery), shop)
+      == taken_in(walled, shop) - taken_in(bare, shop)
+    expect what_if.effect(walled, :shop(:cafe), shop) == 0
   }
 }
 
@@ -43,14 +44,16 @@ test "barriers that are built during the day are each judged with the others in 
   (town, what_if) = after_storm([:bakery], late: [:cafe])
   (no_cafe, _) = after_storm([:bakery])
   (no_bakery, _) = after_storm([], late: [:cafe])
-  expect what_if.effect(town, :cafe, :florist) > 0
+  expect what_if.effect(town, :shop(:cafe), :florist) > 0
   for shop in Shop.all {
-    expect what_if.effect(town, :cafe, shop) == taken_in(town, shop) - taken_in(no_cafe, shop)
-    expect what_if.effect(town, :bakery, shop) == taken_in(town, shop) - taken_in(no_bakery, shop)
+    expect what_if.effect(town, :shop(:cafe), shop)
+      == taken_in(town, shop) - taken_in(no_cafe, shop)
+    expect what_if.effect(town, :shop(:bakery), shop)
+      == taken_in(town, shop) - taken_in(no_bakery, shop)
   }
 }
 
-// A few cells between the bookshop's door and the bakery's, so that moves often meet. The baker's
+// A few cells near the bookshop's door and the bakery's, so that moves often meet. The baker's
 // first barrier already covers two of them.
 table Spot      | x: Int | y: Int {
   by_books      | 26     | 10
@@ -59,21 +62,22 @@ table Spot      | x: Int | y: Int {
   by_bakery     | 28     | 10
   before_bakery | 28     | 11
   road          | 27     | 17
+  gutter        | 19     | 14
 }
 
-table Spot.owner(self) -> Shop? {
-  :by_books or :before_books => :bookshop
-  :road                      => none
-  else                       => :bakery
+table Spot.owner(self) -> Barrier {
+  :by_books or :before_books => :shop(:bookshop)
+  :road or :gutter           => :street
+  else                       => :shop(:bakery)
 }
 
 fn Spot.place(self) -> Place { block.place(@x, @y) }
 
-// A town that's built from the first morning with one shop's curbs left out, or with none.
-data Replay { without: Shop?, town: Town = Town(), weather: Weather = Weather() }
+// A town that's built from the first morning with one barrier's curbs left out, or with none.
+data Replay { without: Barrier?, town: Town = Town(), weather: Weather = Weather() }
 
-fn Replay.build(edit self, at: Place, cover: Cover, owner: Shop?) {
-  is_left_out = cover == :curb and owner is not none and owner == @without
+fn Replay.build(edit self, at: Place, cover: Cover, owner: Barrier) {
+  is_left_out = cover == :curb and owner == @without
   @town.resurface(at, if is_left_out { :paving } else { cover })
 }
 
@@ -90,11 +94,16 @@ data Trial { world: World, replays: List<Replay> }
 fn Trial.new() -> Trial {
   var trial = Trial {
     world: World(),
-    replays: [Replay { without: none }, Replay { without: :bookshop }, Replay { without: :bakery }],
+    replays: [
+      Replay { without: none },
+      Replay { without: :shop(:bookshop) },
+      Replay { without: :shop(:bakery) },
+      Replay { without: :street },
+    ],
   }
 
   for edit replay in trial.replays {
-    for at in works.ring_around(:bakery) { replay.build(at, :curb, :bakery) }
+    for at in works.ring_around(:bakery) { replay.build(at, :curb, :shop(:bakery)) }
     replay.catch_up(trial.world)
   }
 
@@ -112,7 +121,7 @@ fn Trial.spray(edit self, hose: Place?, seconds: F64) {
   for edit replay in @replays { replay.catch_up(@world) }
 }
 
-fn Trial.effect(self, barrier: Shop, shop: Shop) -> Int {
+fn Trial.effect(self, barrier: Barrier, shop: Shop) -> Int {
   @world.what_if.effect(@world.town, barrier, shop)
 }
 
@@ -150,18 +159,30 @@ test "a barrier is blamed for the hose's water, even after its curbs are taken b
   for spot in [Spot.by_books, :before_books] { trial.build(spot, :curb) }
   trial.spray(block.place(23, 10), 8.0)
   trial.expect_agreement()
-  expect trial.effect(:bookshop, :bookshop) > 10 * liter
+  expect trial.effect(:shop(:bookshop), :bookshop) > 10 * liter
 
   trial.build(:by_books, :paving)
   trial.build(:before_books, :hollow)
   trial.spray(block.place(23, 10), 4.0)
   trial.expect_agreement()
-  expect trial.world.works.barrier(:bookshop).is_empty()
-  expect trial.effect(:bookshop, :bookshop) > 10 * liter
+  expect trial.world.works.curbs(:shop(:bookshop)).is_empty()
+  expect trial.effect(:shop(:bookshop), :bookshop) > 10 * liter
 
   // By the next day's storm it has been forgotten.
   trial.world.hose = none
   trial.world.advance(120.0)
   expect taken_in(trial.world.town, :bookshop) > 0
-  expect Shop.all.all(shop => trial.effect(:bookshop, shop) == 0)
+  expect Shop.all.all(shop => trial.effect(:shop(:bookshop), shop) == 0)
+}
+
+test "the street's curbs are judged afresh each day that they stand" {
+  set_time_limit(120s)
+  var world = World()
+  for y in 10..=13 { world.build(block.place(18, y), :curb) }
+  world.advance(91.0)
+  expect world.what_if.effect(world.town, :street, :laundry) == 0
+  world.advance(20.0)
+  world.hose = block.place(9, 10)
+  world.advance(40.0)
+  expect world.what_if.effect(world.town, :street, :laundry) > 100 * liter
 }

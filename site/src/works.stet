@@ -82,28 +82,44 @@ pub fn Works.raise(edit self, coins: Size) {
   @raised += coins
 }
 
-// The curbs that make up a shop's barrier.
-pub fn Works.barrier(self, shop: Shop) -> List<Place> {
+// Curbs are judged in groups: those around each shop's door, and all the rest, the street's.
+pub type Barrier = shop(Shop) | street
+
+pub const barriers: [Barrier; _] = [
+  :shop(:laundry), :shop(:bookshop), :shop(:bakery), :shop(:florist), :shop(:grocer), :shop(:cafe),
+  :street,
+]
+
+// Its position in `barriers`, which settles a tie in blame.
+pub spec fn Barrier.rank(self) -> Int {
+  if self is :shop(shop) { Int(shop) } else { block.shop_count }
+}
+
+pub fn Works.curbs(self, barrier: Barrier) -> List<Place> {
   claim every at: Place {
-    result.has(at) == (@cover(at) == :curb and barrier_owner(at) == shop)
+    result.has(at) == (@cover(at) == :curb and barrier_at(at) == barrier)
   }
 
   claim every at in result { block.is_workable(at) }
 
-  @built.keys().filter(at => @cover(at) == :curb and barrier_owner(at) == shop)
+  @built.keys().filter(at => @cover(at) == :curb and barrier_at(at) == barrier)
 }
 
 const barrier_reach: F32 = 5.5
 
-// A curb belongs to the nearest door, if there's one within reach. If two are equally near, it
-// belongs to the shop that it stands in front of.
-pub fn barrier_owner(at: Place) -> Shop? {
-  nearest = try Shop.all.min_by(shop => {
+// A curb belongs to the nearest door, if there's one within reach, and otherwise to the street.
+// If two are equally near, it belongs to the shop that it stands in front of.
+pub fn barrier_at(at: Place) -> Barrier {
+  nearest = Shop.all.min_by(shop => {
     is_in_front = shop.left <= block.column(at) < shop.right
     ((shop.doorway() - block.center(at)).length(), not is_in_front)
-  })
+  }) else panic("there are shops")
 
-  if (nearest.doorway() - block.center(at)).length() <= barrier_reach { nearest } else { none }
+  if (nearest.doorway() - block.center(at)).length() <= barrier_reach {
+    :shop(nearest)
+  } else {
+    :street
+  }
 }
 
 // The cells that close off a shop's porch.

@@ -33,12 +33,14 @@ test "the fund can be spent to the last coin, and no further" {
   expect works.coins == 0
 }
 
-test "the curbs around a door are that shop's barrier, and far ones are nobody's" (shop: Shop) {
+test "the curbs around a door are that shop's barrier, and far ones are the street's" (shop: Shop) {
   var works = Works()
   for at in ring_around(shop) + [road] { works.build(at, :curb) }
   for each in Shop.all {
-    expect works.barrier(each) == (if each == shop { ring_around(shop) } else { [] })
+    expect works.curbs(:shop(each)) == (if each == shop { ring_around(shop) } else { [] })
   }
+
+  expect works.curbs(:street) == [road]
 }
 
 // The square of the distance from a cell's middle to a shop's door, in half meters so that it's
@@ -60,6 +62,6 @@ test "every cell's curb belongs to the nearest door in reach, or in a tie to the
       expect owners.size == 1
     }
 
-    expect barrier_owner(at) == owners.first()
+    expect barrier_at(at) == (if owners is [owner] { :shop(owner) } else { :street })
   }
 }

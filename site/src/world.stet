@@ -10,7 +10,7 @@ import ./water/cell { Cover, has_had_turn }
 import ./water/street { has_kept_threshold, has_same_covers }
 import ./weather { Weather }
 import ./what_if { WhatIf, cover_without, lacks_only }
-import ./works { Refusal, Works, worth }
+import ./works { Barrier, Refusal, Works, worth }
 
 const step_seconds = 1.0 / F64(weather.steps_per_second)
 
@@ -38,17 +38,17 @@ pub type World {
   // The street is what was paid for.
   claim every at: Place { @town.street.cells[at].cover == @works.cover(at) }
   // A barrier's copy of the town differs by just that barrier.
-  claim every barrier: Shop { lacks_only(barrier, @what_if.without(barrier, @town), @town) }
+  claim every barrier: Barrier { lacks_only(barrier, @what_if.without(barrier, @town), @town) }
   // Once the hose has poured, there's always somewhere to trace it to, and that's never a roof.
   claim @town.street.poured.part(:hose) == 0 or not @hosed.is_empty()
   claim every at in @hosed { block.shop_at(at) is none }
 
-spec fn World.without(self, barrier: Shop) -> Town { @what_if.without(barrier, @town) }
+spec fn World.without(self, barrier: Barrier) -> Town { @what_if.without(barrier, @town) }
 
 // No curb escapes judgment, or is judged twice: it's missing from just one barrier's copy.
 pub proof fn judges_every_curb(world: World, at: Place) {
   claim if world.town.street.cells[at].cover == :curb {
-    Shop.all.count(barrier => world.without(barrier).street.cells[at].cover != :curb) == 1
+    works.barriers.count(barrier => world.without(barrier).street.cells[at].cover != :curb) == 1
   }
 }
 
@@ -74,7 +74,7 @@ pub fn World.build(edit self, at: Place, cover: Cover) {
   }
 
   claim if succeeds {
-    every barrier: Shop {
+    every barrier: Barrier {
       is_repaved(
         (old self).without(barrier),
         @without(barrier),
@@ -89,7 +89,7 @@ pub fn World.build(edit self, at: Place, cover: Cover) {
   @town.resurface(at, cover)
 
   // Stating this first makes the proof of the world's own claims much quicker.
-  prove every barrier: Shop {
+  prove every barrier: Barrier {
     is_repaved(
       (old self).without(barrier),
       @without(barrier),
@@ -210,7 +210,7 @@ fn World.step(edit self) {
 
   // The copies only begin again at dawn.
   claim if @weather.steps > 0 {
-    every barrier: Shop {
+    every barrier: Barrier {
       identical(@without(barrier), stepped((old self).without(barrier), @weather, @hose))
     }
   }
@@ -242,20 +242,20 @@ fn World.run_water(edit self) {
   proved require if @hose is some(at) and block.shop_at(at) is none { not @hosed.is_empty() }
   claim identical(self, World { ..old self, town: @town, what_if: @what_if })
   claim identical(@town, stepped(old @town, @weather, @hose))
-  claim every barrier: Shop {
+  claim every barrier: Barrier {
     identical(@without(barrier), stepped((old self).without(barrier), @weather, @hose))
   }
 
   @town.step(@weather, @hose)
   @what_if.step(@weather, @hose)
-  prove every barrier: Shop {
+  prove every barrier: Barrier {
     has_same_covers(@without(barrier).street, (old self).without(barrier).street)
   }
 }
 
 fn World.start_day(edit self) {
   // No barrier is blamed for yesterday.
-  claim every barrier: Shop { has_same_water(@without(barrier), @town) }
+  claim every barrier: Barrier { has_same_water(@without(barrier), @town) }
   claim identical(@town.street.cells, old @town.street.cells)
   claim every shop: Shop {
     identical(@town.street.floor(shop), (old @town).street.floor(shop).at_dawn())

@@ -10,11 +10,11 @@ test "left alone, three shops stay dry on the first day, and give their thanks" 
   expect world.works.coins == 132
   world.advance(91.0)
   expect world.dry_days == [3] and world.works.coins == 150
-  expect Shop.all.all(shop => world.what_if.effect(world.town, :bakery, shop) == 0)
+  expect Shop.all.all(shop => world.what_if.effect(world.town, :shop(:bakery), shop) == 0)
 
   // The bakery's barrier is judged afresh on the second day.
   world.advance(60.0)
-  expect world.what_if.effect(world.town, :bakery, :bookshop) > 0
+  expect world.what_if.effect(world.town, :shop(:bakery), :bookshop) > 0
 }
 
 test "the first fund is enough to keep every shop dry" {

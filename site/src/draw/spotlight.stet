@@ -54,7 +54,7 @@ pub fn draw(edit pass: RenderPass, world: World, trace: Trace, age: F32, scene: 
 
   for culprit in trace.blames() {
     alarm = blame * (0.8 + sin(scene.clock * 4) * 0.2)
-    curbs.draw(edit pass, world.town.street, world.works.barrier(culprit.barrier), alarm, scene)
+    curbs.draw(edit pass, world.town.street, world.works.curbs(culprit.barrier), alarm, scene)
   }
 
   trails.draw(edit pass, trace, age * trail_speed, scene)

@@ -1,6 +1,7 @@
 // What a trace has found, in words.
 import icons { Icon }
-import ../report { ShopReport, liters }
+import ../block { Shop }
+import ../report { Blame, ShopReport, liters }
 import ../trace { Feeder, Trace }
 import ../water/cell { millimeter }
 import ./hands
@@ -37,12 +38,21 @@ view Verdict(state: ShopReport) {
     "{state.outside / millimeter} mm stands at its {state.shop.threshold} mm threshold."
   </p>
   for blame in state.blames {
-    whose = if blame.barrier == state.shop { "Its own" } else { "The {blame.barrier.noun()}'s" }
-    <p class="blame">"{whose} barrier has sent {liters(blame.amount)} more in here today."</p>
+    <p class="blame">{accusation(blame, state.shop)}</p>
   }
   if state.kept_out > 0 {
     <p class="praise">"Its own barrier has kept out {liters(state.kept_out)} today."</p>
   }
+}
+
+fn accusation(blame: Blame, soaked: Shop) -> Text {
+  opening = match blame.barrier {
+    :shop(owner) if owner == soaked => "Its own barrier has"
+    :shop(owner) => "The {owner.noun()}'s barrier has"
+    :street => "The street's curbs have"
+  }
+
+  "{opening} sent {liters(blame.amount)} more in here today."
 }
 
 pub fn share_text(feeder: Feeder) -> Text { "{(feeder.share * 100).to_fixed(0)}%" }

@@ -2,7 +2,7 @@
 import widgets/toasts
 import ../block { Shop }
 import ../report { Report }
-import ../works
+import ../works { Barrier }
 import ./hands
 
 var day = 1
@@ -32,13 +32,13 @@ fn morning_news(dry: Int) -> Text {
   }
 }
 
-action accuse(barrier: Shop, soaked: Shop) {
+action accuse(barrier: Barrier, soaked: Shop) {
   overlap if running
 
-  news = if barrier == soaked {
-    "The {soaked.noun()}'s own barrier is soaking it."
-  } else {
-    "The {barrier.noun()}'s barrier is soaking the {soaked.noun()}."
+  news = match barrier {
+    :shop(owner) if owner == soaked => "The {soaked.noun()}'s own barrier is soaking it."
+    :shop(owner) => "The {owner.noun()}'s barrier is soaking the {soaked.noun()}."
+    :street => "The street's curbs are soaking the {soaked.noun()}."
   }
 
   if await toasts.show_with_button(news, "Show me", kind: :warning) { hands.trace_doorway(soaked) }

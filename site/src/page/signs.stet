@@ -44,7 +44,9 @@ view Shares(found: Trace) {
     </Pin>
   }
 
-  for label in labels.lay_out(found.blames(), hands.view_of.meters(@text_size))
+  state = found.shop else return
+
+  for label in labels.lay_out(state.blames, state.shop, hands.view_of.meters(@text_size))
       key label.blame.barrier {
     <Pin at={label.at}>
       <span class="share culprit">"Sent {liters(label.blame.amount)} more"</span>
