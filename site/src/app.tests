@@ -408,7 +408,7 @@ test "two neighbors' barriers are both red, and both labels can be read, on a ph
     wait(500ms)
     [own, bakers] = tab.bounding_boxes(css(".culprit")) else { panic("there are two labels") }
     expect not own.overlaps(bakers) and own.x < bakers.x
-    expect own.width < F64(labels.room.x) * em and own.height < F64(labels.room.y) * em
+    expect own.width < F64(labels.label_size.x) * em and own.height < F64(labels.label_size.y) * em
     expect 2.0 * em - 0.1 < bakers.y - own.y < 2.3 * em
   }
 }
@@ -444,6 +444,11 @@ test "the street's curbs are named, labeled and lit, but only in a flood that th
   ]
   expect tab.texts(css(".culprit")).sorted() == ["Sent 24 L more", "Sent 45 L more"]
   expect lit_curbs_in_dam(tab) == 4 and hue(color(tab, 30.5, 11.5)) == "red"
+
+  // The label is just north of the dam's end.
+  (frame, label) = (tab.bounding_box(css("canvas")), css(".culprit", text: "Sent 45 L more"))
+  (at, wanted) = (middle(tab.bounding_box(label)), helpers.pixel_at(tab, 13.5, 9.1))
+  expect (at.0 - frame.x - wanted.0).abs() < 2.0 and (at.1 - frame.y - wanted.1).abs() < 2.0
 
   touch(tab, 24.5, 10.4)
   draw(tab)

@@ -45,7 +45,14 @@ fn Target.water(self, street: Street) -> Mix {
 pub data Feeder { key source: Source, amount: Int, share: F32, route: List<Place> }
 
 // `feeders` has the largest first. A source that gave under a hundredth is left out of it.
-pub data Trace { target: Target, total: Int, feeders: List<Feeder>, shop: ShopReport? }
+// `street_curbs` is for placing that barrier's label.
+pub data Trace {
+  target: Target,
+  total: Int,
+  feeders: List<Feeder>,
+  shop: ShopReport?,
+  street_curbs: List<Place>,
+}
 
 // How much of the water that's asked about came from one source.
 spec fn traced(street: Street, target: Target, source: Source) -> Int {
@@ -104,6 +111,7 @@ pub fn Trace.of(world: World, target: Target) -> Trace {
     total: water.total,
     feeders,
     shop: if target is :doorway(shop) { ShopReport.of(world, shop) } else { none },
+    street_curbs: world.works.curbs(:street),
   }
 }
 

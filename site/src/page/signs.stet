@@ -46,9 +46,14 @@ view Shares(found: Trace) {
 
   state = found.shop else return
 
-  for label in labels.lay_out(state.blames, state.shop, hands.view_of.meters(@text_size))
+  for label in labels.lay_out(
+    state.blames,
+    state.shop,
+    found.street_curbs,
+    hands.view_of.meters(@text_size),
+  )
       key label.blame.barrier {
-    <Pin at={label.at}>
+    <Pin at={label.room.at}>
       <span class="share culprit">"Sent {liters(label.blame.amount)} more"</span>
     </Pin>
   }
