@@ -123,3 +123,30 @@ test "a dam that's dragged across the pond doesn't throw its water at the floris
   world.work(:curb, shading.vec2(46.5, 12.5), shading.vec2(46.5, 21.5))
   expect sidewalk.map(at => world.town.street.cells[at].puddle.total) == before
 }
+
+const pond = block.place(44, 21)
+
+fn take_steps(edit world: World, count: Int) {
+  for _ in 0..count { world.step() }
+}
+
+fn chamber(world: World, at: Place) -> Int { world.town.street.cells[at].sump.total }
+
+fn with_full_drain() -> World {
+  var world = World()
+  world.build(pond, :drain)
+  take_steps(edit world, 1200)
+  expect world.works.coins == 92 and chamber(world, pond) == 2000 * liter
+  world
+}
+
+test "a full drain that's taken back is refunded in the step that empties it" {
+  set_time_limit(120s)
+  var world = with_full_drain()
+  world.build(pond, :paving)
+  expect world.works.coins == 92
+  take_steps(edit world, 399)
+  expect world.works.coins == 92
+  take_steps(edit world, 1)
+  expect world.works.coins == 132
+}
