@@ -150,3 +150,38 @@ test "a full drain that's taken back is refunded in the step that empties it" {
   take_steps(edit world, 1)
   expect world.works.coins == 132
 }
+
+type Job = drain | curb | hollow | take_back
+
+// One of four cells in the gutter is worked on, and is then sprayed for a few steps and left for a
+// few more.
+data Chore { cell: u8, job: Job, sprayed: u8, left: u8 }
+
+// What the street has cost, going by just what's in it. A chamber that holds water is still at
+// work, whatever covers it.
+fn cost_of_street(world: World) -> Int {
+  var cost = 0
+  for at, here in world.town.street.cells {
+    if here.cover != block.first_cover(at) { cost += works.price(here.cover) }
+    if here.cover != :drain and here.sump.total > 0 { cost += 40 }
+  }
+
+  cost
+}
+
+test "whatever is built or undone, the fund lacks the price of each work and each chamber in use" (
+  chores: [Chore; 12],
+) {
+  set_time_limit(120s)
+  var world = World()
+  for chore in chores {
+    at = block.place(2 + Int(chore.cell) % 4, 14)
+    world.build(at, Cover.from_name(chore.job.name) else :paving) catch :too_dear {}
+    expect world.works.coins == works.first_fund - cost_of_street(world)
+    for step in 0..chore.sprayed % 12 + chore.left % 4 {
+      world.hose = if step < chore.sprayed % 12 { at } else { none }
+      world.step()
+      expect world.works.coins == works.first_fund - cost_of_street(world)
+    }
+  }
+}
