@@ -1,6 +1,7 @@
 // What the neighborhood has built, and the fund that pays for it.
 import ./block { Place, Shop }
 import ./water/cell { Cover }
+import ./water/street { Street }
 
 pub const first_fund = 160
 
@@ -22,24 +23,29 @@ pub table Refusal | message: Str {
   too_dear        | "The fund can't cover that. Take something back, or keep shops dry to earn more."
 }
 
-// `built` has only the cells that differ from how they began.
+// `built` has only the cells that differ from how they began. `waiting` has those whose drains have
+// gone, but whose coins wait for the chamber to empty.
 pub type Works {
   built: Map<Place, Cover> = Map(),
+  pub readonly waiting: Set<Place> = Set(),
   raised: Int = first_fund,
   pub readonly coins: Size = first_fund,
 }
-  // Every coin is in the fund or in the street, so taking a work back always returns its price.
-  claim @coins + @built.values().sum(price) == @raised
+  // Every coin is in the fund, in a work or on its way back, and in only one of them.
+  claim @coins + @built.values().sum(price) + @waiting.size * price(:drain) == @raised
   claim every at, cover in @built { block.is_workable(at) and cover != block.first_cover(at) }
+  claim every at in @waiting { @built.get(at) != :drain }
   claim every method except [raise] { @raised == old @raised }
 
-// What a cell's cover costs. Putting it back as it began is free.
-pub spec fn worth(at: Place, cover: Cover) -> Int {
-  if cover == block.first_cover(at) { 0 } else { price(cover) }
+// The coins that a cell keeps out of the fund. Putting it back as it began is free, but a chamber
+// that holds water keeps a drain's price, whatever covers it.
+pub spec fn worth(at: Place, cover: Cover, holds_water: Bool) -> Int {
+  (if cover == block.first_cover(at) { 0 } else { price(cover) })
+    + (if holds_water and cover != :drain { price(:drain) } else { 0 })
 }
 
 pub fn Works.new() -> Works {
-  claim result.coins == first_fund
+  claim result.coins == first_fund and result.waiting.is_empty()
   claim every at: Place { result.cover(at) == block.first_cover(at) }
 
   Works {}
@@ -47,10 +53,22 @@ pub fn Works.new() -> Works {
 
 pub fn Works.cover(self, at: Place) -> Cover { @built.get(at) else block.first_cover(at) }
 
-pub fn Works.build(edit self, at: Place, cover: Cover) {
-  spec balance = old @coins + worth(at, (old self).cover(at)) - worth(at, cover)
+pub fn Works.coins_on_their_way(self) -> Int { @waiting.size * price(:drain) }
+
+// `holds_water` is whether there's any in a chamber under the cell.
+pub fn Works.build(edit self, at: Place, cover: Cover, holds_water: Bool = false) {
+  spec balance = old @coins
+    + worth(at, (old self).cover(at), (old @waiting).has(at))
+    - worth(at, cover, holds_water)
   claim succeeds == (block.is_workable(at) and balance >= 0)
-  claim if succeeds { @coins == balance }
+  claim if succeeds {
+    @coins == balance and @waiting.has(at) == (holds_water and cover != :drain)
+  }
+
+  claim every other: Place {
+    other == at or @waiting.has(other) == (old @waiting).has(other)
+  }
+
   claim every other: Place { other == at or @cover(other) == (old self).cover(other) }
   claim if fails { identical(self, old self) } else { @cover(at) == cover }
   claim if block.porch_at(at) is not none or block.first_cover(at) is :building | :drain { fails }
@@ -67,16 +85,32 @@ pub fn Works.build(edit self, at: Place, cover: Cover) {
   if first == :drain { fail Refusal.town_drain }
   if block.porch_at(at) is not none { fail Refusal.porch }
 
-  refund = price(@built.get(at) else :paving)
-  cost = if cover == first { 0 } else { price(cover) }
+  waits = holds_water and cover != :drain
+  refund = price(@built.get(at) else :paving) + (if @waiting.has(at) { price(:drain) } else { 0 })
+  cost = (if cover == first { 0 } else { price(cover) }) + (if waits { price(:drain) } else { 0 })
+  prove refund == worth(at, @cover(at), @waiting.has(at)) and cost == worth(at, cover, holds_water)
   if cost > @coins + refund { fail Refusal.too_dear }
 
   @coins = @coins + refund - cost
+  if waits { @waiting.add(at) } else { @waiting.swap_remove(at) }
   if cover == first { _ = @built.swap_remove(at) } else { @built[at] = cover }
 }
 
+pub fn Works.refund_emptied(edit self, street: Street) {
+  claim every at: Place {
+    @waiting.has(at) == ((old @waiting).has(at) and street.cells[at].has_water_in_chamber())
+  }
+
+  claim @coins + @coins_on_their_way() == old @coins + old @coins_on_their_way()
+  claim @coins >= old @coins and identical(@built, old @built)
+
+  before = @waiting.size
+  @waiting.retain(at => street.cells[at].has_water_in_chamber())
+  @coins += (before - @waiting.size) * price(:drain)
+}
+
 pub fn Works.raise(edit self, coins: Size) {
-  claim @coins == old @coins + coins and identical(@built, old @built)
+  claim @coins == old @coins + coins and identical((@built, @waiting), old (@built, @waiting))
 
   @coins += coins
   @raised += coins

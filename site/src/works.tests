@@ -33,6 +33,18 @@ test "the fund can be spent to the last coin, and no further" {
   expect works.coins == 0
 }
 
+test "waiting coins can't be spent, but on a drain in the same cell" {
+  var works = Works()
+  for k in 0..4 { works.build(road + k, :drain) }
+  expect works.build(road, :soil, holds_water: true) fails Refusal.too_dear
+  works.build(road, :drain, holds_water: true)
+  works.build(road, :paving, holds_water: true)
+  expect works.coins == 0 and works.coins_on_their_way() == 40
+  expect works.build(road + 4, :drain) fails Refusal.too_dear
+  works.build(road, :drain, holds_water: true)
+  expect works.coins == 0 and works.coins_on_their_way() == 0
+}
+
 test "the curbs around a door are that shop's barrier, and far ones are the street's" (shop: Shop) {
   var works = Works()
   for at in ring_around(shop) + [road] { works.build(at, :curb) }

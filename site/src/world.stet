@@ -37,6 +37,11 @@ pub type World {
 }
   // The street is what was paid for.
   claim every at: Place { @town.street.cells[at].cover == @works.cover(at) }
+  // A drain's coins are on their way for just as long as its chamber works on without it.
+  claim every at: Place {
+    @works.waiting.has(at)
+      == (@town.street.cells[at].cover != :drain and @town.street.cells[at].sump.total > 0)
+  }
   // A barrier's copy of the town differs by just that barrier.
   claim every barrier: Barrier { lacks_only(barrier, @what_if.without(barrier, @town), @town) }
   // Once the hose has poured, there's always somewhere to trace it to, and that's never a roof.
@@ -44,6 +49,12 @@ pub type World {
   claim every at in @hosed { block.shop_at(at) is none }
 
 spec fn World.without(self, barrier: Barrier) -> Town { @what_if.without(barrier, @town) }
+
+// What would be left in the fund if a cell were given this cover.
+spec fn World.balance(self, at: Place, cover: Cover) -> Int {
+  holds_water = @town.street.cells[at].sump.total > 0
+  @works.coins + worth(at, @works.cover(at), holds_water) - worth(at, cover, holds_water)
+}
 
 // No curb escapes judgment, or is judged twice: it's missing from just one barrier's copy.
 pub proof fn judges_every_curb(world: World, at: Place) {
@@ -65,7 +76,7 @@ pub fn World.new() -> World {
 }
 
 pub fn World.build(edit self, at: Place, cover: Cover) {
-  spec balance = old @works.coins + worth(at, (old @works).cover(at)) - worth(at, cover)
+  spec balance = (old self).balance(at, cover)
   claim succeeds == (block.is_workable(at) and balance >= 0)
   claim if fails { identical(self, old self) }
   claim (fails :too_dear) == (block.is_workable(at) and balance < 0)
@@ -84,7 +95,7 @@ pub fn World.build(edit self, at: Place, cover: Cover) {
     }
   }
 
-  @works.build(at, cover)
+  @works.build(at, cover, holds_water: @town.street.cells[at].has_water_in_chamber())
   @what_if.resurface(@town, at, cover)
   @town.resurface(at, cover)
 
@@ -116,9 +127,7 @@ pub fn World.work(edit self, tool: Tool, from: Vec2, to: Vec2) {
   }
 
   claim if fails :too_dear {
-    any at in reach {
-      worth(at, laid(tool, at)) > @works.coins + worth(at, @works.cover(at))
-    }
+    any at in reach { @balance(at, laid(tool, at)) < 0 }
   } else if fails {
     identical(self, old self) and every at in reach { not block.is_workable(at) }
   }
@@ -201,7 +210,11 @@ spec fn has_stepped(before: World, after: World) -> Bool {
       == (before.weather.steps + 1) % (weather.day_seconds * weather.steps_per_second)
     and has_poured(was, street, after.weather, before.hose)
     and has_same_covers(street, was)
-    and after.works.coins == before.works.coins + (if is_dawn { dry * works.thanks } else { 0 })
+    and after.works.coins + after.works.coins_on_their_way()
+      == before.works.coins
+        + before.works.coins_on_their_way()
+        + (if is_dawn { dry * works.thanks } else { 0 })
+    and after.works.coins >= before.works.coins
     and after.dry_days == (if is_dawn { before.dry_days + [dry] } else { before.dry_days })
 }
 
@@ -237,10 +250,10 @@ fn World.remember_hose(edit self, at: Place) {
   if not @hosed.has(at) { @hosed.push(at) }
 }
 
-// The town and its copies take the very same step.
+// The town and its copies take the very same step, and any chamber that it empties is refunded.
 fn World.run_water(edit self) {
   proved require if @hose is some(at) and block.shop_at(at) is none { not @hosed.is_empty() }
-  claim identical(self, World { ..old self, town: @town, what_if: @what_if })
+  claim identical(self, World { ..old self, town: @town, what_if: @what_if, works: @works })
   claim identical(@town, stepped(old @town, @weather, @hose))
   claim every barrier: Barrier {
     identical(@without(barrier), stepped((old self).without(barrier), @weather, @hose))
@@ -248,6 +261,7 @@ fn World.run_water(edit self) {
 
   @town.step(@weather, @hose)
   @what_if.step(@weather, @hose)
+  @works.refund_emptied(@town.street)
   prove every barrier: Barrier {
     has_same_covers(@without(barrier).street, (old self).without(barrier).street)
   }

@@ -132,6 +132,8 @@ fn take_steps(edit world: World, count: Int) {
 
 fn chamber(world: World, at: Place) -> Int { world.town.street.cells[at].sump.total }
 
+fn fund(world: World) -> (Int, Int) { (world.works.coins, world.works.coins_on_their_way()) }
+
 fn with_full_drain() -> World {
   var world = World()
   world.build(pond, :drain)
@@ -144,11 +146,53 @@ test "a full drain that's taken back is refunded in the step that empties it" {
   set_time_limit(120s)
   var world = with_full_drain()
   world.build(pond, :paving)
-  expect world.works.coins == 92
+  expect fund(world) == (92, 40)
   take_steps(edit world, 399)
-  expect world.works.coins == 92
+  expect fund(world) == (92, 40)
   take_steps(edit world, 1)
-  expect world.works.coins == 132
+  expect fund(world) == (132, 0)
+}
+
+test "an empty drain is refunded at once" {
+  var world = World()
+  world.build(pond, :drain)
+  world.build(pond, :paving)
+  expect fund(world) == (132, 0)
+}
+
+test "a curb on a full drain is paid for without the drain's coins" {
+  set_time_limit(120s)
+  var world = with_full_drain()
+  world.build(pond, :curb)
+  expect fund(world) == (88, 40)
+  take_steps(edit world, 400)
+  expect fund(world) == (128, 0)
+}
+
+test "a drain that's sunk again takes up its waiting coins, and its chamber as it is" {
+  set_time_limit(120s)
+  var world = with_full_drain()
+  world.build(pond, :paving)
+  take_steps(edit world, 100)
+  world.build(pond, :drain)
+  expect fund(world) == (92, 0) and chamber(world, pond) == 1500 * liter
+  take_steps(edit world, 400)
+  expect fund(world) == (92, 0)
+}
+
+test "coins that are on their way at dawn still come, and only once" {
+  set_time_limit(120s)
+  var world = World()
+  world.advance(89.0)
+  world.build(pond, :drain)
+  world.hose = pond
+  take_steps(edit world, 25)
+  world.hose = none
+  world.build(pond, :paving)
+  take_steps(edit world, 6)
+  expect world.dry_days == [3] and fund(world) == (110, 40)
+  take_steps(edit world, 400)
+  expect fund(world) == (150, 0)
 }
 
 type Job = drain | curb | hollow | take_back

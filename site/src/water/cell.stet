@@ -39,6 +39,7 @@ pub type Cell {
 
 pub fn Cell.new(base: Int, cover: Cover) -> Cell {
   claim every source: Source { held(result, source) == 0 }
+  claim result.sump.total == 0
 
   Cell { base, cover }
 }
@@ -146,3 +147,5 @@ pub spec fn has_had_turn(before: Cell, after: Cell) -> Bool {
 }
 
 pub fn Cell.has_full_drain(self) -> Bool { @sump.total == drain_capacity }
+
+pub fn Cell.has_water_in_chamber(self) -> Bool { @sump.total > 0 }

@@ -68,6 +68,7 @@ pub spec fn has_dry_buildings(street: Street) -> Bool {
 pub fn Street.new() -> Street {
   claim has_dry_buildings(result)
   claim result.poured.total == 0
+  claim every at in 0..block.cell_count { result.cells[at].sump.total == 0 }
   claim every at in 0..block.cell_count { result.cells[at].cover == block.first_cover(at) }
 
   var cells = List<Cell>(), floors = List<Floor>()
