@@ -39,7 +39,11 @@ p { margin: 0; }
 .toolbar button[aria-pressed="true"] { background: #e9f5fb; color: #14202b; }
 .toolbar button[aria-pressed="true"] small { color: #85600a; }
 .hint { flex: 1 1 120px; max-height: 56px; overflow: hidden; color: var(--muted-foreground); line-height: 1.3; }
-.fund { display: flex; align-items: center; gap: 6px; color: #f5c85b; font-weight: 600; font-variant-numeric: tabular-nums; }
+.fund { display: grid; grid-template-columns: auto 1fr; align-items: center; column-gap: 6px; color: #f5c85b; font-weight: 600; font-variant-numeric: tabular-nums; }
+
+/* These take no more room than the fund has without them, so the map isn't resized under a drag. */
+.fund { min-width: 96px; line-height: 15px; }
+.fund small { grid-column: span 2; font-size: 11px; font-weight: 400; white-space: nowrap; }
 .speed { --gap: 5px; }
 
 /* The panel */

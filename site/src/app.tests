@@ -75,6 +75,43 @@ test "each tool changes the street where it's used, and is paid for" {
   expect tab.texts(css(".fund")) == ["80 coins"] and color(tab, 4.5, 16.45).r < 150
 }
 
+test "a full drain's coins are shown on their way, without moving the map, until they've come" {
+  set_time_limit(300s)
+  tab = open_panel()
+  tab.click("Drain")
+  touch(tab, 44.5, 21.5)
+  skip(tab, 40s)
+  tab.press("p")
+  tab.click("Take back")
+  expect tab.has_text(css(".hint"), "A drain's coins wait until it's empty.")
+  expect tab.texts(css(".fund > :not(svg)")) == ["92 coins"]
+
+  windows = [(1280, 720), (390, 800), (568, 320), (1000, 560)]
+  frames = windows.map(((width, height)) => map_in_window(tab, width, height))
+  touch(tab, 44.5, 21.5)
+  expect tab.texts(css(".fund > :not(svg)")) == ["92 coins", "40 on their way"]
+  expect windows.map(((width, height)) => map_in_window(tab, width, height)) == frames
+
+  skip(tab, 14s)
+  expect tab.texts(css(".fund > :not(svg)")) == ["132 coins"]
+}
+
+fn map_in_window(tab: BrowserTab, width: Int, height: Int) -> BoundingBox {
+  tab.resize(width, height)
+  wait(500ms)
+  tab.bounding_box(css("canvas"))
+}
+
+test "the hint for Take back isn't cut short" {
+  set_time_limit(300s)
+  tab = open_panel()
+  tab.click("Take back")
+  for (width, height) in [(1280, 720), (1000, 560), (390, 800)] {
+    tab.resize(width, height)
+    expect tab.bounding_box(css(".hint span")).height <= tab.bounding_box(css(".hint")).height
+  }
+}
+
 test "the hose pours blue water while it's held" {
   set_time_limit(300s)
   tab = open_world()

@@ -33,6 +33,7 @@ pub data SourceReport { key source: Source, poured: Int, tally: Tally }
 pub data Report {
   weather: Weather,
   coins: Int,
+  coins_on_their_way: Int,
   dry_days: List<Int>,
   shops: List<ShopReport>,
   sources: List<SourceReport>,
@@ -40,6 +41,7 @@ pub data Report {
 
 pub fn Report.of(world: World) -> Report {
   claim result.coins == world.works.coins and result.dry_days == world.dry_days
+  claim result.coins_on_their_way == world.works.waiting.size * works.price(:drain)
   claim result.shops == Shop.all.map(shop => ShopReport.of(world, shop))
 
   // The ledger has a row for each source, with its own tally, which adds up to what it poured.
@@ -54,6 +56,7 @@ pub fn Report.of(world: World) -> Report {
   Report {
     weather: world.weather,
     coins: world.works.coins,
+    coins_on_their_way: world.works.coins_on_their_way(),
     dry_days: world.dry_days,
     shops: Shop.all.map(shop => ShopReport.of(world, shop)),
     sources: Source.all.map(source => SourceReport {

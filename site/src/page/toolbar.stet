@@ -20,10 +20,13 @@ pub view Toolbar() {
     <div class="tools" role="group" aria-label="Tools">
       for tool in Tool.all { <ToolButton tool={tool}/> }
     </div>
-    <p class="hint">{hands.tool.hint}</p>
+    <p class="hint"><span>{hands.tool.hint}</span></p>
     <p class="fund">
       <Icon name={icons.coins}/>
       <span>{(game.latest?.coins else 0).with_noun("coin", "coins")}</span>
+      if game.latest?.coins_on_their_way is some(waiting) and waiting > 0 {
+        <small>"{waiting} on their way"</small>
+      }
     </p>
     <div class="row speed">
       <button
