@@ -149,3 +149,10 @@ test "yesterday's flows fade at dawn, but its routes still hold" {
   flows = [night, world].map(each => each.town.currents.borders.sum(border => border.carried.abs()))
   expect world.weather.day == 2 and flows[0] / 9 < flows[1] < flows[0] / 7
 }
+
+test "a hose that's held on the bookshop's roof pours at its usual rate" {
+  set_time_limit(120s)
+  var world = World()
+  spray(edit world, block.place(22, 4), 10.0)
+  expect world.town.street.poured.part(:hose) == 2_700_000
+}
