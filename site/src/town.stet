@@ -74,7 +74,7 @@ pub spec fn has_poured(before: Street, after: Street, weather: Weather, hose: Pl
 spec fn due(source: Source, weather: Weather, hose: Place?) -> Int {
   match source {
     :hydrant | :sprinkler => weather.hose_flow()
-    :hose => if hose is some(at) and block.shop_at(at) is none { hose_rate } else { 0 }
+    :hose => if hose is not none { hose_rate } else { 0 }
     else => weather.rain() * catchment(source)
   }
 }
