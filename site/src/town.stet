@@ -61,7 +61,14 @@ fn Town.pour(edit self, weather: Weather, hose: Place?) {
   @rain(weather.rain())
   @street.pour(:hydrant, hydrant_splash, weather.hose_flow())
   @street.pour(:sprinkler, sprinkler_splash, weather.hose_flow())
-  if hose is some(at) and block.shop_at(at) is none { @street.pour(:hose, at, hose_rate) }
+  if hose is some(aim) { @street.pour(:hose, hose_splash(aim), hose_rate) }
+}
+
+// Where the hose's water reaches the street. On a shop, it comes down the spout.
+pub fn hose_splash(aim: Place) -> Place {
+  claim block.shop_at(result) is none
+
+  if block.shop_at(aim) is some(shop) { shop.outlet() } else { aim }
 }
 
 // Each source has poured just what's due in one step.

@@ -24,9 +24,23 @@ test "a roof sheds the rain that falls on it, at its own downspout" (shop: Shop)
   expect town.street.depth_outside(shop) == 0
 }
 
-test "the hose pours where it's pointed, unless that's a roof" {
+test "the hose pours as much on a roof as on the street" {
   expect after(1, hose: block.place(20, 18)).street.poured.part(:hose) == 270 * liter
-  expect after(1, hose: block.place(20, 3)).street.poured.part(:hose) == 0
+  expect after(1, hose: block.place(20, 3)).street.poured.part(:hose) == 270 * liter
+}
+
+test "the hose's water lands where it's aimed, or anywhere on a shop, at that shop's spout" {
+  spouts =
+    [(0, 10), (17, 10), (36, 10), (53, 10), (29, 25), (53, 25)].map(((x, y)) => block.place(x, y))
+  var town = Town()
+  for aim in 0..block.cell_count {
+    at = if block.shop_at(aim) is some(shop) { spouts[Int(shop)] } else { aim }
+    before = town.street.cells[at].puddle.part(:hose)
+    town.pour(Weather(), aim)
+    expect town.street.cells[at].puddle.part(:hose) == before + 9 * liter
+  }
+
+  expect town.street.poured.total == block.cell_count * 9 * liter
 }
 
 test "a cloudburst fills the lowest drain, and most of the water is gone by dawn" {

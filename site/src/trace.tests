@@ -150,9 +150,18 @@ test "yesterday's flows fade at dawn, but its routes still hold" {
   expect world.weather.day == 2 and flows[0] / 9 < flows[1] < flows[0] / 7
 }
 
-test "a hose that's held on the bookshop's roof pours at its usual rate" {
+test "a hose that's held on the bookshop's roof pours at its usual rate, from its spout" {
   set_time_limit(120s)
-  var world = World()
+  spout = block.place(17, 10)
+  var world = World(), direct = World()
   spray(edit world, block.place(22, 4), 10.0)
+  spray(edit direct, spout, 10.0)
   expect world.town.street.poured.part(:hose) == 2_700_000
+  expect world.town == direct.town and world.what_if == direct.what_if
+
+  world.advance(70.0)
+  trace = Trace.of(world, :doorway(:bookshop))
+  hose = trace.feeders.first_where(feeder => feeder.source == :hose) else panic("it's listed")
+  expect report.liters(trace.total) == "1,293 L" and report.liters(hose.amount) == "245 L"
+  expect hose.route.first() == spout and hose.route.last() == Shop.bookshop.doorstep()
 }

@@ -17,8 +17,8 @@ const step_seconds = 1.0 / F64(weather.steps_per_second)
 // The page opens on a festival that's already under way.
 const opening_seconds = 10.0
 
-// `hose` is where the player is spraying. `hosed` is where they have lately, and `hosed_on` is the
-// last day that they did. `dry_days` has how many shops stayed dry on each day.
+// `hose` is where the player is spraying. `hosed` is where its water has lately reached the street,
+// and `hosed_on` is the last day that it did. `dry_days` has how many shops stayed dry on each day.
 pub type World {
   pub readonly town: Town,
   pub readonly works: Works = Works(),
@@ -229,7 +229,7 @@ fn World.step(edit self) {
   }
 
   if @weather.step() { @start_day() }
-  if @hose is some(at) and block.shop_at(at) is none { @remember_hose(at) }
+  if @hose is some(aim) { @remember_hose(town.hose_splash(aim)) }
   @run_water()
   @velocities = @town.currents.velocities()
   for at, here in @town.street.cells { @patches[at].step(at, here) }
@@ -252,7 +252,7 @@ fn World.remember_hose(edit self, at: Place) {
 
 // The town and its copies take the very same step, and any chamber that it empties is refunded.
 fn World.run_water(edit self) {
-  proved require if @hose is some(at) and block.shop_at(at) is none { not @hosed.is_empty() }
+  proved require @hose is none or not @hosed.is_empty()
   claim identical(self, World { ..old self, town: @town, what_if: @what_if, works: @works })
   claim identical(@town, stepped(old @town, @weather, @hose))
   claim every barrier: Barrier {
