@@ -25,6 +25,7 @@ p { margin: 0; }
 .zoom { position: absolute; bottom: 0; left: 0; width: 126px; }
 .pin { position: absolute; translate: -50% -50%; white-space: nowrap; pointer-events: none; }
 .sign { padding: 1px 0.7em; border-radius: 4px; background: #fbf4e4; box-shadow: 1px 2px 3px #0006; color: #33291f; font: 600 clamp(9px, 1.15vw, 16px) / 1.4 var(--font-heading); pointer-events: auto; }
+.tool-hose .sign { pointer-events: none; }
 .share { display: flex; align-items: center; gap: 5px; padding: 1px 8px; border-radius: 1em; background: #101820; box-shadow: 0 0 0 1px #fff8; color: white; font-weight: 600; }
 
 .share.beside { translate: 0 -2em; }

@@ -124,6 +124,47 @@ test "the hose pours blue water while it's held" {
   expect hue(color(tab, 7.5, 14.8)) == "blue" and color(tab, 7.5, 14.8).b > 180
 }
 
+test "a hose on a roof runs down that shop's spout in blue, and is counted as the hose's" {
+  set_time_limit(300s)
+  tab = open_world()
+  tab.press("p")
+  tab.click("Hose")
+  draw(tab)
+  expect blue_in_spout(tab, 17.5) == 0 and not any_hue(tab, 17.5, 11.3, "blue")
+
+  // While it's paused there's no blue puddle yet, so this is the spout's own jet.
+  aim(tab, 22.5, 4.5)
+  tab.pointer_down()
+  draw(tab)
+  expect blue_in_spout(tab, 17.5) >= 5 and any_hue(tab, 17.5, 11.3, "blue")
+  expect blue_in_spout(tab, 36.5) == 0 and not any_hue(tab, 36.5, 11.3, "blue")
+
+  tab.press("p")
+  wait(10s)
+  tab.pointer_up()
+  draw(tab)
+  expect blue_in_spout(tab, 17.5) == 0 and hue(color(tab, 19.5, 10.6)) == "blue"
+  poured = tab.texts(css(".source b"))
+  expect poured[9] == "2,700 L" and poured[2] == "0 L"
+}
+
+// A spout crosses its shop's front room.
+fn blue_in_spout(tab: BrowserTab, x: F64) -> Int {
+  List.filled_by(6, k => color(tab, x, 6.5 + F64(k) / 2.0)).count(found => hue(found) == "blue")
+}
+
+test "a shop's sign doesn't keep the hose off its roof" {
+  set_time_limit(300s)
+  tab = open_panel()
+  tab.click("Hose")
+  aim(tab, 22.0, 1.1)
+  tab.pointer_down()
+  wait(1s)
+  tab.pointer_up()
+  wait(500ms)
+  expect tab.texts(css(".source b"))[9] == "270 L" and tab.count(css(".findings")) == 0
+}
+
 test "a doorway can't be built on, and the page says why" {
   set_time_limit(300s)
   tab = open_world()

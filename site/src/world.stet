@@ -282,5 +282,7 @@ fn World.start_day(edit self) {
   @what_if = WhatIf(@town, @works)
 }
 
+pub fn World.hosed_shop(self) -> Shop? { block.shop_at(try @hose) }
+
 // Seconds for animations. It starts again each hour, before an F32 gets too coarse.
 pub fn World.time(self) -> F32 { F32(@seconds % 3600.0) }

@@ -18,6 +18,7 @@ const masonry = srgb(0x594d48)
 const slate = srgb(0x8a8280)
 const glass = srgb(0xaed8e6)
 const brass = srgb(0xd8a53c)
+const hose_tint = puddles.tint(:hose)
 
 const length = F32(block.north_fronts)
 
@@ -32,10 +33,11 @@ data Building {
   tint: Rgb,
   flood_liters: F32,
   dyes: Dyes,
+  is_hosed: Bool,
 }
 
-pub fn draw(edit pass: RenderPass, street: Street, scene: Scene) {
-  shops = gpu.Buffer.of(Shop.all.map(shop => Building.of(shop, street)))
+pub fn draw(edit pass: RenderPass, street: Street, hosed: Shop?, scene: Scene) {
+  shops = gpu.Buffer.of(Shop.all.map(shop => Building.of(shop, street, hosed == shop)))
   pass.draw_quads(
     shops,
     :alpha,
@@ -50,7 +52,7 @@ pub fn draw(edit pass: RenderPass, street: Street, scene: Scene) {
   )
 }
 
-fn Building.of(shop: Shop, street: Street) -> Building {
+fn Building.of(shop: Shop, street: Street, is_hosed: Bool) -> Building {
   flood = street.floor(shop).water
   Building {
     shop,
@@ -62,6 +64,7 @@ fn Building.of(shop: Shop, street: Street) -> Building {
     tint: puddles.tint(shop.roof),
     flood_liters: F32(flood.total) / F32(liter),
     dyes: Dyes.of(flood),
+    is_hosed,
   }
 }
 
@@ -156,8 +159,6 @@ fn Building.paint_gutter(self, edit paint: Paint, at: Vec2, scene: Scene) {
 
   to_go = abs(at.x - @spout) + at.y
   pulse = smoothstep(0.5, 1, fract(to_go * 0.7 + scene.time * 2.5))
-  paint.wash(
-    @tint.mix(white, pulse * 0.6),
-    scene.inside(pipe + 0.04) * smoothstep(0, 0.2, scene.rain),
-  )
+  (tint, flow) = if @is_hosed { (hose_tint, F32(1)) } else { (@tint, smoothstep(0, 0.2, scene.rain)) }
+  paint.wash(tint.mix(white, pulse * 0.6), scene.inside(pipe + 0.04) * flow)
 }

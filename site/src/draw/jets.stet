@@ -26,7 +26,7 @@ data Nozzle { at: Vec2, aim: Vec2, color: Rgb }
 pub fn draw(edit pass: RenderPass, world: World, scene: Scene) {
   hoses = hose_jets(world, scene.time)
   var drops = List<Drop>()
-  for jet in hoses + spout_jets(scene.rain) { jet.add_drops(edit drops, scene.time) }
+  for jet in hoses + spout_jets(world, scene.rain) { jet.add_drops(edit drops, scene.time) }
 
   nozzles = hoses.map(jet => Nozzle {
     at: jet.from,
@@ -89,18 +89,16 @@ fn hose_jets(world: World, time: F32) -> List<Jet> {
   jets
 }
 
-fn spout_jets(rain: F32) -> List<Jet> {
-  Shop.all.map(shop => {
-    (outlet, outward) = (block.center(shop.outlet()), vec2(0, F32(shop.facing())))
-    Jet {
-      source: shop.roof,
-      from: outlet - outward * 0.2,
-      to: outlet + outward * 0.9,
-      spread: 0.7,
-      arc: 0,
-      drops: rain * 40,
-    }
-  })
+// A spout's jets share their paths, so the hose's has more drops than a roof's, and is drawn first.
+fn spout_jets(world: World, rain: F32) -> List<Jet> {
+  var jets = List<Jet>()
+  if world.hosed_shop() is some(shop) { jets.push(spout_jet(shop, :hose, 80)) }
+  jets + Shop.all.map(shop => spout_jet(shop, shop.roof, rain * 40))
+}
+
+fn spout_jet(shop: Shop, source: Source, drops: F32) -> Jet {
+  (outlet, outward) = (block.center(shop.outlet()), vec2(0, F32(shop.facing())))
+  Jet { source, from: outlet - outward * 0.2, to: outlet + outward * 0.9, spread: 0.7, arc: 0, drops }
 }
 
 fn Jet.add_drops(self, edit drops: List<Drop>, time: F32) {

@@ -47,7 +47,7 @@ pub fn draw(world: World, canvas: HTMLCanvasElement, viewer: Viewer) {
   frame.render_to_screen(backdrop, (edit pass) => {
     pass.camera = viewer.camera
     draw_street(edit pass, world, cells, scene)
-    buildings.draw(edit pass, world.town.street, scene)
+    buildings.draw(edit pass, world.town.street, world.hosed_shop(), scene)
     figures.draw_people(edit pass, world, scene)
     jets.draw(edit pass, world, scene)
     scenery.draw(edit pass, scene)
