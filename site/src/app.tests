@@ -550,6 +550,41 @@ test "the page speaks up when the street's curbs soak a shop" {
   expect tab.is_visible(notice)
 }
 
+// The names, shares, labels and prices that something overlaps, or that the map's frame cuts off.
+fn hard_to_read(tab: BrowserTab) -> List<Text> {
+  words = css(".sign, .share, .tool small")
+  (boxes, frame) = (tab.bounding_boxes(words), tab.bounding_box(css(".stage")))
+  others = tab.bounding_boxes(css(".tool svg, .tool span, .zoom button, .toast"))
+  pinned = tab.count(css(".pin"))
+  var hidden = List<Text>()
+  for k, text in tab.texts(words) {
+    box = boxes[k]
+    is_covered = (boxes + others).count(other => other.overlaps(box)) > 1
+    if is_covered or (k < pinned and not is_within(box, frame)) { hidden.push(text) }
+  }
+
+  hidden
+}
+
+fn is_within(box: BoundingBox, frame: BoundingBox) -> Bool {
+  frame.x <= box.x <= frame.x + frame.width - box.width
+    and frame.y <= box.y <= frame.y + frame.height - box.height
+}
+
+test "on a phone, a trace leaves every name, roof's percentage and price readable" {
+  set_time_limit(300s)
+  tab = open_world()
+  raise_curbs(tab, 13.0, 10.0, 13.0, 13.0)
+  skip(tab, 44s)
+  tab.press("p")
+  tab.click(css(".sign", text: "Florist"))
+  for (width, height) in [(390, 800), (568, 320)] {
+    _ = map_in_window(tab, width, height)
+    expect tab.count(css(".sign")) == 6 and tab.texts(css(".share")) == ["88%", "4%"]
+    expect tab.count(css(".toast")) == 1 and hard_to_read(tab) == []
+  }
+}
+
 test "on a phone it all fits, and a pinch zooms without building anything" {
   set_time_limit(300s)
   tab = open_panel()
