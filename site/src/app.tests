@@ -585,6 +585,39 @@ test "on a phone, a trace leaves every name, roof's percentage and price readabl
   }
 }
 
+test "whatever is traced, on any phone or a larger screen, no words hide any others" {
+  set_time_limit(300s)
+  tab = open_panel()
+  raise_curbs(tab, 18.0, 10.0, 18.0, 13.0)
+  skip(tab, 36s)
+
+  // The hose is left beside two names, and on the roof whose spout is at the map's edge.
+  tab.click("Hose")
+  for (x, y) in [(11.5, 4.5), (28.5, 35.5), (3.5, 5.5)] {
+    aim(tab, x, y)
+    tab.pointer_down()
+    wait(500ms)
+    tab.pointer_up()
+  }
+
+  tab.press("p")
+  tab.click("Trace")
+  var hidden = List<(Int, Int, Text)>()
+  for (x, y) in [(7.5, 10.4), (24.5, 10.4), (45.5, 25.6), (44.5, 17.5), (11.5, 4.5), (28.5, 35.5)] {
+    _ = map_in_window(tab, 1000, 560)
+    touch(tab, x, y)
+    expect tab.count(css(".share")) > 0
+    for (width, height) in [
+      (390, 800), (320, 568), (568, 320), (667, 375), (844, 390), (1280, 720),
+    ] {
+      _ = map_in_window(tab, width, height)
+      hidden += hard_to_read(tab).map(text => (width, height, text))
+    }
+  }
+
+  expect hidden == []
+}
+
 test "on a phone it all fits, and a pinch zooms without building anything" {
   set_time_limit(300s)
   tab = open_panel()
