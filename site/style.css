@@ -5,8 +5,9 @@
 html, body { height: 100%; margin: 0; background: #18222d; }
 
 main {
+  --panel-width: 316px;
   display: grid;
-  grid-template: "stage panel" minmax(0, 1fr) "toolbar panel" auto / minmax(0, 1fr) 316px;
+  grid-template: "stage panel" minmax(0, 1fr) "toolbar panel" auto / minmax(0, 1fr) var(--panel-width);
   gap: 10px 14px;
   box-sizing: border-box;
   height: 100dvh;
@@ -26,9 +27,8 @@ p { margin: 0; }
 .pin { position: absolute; translate: -50% -50%; white-space: nowrap; pointer-events: none; }
 .sign { padding: 1px 0.7em; border-radius: 4px; background: #fbf4e4; box-shadow: 1px 2px 3px #0006; color: #33291f; font: 600 clamp(9px, 1.15vw, 16px) / 1.4 var(--font-heading); pointer-events: auto; }
 .tool-hose .sign { pointer-events: none; }
-.share { display: flex; align-items: center; gap: 5px; padding: 1px 8px; border-radius: 1em; background: #101820; box-shadow: 0 0 0 1px #fff8; color: white; font-weight: 600; }
-
-.share.beside { translate: 0 -2em; }
+.share { display: flex; align-items: center; gap: 0.4em; padding: 1px 0.6em; border-radius: 1em; background: #101820; box-shadow: 0 0 0 1px #fff8; color: white; font-weight: 600; }
+.share .swatch { width: 0.8em; height: 0.8em; }
 .share.culprit { background: #c22416; }
 
 /* The toolbar */
@@ -93,9 +93,27 @@ dialog.ledger { width: min(46rem, 94vw); max-width: none; }
   .tool { flex: 1; min-width: 0; height: 48px; padding-inline: 0; }
 }
 
+/* A small button has no corner to spare, so its price stands beside its icon. */
+@media (max-width: 660px), (max-height: 480px) {
+  .tool { flex-flow: row wrap; align-content: center; gap: 2px 1px; }
+  .tool small { position: static; line-height: 1; }
+  .tool span { order: 1; flex-basis: 100%; }
+}
+
+/* The map is kept 300 pixels wide, which the signs need, and the panel gives way. */
+@media (max-width: 660px) and (orientation: landscape) {
+  main { --panel-width: max(244px, 100vw - 344px); gap: 8px; padding: 8px; }
+  .panel h1 { font-size: 20px; }
+  .line { grid-template-columns: 10px 102px 1fr 56px; gap: 5px; font-size: 12px; }
+  .shop { grid-template-columns: 10px 62px 1fr 66px; }
+}
+
+/* A notice would hide much of so low a map, so it lies over the panel. */
 @media (max-height: 480px) {
-  .toasts { --toasts-inset: auto auto 144px 24px; }
-  .tool { height: 32px; }
+  .toasts { --toasts-inset: auto 8px 8px auto; width: var(--panel-width); }
+  .toast { gap: 4px; font-size: 12px; }
+  .toast kbd { display: none; }
+  .tool { min-width: 38px; height: 32px; }
   .tool span, .hint { display: none; }
   .tools { flex: 1 0 0; }
 }

@@ -486,7 +486,7 @@ test "two neighbors' barriers are both red, and both labels can be read, on a ph
     wait(500ms)
     [own, bakers] = tab.bounding_boxes(css(".culprit")) else { panic("there are two labels") }
     expect not own.overlaps(bakers) and own.x < bakers.x
-    expect own.width < F64(labels.label_size.x) * em and own.height < F64(labels.label_size.y) * em
+    expect own.width < F64(labels.blame_size.x) * em and own.height < F64(labels.blame_size.y) * em
     expect 2.0 * em - 0.1 < bakers.y - own.y < 2.3 * em
   }
 }

@@ -49,6 +49,8 @@ pub table Shop | label: Str | roof: Source | left: Int | right: Int | door: Int 
 
 pub const shop_count = 6
 
+pub fn Shop.with_roof(source: Source) -> Shop? { Shop.all.first_where(shop => shop.roof == source) }
+
 // Its name in the middle of a sentence.
 pub fn Shop.noun(self) -> Text { @label.lower_ascii() }
 

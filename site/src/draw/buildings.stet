@@ -159,6 +159,11 @@ fn Building.paint_gutter(self, edit paint: Paint, at: Vec2, scene: Scene) {
 
   to_go = abs(at.x - @spout) + at.y
   pulse = smoothstep(0.5, 1, fract(to_go * 0.7 + scene.time * 2.5))
-  (tint, flow) = if @is_hosed { (hose_tint, F32(1)) } else { (@tint, smoothstep(0, 0.2, scene.rain)) }
+  (tint, flow) = if @is_hosed {
+    (hose_tint, F32(1))
+  } else {
+    (@tint, smoothstep(0, 0.2, scene.rain))
+  }
+
   paint.wash(tint.mix(white, pulse * 0.6), scene.inside(pipe + 0.04) * flow)
 }

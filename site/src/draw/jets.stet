@@ -98,7 +98,14 @@ fn spout_jets(world: World, rain: F32) -> List<Jet> {
 
 fn spout_jet(shop: Shop, source: Source, drops: F32) -> Jet {
   (outlet, outward) = (block.center(shop.outlet()), vec2(0, F32(shop.facing())))
-  Jet { source, from: outlet - outward * 0.2, to: outlet + outward * 0.9, spread: 0.7, arc: 0, drops }
+  Jet {
+    source,
+    from: outlet - outward * 0.2,
+    to: outlet + outward * 0.9,
+    spread: 0.7,
+    arc: 0,
+    drops,
+  }
 }
 
 fn Jet.add_drops(self, edit drops: List<Drop>, time: F32) {

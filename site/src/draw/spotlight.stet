@@ -64,7 +64,7 @@ pub fn draw(edit pass: RenderPass, world: World, trace: Trace, age: F32, scene: 
 // A source glows more brightly for a larger share.
 fn source_spot(feeder: Feeder) -> Spot? {
   glow = puddles.tint(feeder.source) * (0.3 + feeder.share * 0.9)
-  if Shop.all.first_where(shop => shop.roof == feeder.source) is some(shop) {
+  if Shop.with_roof(feeder.source) is some(shop) {
     half_size = vec2(F32(shop.right - shop.left), F32(block.north_fronts) - rooms.depth) / 2
     return Spot { at: shop.roof_center(), half_size, rounding: 0.2, glow }
   }

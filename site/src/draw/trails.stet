@@ -63,7 +63,7 @@ fn waypoints(feeder: Feeder) -> List<Vec2> {
 // The way that water takes before it reaches the street.
 fn lead_in(source: Source) -> List<Vec2> {
   if source == :hydrant { return [jets.hydrant_at] }
-  shop = Shop.all.first_where(shop => shop.roof == source) else return []
+  shop = Shop.with_roof(source) else return []
   eaves = shop.doorway().y - rooms.depth * F32(shop.facing())
   (middle, spout) = (shop.roof_center(), block.center(shop.outlet()))
   [middle, vec2(middle.x, eaves), vec2(middle.x, eaves), vec2(spout.x, eaves), vec2(spout.x, eaves)]

@@ -1,8 +1,7 @@
 // Words that are pinned to places in the block: the shops' names, and each traced source's share.
-import shading { Vec2, vec2 }
+import shading { Vec2 }
 import viewport
 import ../block { Shop }
-import ../draw/trails
 import ../labels
 import ../report { liters }
 import ../trace { Trace }
@@ -15,7 +14,7 @@ live text_size = (F64(viewport.width) * 0.011).clamp(9.0, 14.0)
 
 pub view Signs(found: Trace?) {
   for shop in Shop.all {
-    at = shop.roof_center() - vec2(0, F32(shop.facing()) * 1.7)
+    at = labels.sign_at(shop)
     <Pin at={at}>
       // A click gives the focus too, and panning then would move the sign from under the pointer.
       <button
@@ -29,32 +28,21 @@ pub view Signs(found: Trace?) {
   }
 
   if found is some(traced) {
-    <div style.font-size="{@text_size}px"><Shares found={traced}/></div>
+    <div style.font-size="{@text_size}px"><Captions found={traced}/></div>
   }
 }
 
-view Shares(found: Trace) {
-  for feeder in found.feeders {
-    origin = trails.origin(feeder) else continue
-    <Pin at={origin}>
-      <span class="share" class.beside={feeder.source is :hydrant | :sprinkler | :hose}>
-        <Swatch source={feeder.source}/>
-        {share_text(feeder)}
-      </span>
-    </Pin>
-  }
+view Captions(found: Trace) {
+  em = hands.view_of.meters(@text_size)
 
-  state = found.shop else return
-
-  for label in labels.lay_out(
-    state.blames,
-    state.shop,
-    found.street_curbs,
-    hands.view_of.meters(@text_size),
-  )
-      key label.blame.barrier {
+  for k, label in labels.lay_out(labels.captions(found), found.street_curbs, em) key k {
     <Pin at={label.room.at}>
-      <span class="share culprit">"Sent {liters(label.blame.amount)} more"</span>
+      match label.caption {
+        :share(feeder, _) => <span class="share">
+          <Swatch source={feeder.source}/>{share_text(feeder)}
+        </span>
+        :blame(blame, _) => <span class="share culprit">"Sent {liters(blame.amount)} more"</span>
+      }
     </Pin>
   }
 }
