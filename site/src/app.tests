@@ -541,7 +541,7 @@ fn lit_curbs_in_dam(tab: BrowserTab) -> Int {
 
 test "the page speaks up when the street's curbs soak a shop" {
   set_time_limit(300s)
-  tab = open_panel()
+  tab = open_world()
   raise_curbs(tab, 18.0, 10.0, 18.0, 13.0)
   notice = "The street's curbs are soaking the laundry."
   skip(tab, 32s)
