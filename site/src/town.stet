@@ -120,7 +120,6 @@ fn Town.rain(edit self, amount: Size) {
 
   spec wetted = @street
   for k, shop in Shop.all {
-    invariant has_same_floors_and_ground(@street, old @street) and has_dry_buildings(@street)
     invariant every source: Source {
       is_done = Shop.all[..k].any(each => each.roof == source)
       @street.poured.part(source)

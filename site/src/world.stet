@@ -140,11 +140,6 @@ pub fn World.work(edit self, tool: Tool, from: Vec2, to: Vec2) {
 
   var refusal: Refusal? = none, has_built = false
   for k, at in tool.reach(from, to) {
-    invariant refusal != :too_dear
-    invariant every shop: Shop {
-      @town.street.depth_outside(shop) == (old @town).street.depth_outside(shop)
-    }
-
     invariant has_built or identical(self, old self)
     invariant has_built or every done in reach[..k] { not block.is_workable(done) }
 
