@@ -8,6 +8,7 @@ import ./tools { Tool }
 import ./town { Town, has_poured, has_same_water, is_repaved, stepped }
 import ./water/cell { Cover, has_had_turn }
 import ./water/street { has_kept_threshold, has_same_covers }
+import ./watermarks { Watermarks }
 import ./weather { Weather }
 import ./what_if { WhatIf, cover_without, lacks_only }
 import ./works { Barrier, Refusal, Works, worth }
@@ -24,6 +25,7 @@ pub type World {
   pub readonly works: Works = Works(),
   pub readonly what_if: WhatIf,
   pub readonly weather: Weather = Weather(),
+  pub readonly watermarks: Watermarks,
   pub readonly patches: List<Patch> = List.filled(block.cell_count, Patch {}),
   pub readonly velocities: List<Vec2> = List.filled(block.cell_count, Vec2.zero()),
   pub readonly crowd: Crowd = Crowd(),
@@ -66,7 +68,7 @@ pub proof fn judges_every_curb(world: World, at: Place) {
 // The baker, who was flooded last time, has already put up a barrier.
 pub fn World.new() -> World {
   town = Town()
-  var world = World { town, what_if: WhatIf(town, Works()) }
+  var world = World { town, what_if: WhatIf(town, Works()), watermarks: Watermarks(town) }
   for at in works.ring_around(:bakery) {
     world.build(at, :curb) catch _ { panic("the first fund covers one barrier") }
   }
@@ -226,6 +228,7 @@ fn World.step(edit self) {
   if @weather.step() { @start_day() }
   if @hose is some(aim) { @remember_hose(town.hose_splash(aim)) }
   @run_water()
+  @watermarks.note(@town.street)
   @velocities = @town.currents.velocities()
   for at, here in @town.street.cells { @patches[at].step(at, here) }
 }
@@ -275,6 +278,7 @@ fn World.start_day(edit self) {
   @works.raise(dry * works.thanks)
   @town.start_day()
   @what_if = WhatIf(@town, @works)
+  @watermarks = Watermarks(@town)
 }
 
 pub fn World.hosed_shop(self) -> Shop? { block.shop_at(try @hose) }

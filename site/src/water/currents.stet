@@ -88,6 +88,25 @@ pub fn Currents.velocities(self) -> List<Vec2> {
   velocities
 }
 
+// The net amount that has run through a cell, in milliliters.
+pub data Drift { east: Int = 0, south: Int = 0 }
+
+// What has lately run through each cell. That's the mean of what crossed its opposite borders.
+pub fn Currents.drifts(self) -> List<Drift> {
+  var drifts = List.filled(block.cell_count, Drift {})
+  for border in @borders {
+    for at in [border.from, border.to] {
+      if border.to == border.from + 1 {
+        drifts[at].east += border.carried / 2
+      } else {
+        drifts[at].south += border.carried / 2
+      }
+    }
+  }
+
+  drifts
+}
+
 // A little is remembered, so that yesterday's puddles can still be traced.
 pub fn Currents.start_day(edit self) {
   for edit border in @borders { border.carried /= 8 }
