@@ -13,6 +13,7 @@ pub table Phase | label: Str       | starts: Int {
 }
 
 pub const day_seconds = 100
+const day_steps = day_seconds * steps_per_second
 
 // The rain at the height of each day's storm, in milliliters on a cell in a step. The week ends
 // with a shower, which lets the street drain, and then begins again.
@@ -22,15 +23,22 @@ const storm_fade_seconds = 7
 const festival_hose_rate = 4 * liter
 
 pub type Weather { pub readonly day: Int = 1, pub readonly steps: Size = 0 }
+  claim @steps < day_steps
 
 pub fn Weather.new() -> Weather { Weather {} }
 
 // Returns true if a new day has dawned.
 pub fn Weather.step(edit self) -> Bool {
-  @steps = (@steps + 1) % (day_seconds * steps_per_second)
+  @steps = (@steps + 1) % day_steps
   if @steps == 0 { @day += 1 }
   @steps == 0
 }
+
+// The steps since the first dawn.
+pub spec fn Weather.elapsed(self) -> Int { (@day - 1) * day_steps + @steps }
+
+// How many more steps there are up to the last one of a day.
+pub fn Weather.steps_left(self, day: Int) -> Int { (day - @day + 1) * day_steps - 1 - @steps }
 
 pub fn Weather.seconds(self) -> F32 { F32(@steps) / F32(steps_per_second) }
 

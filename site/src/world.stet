@@ -1,6 +1,7 @@
 // Everything that changes as time passes. It's all on the CPU, so losing the GPU loses nothing.
 import shading { Vec2 }
 import ./block { Place, Shop }
+import ./course { Course }
 import ./ducks { Flock }
 import ./patches { Patch }
 import ./people { Crowd }
@@ -20,6 +21,7 @@ const opening_seconds = 10.0
 
 // `hose` is where the player is spraying. `hosed` is where its water has lately reached the street,
 // and `hosed_on` is the last day that it did. `dry_days` has how many shops stayed dry on each day.
+// `edition` counts the works that have changed a cell, and the steps in which the hose has poured.
 pub type World {
   pub readonly town: Town,
   pub readonly works: Works = Works(),
@@ -31,6 +33,7 @@ pub type World {
   pub readonly crowd: Crowd = Crowd(),
   pub readonly flock: Flock = Flock(),
   pub readonly dry_days: List<Int> = [],
+  pub readonly edition: Int = 0,
   pub hose: Place? = none,
   pub readonly hosed: List<Place> = [],
   hosed_on: Int = 1,
@@ -65,6 +68,10 @@ pub proof fn judges_every_curb(world: World, at: Place) {
   }
 }
 
+pub fn World.course(self) -> Course {
+  Course { town: @town, works: @works, weather: @weather, watermarks: @watermarks, edition: @edition }
+}
+
 // The baker, who was flooded last time, has already put up a barrier.
 pub fn World.new() -> World {
   town = Town()
@@ -97,7 +104,12 @@ pub fn World.build(edit self, at: Place, cover: Cover) {
     }
   }
 
+  // Building leaves the street on its course just when it changes no cover.
+  claim @edition == old @edition + (if @works.cover(at) == (old @works).cover(at) { 0 } else { 1 })
+  claim if @edition == old @edition { identical(@course(), (old self).course()) }
+
   @works.build(at, cover, holds_water: @town.street.cells[at].has_water_in_chamber())
+  if cover != @town.street.cells[at].cover { @edition += 1 }
   @what_if.resurface(@town, at, cover)
   @town.resurface(at, cover)
 
@@ -225,8 +237,19 @@ fn World.step(edit self) {
     }
   }
 
+  // Unless the hose is on, the street keeps to its course.
+  claim if @hose is none {
+    identical(@course(), (old self).course().next())
+  } else {
+    @edition == old @edition + 1
+  }
+
   if @weather.step() { @start_day() }
-  if @hose is some(aim) { @remember_hose(town.hose_splash(aim)) }
+  if @hose is some(aim) {
+    @remember_hose(town.hose_splash(aim))
+    @edition += 1
+  }
+
   @run_water()
   @watermarks.note(@town.street)
   @velocities = @town.currents.velocities()

@@ -1,0 +1,41 @@
+// The course that the street takes if it's left alone. It has just what decides the water and the
+// fund: no people, no hose and no copies to judge barriers by.
+import ./block { Shop }
+import ./town { Town }
+import ./watermarks { Watermarks }
+import ./weather { Weather }
+import ./works { Works }
+
+// `edition` counts the times that the player has changed the course, by building or hosing.
+pub data Course {
+  town: Town,
+  works: Works = Works(),
+  weather: Weather = Weather(),
+  watermarks: Watermarks,
+  edition: Int = 0,
+}
+
+pub fn Course.step(edit self) {
+  claim @weather.elapsed() == old @weather.elapsed() + 1 and @edition == old @edition
+
+  if @weather.step() {
+    dry = Shop.all.count(shop => @town.street.floor(shop).taken_in.total == 0)
+    @works.raise(dry * works.thanks)
+    @town.start_day()
+    @watermarks = Watermarks(@town)
+  }
+
+  @town.step(@weather, none)
+  @works.refund_emptied(@town.street)
+  @watermarks.note(@town.street)
+}
+
+pub fn Course.next(self) -> Course {
+  var next = copy self
+  next.step()
+  next
+}
+
+pub spec fn Course.after(self, steps: Int) -> Course {
+  if steps <= 0 { self } else { @next().after(steps - 1) }
+}
