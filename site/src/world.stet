@@ -22,6 +22,7 @@ const opening_seconds = 10.0
 // `hose` is where the player is spraying. `hosed` is where its water has lately reached the street,
 // and `hosed_on` is the last day that it did. `dry_days` has how many shops stayed dry on each day.
 // `edition` counts the works that have changed a cell, and the steps in which the hose has poured.
+// `eve` is the course that the street was on just before the last dawn.
 pub type World {
   pub readonly town: Town,
   pub readonly works: Works = Works(),
@@ -34,6 +35,7 @@ pub type World {
   pub readonly flock: Flock = Flock(),
   pub readonly dry_days: List<Int> = [],
   pub readonly edition: Int = 0,
+  pub readonly eve: Course,
   pub hose: Place? = none,
   pub readonly hosed: List<Place> = [],
   hosed_on: Int = 1,
@@ -75,7 +77,8 @@ pub fn World.course(self) -> Course {
 // The baker, who was flooded last time, has already put up a barrier.
 pub fn World.new() -> World {
   town = Town()
-  var world = World { town, what_if: WhatIf(town, Works()), watermarks: Watermarks(town) }
+  eve = Course { town, watermarks: Watermarks(town) }
+  var world = World { town, what_if: WhatIf(town, Works()), watermarks: eve.watermarks, eve }
   for at in works.ring_around(:bakery) {
     world.build(at, :curb) catch _ { panic("the first fund covers one barrier") }
   }
@@ -244,6 +247,9 @@ fn World.step(edit self) {
     @edition == old @edition + 1
   }
 
+  claim identical(@eve, if @weather.steps == 0 { (old self).course() } else { old @eve })
+
+  if @weather.steps_left(@weather.day) == 0 { @eve = @course() }
   if @weather.step() { @start_day() }
   if @hose is some(aim) {
     @remember_hose(town.hose_splash(aim))
