@@ -83,6 +83,21 @@ p { margin: 0; }
 .praise { color: #8fdc9a; }
 .feeder .muted { text-align: right; }
 
+/* The outlook has a dashed edge, since none of it has happened yet. */
+.outlook { padding: 6px 9px 8px; border: 1px dashed #8fa3b8; border-radius: var(--radius); }
+.outlook header { margin: 0; }
+.outlook [role="tablist"] { gap: 0; margin: 0 0 3px; }
+.outlook [role="tab"] { flex: 1 1 auto; justify-content: center; min-width: 0; height: 28px; min-height: 0; padding: 0; font-size: 13px; }
+.outlook [role="tabpanel"] { margin: 0; padding: 0; }
+.prospect { grid-template-columns: 10px 4.7em 4.7em 1fr auto; gap: 5px; }
+.prospect small { text-align: right; }
+.prospect strong { font-size: 12px; font-weight: 600; }
+.better { color: #8fdc9a; }
+.worse { color: #ff8f80; }
+.morning { margin-top: 3px; font-size: 13px; line-height: 20px; }
+.morning b { color: #f5c85b; font-weight: 600; }
+.morning .spinner { margin-right: 6px; vertical-align: -2px; }
+
 dialog.ledger { width: min(46rem, 94vw); max-width: none; }
 .ledger h2 { font: 500 22px var(--font-heading); }
 .ledger > * + * { margin-top: 12px; }

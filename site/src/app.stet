@@ -2,6 +2,7 @@
 import widgets/shortcuts { Command }
 import widgets/toasts
 import widgets/tooltips
+import ./page/foresight
 import ./page/game
 import ./page/hands
 import ./page/panel { Panel }
@@ -9,7 +10,7 @@ import ./page/stage { Stage }
 import ./page/toolbar { Toolbar }
 import ./tools { Tool }
 
-type Shortcut = choose(Tool) | pause | hurry | stop_tracing
+type Shortcut = choose(Tool) | pause | hurry | look_ahead | stop_tracing
 
 fn commands() -> List<Command<Shortcut>> {
   Tool.all.map(tool => Command {
@@ -20,6 +21,7 @@ fn commands() -> List<Command<Shortcut>> {
     + [
       Command { id: Shortcut.pause, label: "Pause", keys: "p" },
       Command { id: Shortcut.hurry, label: "Hurry", keys: "h" },
+      Command { id: Shortcut.look_ahead, label: "Look ahead", keys: "l" },
       Command { id: Shortcut.stop_tracing, label: "Stop tracing", keys: "escape" },
     ]
 }
@@ -29,6 +31,7 @@ fn run(shortcut: Shortcut) {
     :choose(tool) => hands.choose(tool)
     :pause => game.toggle_pause()
     :hurry => game.toggle_hurry()
+    :look_ahead => foresight.toggle()
     :stop_tracing => hands.stop_tracing()
   }
 }

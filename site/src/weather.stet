@@ -74,6 +74,8 @@ pub fn Weather.forecast(self) -> Int {
   @storm() * seconds * steps_per_second / cell.millimeter
 }
 
+pub fn forecast(day: Int) -> Int { Weather { day }.forecast() }
+
 // In milliliters on each cell in this step.
 pub fn Weather.rain(self) -> Size {
   (@downpour() * F32(@storm())).round().to_int_clamped(0, 1000)

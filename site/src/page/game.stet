@@ -9,6 +9,7 @@ import ../report { Report }
 import ../trace { Trace }
 import ../works { Refusal }
 import ../world { World }
+import ./foresight
 import ./hands
 import ./news
 
@@ -55,11 +56,15 @@ task play {
     now = await Window.next_frame()
     orders = hands.take_orders()
     for order in orders {
-      world.work(order.tool, order.from, order.to) catch refusal { explain(refusal) }
+      match order {
+        :work(tool, from, to) => world.work(tool, from, to) catch refusal { explain(refusal) }
+        :look_ahead => foresight.open(world)
+      }
     }
 
     pass_time(edit world, min((now - last_frame) / 1000.0, longest_frame_seconds))
     last_frame = now
+    foresight.follow(world)
 
     // Figures that changed on every frame would be hard to read.
     is_new_trace = hands.target != @found?.target

@@ -7,7 +7,7 @@ import ../trace { Target }
 import ../viewport { Viewport }
 
 // The world belongs to the task that runs it, so handlers leave their orders here.
-pub data Order { tool: Tool, from: Vec2, to: Vec2 }
+pub type Order = work(Tool, from: Vec2, to: Vec2) | look_ahead
 
 pub var tool = Tool.trace
 pub var view_of = Viewport {}
@@ -38,6 +38,8 @@ pub fn ask_about(asked: Target?) {
 pub fn trace_doorway(shop: Shop) { (@tool, @target) = (:trace, Target.doorway(shop)) }
 
 pub fn stop_tracing() { @target = none }
+
+pub fn look_ahead() { @orders.push(:look_ahead) }
 
 pub fn take_orders() -> List<Order> { replace(edit @orders, []) }
 
@@ -73,7 +75,7 @@ pub fn move(event: PointerEvent) {
     @view_of.follow(motion)
   } else if @tool.builds() and @tool != :drain {
     from = @view_of.point_at(motion.x - motion.dx, motion.y - motion.dy)
-    @orders.push(Order { tool: @tool, from, to: @view_of.point_at(motion.x, motion.y) })
+    @orders.push(:work(@tool, from: from, to: @view_of.point_at(motion.x, motion.y)))
   }
 }
 
@@ -92,7 +94,7 @@ pub fn turn_wheel(event: PointerEvent) {
 
 fn tap(point: Vec2) {
   if @tool == :trace { ask_about(Target.under(point)) }
-  if @tool.builds() { @orders.push(Order { tool: @tool, from: point, to: point }) }
+  if @tool.builds() { @orders.push(:work(@tool, from: point, to: point)) }
 }
 
 // ## The keyboard

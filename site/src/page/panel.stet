@@ -6,7 +6,9 @@ import ../trace { Trace }
 import ../water/cell { millimeter }
 import ../weather { Phase, Weather }
 import ./findings { Findings }
+import ./foresight
 import ./ledger { Ledger }
+import ./prospects { Prospects }
 import ./swatch { Swatch }
 
 table icon(phase: Phase) -> Drawing {
@@ -22,6 +24,9 @@ pub view Panel(latest: Report, found: Trace?) {
   <aside class="panel">
     <h1>"Where the Street Drains"</h1>
     <Day today={latest.weather} dry_days={latest.dry_days}/>
+    if foresight.ahead is some(ahead) {
+      <Prospects today={ahead.today} day={ahead.day} found={foresight.current}/>
+    }
     if found is some(traced) { <Findings found={traced}/> }
     <section>
       <header><h2>"Shops"</h2><small>"Water at the door, and the threshold"</small></header>

@@ -2,6 +2,7 @@
 import icons { Drawing, Icon }
 import ../tools { Tool }
 import ../works
+import ./foresight
 import ./game
 import ./hands
 
@@ -48,6 +49,16 @@ pub view Toolbar() {
         on.click={game.toggle_hurry()}
       >
         <Icon name={icons.fast_forward}/>
+      </button>
+      <button
+        class="icon"
+        aria-label="Look ahead"
+        aria-pressed={foresight.is_on}
+        data-tip="Look ahead"
+        data-tip-keys="L"
+        on.click={foresight.toggle()}
+      >
+        <Icon name={icons.binoculars}/>
       </button>
     </div>
   </footer>

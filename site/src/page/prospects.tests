@@ -1,0 +1,240 @@
+import test_tabs { BrowserTab, css, open_tab, role, wait }
+
+import ../helpers { aim, drag, open_panel, skip, touch }
+
+with test_tabs
+
+// A new game, paused before the water's next step.
+fn open_paused() -> BrowserTab {
+  tab = open_tab("/")
+  tab.press("p")
+  tab.set_frame_rate(4)
+  wait(500ms)
+  tab
+}
+
+// Lets the street run for just this long, which has to be whole frames.
+fn run_for(tab: BrowserTab, time: Duration) {
+  tab.press("p")
+  wait(time)
+  tab.press("p")
+}
+
+fn look_ahead(tab: BrowserTab) {
+  tab.press("l")
+  wait(1s)
+}
+
+fn stroke(tab: BrowserTab, tool: Str, x: F64, y: F64, to_x: F64, to_y: F64) {
+  tab.click(tool)
+  drag(tab, x + 0.5, y + 0.5, to_x + 0.5, to_y + 0.5)
+  wait(500ms)
+}
+
+// A line of five cells in row 11, and the two that close it off from a door.
+fn ring(tab: BrowserTab, tool: Str, left: F64) {
+  stroke(tab, tool, left, 11.0, left + 4.0, 11.0)
+  for x in [left, left + 4.0] { stroke(tab, tool, x, 10.0, x, 10.0) }
+}
+
+// The rows that say more than "No flood".
+fn rows(tab: BrowserTab) -> List<Text> {
+  all = tab.texts(css(".prospect"))
+  expect all.size == 6
+  all.filter(row => not row.ends_with("No flood"))
+}
+
+fn morning(tab: BrowserTab) -> Text { tab.texts(css(".morning")).join("") }
+
+fn day(tab: BrowserTab) -> List<Text> { tab.texts(css(".outlook header > *")) }
+
+fn is_working(tab: BrowserTab) -> Bool {
+  morning(tab) == "Working it out" and tab.count(css(".prospect b")) == 0
+}
+
+const first_day: List<Text> = ["Bookshop 1,034 L", "Florist 2,914 L", "Café 2,312 L"]
+const second_day: List<Text> = ["Bookshop 776 L", "Florist 917 L", "Café 161 L"]
+
+test "the outlook starts off, says how the day will end, and keeps to it as the day runs" {
+  set_time_limit(300s)
+  tab = open_paused()
+  expect tab.attribute("Look ahead", "aria-pressed") == "false" and tab.count(css(".outlook")) == 0
+  tab.click("Look ahead")
+  wait(1s)
+  expect tab.attribute("Look ahead", "aria-pressed") == "true"
+  expect day(tab) == ["Outlook for day 1", "17 mm of rain"]
+  expect tab.texts(css(".shop b")).all(text => text == "Dry")
+
+  tab.press("h")
+  always(
+    () => rows(tab) == first_day and morning(tab) == "150 coins the morning after",
+    () => wait(22s),
+  )
+  expect tab.texts(css(".shop b"))
+    == ["Dry", "1,034 L in", "Dry", "2,914 L in", "Dry", "2,312 L in"]
+
+  wait(2s)
+  expect tab.texts(css(".day h2, .fund")) == ["150 coins", "Day 2: Water festival"]
+  expect day(tab) == ["Outlook for day 2", "13 mm of rain"] and rows(tab) == second_day
+}
+
+test "taking back the baker's curbs is better for three shops and worse for his, until it's reopened" {
+  set_time_limit(300s)
+  tab = open_paused()
+  look_ahead(tab)
+  ring(tab, "Take back", 28.0)
+  expect rows(tab) == [
+    "Bookshop No flood was 1,034 L Better",
+    "Bakery 2,185 L was no flood Worse",
+    "Florist 2,844 L was 2,914 L Better",
+    "Café 1,988 L was 2,312 L Better",
+  ]
+  expect morning(tab) == "178 coins the morning after"
+
+  // It's closed and opened between two frames.
+  tab.press("l")
+  expect tab.count(css(".outlook")) == 0
+  look_ahead(tab)
+  expect rows(tab) == ["Bakery 2,185 L", "Florist 2,844 L", "Café 1,988 L"]
+  expect morning(tab) == "178 coins the morning after"
+}
+
+test "a straight curb is worse for the florist, and a closed one saves it but soaks the café" {
+  set_time_limit(300s)
+  tab = open_paused()
+  look_ahead(tab)
+  stroke(tab, "Curb", 44.0, 11.0, 48.0, 11.0)
+  expect rows(tab) == ["Bookshop 1,034 L", "Florist 3,063 L was 2,914 L Worse", "Café 2,306 L"]
+
+  // This goes over the same line again, which changes nothing.
+  always(() => not is_working(tab), () => stroke(tab, "Curb", 44.0, 11.0, 48.0, 11.0))
+  for x in [44.0, 48.0] { stroke(tab, "Curb", x, 10.0, x, 10.0) }
+  expect rows(tab)
+    == ["Bookshop 1,034 L", "Florist No flood was 2,914 L Better", "Café 2,663 L was 2,312 L Worse"]
+  expect morning(tab) == "128 coins the morning after"
+}
+
+test "a far day can be chosen, and its figures are never shown as another's" {
+  set_time_limit(300s)
+  tab = open_paused()
+  look_ahead(tab)
+  expect tab.texts(role(:tab)) == ["Today", "Day 2", "Day 3", "Day 4", "Day 5", "Day 6", "Day 7"]
+  tab.click("Day 6")
+  expect day(tab) == ["Outlook for day 6", "29 mm of rain"] and is_working(tab)
+  wait(1s)
+  expect rows(tab)
+    == ["Laundry 900 L", "Bookshop 1,720 L", "Florist 4,460 L", "Grocer 3,382 L", "Café 4,571 L"]
+  expect morning(tab) == "204 coins the morning after"
+  expect tab.texts(css(".fund")) == ["132 coins"] and tab.count(css(".toast")) == 0
+
+  // The sixth day is being worked out afresh as the second is chosen.
+  tab.press("l")
+  look_ahead(tab)
+  tab.click("Day 6")
+  wait(250ms)
+  tab.click("Day 2")
+  expect is_working(tab)
+  always(() => is_working(tab) or rows(tab) == second_day, () => wait(2s))
+  expect rows(tab) == second_day and morning(tab) == "168 coins the morning after"
+
+  tab.press("left")
+  expect day(tab)[0] == "Outlook for day 1" and rows(tab) == first_day
+}
+
+test "it's working while the hose is held, and then says what the hose has done" {
+  set_time_limit(300s)
+  tab = open_paused()
+  look_ahead(tab)
+  tab.click("Hose")
+  aim(tab, 22.5, 4.5)
+  tab.pointer_down()
+  expect is_working(tab)
+  always(() => is_working(tab), () => run_for(tab, 10s))
+  tab.pointer_up()
+  expect is_working(tab)
+  wait(1s)
+  expect rows(tab) == [
+    "Bookshop 1,293 L was 1,034 L Worse",
+    "Florist 3,112 L was 2,914 L Worse",
+    "Café 2,435 L was 2,312 L Worse",
+  ]
+  expect tab.texts(css(".source b"))[9] == "2,700 L"
+}
+
+test "the morning's fund counts a drain's coins, which can't be spent yet" {
+  set_time_limit(300s)
+  tab = open_paused()
+  stroke(tab, "Drain", 44.0, 21.0, 44.0, 21.0)
+  run_for(tab, 40s)
+  look_ahead(tab)
+  expect rows(tab) == ["Bookshop 1,034 L", "Florist 1,628 L", "Café 541 L"]
+  expect morning(tab) == "110 coins the morning after"
+
+  stroke(tab, "Take back", 44.0, 21.0, 44.0, 21.0)
+  expect rows(tab)
+    == ["Bookshop 1,034 L", "Florist 1,759 L was 1,628 L Worse", "Café 840 L was 541 L Worse"]
+  expect morning(tab) == "150 coins the morning after"
+  expect tab.texts(css(".fund > :not(svg)")) == ["92 coins", "40 on their way"]
+}
+
+test "at night it opens on tomorrow, and the comparison begins again at dawn" {
+  set_time_limit(300s)
+  tab = open_paused()
+  run_for(tab, 75s)
+  look_ahead(tab)
+  expect day(tab)[0] == "Outlook for day 2" and rows(tab) == second_day
+
+  ring(tab, "Curb", 22.0)
+  expect rows(tab)
+    == ["Bookshop No flood was 776 L Better", "Florist 912 L", "Café 230 L was 161 L Worse"]
+  expect morning(tab) == "146 coins the morning after"
+
+  run_for(tab, 16s)
+  expect day(tab)[0] == "Outlook for day 2" and tab.texts(css("[aria-selected=true]")) == ["Today"]
+  expect rows(tab) == ["Florist 912 L", "Café 230 L"]
+  expect morning(tab) == "146 coins the morning after"
+}
+
+test "a stroke is compared only if it came after the switch, even within one frame" {
+  set_time_limit(300s)
+  tab = open_paused()
+  tab.click("Take back")
+  for (x, is_compared) in [(28.5, false), (32.5, true)] {
+    if is_compared { tab.press("l") }
+    aim(tab, x, 10.5)
+    tab.pointer_down()
+    tab.pointer_up()
+    if not is_compared { tab.press("l") }
+    wait(1s)
+    expect not is_working(tab) and (tab.count(css(".prospect strong")) > 0) == is_compared
+    tab.press("l")
+  }
+}
+
+// The ledger, the fund, the shops, the time, a trace with its blame, and the notices.
+fn real_street(tab: BrowserTab) -> List<Text> {
+  tab.click(css(".sign", text: "Bookshop"))
+  tab.click("Count every drop")
+  wait(500ms)
+  tab.texts(css(".ledger td, .fund, .shop, .day, .findings, .share, .toast"))
+    + [tab.attribute(css(".timeline i"), "style") else ""]
+}
+
+test "looking ahead changes nothing in the real street" {
+  set_time_limit(300s)
+  [plain, watched] = [false, true].map(looks => {
+    tab = open_paused()
+    if looks { look_ahead(tab) }
+    stroke(tab, "Curb", 26.0, 10.0, 26.0, 12.0)
+    if looks { tab.click("Day 2") }
+    run_for(tab, 44s)
+    seen = real_street(tab)
+    expect tab.count(css(".prospect b")) == (if looks { 6 } else { 0 })
+    tab.close()
+    seen
+  }) else {
+    panic("there are two")
+  }
+
+  expect plain == watched and plain.size > 60
+}
