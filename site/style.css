@@ -97,6 +97,12 @@ p { margin: 0; }
 .morning { margin-top: 3px; font-size: 13px; line-height: 20px; }
 .morning b { color: #f5c85b; font-weight: 600; }
 .morning .spinner { margin-right: 6px; vertical-align: -2px; }
+.aimed { min-height: 20px; font-size: 12px; line-height: 20px; white-space: nowrap; }
+.chalk { display: flex; flex-wrap: wrap; gap: 3px 12px; margin: 2px 0 0; padding: 0; color: var(--muted-foreground); font-size: 12px; list-style: none; }
+.chalk li { display: flex; align-items: center; gap: 4px; margin: 0; }
+.chalk svg { width: 16px; height: 16px; border-radius: 3px; background: #4b5562; color: white; }
+.chalk .shallow svg { stroke-width: 6; }
+.chalk .drift svg { background: #c9ced4; color: #101820; }
 
 dialog.ledger { width: min(46rem, 94vw); max-width: none; }
 .ledger h2 { font: 500 22px var(--font-heading); }

@@ -1,6 +1,9 @@
 // How one day will turn out if nothing more is built and the hose stays off.
+import math { tau }
+import shading { Vec2, direction, vec2 }
 import ./block { Place, Shop }
 import ./course { Course }
+import ./water/cell { liter, millimeter }
 import ./water/currents { Drift }
 
 // `floods` has all that comes into each shop that day, and `coins` is the fund as the next begins.
@@ -46,3 +49,37 @@ pub spec fn Outlook.tells_of(self, last: Course) -> Bool {
 }
 
 pub fn Outlook.flood(self, shop: Shop) -> Size { @floods[Int(shop)] }
+
+// `from` is in millimeters.
+pub table Band | from: Int {
+  shallow      | 30
+  deep         | 50
+  deepest      | 100
+}
+
+// The deepest that water stands on a cell, in whole millimeters.
+pub fn Outlook.depth(self, at: Place) -> Int { @deepest[at] / millimeter }
+
+pub fn Outlook.band(self, at: Place) -> Band? {
+  spec depth = @deepest[at]
+  claim (result is none) == (depth < 30_000) and (result == :deepest) == (depth >= 100_000)
+  claim (result == :shallow) == (30_000 <= depth < 50_000)
+
+  Band.all.last_where(band => band.from <= @depth(at))
+}
+
+// Less than this is hardly more than the rain that falls on a cell.
+const least_drift: F32 = 50
+
+// The liters that run through a cell toward the east and the south, if they're enough to mention.
+pub fn Outlook.drift(self, at: Place) -> Vec2? {
+  drift = vec2(F32(@drifts[at].east), F32(@drifts[at].south)) / F32(liter)
+  if drift.length() >= least_drift { drift } else { none }
+}
+
+pub type Heading = east | southeast | south | southwest | west | northwest | north | northeast
+
+pub fn Outlook.heading(self, at: Place) -> Heading? {
+  drift = try @drift(at)
+  Heading.all.max_by(heading => direction(F32(Int(heading)) * tau / 8).dot(drift))
+}

@@ -2,14 +2,12 @@ import random
 import shading { vec2 }
 import ./report { liters }
 import ./tools { Tool }
-import ./water/cell { millimeter }
+import ./water/cell
 import ./world { World }
 
 fn floods(outlook: Outlook) -> List<Text> { Shop.all.map(shop => liters(outlook.flood(shop))) }
 
-fn depth(outlook: Outlook, x: Int, y: Int) -> Int {
-  outlook.deepest[block.place(x, y)] / millimeter
-}
+fn depth(outlook: Outlook, x: Int, y: Int) -> Int { outlook.depth(block.place(x, y)) }
 
 fn take_step(edit world: World) { world.advance(1.0 / 30.0) }
 
@@ -40,6 +38,11 @@ test "the first day's outlook has three floods, and comes true" {
   expect outlook.coins == 150
   expect [(45, 14), (24, 10), (30, 10), (20, 11)].map(((x, y)) => depth(outlook, x, y))
     == [141, 58, 0, 39]
+
+  // Water runs along the sidewalk, down the ramp and off the south side, and back from the far end.
+  expect [(20, 11), (38, 12), (28, 24), (52, 14), (30, 10)].map(
+    ((x, y)) => outlook.heading(block.place(x, y))
+  ) == [Heading.east, :south, :northeast, :west, none]
   expect_comes_true(outlook, world, world.watermarks.deepest)
 }
 

@@ -71,7 +71,13 @@ pub proof fn judges_every_curb(world: World, at: Place) {
 }
 
 pub fn World.course(self) -> Course {
-  Course { town: @town, works: @works, weather: @weather, watermarks: @watermarks, edition: @edition }
+  Course {
+    town: @town,
+    works: @works,
+    weather: @weather,
+    watermarks: @watermarks,
+    edition: @edition,
+  }
 }
 
 // The baker, who was flooded last time, has already put up a barrier.

@@ -2,12 +2,14 @@
 import browser
 import graphics { Frame, RenderPass }
 import shading { Camera2d, Vec2, srgb }
+import ../outlook { Outlook }
 import ../tools { Tool }
 import ../trace { Trace }
 import ../world { World }
 import ../block
 import ./brush
 import ./buildings
+import ./chalk
 import ./curbs
 import ./drains
 import ./figures
@@ -32,6 +34,7 @@ pub data Viewer {
   aim: Vec2?,
   trace: Trace?,
   trace_age: F32,
+  outlook: Frozen<Outlook>?,
 }
 
 pub fn draw(world: World, canvas: HTMLCanvasElement, viewer: Viewer) {
@@ -76,6 +79,10 @@ fn draw_marks(edit pass: RenderPass, world: World, viewer: Viewer, scene: Scene)
   if viewer.trace is some(found) {
     spotlight.draw(edit pass, world, found, viewer.trace_age, scene)
   } else {
+    if viewer.outlook is some(outlook) {
+      chalk.draw(edit pass, outlook.value, world.town.street, scene)
+    }
+
     spotlight.draw_alarms(edit pass, world, scene)
   }
 

@@ -42,7 +42,9 @@ pub fn follow(world: World) {
   questions = if @is_hosing { List<Question>() } else { looking.questions() }
   keep_asking(questions)
   for question in questions {
-    if not work_out.running_for(question) { work_out(question, looking.course_for(question, world)) }
+    if not work_out.running_for(question) {
+      work_out(question, looking.course_for(question, world))
+    }
   }
 }
 

@@ -111,5 +111,6 @@ fn show(world: World, canvas: HTMLCanvasElement, now: F64, touched: F64) {
     aim: hands.aim,
     trace: @found,
     trace_age: F32((now - touched) / 1000.0),
+    outlook: foresight.current?.now,
   })
 }

@@ -25,7 +25,12 @@ pub view Panel(latest: Report, found: Trace?) {
     <h1>"Where the Street Drains"</h1>
     <Day today={latest.weather} dry_days={latest.dry_days}/>
     if foresight.ahead is some(ahead) {
-      <Prospects today={ahead.today} day={ahead.day} found={foresight.current}/>
+      <Prospects
+        today={ahead.today}
+        day={ahead.day}
+        found={foresight.current}
+        is_tracing={found is not none}
+      />
     }
     if found is some(traced) { <Findings found={traced}/> }
     <section>

@@ -1,14 +1,16 @@
 // The outlook's part of the panel: the days to choose from, and how the chosen one will end.
-import icons { Icon }
+import icons { Drawing, Icon }
 import widgets/tabs
 import ../block { Shop }
 import ../lookahead { Comparison, days_in_view }
+import ../outlook { Band, Outlook }
 import ../report { liters }
 import ../weather
 import ./foresight
+import ./hands
 import ./swatch { Swatch }
 
-pub view Prospects(today: Int, day: Int, found: Comparison?) {
+pub view Prospects(today: Int, day: Int, found: Comparison?, is_tracing: Bool) {
   <section class="outlook" aria-label="Outlook">
     <header>
       <h2><Icon name={icons.binoculars}/>"Outlook for day {day}"</h2>
@@ -34,8 +36,38 @@ pub view Prospects(today: Int, day: Int, found: Comparison?) {
           <span class="spinner"></span>"Working it out"
         }
       </p>
+      <p class="aimed">
+        if found is some(ready) { <Reading outlook={ready.now}/> }
+      </p>
+      if not is_tracing { <Key/> }
     </tabs.Panel>
   </section>
+}
+
+// The figure for the cell that the tool is aimed at.
+view Reading(outlook: Frozen<Outlook>) {
+  if hands.aim is some(point) and block.under(point) is some(at) and block.shop_at(at) is none {
+    "Here: " <b>"{outlook.depth(at)} mm"</b> " at its deepest"
+    if outlook.heading(at) is some(heading) { ", runs {heading.name}" }
+  } else {
+    <span class="muted">"Aim at the street for its deepest water."</span>
+  }
+}
+
+table sample(band: Band) -> Drawing {
+  :shallow => icons.dot
+  :deep    => icons.slash
+  :deepest => icons.x
+}
+
+view Key() {
+  <ul class="chalk" aria-label="Key to the map's marks">
+    for band in Band.all {
+      <li class={band.name}><Icon name={sample(band)}/>"{band.from}+ mm"</li>
+    }
+    <li class="drift"><Icon name={icons.arrow_right}/>"Water runs"</li>
+    <li><Icon name={icons.triangle_alert}/>"Door will flood"</li>
+  </ul>
 }
 
 view ProspectRow(shop: Shop, found: Comparison?) {

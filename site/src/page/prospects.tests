@@ -1,6 +1,6 @@
 import test_tabs { BrowserTab, css, open_tab, role, wait }
 
-import ../helpers { aim, drag, open_panel, skip, touch }
+import ../helpers { aim, brightness, drag, draw, open_world, skip }
 
 with test_tabs
 
@@ -50,6 +50,11 @@ fn day(tab: BrowserTab) -> List<Text> { tab.texts(css(".outlook header > *")) }
 
 fn is_working(tab: BrowserTab) -> Bool {
   morning(tab) == "Working it out" and tab.count(css(".prospect b")) == 0
+}
+
+fn reading(tab: BrowserTab, x: F64, y: F64) -> Text {
+  aim(tab, x, y)
+  tab.texts(css(".aimed")).join("")
 }
 
 const first_day: List<Text> = ["Bookshop 1,034 L", "Florist 2,914 L", "Café 2,312 L"]
@@ -125,6 +130,7 @@ test "a far day can be chosen, and its figures are never shown as another's" {
   expect rows(tab)
     == ["Laundry 900 L", "Bookshop 1,720 L", "Florist 4,460 L", "Grocer 3,382 L", "Café 4,571 L"]
   expect morning(tab) == "204 coins the morning after"
+  expect reading(tab, 45.5, 14.5).starts_with("Here: 193 mm at its deepest")
   expect tab.texts(css(".fund")) == ["132 coins"] and tab.count(css(".toast")) == 0
 
   // The sixth day is being worked out afresh as the second is chosen.
@@ -237,4 +243,100 @@ test "looking ahead changes nothing in the real street" {
   }
 
   expect plain == watched and plain.size > 60
+}
+
+test "aiming at a street cell, by pointer or keys, gives its deepest water" {
+  set_time_limit(300s)
+  tab = open_paused()
+  look_ahead(tab)
+  expect reading(tab, 45.5, 14.5).starts_with("Here: 141 mm at its deepest")
+  expect reading(tab, 24.5, 10.5).starts_with("Here: 58 mm at its deepest")
+  expect reading(tab, 30.5, 10.5) == "Here: 0 mm at its deepest"
+  expect reading(tab, 22.5, 4.5) == "Aim at the street for its deepest water."
+  expect reading(tab, 20.5, 11.5) == "Here: 39 mm at its deepest, runs east"
+  for name in ["up", "right", "right", "right", "right"] { tab.press_in(css("canvas"), name) }
+  expect tab.has_text(css(".aimed"), "Here: 58 mm")
+  expect tab.texts(css(".chalk li"))
+    == ["30+ mm", "50+ mm", "100+ mm", "Water runs", "Door will flood"]
+}
+
+// The middle of a cell, and then points on its rising and its falling diagonal.
+fn probe(x: Int, y: Int) -> List<(F64, F64)> {
+  [(0.5, 0.5), (0.8, 0.2), (0.2, 0.2)].map(((across, down)) => (F64(x) + across, F64(y) + down))
+}
+
+fn brightnesses(tab: BrowserTab, points: [(F64, F64)]) -> List<Int> {
+  points.map(((x, y)) => brightness(tab, x, y))
+}
+
+// The triangle's lower side, inside each shop's door.
+const doors = [(7.5, 8.9), (24.5, 8.9), (30.5, 8.9), (46.5, 8.9), (37.5, 28.5), (45.5, 28.5)]
+
+// Cells of the road that are under 30 mm, and then from 30, 50 and 100. None has an arrow.
+const road = [(9, 16), (33, 16), (41, 17), (45, 20)]
+
+test "the map marks each band, the way that water runs and the doors that will flood, even at dusk" {
+  set_time_limit(300s)
+  tab = open_world()
+  tab.resize(1280, 720)
+  skip(tab, 72s)
+  tab.press("p")
+  draw(tab)
+
+  // These are the baker's curb, a drain's grate and its ring.
+  works = [(30.5, 11.5), (45.5, 14.5), (46.15, 14.55)]
+  points = road.flat_map(((x, y)) => probe(x, y)) + doors
+  (plain, plain_works) = (brightnesses(tab, points), brightnesses(tab, works))
+  plain_arrow = brightnesses(tab, barbs)
+
+  look_ahead(tab)
+  draw(tab)
+  is_chalked = brightnesses(tab, points).map(found => found > 640)
+  expect is_chalked[..12].chunks(3).map(cell => cell.count(it => it)) == [0, 1, 2, 3]
+  expect is_chalked[12..] == [false, true, false, true, false, true]
+  expect brightnesses(tab, works) == plain_works
+
+  // The arrow at column 8, row 11 has its barbs at the east end.
+  arrow = brightnesses(tab, barbs)
+  expect arrow[0] != plain_arrow[0] and arrow[1] == plain_arrow[1]
+
+  // They go while it's being worked out.
+  tab.click("Hose")
+  aim(tab, 3.5, 3.5)
+  tab.pointer_down()
+  draw(tab)
+  expect is_working(tab) and brightnesses(tab, points) == plain
+}
+
+const barbs = [(8.63, 11.25), (8.37, 11.25)]
+
+test "a trace is just as it is with the outlook off, and the marks wait until it's put away" {
+  set_time_limit(300s)
+  tab = open_world()
+  tab.resize(1280, 720)
+  skip(tab, 44s)
+  tab.press("p")
+  points = road.flat_map(((x, y)) => probe(x, y)) + doors[3..]
+  tab.click(css(".sign", text: "Bookshop"))
+  draw(tab)
+  (plain, words) = (brightnesses(tab, points), tab.texts(css(".findings, .share")))
+  tab.press("escape")
+
+  look_ahead(tab)
+  draw(tab)
+  marked = brightnesses(tab, points)
+  expect marked.count(found => found > 640) == 8 and rows(tab) == first_day
+  always(
+    () => rows(tab) == first_day,
+    () => {
+      tab.click(css(".sign", text: "Bookshop"))
+      draw(tab)
+      expect brightnesses(tab, points) == plain and tab.texts(css(".findings, .share")) == words
+      expect tab.count(css(".chalk")) == 0
+
+      tab.press("escape")
+      draw(tab)
+      expect brightnesses(tab, points) == marked and tab.count(css(".chalk")) == 1
+    },
+  )
 }
