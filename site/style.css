@@ -32,14 +32,14 @@ p { margin: 0; }
 .share.culprit { background: #c22416; }
 
 /* The toolbar */
-.toolbar { grid-area: toolbar; display: flex; flex-wrap: wrap; align-items: center; gap: 8px 16px; }
+.toolbar { grid-area: toolbar; display: flex; flex-wrap: wrap; align-items: center; gap: 8px 10px; }
 .tools { display: flex; gap: 5px; }
 .tool { position: relative; flex-direction: column; gap: 2px; min-width: 66px; height: 56px; padding: 4px 6px; font-size: 12px; }
 .tool svg { width: 21px; height: 21px; }
 .tool small { position: absolute; top: 3px; right: 4px; color: #f5c85b; font-size: 11px; }
 .toolbar button[aria-pressed="true"] { background: #e9f5fb; color: #14202b; }
 .toolbar button[aria-pressed="true"] small { color: #85600a; }
-.hint { flex: 1 1 120px; max-height: 56px; overflow: hidden; color: var(--muted-foreground); line-height: 1.3; }
+.hint { flex: 1 1 95px; max-height: 56px; overflow: hidden; color: var(--muted-foreground); line-height: 1.3; }
 .fund { display: grid; grid-template-columns: auto 1fr; align-items: center; column-gap: 6px; color: #f5c85b; font-weight: 600; font-variant-numeric: tabular-nums; }
 
 /* These take no more room than the fund has without them, so the map isn't resized under a drag. */
@@ -121,12 +121,22 @@ dialog.ledger { width: min(46rem, 94vw); max-width: none; }
   .tool span { order: 1; flex-basis: 100%; }
 }
 
+/* A phone shows little of its panel, so the outlook comes first, and then any trace. */
+@media (max-width: 660px), (max-height: 480px) {
+  .panel:has(.outlook) h1 { display: none; }
+  .outlook { order: -2; }
+  .outlook ~ .findings { order: -1; }
+}
+
 /* The map is kept 300 pixels wide, which the signs need, and the panel gives way. */
 @media (max-width: 660px) and (orientation: landscape) {
   main { --panel-width: max(244px, 100vw - 344px); gap: 8px; padding: 8px; }
   .panel h1 { font-size: 20px; }
   .line { grid-template-columns: 10px 102px 1fr 56px; gap: 5px; font-size: 12px; }
   .shop { grid-template-columns: 10px 62px 1fr 66px; }
+  .outlook { padding: 0 0 8px; border-width: 0 0 1px; border-radius: 0; }
+  .prospect { grid-template-columns: 4.7em 4.3em 1fr auto; gap: 4px; }
+  .prospect .swatch { display: none; }
 }
 
 /* A notice would hide much of so low a map, so it lies over the panel. */
@@ -137,6 +147,11 @@ dialog.ledger { width: min(46rem, 94vw); max-width: none; }
   .tool { min-width: 38px; height: 32px; }
   .tool span, .hint { display: none; }
   .tools { flex: 1 0 0; }
+
+  /* A second row of buttons would be taken from the map's height. */
+  .toolbar { column-gap: 5px; }
+  .speed { --gap: 3px; }
+  .speed button { width: 28px; min-width: 0; }
 }
 
 @media (max-width: 860px) and (orientation: portrait) {

@@ -585,6 +585,41 @@ test "on a phone, a trace leaves every name, roof's percentage and price readabl
   }
 }
 
+test "on a phone, the outlook's figures are in view with the map and the tools, and hide no words" {
+  set_time_limit(300s)
+  tab = open_panel()
+  skip(tab, 30s)
+  tab.press("p")
+
+  // It comes into view even if the panel had been scrolled away.
+  tab.resize(390, 800)
+  tab.scroll_by(css(".panel"), 0.0, 400.0)
+  tab.press("l")
+  tab.click("Take back")
+  drag(tab, 28.5, 11.5, 32.5, 11.5)
+  wait(1s)
+  expect tab.count(css(".prospect strong")) >= 3 and tab.count(css(".toast")) == 1
+
+  for is_tracing in [false, true] {
+    if is_tracing { tab.click(css(".sign", text: "Bookshop")) }
+    for (width, height) in [(390, 800), (568, 320), (844, 390), (1280, 720)] {
+      _ = map_in_window(tab, width, height)
+      window = BoundingBox { x: 0.0, y: 0.0, width: F64(width), height: F64(height) }
+      panel = tab.bounding_box(css(".panel"))
+      figures = tab.bounding_boxes(css(".prospect > *, .morning, .aimed, [role=tab]"))
+      expect figures.all(box => is_within(box, panel))
+      expect tab.bounding_boxes(css(".panel, canvas, .toolbar button"))
+        .all(box => is_within(box, window))
+      expect not tab.overflows_horizontally(css("html, .panel, .prospect, .prospect > *, .aimed"))
+      expect hard_to_read(tab) == []
+
+      // On a phone that's on its side, a notice lies over the panel.
+      notice = tab.bounding_box(css(".toast"))
+      expect height < 480 or not figures.any(box => box.overlaps(notice))
+    }
+  }
+}
+
 test "whatever is traced, on any phone or a larger screen, no words hide any others" {
   set_time_limit(300s)
   tab = open_panel()

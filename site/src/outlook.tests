@@ -2,7 +2,6 @@ import random
 import shading { vec2 }
 import ./report { liters }
 import ./tools { Tool }
-import ./water/cell
 import ./world { World }
 
 fn floods(outlook: Outlook) -> List<Text> { Shop.all.map(shop => liters(outlook.flood(shop))) }

@@ -1,4 +1,5 @@
 // The outlook's part of the panel: the days to choose from, and how the chosen one will end.
+import browser
 import icons { Drawing, Icon }
 import widgets/tabs
 import ../block { Shop }
@@ -11,7 +12,7 @@ import ./hands
 import ./swatch { Swatch }
 
 pub view Prospects(today: Int, day: Int, found: Comparison?, is_tracing: Bool) {
-  <section class="outlook" aria-label="Outlook">
+  <section class="outlook" aria-label="Outlook" on.mount={element.scroll_into_view(block: :nearest)}>
     <header>
       <h2><Icon name={icons.binoculars}/>"Outlook for day {day}"</h2>
       <small>"{weather.forecast(day)} mm of rain"</small>
