@@ -19,7 +19,7 @@ const drain_radius: F32 = 0.85
 type Shape = dot | slash | cross | arrow | warning
 
 // `along` is from the middle of an arrow to its tip.
-data Mark { shape: Shape, at: Vec2, along: Vec2 = Vec2.zero() }
+data Mark { shape: Shape, at: Vec2, scale: F32 = 1, along: Vec2 = Vec2.zero() }
 
 table shape_of(band: Band) -> Shape {
   :shallow => :dot
@@ -48,13 +48,15 @@ pub fn draw(edit pass: RenderPass, outlook: Outlook, street: Street, scene: Scen
 fn marks(outlook: Outlook, street: Street) -> List<Mark> {
   var marks = List<Mark>()
   for at, here in street.cells {
+    // Marks would hide a curb, and are kept small among plants.
     if here.cover is :curb | :building { continue }
-    if has_room_for_arrow(at) and outlook.drift(at) is some(drift) {
+    scale: F32 = if here.cover is :soil | :hollow { 0.45 } else { 1 }
+    if has_room_for_arrow(at) and here.cover != :hollow and outlook.drift(at) is some(drift) {
       marks.push(Mark { shape: :arrow, at: block.center(at), along: drift.normalize_or_zero() * 0.42 })
     }
 
     if outlook.band(at) is some(band) {
-      marks.push(Mark { shape: shape_of(band), at: block.center(at) })
+      marks.push(Mark { shape: shape_of(band), at: block.center(at), scale })
     }
   }
 
@@ -81,7 +83,7 @@ fn Mark.color_at(self, at: Vec2, scene: Scene) -> Rgba {
       white,
     )
   } else {
-    shape = @line(at) - radius
+    shape = @line(at / @scale) * @scale - radius
     (ink, rim) = if @shape == :arrow { (edge, white) } else { (white, edge) }
     paint.wash(rim, scene.inside(shape - radius * 1.4) * 0.75)
     paint.fill(shape, ink)

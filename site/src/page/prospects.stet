@@ -12,7 +12,11 @@ import ./hands
 import ./swatch { Swatch }
 
 pub view Prospects(today: Int, day: Int, found: Comparison?, is_tracing: Bool) {
-  <section class="outlook" aria-label="Outlook" on.mount={element.scroll_into_view(block: :nearest)}>
+  <section
+    class="outlook"
+    aria-label="Outlook"
+    on.mount={element.scroll_into_view(block: :nearest)}
+  >
     <header>
       <h2><Icon name={icons.binoculars}/>"Outlook for day {day}"</h2>
       <small>"{weather.forecast(day)} mm of rain"</small>

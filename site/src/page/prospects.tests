@@ -340,3 +340,21 @@ test "a trace is just as it is with the outlook off, and the marks wait until it
     },
   )
 }
+
+test "a hollow's plants can be seen around its marks" {
+  set_time_limit(300s)
+  tab = open_world()
+  tab.resize(1280, 720)
+  skip(tab, 60s)
+  tab.press("p")
+  tab.click("Hollow")
+  drag(tab, 45.0, 18.0, 45.0, 18.0)
+  tab.click("Trace")
+  aim(tab, 3.5, 3.5)
+  draw(tab)
+  edges = [(44.15, 17.15), (44.85, 17.15), (44.5, 17.1), (45.15, 18.85)]
+  plain = brightnesses(tab, edges)
+  look_ahead(tab)
+  draw(tab)
+  expect brightness(tab, 44.5, 17.5) > 640 and brightnesses(tab, edges) == plain
+}
