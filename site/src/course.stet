@@ -31,6 +31,8 @@ pub fn Course.step(edit self) {
 }
 
 pub fn Course.next(self) -> Course {
+  claim result.weather.elapsed() == @weather.elapsed() + 1 and result.edition == @edition
+
   var next = copy self
   next.step()
   next
@@ -38,4 +40,15 @@ pub fn Course.next(self) -> Course {
 
 pub spec fn Course.after(self, steps: Int) -> Course {
   if steps <= 0 { self } else { @next().after(steps - 1) }
+}
+
+pub spec fn Course.end_of(self, day: Int) -> Course {
+  @after(day * weather.day_steps - 1 - @weather.elapsed())
+}
+
+// A day ends the same way from whichever step it's foreseen, so time alone dates no outlook.
+pub proof fn time_changes_no_ending(course: Course, day: Int) {
+  claim if course.next() returns next {
+    next.weather.day > day or identical(next.end_of(day), course.end_of(day))
+  }
 }

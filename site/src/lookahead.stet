@@ -73,6 +73,8 @@ pub fn Lookahead.questions(self) -> List<Question> {
 
 // The course to work one of those out from.
 pub fn Lookahead.course_for(self, question: Question, world: World) -> Course {
+  claim if @follows(world) and @questions().has(question) { result.edition == question.edition }
+
   if question.edition == world.edition { world.course() } else { @start.value }
 }
 

@@ -21,12 +21,16 @@ pub type Outlook {
 pub fn Outlook.of(course: Course, day: Int) -> Outlook {
   require day >= course.weather.day
   claim result.day == day and result.edition == course.edition
-  claim result.tells_of(course.after(course.weather.steps_left(day)))
+  claim result.tells_of(course.end_of(day))
+
+  // That's the very last step of the day that was asked for.
+  claim course.end_of(day).weather.day == day and course.end_of(day).next().weather.day == day + 1
 
   var ahead = copy course
   steps = course.weather.steps_left(day)
   for done in 0..steps {
     invariant identical(ahead.after(steps - done), course.after(steps))
+    invariant ahead.weather.elapsed() == course.weather.elapsed() + done
 
     ahead.step()
   }

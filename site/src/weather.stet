@@ -13,7 +13,7 @@ pub table Phase | label: Str       | starts: Int {
 }
 
 pub const day_seconds = 100
-const day_steps = day_seconds * steps_per_second
+pub const day_steps = day_seconds * steps_per_second
 
 // The rain at the height of each day's storm, in milliliters on a cell in a step. The week ends
 // with a shower, which lets the street drain, and then begins again.

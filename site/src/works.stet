@@ -73,6 +73,9 @@ pub fn Works.build(edit self, at: Place, cover: Cover, holds_water: Bool = false
   claim if fails { identical(self, old self) } else { @cover(at) == cover }
   claim if block.porch_at(at) is not none or block.first_cover(at) is :building | :drain { fails }
   claim @raised == old @raised
+  claim if cover == (old self).cover(at) and @waiting.has(at) == (old @waiting).has(at) {
+    identical(self, old self)
+  }
 
   // A refusal gives the true reason.
   claim if fails :indoors { block.shop_at(at) is not none }
@@ -86,6 +89,8 @@ pub fn Works.build(edit self, at: Place, cover: Cover, holds_water: Bool = false
   if block.porch_at(at) is not none { fail Refusal.porch }
 
   waits = holds_water and cover != :drain
+  if cover == @cover(at) and waits == @waiting.has(at) { return }
+
   refund = price(@built.get(at) else :paving) + (if @waiting.has(at) { price(:drain) } else { 0 })
   cost = (if cover == first { 0 } else { price(cover) }) + (if waits { price(:drain) } else { 0 })
   prove refund == worth(at, @cover(at), @waiting.has(at)) and cost == worth(at, cover, holds_water)

@@ -54,6 +54,8 @@ pub type World {
   // Once the hose has poured, there's always somewhere to trace it to, and that's never a roof.
   claim @town.street.poured.part(:hose) == 0 or not @hosed.is_empty()
   claim every at in @hosed { block.shop_at(at) is none }
+  // An edition never comes back, so an old outlook can't pass for a new one.
+  claim every method { @edition >= old @edition }
 
 spec fn World.without(self, barrier: Barrier) -> Town { @what_if.without(barrier, @town) }
 
@@ -155,6 +157,9 @@ pub fn World.work(edit self, tool: Tool, from: Vec2, to: Vec2) {
     identical(self, old self) and every at in reach { not block.is_workable(at) }
   }
 
+  // A stroke that changes no cover leaves the street on its course, in the same edition.
+  claim (@edition == old @edition) == every at: Place { @works.cover(at) == (old @works).cover(at) }
+
   // No stroke floods a shop, or changes the water at its door.
   claim identical(@town.street.floors, old @town.street.floors)
   claim every shop: Shop {
@@ -183,9 +188,12 @@ spec fn laid(tool: Tool, at: Place) -> Cover { tool.cover() else block.first_cov
 pub fn World.advance(edit self, seconds: F64) {
   // Time builds nothing, and costs nothing.
   claim has_same_covers(@town.street, old @town.street) and @works.coins >= old @works.coins
+  claim if @hose is none { @edition == old @edition }
 
   var left = seconds
   while left > 0.0 {
+    invariant @hose == old @hose and (@hose is not none or @edition == old @edition)
+
     @pass(min(left, step_seconds))
     left -= step_seconds
   }
@@ -198,7 +206,10 @@ fn World.pass(edit self, seconds: F64) {
     has_stepped(old self, self)
   } else {
     identical((@town, @what_if, @works, @weather), old (@town, @what_if, @works, @weather))
+      and identical(@course(), (old self).course())
   }
+
+  claim @hose == old @hose and (@hose is not none or @edition == old @edition)
 
   @seconds += seconds
   @unspent += seconds

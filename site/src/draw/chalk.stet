@@ -52,7 +52,11 @@ fn marks(outlook: Outlook, street: Street) -> List<Mark> {
     if here.cover is :curb | :building { continue }
     scale: F32 = if here.cover is :soil | :hollow { 0.45 } else { 1 }
     if has_room_for_arrow(at) and here.cover != :hollow and outlook.drift(at) is some(drift) {
-      marks.push(Mark { shape: :arrow, at: block.center(at), along: drift.normalize_or_zero() * 0.42 })
+      marks.push(Mark {
+        shape: :arrow,
+        at: block.center(at),
+        along: drift.normalize_or_zero() * 0.42,
+      })
     }
 
     if outlook.band(at) is some(band) {
