@@ -136,8 +136,11 @@ test "a far day can be chosen, and its figures are never shown as another's" {
   // The sixth day is being worked out afresh as the second is chosen.
   tab.press("l")
   look_ahead(tab)
-  tab.click("Day 6")
+  tab.set_frame_rate(60)
   wait(250ms)
+  tab.click("Day 6")
+  wait(50ms)
+  expect is_working(tab)
   tab.click("Day 2")
   expect is_working(tab)
   always(() => is_working(tab) or rows(tab) == second_day, () => wait(2s))
