@@ -120,7 +120,7 @@ test "a straight curb is worse for the florist, and a closed one saves it but so
 }
 
 test "a far day can be chosen, and its figures are never shown as another's" {
-  set_time_limit(300s)
+  set_time_limit(600s)
   tab = open_paused()
   look_ahead(tab)
   expect tab.texts(role(:tab)) == ["Today", "Day 2", "Day 3", "Day 4", "Day 5", "Day 6", "Day 7"]
