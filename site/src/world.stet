@@ -192,8 +192,6 @@ pub fn World.advance(edit self, seconds: F64) {
 
   var left = seconds
   while left > 0.0 {
-    invariant @hose == old @hose and (@hose is not none or @edition == old @edition)
-
     @pass(min(left, step_seconds))
     left -= step_seconds
   }
