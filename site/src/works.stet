@@ -55,6 +55,15 @@ pub fn Works.cover(self, at: Place) -> Cover { @built.get(at) else block.first_c
 
 pub fn Works.coins_on_their_way(self) -> Int { @waiting.size * price(:drain) }
 
+// The cells whose covers aren't what they were in `earlier`.
+pub fn Works.changes_since(self, earlier: Works) -> List<Place> {
+  claim every at: Place { result.has(at) == (@cover(at) != earlier.cover(at)) }
+  claim every at in result { block.is_workable(at) }
+  claim result.all_distinct(at => at)
+
+  List.filled_by<Place>(block.cell_count, at => at).filter(at => @cover(at) != earlier.cover(at))
+}
+
 // `holds_water` is whether there's any in a chamber under the cell.
 pub fn Works.build(edit self, at: Place, cover: Cover, holds_water: Bool = false) {
   spec balance = old @coins

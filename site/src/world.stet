@@ -3,6 +3,7 @@ import shading { Vec2 }
 import ./block { Place, Shop }
 import ./course { Course }
 import ./ducks { Flock }
+import ./history { History }
 import ./patches { Patch }
 import ./people { Crowd }
 import ./tools { Tool }
@@ -26,6 +27,7 @@ const opening_seconds = 10.0
 pub type World {
   pub readonly town: Town,
   pub readonly works: Works = Works(),
+  pub readonly history: History = History(Works()),
   pub readonly what_if: WhatIf,
   pub readonly weather: Weather = Weather(),
   pub readonly watermarks: Watermarks,
@@ -91,6 +93,7 @@ pub fn World.new() -> World {
     world.build(at, :curb) catch _ { panic("the first fund covers one barrier") }
   }
 
+  world.history = History(world.works)
   world.advance(opening_seconds)
   world
 }
@@ -184,6 +187,9 @@ pub fn World.work(edit self, tool: Tool, from: Vec2, to: Vec2) {
 }
 
 spec fn laid(tool: Tool, at: Place) -> Cover { tool.cover() else block.first_cover(at) }
+
+// A drag is worked a move at a time, and all the work since the last call is one stroke.
+pub fn World.end_stroke(edit self) { @history.record(@works) }
 
 pub fn World.advance(edit self, seconds: F64) {
   // Time builds nothing, and costs nothing.

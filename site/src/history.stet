@@ -1,0 +1,21 @@
+// The strokes that can be undone. Only a stroke changes a cover, so each is remembered by the works
+// that stood before it.
+import ./works { Works }
+
+const most_strokes = 20
+
+// `before` has the works that each stroke found, oldest first, and `latest` has those that the last
+// one left. It's only their covers that matter, since the fund never goes back.
+pub type History { pub readonly before: List<Works> = [], pub readonly latest: Works }
+
+pub fn History.new(works: Works) -> History { History { latest: works } }
+
+// Whether there's work that hasn't been recorded yet.
+pub fn History.is_behind(self, works: Works) -> Bool { not works.changes_since(@latest).is_empty() }
+
+// Call this when a stroke ends. One that has changed no cover doesn't count.
+pub fn History.record(edit self, works: Works) {
+  if not @is_behind(works) { return }
+  if @before.size == most_strokes { _ = @before.remove(0) }
+  @before.push(replace(edit @latest, works))
+}
