@@ -19,3 +19,8 @@ pub fn History.record(edit self, works: Works) {
   if @before.size == most_strokes { _ = @before.remove(0) }
   @before.push(replace(edit @latest, works))
 }
+
+// Call this once the last stroke has been undone.
+pub fn History.step_back(edit self) {
+  @latest = @before.pop() else panic("there was a stroke to undo")
+}

@@ -16,11 +16,12 @@ pub table price(cover: Cover) -> Size {
   else    => 0
 }
 
-pub table Refusal | message: Str {
-  indoors         | "That's someone's shop. Work on the street around it."
-  porch           | "A doorway has to stay clear for customers."
-  town_drain      | "The town's own drains have to stay."
-  too_dear        | "The fund can't cover that. Take something back, or keep shops dry to earn more."
+pub table Refusal  | message: Str {
+  indoors          | "That's someone's shop. Work on the street around it."
+  porch            | "A doorway has to stay clear for customers."
+  town_drain       | "The town's own drains have to stay."
+  too_dear         | "The fund can't cover that. Take something back, or keep shops dry to earn more."
+  too_dear_to_undo | "The fund can't cover that undo, since a drain's coins wait until it's empty."
 }
 
 // `built` has only the cells that differ from how they began. `waiting` has those whose drains have
@@ -64,7 +65,17 @@ pub fn Works.changes_since(self, earlier: Works) -> List<Place> {
   List.filled_by<Place>(block.cell_count, at => at).filter(at => @cover(at) != earlier.cover(at))
 }
 
+// What giving a cell this cover would take from the fund, which is negative for a refund.
 // `holds_water` is whether there's any in a chamber under the cell.
+pub fn Works.cost(self, at: Place, cover: Cover, holds_water: Bool) -> Int {
+  claim result == worth(at, cover, holds_water) - worth(at, @cover(at), @waiting.has(at))
+
+  waits = holds_water and cover != :drain
+  refund = price(@built.get(at) else :paving) + (if @waiting.has(at) { price(:drain) } else { 0 })
+  charge = if cover == block.first_cover(at) { 0 } else { price(cover) }
+  charge + (if waits { price(:drain) } else { 0 }) - refund
+}
+
 pub fn Works.build(edit self, at: Place, cover: Cover, holds_water: Bool = false) {
   spec balance = old @coins
     + worth(at, (old self).cover(at), (old @waiting).has(at))
@@ -100,12 +111,10 @@ pub fn Works.build(edit self, at: Place, cover: Cover, holds_water: Bool = false
   waits = holds_water and cover != :drain
   if cover == @cover(at) and waits == @waiting.has(at) { return }
 
-  refund = price(@built.get(at) else :paving) + (if @waiting.has(at) { price(:drain) } else { 0 })
-  cost = (if cover == first { 0 } else { price(cover) }) + (if waits { price(:drain) } else { 0 })
-  prove refund == worth(at, @cover(at), @waiting.has(at)) and cost == worth(at, cover, holds_water)
-  if cost > @coins + refund { fail Refusal.too_dear }
+  cost = @cost(at, cover, holds_water)
+  if cost > @coins { fail Refusal.too_dear }
 
-  @coins = @coins + refund - cost
+  @coins -= cost
   if waits { @waiting.add(at) } else { @waiting.swap_remove(at) }
   if cover == first { _ = @built.swap_remove(at) } else { @built[at] = cover }
 }

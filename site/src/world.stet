@@ -191,6 +191,29 @@ spec fn laid(tool: Tool, at: Place) -> Cover { tool.cover() else block.first_cov
 // A drag is worked a move at a time, and all the work since the last call is one stroke.
 pub fn World.end_stroke(edit self) { @history.record(@works) }
 
+// Undoes the last stroke, if there is one and no other is under way.
+pub fn World.undo(edit self) {
+  if @history.is_behind(@works) { return }
+  earlier = @history.before.last() else return
+  @rebuild(earlier)
+  @history.step_back()
+}
+
+// Gives every cell the cover that it had in `earlier`, or fails and changes none.
+fn World.rebuild(edit self, earlier: Works) {
+  changes = @works.changes_since(earlier)
+  if changes.sum(at => @cost(at, earlier.cover(at))) > @works.coins {
+    fail Refusal.too_dear_to_undo
+  }
+
+  // The refunds come first, so that a fund that covers the whole never runs out on the way.
+  for at in changes.sorted_by(at => @cost(at, earlier.cover(at))) { @build(at, earlier.cover(at)) }
+}
+
+fn World.cost(self, at: Place, cover: Cover) -> Int {
+  @works.cost(at, cover, @town.street.cells[at].has_water_in_chamber())
+}
+
 pub fn World.advance(edit self, seconds: F64) {
   // Time builds nothing, and costs nothing.
   claim has_same_covers(@town.street, old @town.street) and @works.coins >= old @works.coins

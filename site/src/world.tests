@@ -229,3 +229,195 @@ test "whatever is built or undone, the fund lacks the price of each work and eac
     }
   }
 }
+
+// One whole stroke, between the middles of two cells.
+fn sweep(edit world: World, tool: Tool, from: Place, to: Place) {
+  world.work(tool, block.center(from), block.center(to)) catch _ {}
+  world.end_stroke()
+}
+
+fn covers(world: World) -> List<Cover> { world.town.street.cells.map(here => here.cover) }
+
+// Sprays a drain until its chamber holds water for a while.
+fn fill(edit world: World, at: Place) {
+  world.hose = at
+  take_steps(edit world, 20)
+  world.hose = none
+  expect chamber(world, at) > 0
+}
+
+const road = block.place(2, 17)
+const gutter = block.place(3, 14)
+
+test "a stroke that's still under way isn't undone, and nor is the one before it" {
+  var world = World()
+  sweep(edit world, :curb, gutter, gutter)
+  world.work(:curb, block.center(road), block.center(road + 2))
+  before = covers(world)
+  world.undo()
+  expect covers(world) == before and world.history.before.size == 1
+}
+
+test "a curb that returns sweeps its cell as a new one does" {
+  set_time_limit(120s)
+  var undone = World()
+  (from, to) = (block.place(28, 11), block.place(32, 11))
+  sweep(edit undone, :restore, from, to)
+  take_steps(edit undone, 600)
+  expect undone.town.street.cells[from].puddle.total > 0
+
+  var rebuilt = copy undone
+  sweep(edit rebuilt, :curb, from, to)
+  undone.undo()
+  expect undone.town.street.cells[from].puddle.total == 0
+  expect undone.town == rebuilt.town and undone.what_if == rebuilt.what_if
+}
+
+test "a full drain that's undone is refunded in the step that empties it" {
+  set_time_limit(120s)
+  var world = with_full_drain()
+  world.end_stroke()
+  world.undo()
+  expect world.works.cover(pond) == :paving and fund(world) == (92, 40)
+  take_steps(edit world, 400)
+  expect fund(world) == (132, 0)
+}
+
+test "a drain that returns takes up its waiting coins, or is paid for if they've come" {
+  set_time_limit(120s)
+  var soon = with_full_drain()
+  soon.end_stroke()
+  sweep(edit soon, :restore, pond, pond)
+  var late = copy soon
+  take_steps(edit late, 400)
+  expect fund(soon) == (92, 40) and fund(late) == (132, 0)
+
+  soon.undo()
+  late.undo()
+  expect fund(soon) == (92, 0) and fund(late) == (92, 0)
+  expect soon.works.cover(pond) == :drain and late.works.cover(pond) == :drain
+}
+
+test "an undo that needs a drain's waiting coins is refused whole, until they've come" {
+  var world = World()
+  sweep(edit world, :curb, road, road + 24)
+  walled = covers(world)
+  sweep(edit world, :restore, road, road + 4)
+  sweep(edit world, :drain, gutter, gutter)
+  fill(edit world, gutter)
+  world.undo()
+  expect fund(world) == (12, 40)
+
+  // The fund could raise three of the five curbs.
+  before = world.course()
+  expect world.undo() fails Refusal.too_dear_to_undo
+  expect world.course() == before
+
+  take_steps(edit world, 60)
+  world.undo()
+  expect covers(world) == walled and fund(world) == (32, 0)
+}
+
+test "a drain's own coins don't pay for the curb that it replaced" {
+  var world = World()
+  sweep(edit world, :curb, road, road + 22)
+  sweep(edit world, :curb, gutter, gutter)
+  sweep(edit world, :drain, gutter, gutter)
+  fill(edit world, gutter)
+  expect world.undo() fails Refusal.too_dear_to_undo
+  expect world.works.cover(gutter) == :drain and fund(world) == (0, 0)
+
+  take_steps(edit world, 60)
+  expect chamber(world, gutter) == 0
+  world.undo()
+  expect world.works.cover(gutter) == :curb and fund(world) == (36, 0)
+}
+
+test "an undo's refunds pay for its other cells, wherever in the stroke they are" {
+  for drain in [road, road + 9] {
+    var world = World()
+    sweep(edit world, :curb, road + 2 * block.width, road + 2 * block.width + 12)
+    sweep(edit world, :drain, drain, drain)
+    before = covers(world)
+
+    // Nine curbs cost just what's gained by putting a tenth in the drain's place.
+    sweep(edit world, :curb, road, road + 9)
+    sweep(edit world, :drain, gutter, gutter)
+    fill(edit world, gutter)
+    world.undo()
+    expect fund(world) == (0, 40)
+    world.undo()
+    expect covers(world) == before and fund(world) == (0, 40)
+  }
+}
+
+// Each has a few moves among six cells of the gutter, so that strokes often cross.
+data Touch { tool: Tool, from: u8, to: u8 }
+type Turn = stroke([Touch; 2]) | spray(u8) | rest | undo
+
+fn in_gutter(cell: u8) -> Place { block.place(2 + Int(cell) % 6, 14) }
+
+// What the street would cost with these covers, over the chambers that it has now.
+fn cost_with(world: World, wanted: [Cover]) -> Int {
+  var cost = 0
+  for at, cover in wanted {
+    if cover != block.first_cover(at) { cost += works.price(cover) }
+    if cover != :drain and chamber(world, at) > 0 { cost += 40 }
+  }
+
+  cost
+}
+
+test "whatever is played, undoing matches a plain list of the cells that each stroke changed" (
+  turns: [Turn; 24],
+) {
+  set_time_limit(120s)
+  var world = World(), strokes = List<Map<Int, Cover>>()
+
+  // This leaves 52 coins, so the fund often runs short.
+  sweep(edit world, :curb, road, road + 19)
+  strokes.push(Map.of(List.filled_by(20, k => road + k), at => (at, Cover.paving)))
+  for turn in turns {
+    before = covers(world)
+    match turn {
+      :stroke(touches) => {
+        for touch in touches.filter(each => each.tool.builds()) {
+          (from, to) = (in_gutter(touch.from), in_gutter(touch.to))
+          world.work(touch.tool, block.center(from), block.center(to)) catch _ {}
+        }
+
+        world.end_stroke()
+        var changed = Map<Int, Cover>()
+        for at, cover in covers(world) {
+          if cover != before[at] { changed[at] = before[at] }
+        }
+
+        if changed.size > 0 { strokes.push(changed) }
+        if strokes.size > 20 { _ = strokes.remove(0) }
+      }
+      :spray(cell) => {
+        world.hose = in_gutter(cell)
+        take_steps(edit world, 6)
+        world.hose = none
+      }
+      :rest => take_steps(edit world, 4)
+      :undo => {
+        wanted = List.filled_by(before.size, at => strokes.last()?.get(at) else before[at])
+        if cost_with(world, wanted) > works.first_fund {
+          expect world.undo() fails Refusal.too_dear_to_undo
+          expect covers(world) == before
+          expect world.town.street.cells.any(here => here.has_water_in_chamber())
+        } else {
+          world.undo()
+          expect covers(world) == wanted
+          _ = strokes.pop()
+        }
+      }
+    }
+
+    expect world.history.before.size == strokes.size
+    expect world.works.coins == works.first_fund - cost_of_street(world)
+  }
+
+  expect all_water(world) == world.town.street.poured.total
+}
