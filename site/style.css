@@ -34,11 +34,14 @@ p { margin: 0; }
 /* The toolbar */
 .toolbar { grid-area: toolbar; display: flex; flex-wrap: wrap; align-items: center; gap: 8px 10px; }
 .tools { display: flex; gap: 5px; }
-.tool { position: relative; flex-direction: column; gap: 2px; min-width: 66px; height: 56px; padding: 4px 6px; font-size: 12px; }
+.tool { position: relative; flex-direction: column; gap: 2px; min-width: 54px; height: 56px; padding: 4px 6px; font-size: 12px; }
 .tool svg { width: 21px; height: 21px; }
 .tool small { position: absolute; top: 3px; right: 4px; color: #f5c85b; font-size: 11px; }
 .toolbar button[aria-pressed="true"] { background: #e9f5fb; color: #14202b; }
 .toolbar button[aria-pressed="true"] small { color: #85600a; }
+
+/* Undo acts at once, so it's outlined where the tools are filled, and it always shows its name. */
+.undo { flex-direction: column; gap: 2px; height: 44px; padding: 0 6px; border: 1px solid #8fa3b8; background: none; font-size: 12px; }
 .hint { flex: 1 1 95px; max-height: 56px; overflow: hidden; color: var(--muted-foreground); line-height: 1.3; }
 .fund { display: grid; grid-template-columns: auto 1fr; align-items: center; column-gap: 6px; color: #f5c85b; font-weight: 600; font-variant-numeric: tabular-nums; }
 
@@ -112,6 +115,7 @@ dialog.ledger { width: min(46rem, 94vw); max-width: none; }
   .toasts { --toasts-inset: auto auto 184px 24px; }
   .tools { flex: 1 0 100%; gap: 3px; }
   .tool { flex: 1; min-width: 0; height: 48px; padding-inline: 0; }
+  .undo { flex-direction: row; gap: 5px; height: 32px; padding: 0 9px; }
 }
 
 /* A small button has no corner to spare, so its price stands beside its icon. */
@@ -154,9 +158,27 @@ dialog.ledger { width: min(46rem, 94vw); max-width: none; }
   .speed button { width: 28px; min-width: 0; }
 }
 
+/* Where one row can hold all of the buttons, the tools make room in it for Undo. */
+@media (max-height: 480px) and (min-width: 830px) {
+  .tool { min-width: 32px; }
+  .tool:has(small) { flex-basis: auto; }
+  .undo { flex-direction: column; gap: 0; height: 32px; padding: 0 4px; font-size: 10px; line-height: 1.1; }
+}
+
 @media (max-width: 860px) and (orientation: portrait) {
   main { grid-template: "stage" 68vw "toolbar" auto "panel" minmax(0, 1fr) / minmax(0, 1fr); padding: 8px; }
   .toasts { --toasts-inset: auto auto 16px 16px; }
   .tool { font-size: 10px; }
   .hint { font-size: 12px; }
+}
+
+/* A narrow toolbar has no room for the hint beside Undo, so the hint has a line of its own. */
+@media (max-width: 480px) and (orientation: portrait),
+  (max-width: 860px) and (min-height: 481px) and (orientation: landscape) {
+  .hint { order: 1; flex-basis: 100%; font-size: 12px; }
+  .fund { margin-left: auto; }
+}
+
+@media (max-width: 860px) and (min-height: 481px) and (orientation: landscape) {
+  .toasts { --toasts-inset: auto auto 204px 24px; }
 }

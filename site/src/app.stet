@@ -10,7 +10,7 @@ import ./page/stage { Stage }
 import ./page/toolbar { Toolbar }
 import ./tools { Tool }
 
-type Shortcut = choose(Tool) | pause | hurry | look_ahead | stop_tracing
+type Shortcut = choose(Tool) | undo | pause | hurry | look_ahead | stop_tracing
 
 fn commands() -> List<Command<Shortcut>> {
   Tool.all.map(tool => Command {
@@ -19,6 +19,8 @@ fn commands() -> List<Command<Shortcut>> {
     keys: "{Int(tool) + 1}",
   })
     + [
+      Command { id: Shortcut.undo, label: "Undo", keys: "z" },
+      Command { id: Shortcut.undo, label: "Undo", keys: "mod+z" },
       Command { id: Shortcut.pause, label: "Pause", keys: "p" },
       Command { id: Shortcut.hurry, label: "Hurry", keys: "h" },
       Command { id: Shortcut.look_ahead, label: "Look ahead", keys: "l" },
@@ -29,6 +31,7 @@ fn commands() -> List<Command<Shortcut>> {
 fn run(shortcut: Shortcut) {
   match shortcut {
     :choose(tool) => hands.choose(tool)
+    :undo => hands.undo()
     :pause => game.toggle_pause()
     :hurry => game.toggle_hurry()
     :look_ahead => foresight.toggle()

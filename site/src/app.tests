@@ -211,9 +211,11 @@ test "a shortcut that's held down acts once" {
   set_time_limit(300s)
   for command in commands() {
     tab = open_panel()
-    tab.key_down(command.keys)
+    name = command.keys.strip_prefix("mod+") else command.keys
+    if name != command.keys { tab.key_down("ctrl") }
+    tab.key_down(name)
     pressed = tab.texts(css("[aria-pressed=true]"))
-    tab.key_repeat(command.keys)
+    tab.key_repeat(name)
     expect tab.texts(css("[aria-pressed=true]")) == pressed
     tab.close()
   }
@@ -618,6 +620,27 @@ test "on a phone, the outlook's figures are in view with the map and the tools, 
       expect height < 480 or not figures.any(box => box.overlaps(notice))
     }
   }
+}
+
+test "Undo is in view by the tools, with its name, and looks unlike Take back" {
+  set_time_limit(300s)
+  tab = open_panel()
+  for (width, height) in [(390, 800), (568, 320), (320, 568), (844, 390), (800, 600), (1280, 720)] {
+    _ = map_in_window(tab, width, height)
+    (undo, name) = (tab.bounding_box("Undo"), tab.bounding_box(css(".undo span")))
+    expect is_within(undo, tab.bounding_box(css(".toolbar")))
+    expect is_within(undo, tab.bounding_box(css("html"))) and is_within(name, undo)
+    expect name.width > 20.0 and undo.height >= 32.0 and hard_to_read(tab) == []
+    expect tab.bounding_boxes(css(".toolbar > *")).count(box => box.overlaps(undo)) == 1
+  }
+
+  // A larger phone on its side still has all of the buttons in one row.
+  _ = map_in_window(tab, 844, 390)
+  expect tab.bounding_box(css(".toolbar")).height == 32.0
+
+  (arrow, eraser) =
+    (css(".undo path:first-child"), css("[aria-label='Take back'] path:first-child"))
+  expect tab.attribute(arrow, "d") != tab.attribute(eraser, "d")
 }
 
 test "whatever is traced, on any phone or a larger screen, no words hide any others" {

@@ -110,3 +110,30 @@ pub fn brightness(tab: BrowserTab, x: F64, y: F64) -> Int {
   found = color(tab, x, y)
   Int(found.r) + found.g + found.b
 }
+
+// A new game, paused before the water's next step.
+pub fn open_paused() -> BrowserTab {
+  tab = open_tab("/")
+  tab.press("p")
+  tab.set_frame_rate(4)
+  wait(500ms)
+  tab
+}
+
+// Lets the street run for just this long, which has to be whole frames.
+pub fn run_for(tab: BrowserTab, time: Duration) {
+  tab.press("p")
+  wait(time)
+  tab.press("p")
+}
+
+pub fn look_ahead(tab: BrowserTab) {
+  tab.press("l")
+  wait(1s)
+}
+
+pub fn stroke(tab: BrowserTab, tool: Str, x: F64, y: F64, to_x: F64, to_y: F64) {
+  tab.click(tool)
+  drag(tab, x + 0.5, y + 0.5, to_x + 0.5, to_y + 0.5)
+  wait(500ms)
+}

@@ -34,6 +34,7 @@ pub data Report {
   weather: Weather,
   coins: Int,
   coins_on_their_way: Int,
+  can_undo: Bool,
   dry_days: List<Int>,
   shops: List<ShopReport>,
   sources: List<SourceReport>,
@@ -57,6 +58,7 @@ pub fn Report.of(world: World) -> Report {
     weather: world.weather,
     coins: world.works.coins,
     coins_on_their_way: world.works.coins_on_their_way(),
+    can_undo: not world.history.before.is_empty(),
     dry_days: world.dry_days,
     shops: Shop.all.map(shop => ShopReport.of(world, shop)),
     sources: Source.all.map(source => SourceReport {

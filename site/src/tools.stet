@@ -11,7 +11,7 @@ pub table Tool | label: Str    | width: Int | hint: Str {
   lift         | "Lift paving" | 2          | "Drag to open the soil, so that passing water soaks in."
   hollow       | "Hollow"      | 2          | "Drag to dig a planted hollow, which holds water while it drinks."
   drain        | "Drain"       | 1          | "Touch to sink a drain. Its ring turns red when it's full."
-  restore      | "Take back"   | 1          | "Drag to undo work for a full refund. A drain's coins wait until it's empty."
+  restore      | "Take back"   | 1          | "Drag to remove work for a full refund. A drain's coins wait until it's empty."
 }
 
 pub fn Tool.builds(self) -> Bool { self is not :trace | :hose }

@@ -58,6 +58,8 @@ task play {
     for order in orders {
       match order {
         :work(tool, from, to) => world.work(tool, from, to) catch refusal { explain(refusal) }
+        :end_stroke => world.end_stroke()
+        :undo => world.undo() catch refusal { explain(refusal) }
         :look_ahead => foresight.open(world)
       }
     }

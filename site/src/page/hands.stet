@@ -7,7 +7,7 @@ import ../trace { Target }
 import ../viewport { Viewport }
 
 // The world belongs to the task that runs it, so handlers leave their orders here.
-pub type Order = work(Tool, from: Vec2, to: Vec2) | look_ahead
+pub type Order = work(Tool, from: Vec2, to: Vec2) | end_stroke | undo | look_ahead
 
 pub var tool = Tool.trace
 pub var view_of = Viewport {}
@@ -22,6 +22,9 @@ var pointers = gestures.Pointers.new()
 // The finger that's left when a pinch ends shouldn't start to build.
 var has_pinched = false
 var is_key_held = false
+
+// Whether a drag has begun a stroke, which lasts until it's let go.
+var is_mid_stroke = false
 var orders: List<Order> = []
 
 // A trace dims the street, which would be a nuisance with any other tool.
@@ -40,6 +43,10 @@ pub fn trace_doorway(shop: Shop) { (@tool, @target) = (:trace, Target.doorway(sh
 pub fn stop_tracing() { @target = none }
 
 pub fn look_ahead() { @orders.push(:look_ahead) }
+
+pub fn undo() {
+  if @pointers.count() == 0 { @orders.push(:undo) }
+}
 
 pub fn take_orders() -> List<Order> { replace(edit @orders, []) }
 
@@ -76,14 +83,25 @@ pub fn move(event: PointerEvent) {
   } else if @tool.builds() and @tool != :drain {
     from = @view_of.point_at(motion.x - motion.dx, motion.y - motion.dy)
     @orders.push(:work(@tool, from: from, to: @view_of.point_at(motion.x, motion.y)))
+    @is_mid_stroke = true
   }
 }
 
 pub fn lift(event: PointerEvent) {
   if @pointers.lift(event) { tap(@view_of.point_at(event.x, event.y)) }
+  end_drag()
 }
 
-pub fn cancel(event: PointerEvent) { @pointers.cancel(event) }
+pub fn cancel(event: PointerEvent) {
+  @pointers.cancel(event)
+  end_drag()
+}
+
+fn end_drag() {
+  if not @is_mid_stroke or @pointers.count() > 0 { return }
+  @orders.push(:end_stroke)
+  @is_mid_stroke = false
+}
 
 pub fn leave() { @aim = none }
 
@@ -94,7 +112,9 @@ pub fn turn_wheel(event: PointerEvent) {
 
 fn tap(point: Vec2) {
   if @tool == :trace { ask_about(Target.under(point)) }
-  if @tool.builds() { @orders.push(:work(@tool, from: point, to: point)) }
+  if not @tool.builds() { return }
+  @orders.push(:work(@tool, from: point, to: point))
+  if not @is_mid_stroke { @orders.push(:end_stroke) }
 }
 
 // ## The keyboard

@@ -1,35 +1,8 @@
-import test_tabs { BrowserTab, css, open_tab, role, wait }
+import test_tabs { BrowserTab, css, role, wait }
 
-import ../helpers { aim, brightness, drag, draw, open_world, skip }
+import ../helpers { aim, brightness, drag, draw, look_ahead, open_paused, open_world, run_for, skip, stroke }
 
 with test_tabs
-
-// A new game, paused before the water's next step.
-fn open_paused() -> BrowserTab {
-  tab = open_tab("/")
-  tab.press("p")
-  tab.set_frame_rate(4)
-  wait(500ms)
-  tab
-}
-
-// Lets the street run for just this long, which has to be whole frames.
-fn run_for(tab: BrowserTab, time: Duration) {
-  tab.press("p")
-  wait(time)
-  tab.press("p")
-}
-
-fn look_ahead(tab: BrowserTab) {
-  tab.press("l")
-  wait(1s)
-}
-
-fn stroke(tab: BrowserTab, tool: Str, x: F64, y: F64, to_x: F64, to_y: F64) {
-  tab.click(tool)
-  drag(tab, x + 0.5, y + 0.5, to_x + 0.5, to_y + 0.5)
-  wait(500ms)
-}
 
 // A line of five cells in row 11, and the two that close it off from a door.
 fn ring(tab: BrowserTab, tool: Str, left: F64) {

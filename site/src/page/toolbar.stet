@@ -13,7 +13,7 @@ table icon(tool: Tool) -> Drawing {
   :lift    => icons.shovel
   :hollow  => icons.sprout
   :drain   => icons.circle_dot
-  :restore => icons.undo_2
+  :restore => icons.eraser
 }
 
 pub view Toolbar() {
@@ -21,6 +21,16 @@ pub view Toolbar() {
     <div class="tools" role="group" aria-label="Tools">
       for tool in Tool.all { <ToolButton tool={tool}/> }
     </div>
+    <button
+      class="undo"
+      disabled={game.latest?.can_undo != true}
+      data-tip="Undo your last stroke"
+      data-tip-keys="Z"
+      on.click={hands.undo()}
+    >
+      <Icon name={icons.undo_2}/>
+      <span>"Undo"</span>
+    </button>
     <p class="hint"><span>{hands.tool.hint}</span></p>
     <p class="fund">
       <Icon name={icons.coins}/>

@@ -1,0 +1,321 @@
+import test_tabs { BrowserTab, css, wait }
+
+import ../helpers {
+  aim, brightness, color, draw, open_paused, open_world, pixel_at, run_for, stroke, touch,
+}
+
+with test_tabs
+
+fn coins(tab: BrowserTab) -> Text { tab.texts(css(".fund > :not(svg)")).join(", ") }
+
+// Gives the fund that's left.
+fn press_z(tab: BrowserTab) -> Text {
+  tab.press("z")
+  wait(500ms)
+  coins(tab)
+}
+
+// The same as open_paused, with a GPU.
+fn open_map() -> BrowserTab {
+  tab = open_world()
+  tab.press("p")
+  wait(500ms)
+  tab
+}
+
+// The brightness of two points in each of 22 cells, since bunting may hide one. The pointer's
+// outline is moved away first.
+fn look_along(tab: BrowserTab, row: Int, from: Int) -> List<(Int, Int)> {
+  aim(tab, 3.5, 3.5)
+  draw(tab)
+  List.filled_by(22, k => from + k).flat_map(x => {
+    [0.3, 0.55].map(down => (x, brightness(tab, F64(x) + 0.5, F64(row) + down)))
+  })
+}
+
+// The columns where two such pictures differ by more than a neighbor's shadow.
+fn differences(a: [(Int, Int)], b: [(Int, Int)]) -> List<Int> {
+  var columns = List<Int>()
+  for k, (x, found) in a {
+    if (found - b[k].1).abs() > 50 and not columns.has(x) { columns.push(x) }
+  }
+
+  columns
+}
+
+fn florist(tab: BrowserTab) -> Text { tab.texts(css(".prospect"))[3] }
+
+test "one Z undoes all of a drag and renews the outlook, but leaves the baker's curbs" {
+  set_time_limit(300s)
+  tab = open_map()
+  first = look_along(tab, 11, 28)
+  expect tab.is_disabled("Undo")
+    and press_z(tab) == "132 coins"
+    and look_along(tab, 11, 28) == first
+
+  helpers.look_ahead(tab)
+  tab.click("Curb")
+  aim(tab, 44.5, 11.5)
+  tab.pointer_down()
+  for x in [45.5, 46.5, 48.5] {
+    aim(tab, x, 11.5)
+    wait(250ms)
+  }
+
+  tab.pointer_up()
+  wait(1s)
+  expect coins(tab) == "112 coins" and florist(tab) == "Florist 3,063 L was 2,914 L Worse"
+  expect not tab.is_disabled("Undo")
+
+  expect press_z(tab) == "132 coins" and tab.is_disabled("Undo")
+  wait(500ms)
+  expect florist(tab) == "Florist 2,914 L"
+  tab.press("l")
+  expect look_along(tab, 11, 28) == first
+}
+
+// The cells of columns 34 to 37 in row 20, as they're drawn.
+fn garden(tab: BrowserTab) -> List<Text> {
+  aim(tab, 3.5, 3.5)
+  draw(tab)
+  [34.5, 35.5, 36.5, 37.5].map(x => {
+    found = color(tab, x, 20.45)
+    if found.r > 220 { "curb" } else if found.b < 90 { "hollow" } else { "paving" }
+  })
+}
+
+test "curbs that slipped across a hollow give it back, and the next undo takes that too" {
+  set_time_limit(300s)
+  tab = open_map()
+  tab.click("Hollow")
+  touch(tab, 36.0, 20.0)
+  expect coins(tab) == "124 coins"
+  stroke(tab, "Curb", 34.0, 20.0, 37.0, 20.0)
+  expect coins(tab) == "112 coins" and garden(tab) == ["curb", "curb", "curb", "curb"]
+
+  tab.click("Undo")
+  expect garden(tab) == ["paving", "hollow", "hollow", "paving"] and coins(tab) == "124 coins"
+  tab.click("Undo")
+  expect garden(tab) == ["paving", "paving", "paving", "paving"] and coins(tab) == "132 coins"
+}
+
+test "the baker's curbs that were taken back stand again, and are blamed as before" {
+  set_time_limit(300s)
+  tab = open_map()
+  first = look_along(tab, 11, 28)
+  stroke(tab, "Take back", 28.0, 11.0, 32.0, 11.0)
+  expect coins(tab) == "152 coins"
+    and differences(look_along(tab, 11, 28), first) == [28, 29, 30, 31, 32]
+  expect press_z(tab) == "132 coins" and look_along(tab, 11, 28) == first
+
+  run_for(tab, 44s)
+  tab.click(css(".sign", text: "Bookshop"))
+  wait(500ms)
+  expect tab.texts(css(".blame")) == ["The bakery's barrier has sent 1,034 L more in here today."]
+  expect tab.texts(css(".shop b"))[2] == "Dry"
+}
+
+// The time, the shops' floods and the ledger.
+fn time_and_water(tab: BrowserTab) -> List<Text> {
+  tab.click("Count every drop")
+  wait(500ms)
+  seen = tab.texts(css(".day, .shop, .ledger td"))
+  tab.click("Close")
+  seen + [tab.attribute(css(".timeline i"), "style") else panic("the time has a place")]
+}
+
+test "neither time nor the water goes back" {
+  set_time_limit(300s)
+  tab = open_paused()
+  stroke(tab, "Take back", 28.0, 11.0, 32.0, 11.0)
+  run_for(tab, 30s)
+  wait(500ms)
+  expect tab.texts(css(".shop b"))[1..4] == ["108 L in", "1,368 L in", "375 L in"]
+  before = time_and_water(tab)
+  expect press_z(tab) == "132 coins" and time_and_water(tab) == before and before.size == 58
+
+  run_for(tab, 59750ms)
+  expect tab.texts(css(".shop b"))
+    == ["Dry", "709 L in", "1,410 L in", "2,629 L in", "Dry", "2,008 L in"]
+  run_for(tab, 500ms)
+  expect tab.texts(css(".day h2")) == ["Day 2: Water festival"] and coins(tab) == "144 coins"
+}
+
+test "yesterday's strokes are undone latest first, and the thanks stay" {
+  set_time_limit(300s)
+  tab = open_map()
+  stroke(tab, "Curb", 44.0, 11.0, 48.0, 11.0)
+  for x in [44.5, 48.5] { touch(tab, x, 10.5) }
+  expect coins(tab) == "104 coins"
+  run_for(tab, 90s)
+  expect coins(tab) == "128 coins"
+
+  for (fund, row, gone) in [
+    (132, 10, List.filled(1, 48)),
+    (136, 10, [44]),
+    (156, 11, [44, 45, 46, 47, 48]),
+  ] {
+    before = look_along(tab, row, 28)
+    expect press_z(tab) == "{fund} coins" and differences(look_along(tab, row, 28), before) == gone
+  }
+
+  expect tab.texts(css(".day h2")) == ["Day 2: Water festival"]
+}
+
+test "a drag that ran out of coins is a stroke, but a refusal, plain paving and the hose aren't" {
+  set_time_limit(300s)
+  tab = open_map()
+  first = look_along(tab, 17, 5)
+  tab.click("Drain")
+  for x in [10.5, 12.5, 14.5] { touch(tab, x, 20.5) }
+  expect coins(tab) == "12 coins"
+  stroke(tab, "Curb", 10.0, 17.0, 20.0, 17.0)
+  expect coins(tab) == "0 coins" and differences(look_along(tab, 17, 5), first) == [10, 11, 12]
+
+  touch(tab, 32.5, 4.5)
+  stroke(tab, "Take back", 5.0, 17.0, 5.0, 17.0)
+  stroke(tab, "Hose", 20.0, 18.0, 20.0, 18.0)
+  expect press_z(tab) == "12 coins" and look_along(tab, 17, 5) == first
+  expect press_z(tab) == "52 coins"
+  draw(tab)
+  expect [10.5, 12.5, 14.5].map(x => color(tab, x, 20.5).r < 90) == [true, true, false]
+}
+
+test "of 21 presses of Enter, the last 20 can be undone" {
+  set_time_limit(300s)
+  tab = open_map()
+  first = look_along(tab, 17, 5)
+  tab.click("Curb")
+  aim(tab, 5.5, 17.5)
+  for _ in 0..21 {
+    for name in ["enter", "right"] { tab.press_in(css("canvas"), name) }
+  }
+
+  wait(500ms)
+  expect coins(tab) == "48 coins"
+  for k in 1..=20 {
+    expect not tab.is_disabled("Undo") and press_z(tab) == "{48 + 4 * k} coins"
+  }
+
+  expect tab.is_disabled("Undo") and differences(look_along(tab, 17, 5), first) == [5]
+  expect press_z(tab) == "128 coins" and differences(look_along(tab, 17, 5), first) == [5]
+}
+
+test "Ctrl+Z and Cmd+Z undo too, once however long they're held, and nothing redoes" {
+  set_time_limit(300s)
+  tab = open_paused()
+  tab.click("Curb")
+  for x in [5.5, 6.5, 7.5, 8.5] { touch(tab, x, 17.5) }
+  for keys in ["ctrl+z", "meta+z", "ctrl+shift+z"] { tab.press(keys) }
+  tab.key_down("z")
+  tab.key_repeat("z")
+  tab.key_up("z")
+  wait(500ms)
+  expect coins(tab) == "128 coins"
+}
+
+test "undoing works with any tool as the street runs, and leaves the tool and the trace" {
+  set_time_limit(300s)
+  tab = open_paused()
+  tab.click("Curb")
+  for k in 0..7 { touch(tab, F64(k) + 5.5, 17.5) }
+  tab.press("p")
+  for k in reverse 1..=7 {
+    tab.press("{k}")
+    if k == 1 { tab.click(css(".sign", text: "Bakery")) }
+    chosen = tab.texts(css("[aria-pressed=true]"))
+    tab.click("Undo")
+    wait(500ms)
+    expect coins(tab) == "{136 - 4 * k} coins" and tab.texts(css("[aria-pressed=true]")) == chosen
+  }
+
+  expect tab.texts(css(".findings h2")) == ["The bakery is dry"]
+
+  // The button that had the focus is now disabled, and the keys still work.
+  expect tab.is_disabled("Undo")
+  tab.press("p")
+  expect tab.attribute("Pause", "aria-pressed") == "true"
+}
+
+test "Undo does nothing in the middle of a drag, with any tool, and isn't saved for after it" {
+  set_time_limit(300s)
+  tab = open_paused()
+  stroke(tab, "Curb", 5.0, 17.0, 7.0, 17.0)
+  for tool in ["Trace", "Hose", "Curb", "Drain"] {
+    tab.click(tool)
+    aim(tab, 5.5, 17.5)
+    tab.pointer_down()
+    aim(tab, 7.5, 17.5)
+    expect press_z(tab) == "120 coins"
+    tab.pointer_up()
+    wait(500ms)
+    expect coins(tab) == "120 coins"
+  }
+
+  expect press_z(tab) == "132 coins"
+}
+
+test "a drag is one stroke through Z, Enter and a change of tool, and may end off the map" {
+  set_time_limit(300s)
+  tab = open_paused()
+  stroke(tab, "Curb", 5.0, 20.0, 5.0, 20.0)
+  aim(tab, 5.5, 17.5)
+  tab.pointer_down()
+  aim(tab, 7.5, 17.5)
+  expect press_z(tab) == "116 coins"
+  tab.press("6")
+  tab.press_in(css("canvas"), "enter")
+  tab.press("3")
+  aim(tab, 5.5, 17.5)
+  tab.press("1")
+  tab.hover(css(".panel h1"))
+  tab.pointer_up()
+  wait(500ms)
+  expect coins(tab) == "116 coins"
+  expect press_z(tab) == "128 coins" and press_z(tab) == "132 coins"
+}
+
+test "a drag that ends in a pinch is a stroke of its own" {
+  set_time_limit(300s)
+  tab = open_paused()
+  stroke(tab, "Curb", 5.0, 20.0, 5.0, 20.0)
+  (from, to) = (pixel_at(tab, 5.5, 17.5), pixel_at(tab, 7.5, 17.5))
+  tab.finger_down(css("canvas"), from.0, from.1)
+  tab.finger_move(css("canvas"), to.0, to.1)
+  tab.finger_down(css("canvas"), to.0 + 50.0, to.1, finger: 2)
+  tab.finger_up()
+  expect press_z(tab) == "116 coins"
+  tab.finger_up(finger: 2)
+  expect press_z(tab) == "128 coins" and press_z(tab) == "132 coins"
+}
+
+test "strokes and undos keep their order within one frame" {
+  set_time_limit(300s)
+  tab = open_paused()
+  aim(tab, 5.5, 17.5)
+  for name in ["6", "enter", "z", "3", "enter", "right", "enter", "z"] {
+    tab.press_in(css("canvas"), name)
+  }
+
+  wait(500ms)
+  expect coins(tab) == "128 coins" and press_z(tab) == "132 coins" and tab.is_disabled("Undo")
+}
+
+test "an undo that has to wait for a drain's coins says so, and works once they've come" {
+  set_time_limit(300s)
+  tab = open_paused()
+  stroke(tab, "Curb", 2.0, 17.0, 26.0, 17.0)
+  stroke(tab, "Take back", 2.0, 17.0, 6.0, 17.0)
+  stroke(tab, "Drain", 3.0, 14.0, 3.0, 14.0)
+  tab.click("Hose")
+  aim(tab, 3.5, 14.5)
+  tab.pointer_down()
+  run_for(tab, 1s)
+  tab.pointer_up()
+
+  notice = "The fund can't cover that undo, since a drain's coins wait until it's empty."
+  expect press_z(tab) == "12 coins, 40 on their way" and not tab.is_visible(notice)
+  expect press_z(tab) == "12 coins, 40 on their way" and tab.is_visible(notice)
+  run_for(tab, 2s)
+  expect coins(tab) == "52 coins" and press_z(tab) == "32 coins"
+}
