@@ -43,6 +43,7 @@ pub data Report {
 pub fn Report.of(world: World) -> Report {
   claim result.coins == world.works.coins and result.dry_days == world.dry_days
   claim result.coins_on_their_way == world.works.waiting.size * works.price(:drain)
+  claim result.can_undo == (world.history.before.size > 0)
   claim result.shops == Shop.all.map(shop => ShopReport.of(world, shop))
 
   // The ledger has a row for each source, with its own tally, which adds up to what it poured.

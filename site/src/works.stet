@@ -56,6 +56,10 @@ pub fn Works.cover(self, at: Place) -> Cover { @built.get(at) else block.first_c
 
 pub fn Works.coins_on_their_way(self) -> Int { @waiting.size * price(:drain) }
 
+pub spec fn Works.has_covers_of(self, other: Works) -> Bool {
+  every at: Place { @cover(at) == other.cover(at) }
+}
+
 // The cells whose covers aren't what they were in `earlier`.
 pub fn Works.changes_since(self, earlier: Works) -> List<Place> {
   claim every at: Place { result.has(at) == (@cover(at) != earlier.cover(at)) }
@@ -68,10 +72,12 @@ pub fn Works.changes_since(self, earlier: Works) -> List<Place> {
 // What giving a cell this cover would take from the fund, which is negative for a refund.
 // `holds_water` is whether there's any in a chamber under the cell.
 pub fn Works.cost(self, at: Place, cover: Cover, holds_water: Bool) -> Int {
+  proved require block.is_workable(at)
   claim result == worth(at, cover, holds_water) - worth(at, @cover(at), @waiting.has(at))
 
   waits = holds_water and cover != :drain
   refund = price(@built.get(at) else :paving) + (if @waiting.has(at) { price(:drain) } else { 0 })
+  prove refund == worth(at, @cover(at), @waiting.has(at))
   charge = if cover == block.first_cover(at) { 0 } else { price(cover) }
   charge + (if waits { price(:drain) } else { 0 }) - refund
 }

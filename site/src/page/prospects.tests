@@ -1,6 +1,8 @@
 import test_tabs { BrowserTab, css, role, wait }
 
-import ../helpers { aim, brightness, drag, draw, look_ahead, open_paused, open_world, run_for, skip, stroke }
+import ../helpers {
+  aim, brightness, drag, draw, look_ahead, open_paused, open_world, run_for, skip, stroke,
+}
 
 with test_tabs
 
