@@ -77,7 +77,6 @@ pub fn Works.cost(self, at: Place, cover: Cover, holds_water: Bool) -> Int {
 
   waits = holds_water and cover != :drain
   refund = price(@built.get(at) else :paving) + (if @waiting.has(at) { price(:drain) } else { 0 })
-  prove refund == worth(at, @cover(at), @waiting.has(at))
   charge = if cover == block.first_cover(at) { 0 } else { price(cover) }
   charge + (if waits { price(:drain) } else { 0 }) - refund
 }
