@@ -351,6 +351,20 @@ test "an undo's refunds pay for its other cells, wherever in the stroke they are
   }
 }
 
+test "a stroke across every cell of the block is undone whole" {
+  var world = World()
+  world.works.raise(4 * block.cell_count)
+  (before, coins) = (covers(world), world.works.coins)
+  for y in 0..block.height {
+    world.work(:curb, block.center(block.place(0, y)), block.center(block.place(53, y)))
+  }
+
+  world.end_stroke()
+  expect world.town.street.covered_by(:curb).size > 1200
+  world.undo()
+  expect covers(world) == before and world.works.coins == coins
+}
+
 // Each has a few moves among six cells of the gutter, so that strokes often cross.
 data Touch { tool: Tool, from: u8, to: u8 }
 type Turn = stroke([Touch; 2]) | spray(u8) | rest | undo

@@ -289,6 +289,18 @@ test "a drag that ends in a pinch is a stroke of its own" {
   expect press_z(tab) == "128 coins" and press_z(tab) == "132 coins"
 }
 
+test "a drag that the browser cuts short can be undone" {
+  set_time_limit(300s)
+  tab = open_paused()
+  tab.click("Curb")
+  (from, to) = (pixel_at(tab, 5.5, 17.5), pixel_at(tab, 7.5, 17.5))
+  tab.finger_down(css("canvas"), from.0, from.1)
+  tab.finger_move(css("canvas"), to.0, to.1)
+  tab.cancel_touch()
+  wait(500ms)
+  expect coins(tab) == "120 coins" and press_z(tab) == "132 coins"
+}
+
 test "strokes and undos keep their order within one frame" {
   set_time_limit(300s)
   tab = open_paused()
