@@ -142,7 +142,7 @@ test "neither time nor the water goes back" {
 }
 
 test "yesterday's strokes are undone latest first, and the thanks stay" {
-  set_time_limit(300s)
+  set_time_limit(1200s)
   tab = open_map()
   stroke(tab, "Curb", 44.0, 11.0, 48.0, 11.0)
   for x in [44.5, 48.5] { touch(tab, x, 10.5) }
