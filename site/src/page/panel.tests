@@ -1,0 +1,68 @@
+import test_tabs { BrowserTab, css, wait }
+
+import ../helpers { aim, look_ahead, open_paused, run_for, stroke, touch }
+
+with test_tabs
+
+fn first_number(text: Str) -> Int {
+  text.words().list().filter_map(word => word.to_int()).first() else panic("there's no figure")
+}
+
+fn traced_depth(tab: BrowserTab) -> Int { first_number(tab.texts(css(".findings p.muted"))[0]) }
+
+fn deepest(tab: BrowserTab, x: F64, y: F64) -> Int {
+  aim(tab, x, y)
+  first_number(tab.texts(css(".aimed"))[0])
+}
+
+// `row` is the shop's place in the panel, from 1.
+fn is_over(tab: BrowserTab, row: Int) -> Bool {
+  tab.count(css(".shop:nth-of-type({row}) .gauge.over")) == 1
+}
+
+// The panel is given time to catch up.
+fn run_and_look(tab: BrowserTab, time: Duration) {
+  run_for(tab, time)
+  wait(500ms)
+}
+
+test "a flood of two liters is shown above its threshold, in the outlook, the trace and the gauge" {
+  set_time_limit(300s)
+  tab = open_paused()
+  look_ahead(tab)
+  stroke(tab, "Curb", 15.0, 10.0, 15.0, 13.0)
+  expect tab.texts(css(".fund")) == ["116 coins"] and tab.texts(css(".prospect b"))[0] == "2 L"
+  expect deepest(tab, 7.5, 10.5) == 43
+
+  tab.click("Trace")
+  touch(tab, 7.5, 10.5)
+  run_and_look(tab, 31s)
+  expect tab.is_visible("43 mm stands at its 42 mm threshold.") and is_over(tab, 1)
+  run_and_look(tab, 11s)
+  expect traced_depth(tab) < 42 and not is_over(tab, 1)
+
+  run_and_look(tab, 47s)
+  expect tab.texts(css(".shop b"))
+    == ["2 L in", "939 L in", "Dry", "2,807 L in", "Dry", "2,255 L in"]
+  run_and_look(tab, 1s)
+  expect tab.texts(css(".day h2, .fund")) == ["128 coins", "Day 2: Water festival"]
+}
+
+test "left alone, the bookshop reads above its threshold as it floods, and the laundry never does" {
+  set_time_limit(300s)
+  tab = open_paused()
+  look_ahead(tab)
+  expect deepest(tab, 7.5, 10.5) <= 42 and deepest(tab, 24.5, 10.5) > 52
+  touch(tab, 24.5, 10.5)
+
+  // This is the 637th step since the page opened, and the flood's third.
+  run_and_look(tab, 21250ms)
+  expect tab.is_visible("53 mm stands at its 52 mm threshold.") and is_over(tab, 2)
+  always(() => traced_depth(tab) > 52 and is_over(tab, 2), () => run_for(tab, 21750ms))
+
+  tab.visit("/")
+  wait(500ms)
+  touch(tab, 7.5, 10.5)
+  always(() => traced_depth(tab) <= 42 and not is_over(tab, 1), () => wait(88s))
+  expect tab.texts(css(".shop b"))[..2] == ["Dry", "1,034 L in"]
+}
