@@ -23,6 +23,11 @@ pub fn Outlook.of(course: Course, day: Int) -> Outlook {
   claim result.day == day and result.edition == course.edition
   claim result.tells_of(course.end_of(day))
 
+  // A shop that will flood has its doorstep above the threshold.
+  claim every shop: Shop {
+    result.flood(shop) == 0 or result.depth(shop.doorstep()) > shop.threshold
+  }
+
   // That's the very last step of the day that was asked for.
   claim course.end_of(day).weather.day == day and course.end_of(day).next().weather.day == day + 1
 

@@ -17,11 +17,12 @@ const least_scandal = 200 * liter
 // How much more water has come into a shop today because of a barrier, which may be its own.
 pub data Blame { key barrier: Barrier, amount: Int }
 
-// `inside` is what's on its floor now. `kept_out` is what the shop's own barrier has spared it, and
-// `blames` has the worst first.
+// `reading` is the depth at its door in millimeters, and `inside` is what's on its floor now.
+// `kept_out` is what the shop's own barrier has spared it, and `blames` has the worst first.
 pub data ShopReport {
   key shop: Shop,
   outside: Int,
+  reading: Int,
   inside: Int,
   taken_in: Int,
   kept_out: Int,
@@ -72,10 +73,14 @@ pub fn Report.of(world: World) -> Report {
 
 pub fn ShopReport.of(world: World, shop: Shop) -> ShopReport {
   claim result.shop == shop and result.outside == world.town.street.depth_outside(shop)
+  claim result.reading == world.town.street.reading(shop)
   claim result.taken_in == world.town.street.floor(shop).taken_in.total
   claim result.inside == world.town.street.floor(shop).water.total
   claim result.is_dry() == (result.taken_in == 0 and world.town.street.floor(shop).water.total == 0)
   claim result.kept_out == max(-world.what_if.effect(world.town, :shop(shop), shop), 0)
+
+  // No dry shop is shown water above its threshold.
+  claim if result.is_dry() { result.reading <= shop.threshold }
 
   // A barrier is named, with its own amount, just when it has sent in 10 L more.
   claim every barrier: Barrier {
@@ -114,6 +119,7 @@ pub fn ShopReport.of(world: World, shop: Shop) -> ShopReport {
   ShopReport {
     shop,
     outside: world.town.street.depth_outside(shop),
+    reading: world.town.street.reading(shop),
     inside: world.town.street.floor(shop).water.total,
     taken_in: world.town.street.floor(shop).taken_in.total,
     kept_out: max(-effects[Int(shop)].amount, 0),

@@ -3,7 +3,6 @@ import icons { Icon }
 import ../block { Shop }
 import ../report { Blame, ShopReport, liters }
 import ../trace { Feeder, Trace }
-import ../water/cell { millimeter }
 import ./hands
 import ./swatch { Swatch }
 
@@ -34,9 +33,7 @@ fn heading(found: Trace) -> Text {
 }
 
 view Verdict(state: ShopReport) {
-  <p class="muted">
-    "{state.outside / millimeter} mm stands at its {state.shop.threshold} mm threshold."
-  </p>
+  <p class="muted">"{state.reading} mm stands at its {state.shop.threshold} mm threshold."</p>
   for blame in state.blames {
     <p class="blame">{accusation(blame, state.shop)}</p>
   }

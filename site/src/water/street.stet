@@ -91,6 +91,9 @@ pub fn Street.covered_by(self, cover: Cover) -> List<Place> {
 // How deep the water stands outside a shop's door.
 pub fn Street.depth_outside(self, shop: Shop) -> Size { @cells[shop.doorstep()].puddle.total }
 
+// The depth at a shop's door as the page gives it, in whole millimeters.
+pub fn Street.reading(self, shop: Shop) -> Int { @depth_outside(shop) / millimeter }
+
 pub fn Street.pour(edit self, source: Source, at: Place, amount: Size) {
   claim every each: Source {
     @poured.part(each) == (old @poured).part(each) + (if each == source { amount } else { 0 })
@@ -201,13 +204,14 @@ pub fn Street.visit(edit self, shop: Shop) {
   doorstep.pour_into(edit @sewer, sweep_rate)
 }
 
-// The threshold's rule, seen across a whole step. A shop that took in water is left with it at the
-// brim, but for what was swept, and water that's left above both the threshold and the depth inside
-// has come in. The floor has gained nothing else.
+// The threshold's rule, seen across a whole step. A shop that took in water reads above its
+// threshold, and is left with it at the brim, but for what was swept. Water that's left above both
+// the threshold and the depth inside has come in. The floor has gained nothing else.
 pub spec fn has_kept_threshold(before: Floor, street: Street, shop: Shop) -> Bool {
   (after, outside) = (street.floor(shop), street.depth_outside(shop))
   came_in = after.taken_in.total - before.taken_in.total
   came_in >= 0
+    and (came_in == 0 or street.reading(shop) > shop.threshold)
     and (came_in == 0 or outside + sweep_rate >= shop.threshold * millimeter)
     and (came_in > 0 or outside <= max(shop.threshold * millimeter, after.depth()))
     and after.water.total <= max(before.water.total - mop_rate, 0) + came_in
