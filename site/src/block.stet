@@ -70,6 +70,16 @@ pub fn Shop.doorstep(self) -> Place {
   place(@door, @front_row())
 }
 
+// A depth on the doorstep in whole millimeters. It's rounded down, unless that would put water
+// that's over the threshold level with it.
+pub fn Shop.reading(self, depth: Size) -> Int {
+  claim (result > @threshold) == (depth > @threshold * millimeter)
+  claim (result * millimeter - depth).abs() < millimeter
+
+  whole = depth / millimeter
+  if whole == @threshold { depth.ceil_div(millimeter) } else { whole }
+}
+
 // The middle of the threshold.
 pub fn Shop.doorway(self) -> Vec2 { center(@doorstep()) - vec2(0, F32(@facing()) / 2) }
 

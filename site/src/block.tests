@@ -15,3 +15,6 @@ test "the lowest ground in the block has a drain" {
   expect first_cover(drain) == :drain
   for at in 0..cell_count { expect base(at) >= base(drain) }
 }
+
+expect [0, 41_999, 42_000, 42_001, 43_000, 43_999].map(depth => Shop.laundry.reading(depth))
+  == [0, 41, 42, 43, 43, 43]

@@ -7,12 +7,25 @@ import ./weather { Weather }
 import ./works { Works }
 
 // `edition` counts the times that the player has changed the course, by building or hosing.
-pub data Course {
+pub type Course {
+  pub readonly town: Town,
+  pub readonly works: Works,
+  pub readonly weather: Weather,
+  pub readonly watermarks: Watermarks,
+  pub readonly edition: Int,
+}
+  claim @watermarks.explains_floods(@town.street)
+
+pub fn Course.new(
   town: Town,
-  works: Works = Works(),
-  weather: Weather = Weather(),
+  works: Works,
+  weather: Weather,
   watermarks: Watermarks,
-  edition: Int = 0,
+  edition: Int,
+) -> Course {
+  proved require watermarks.explains_floods(town.street)
+
+  Course { town, works, weather, watermarks, edition }
 }
 
 pub fn Course.step(edit self) {

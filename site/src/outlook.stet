@@ -67,7 +67,17 @@ pub table Band | from: Int {
 }
 
 // The deepest that water stands on a cell, in whole millimeters.
-pub fn Outlook.depth(self, at: Place) -> Int { @deepest[at] / millimeter }
+pub fn Outlook.depth(self, at: Place) -> Int {
+  claim every shop: Shop {
+    at != shop.doorstep() or result == shop.reading(@deepest[at])
+  }
+
+  if block.porch_at(at) is some(shop) and at == shop.doorstep() {
+    return shop.reading(@deepest[at])
+  }
+
+  @deepest[at] / millimeter
+}
 
 pub fn Outlook.band(self, at: Place) -> Band? {
   spec depth = @deepest[at]

@@ -26,7 +26,10 @@ fn expect_comes_true(outlook: Outlook, take world: World, take deepest: List<Siz
 
 fn watch(world: World, edit deepest: List<Size>) {
   if world.weather.steps == 0 { deepest.fill(0) }
-  for at, here in world.town.street.cells { deepest[at] = max(deepest[at], here.puddle.total) }
+  street = world.town.street
+  var depths = street.cells.map(here => here.puddle.total)
+  for shop in Shop.all { depths[shop.doorstep()] = street.floor(shop).outside }
+  for at, depth in depths { deepest[at] = max(deepest[at], depth) }
 }
 
 test "the first day's outlook has three floods, and comes true" {
@@ -36,7 +39,7 @@ test "the first day's outlook has three floods, and comes true" {
   expect floods(outlook) == ["0 L", "1,034 L", "0 L", "2,914 L", "0 L", "2,312 L"]
   expect outlook.coins == 150
   expect [(45, 14), (24, 10), (30, 10), (20, 11)].map(((x, y)) => depth(outlook, x, y))
-    == [141, 58, 0, 39]
+    == [141, 60, 0, 39]
 
   // Water runs along the sidewalk, down the ramp and off the south side, and back from the far end.
   expect [(20, 11), (38, 12), (28, 24), (52, 14), (30, 10)].map(

@@ -21,7 +21,6 @@ pub data Blame { key barrier: Barrier, amount: Int }
 // `kept_out` is what the shop's own barrier has spared it, and `blames` has the worst first.
 pub data ShopReport {
   key shop: Shop,
-  outside: Int,
   reading: Int,
   inside: Int,
   taken_in: Int,
@@ -72,8 +71,7 @@ pub fn Report.of(world: World) -> Report {
 }
 
 pub fn ShopReport.of(world: World, shop: Shop) -> ShopReport {
-  claim result.shop == shop and result.outside == world.town.street.depth_outside(shop)
-  claim result.reading == world.town.street.reading(shop)
+  claim result.shop == shop and result.reading == world.town.street.reading(shop)
   claim result.taken_in == world.town.street.floor(shop).taken_in.total
   claim result.inside == world.town.street.floor(shop).water.total
   claim result.is_dry() == (result.taken_in == 0 and world.town.street.floor(shop).water.total == 0)
@@ -118,7 +116,6 @@ pub fn ShopReport.of(world: World, shop: Shop) -> ShopReport {
   proof permutation_distinct(harms, blames, each => each.barrier)
   ShopReport {
     shop,
-    outside: world.town.street.depth_outside(shop),
     reading: world.town.street.reading(shop),
     inside: world.town.street.floor(shop).water.total,
     taken_in: world.town.street.floor(shop).taken_in.total,

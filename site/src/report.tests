@@ -130,3 +130,42 @@ test "the street's curbs come last in a tie" {
     Blame { barrier: :street, amount: laundry.taken_in },
   ]
 }
+
+// Lives through the first day, and gives the steps after which a shop reads above its threshold.
+// They have to include each one in which water came in.
+fn steps_over_threshold(edit world: World, shop: Shop) -> List<Int> {
+  var steps = List<Int>(), taken_in = 0
+  for step in 1..=world.weather.steps_left(1) {
+    world.advance(1.0 / 30.0)
+    state = ShopReport.of(world, shop)
+    if state.reading > shop.threshold {
+      steps.push(step)
+    } else {
+      expect state.taken_in == taken_in
+    }
+
+    taken_in = state.taken_in
+  }
+
+  steps
+}
+
+fn floods(world: World) -> List<Int> { Shop.all.map(shop => ShopReport.of(world, shop).taken_in) }
+
+test "left alone, the bookshop reads above its threshold after each step of its flood" {
+  set_time_limit(120s)
+  var world = World()
+  expect steps_over_threshold(edit world, :bookshop)[..657] == List.filled_by(657, k => 635 + k)
+  expect floods(world) == [0, 1_033_276, 0, 2_913_125, 0, 2_311_685]
+
+  world = World()
+  expect steps_over_threshold(edit world, :laundry) == []
+}
+
+test "so does the laundry, in a flood that's too slight to leave water at the brim" {
+  set_time_limit(120s)
+  var world = World()
+  for y in 10..=13 { world.build(block.place(15, y), :curb) }
+  expect steps_over_threshold(edit world, :laundry).has(31 * 30)
+  expect floods(world) == [1695, 938_528, 0, 2_806_651, 0, 2_254_157]
+}

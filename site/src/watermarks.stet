@@ -1,5 +1,5 @@
 // What a day's water has done on each cell so far: how deep it has stood, and which way it has run.
-import ./block { Place }
+import ./block { Place, Shop }
 import ./town { Town }
 import ./water/currents { Drift }
 import ./water/street { Street }
@@ -17,11 +17,23 @@ pub fn Watermarks.new(town: Town) -> Watermarks {
 
 // Call this after each step.
 pub fn Watermarks.note(edit self, street: Street) {
-  claim every at: Place {
-    @deepest[at] == max((old @deepest)[at], street.cells[at].puddle.total)
+  claim every at: Place { @deepest[at] == max((old @deepest)[at], street.depths()[at]) }
+
+  // A mark never rises above the threshold of a shop whose floor is dry.
+  claim every shop: Shop {
+    (floor, at) = (street.floor(shop), shop.doorstep())
+    floor.water.total > 0 or @deepest[at] <= max((old @deepest)[at], floor.threshold)
   }
 
-  for at, here in street.cells { @deepest[at] = max(@deepest[at], here.puddle.total) }
+  for at, depth in street.depths() { @deepest[at] = max(@deepest[at], depth) }
+}
+
+// Each shop that has flooded today has a mark above its threshold.
+pub spec fn Watermarks.explains_floods(self, street: Street) -> Bool {
+  every shop: Shop {
+    street.floor(shop).taken_in.total == 0
+      or @deepest[shop.doorstep()] > street.floor(shop).threshold
+  }
 }
 
 // The water that has run through each cell since dawn.

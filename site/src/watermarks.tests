@@ -15,6 +15,6 @@ test "a day's marks outlast its water, and begin again at dawn" {
   expect drifts[block.place(40, 12)].south > 1000 * liter
 
   while world.weather.day == 1 { world.advance(1.0 / 30.0) }
-  expect world.watermarks.deepest == world.town.street.cells.map(here => here.puddle.total)
+  expect world.watermarks.deepest == world.town.street.depths()
   expect world.watermarks.drifts(world.town)[sidewalk].east.abs() < liter
 }

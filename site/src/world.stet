@@ -56,6 +56,7 @@ pub type World {
   // Once the hose has poured, there's always somewhere to trace it to, and that's never a roof.
   claim @town.street.poured.part(:hose) == 0 or not @hosed.is_empty()
   claim every at in @hosed { block.shop_at(at) is none }
+  claim @watermarks.explains_floods(@town.street)
   // An edition never comes back, so an old outlook can't pass for a new one.
   claim every method { @edition >= old @edition }
   // Neither time nor the hose makes a stroke, or forgets one.
@@ -76,22 +77,14 @@ pub proof fn judges_every_curb(world: World, at: Place) {
   }
 }
 
-pub fn World.course(self) -> Course {
-  Course {
-    town: @town,
-    works: @works,
-    weather: @weather,
-    watermarks: @watermarks,
-    edition: @edition,
-  }
-}
+pub fn World.course(self) -> Course { Course(@town, @works, @weather, @watermarks, @edition) }
 
 // The baker, who was flooded last time, has already put up a barrier.
 pub fn World.new() -> World {
   claim result.history.before.is_empty() and result.works.has_covers_of(result.history.latest)
 
   town = Town()
-  eve = Course { town, watermarks: Watermarks(town) }
+  eve = Course(town, Works(), Weather(), Watermarks(town), 0)
   var world = World { town, what_if: WhatIf(town, Works()), watermarks: eve.watermarks, eve }
   for at in works.ring_around(:bakery) {
     world.build(at, :curb) catch _ { panic("the first fund covers one barrier") }
@@ -404,7 +397,6 @@ fn World.step(edit self) {
   }
 
   @run_water()
-  @watermarks.note(@town.street)
   @velocities = @town.currents.velocities()
   for at, here in @town.street.cells { @patches[at].step(at, here) }
 }
@@ -427,7 +419,14 @@ fn World.remember_hose(edit self, at: Place) {
 // The town and its copies take the very same step, and any chamber that it empties is refunded.
 fn World.run_water(edit self) {
   proved require @hose is none or not @hosed.is_empty()
-  claim identical(self, World { ..old self, town: @town, what_if: @what_if, works: @works })
+  claim identical(self, World {
+    ..old self,
+    town: @town,
+    what_if: @what_if,
+    works: @works,
+    watermarks: @watermarks,
+  })
+
   claim identical(@town, stepped(old @town, @weather, @hose))
   claim every barrier: Barrier {
     identical(@without(barrier), stepped((old self).without(barrier), @weather, @hose))
@@ -436,6 +435,7 @@ fn World.run_water(edit self) {
   @town.step(@weather, @hose)
   @what_if.step(@weather, @hose)
   @works.refund_emptied(@town.street)
+  @watermarks.note(@town.street)
   prove every barrier: Barrier {
     has_same_covers(@without(barrier).street, (old self).without(barrier).street)
   }

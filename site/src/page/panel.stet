@@ -3,7 +3,6 @@ import icons { Drawing, Icon }
 import ../block
 import ../report { Report, ShopReport, SourceReport, liters, percent }
 import ../trace { Trace }
-import ../water/cell { millimeter }
 import ../weather { Phase, Weather }
 import ./findings { Findings }
 import ./foresight
@@ -72,13 +71,13 @@ view Day(today: Weather, dry_days: List<Int>) {
 
 // The gauge has the threshold at its middle.
 view ShopRow(state: ShopReport) {
-  threshold = state.shop.threshold * millimeter
+  threshold = state.shop.threshold
 
   <div class="shop line" class.dry={state.is_dry()} class.flooded={state.is_flooded()}>
     <Swatch source={state.shop.roof}/>
     <span>{state.shop.label}</span>
-    <span class="bar gauge" class.over={state.outside > threshold}>
-      <i style.width="{min(percent(state.outside, threshold * 2), 100.0)}%"></i>
+    <span class="bar gauge" class.over={state.reading > threshold}>
+      <i style.width="{min(percent(state.reading, threshold * 2), 100.0)}%"></i>
     </span>
     <b>
       if state.is_dry() {

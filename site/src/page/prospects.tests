@@ -228,12 +228,12 @@ test "aiming at a street cell, by pointer or keys, gives its deepest water" {
   tab = open_paused()
   look_ahead(tab)
   expect reading(tab, 45.5, 14.5).starts_with("Here: 141 mm at its deepest")
-  expect reading(tab, 24.5, 10.5).starts_with("Here: 58 mm at its deepest")
+  expect reading(tab, 24.5, 10.5).starts_with("Here: 60 mm at its deepest")
   expect reading(tab, 30.5, 10.5) == "Here: 0 mm at its deepest"
   expect reading(tab, 22.5, 4.5) == "Aim at the street for its deepest water."
   expect reading(tab, 20.5, 11.5) == "Here: 39 mm at its deepest, runs east"
   for name in ["up", "right", "right", "right", "right"] { tab.press_in(css("canvas"), name) }
-  expect tab.has_text(css(".aimed"), "Here: 58 mm")
+  expect tab.has_text(css(".aimed"), "Here: 60 mm")
   expect tab.texts(css(".chalk li"))
     == ["30+ mm", "50+ mm", "100+ mm", "Water runs", "Door will flood"]
 }

@@ -9,10 +9,12 @@ pub const square_meters = 40
 pub const mop_rate = liter
 
 // `taken_in` is a record of all that has come over the threshold today, and outlasts the mopping.
+// `outside` is how deep the water stood on the doorstep as it last met the threshold.
 pub type Floor {
   pub readonly threshold: Size,
   pub readonly water: Mix = Mix(),
   pub readonly taken_in: Mix = Mix(),
+  pub readonly outside: Size = 0,
 }
 
 pub fn Floor.new(threshold: Size) -> Floor {
@@ -28,13 +30,14 @@ pub fn Floor.meet(edit self, edit doorstep: Mix) {
   claim (@water.total > old @water.total) == (old doorstep.total > max(@threshold, old @depth()))
   claim if @water.total > old @water.total { doorstep.total >= @threshold }
   claim @taken_in.total == old @taken_in.total + max(@water.total - old @water.total, 0)
-  claim @threshold == old @threshold
+  claim @threshold == old @threshold and @outside == old doorstep.total
   claim every source: Source {
     gained = @water.part(source) - (old @water).part(source)
     doorstep.part(source) == (old doorstep).part(source) - gained
       and @taken_in.part(source) == (old @taken_in).part(source) + max(gained, 0)
   }
 
+  @outside = doorstep.total
   (outside, inside) = (max(doorstep.total, @threshold), max(@depth(), @threshold))
   if outside > inside {
     var wave = Mix()

@@ -28,6 +28,8 @@ pub type Street {
         + @sewer.part(source)
   }
   claim every shop: Shop { @floors[Int(shop)].threshold == shop.threshold * millimeter }
+  // Water that has met a door above its threshold has left the floor wet.
+  claim every floor in @floors { floor.outside <= floor.threshold or floor.water.total > 0 }
   // No method that's added later can flood a shop, repave a cell or make up water either.
   claim every method except [visit, start_day] { identical(@floors, old @floors) }
   claim every method except [resurface] { has_same_covers(self, old self) }
@@ -67,7 +69,7 @@ pub spec fn has_dry_buildings(street: Street) -> Bool {
 
 pub fn Street.new() -> Street {
   claim has_dry_buildings(result)
-  claim result.poured.total == 0
+  claim result.poured.total == 0 and every floor in result.floors { floor.taken_in.total == 0 }
   claim every at in 0..block.cell_count { result.cells[at].sump.total == 0 }
   claim every at in 0..block.cell_count { result.cells[at].cover == block.first_cover(at) }
 
@@ -88,11 +90,25 @@ pub fn Street.covered_by(self, cover: Cover) -> List<Place> {
   places
 }
 
-// How deep the water stands outside a shop's door.
+// How deep the water that's left outside a shop's door is, once some has gone in or been swept.
 pub fn Street.depth_outside(self, shop: Shop) -> Size { @cells[shop.doorstep()].puddle.total }
 
 // The depth at a shop's door as the page gives it, in whole millimeters.
-pub fn Street.reading(self, shop: Shop) -> Int { @depth_outside(shop) / millimeter }
+pub fn Street.reading(self, shop: Shop) -> Int { shop.reading(@floor(shop).outside) }
+
+// How deep the water stood on each cell in the last step. A doorstep's is taken as it met the door,
+// since that's what decides a flood.
+pub fn Street.depths(self) -> List<Size> {
+  claim result.size == block.cell_count
+  claim every shop: Shop { result[shop.doorstep()] == @floor(shop).outside }
+  claim every at: Place {
+    result[at] == @cells[at].puddle.total or any shop: Shop { at == shop.doorstep() }
+  }
+
+  var depths = @cells.map(cell => cell.puddle.total)
+  for shop in Shop.all { depths[shop.doorstep()] = @floor(shop).outside }
+  depths
+}
 
 pub fn Street.pour(edit self, source: Source, at: Place, amount: Size) {
   claim every each: Source {
@@ -181,7 +197,7 @@ pub fn Street.visit(edit self, shop: Shop) {
   claim is_same_ground(@cells[shop.doorstep()], (old @cells)[shop.doorstep()])
   claim is_same_except(self, old self, [shop.doorstep()])
   claim identical(@groundwater, old @groundwater)
-  claim has_kept_threshold(was, self, shop)
+  claim has_kept_threshold(was, self, shop) and @floor(shop).outside == outside
 
   claim if @floor(shop).water.total > (old self).floor(shop).water.total {
     (old self).depth_outside(shop) > shop.threshold * millimeter
