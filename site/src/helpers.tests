@@ -137,3 +137,40 @@ pub fn stroke(tab: BrowserTab, tool: Str, x: F64, y: F64, to_x: F64, to_y: F64) 
   drag(tab, x + 0.5, y + 0.5, to_x + 0.5, to_y + 0.5)
   wait(500ms)
 }
+
+pub fn open_phone() -> BrowserTab {
+  tab = open_paused()
+  tab.resize(390, 800)
+  wait(500ms)
+  tab
+}
+
+pub fn sign(name: Str) -> Text { css(".sign", text: name) }
+
+// A place in the window, in pixels. It's given to a step as a point of <main>, which fills that.
+pub data Spot { x: F64, y: F64 }
+
+pub fn middle_of(tab: BrowserTab, target: Str) -> Spot {
+  box = tab.bounding_box(target)
+  Spot { x: box.x + box.width / 2.0, y: box.y + box.height / 2.0 }
+}
+
+// The pixels in a meter at any zoom, going by two signs that are 42 m apart.
+pub fn scale(tab: BrowserTab) -> F64 {
+  (middle_of(tab, sign("Café")).x - middle_of(tab, sign("Laundry")).x) / 42.0
+}
+
+// Where a point of the block is now, going by the laundry's sign.
+pub fn spot(tab: BrowserTab, x: F64, y: F64) -> Spot {
+  (laundry, meter) = (middle_of(tab, sign("Laundry")), scale(tab))
+  Spot { x: laundry.x + (x - 5.5) * meter, y: laundry.y + (y - 1.1) * meter }
+}
+
+// One finger stays still while the other slides, and they're lifted in the order that they came.
+pub fn pinch(tab: BrowserTab, still: Spot, from: Spot, to: Spot, still_is_first: Bool = true) {
+  fingers = if still_is_first { [(1, still), (2, from)] } else { [(2, from), (1, still)] }
+  for (finger, at) in fingers { tab.finger_down(css("main"), at.x, at.y, finger: finger) }
+  tab.finger_move(css("main"), to.x, to.y, finger: 2)
+  for (finger, _) in fingers { tab.finger_up(finger: finger) }
+  wait(500ms)
+}
