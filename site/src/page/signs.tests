@@ -1,6 +1,10 @@
 import test_tabs { BrowserTab, css, wait }
 
-import ../helpers { middle_of, open_paused, open_phone, pinch, run_for, scale, sign, spot }
+import ../block { Shop }
+import ../helpers {
+  Spot, middle_of, open_paused, open_phone, pinch, run_for, scale, sign, spot, touch,
+}
+import ../tools { Tool }
 
 with test_tabs
 
@@ -64,4 +68,103 @@ test "the wheel zooms over a sign and a drag pans from it, but a click still tra
   tab.pointer_up()
   wait(500ms)
   expect tab.texts(css(".source b"))[9] == "270 L" and outcome(tab) == ["Hose", "132 coins"]
+}
+
+// Takes back whatever a gesture did.
+fn start_over(tab: BrowserTab) {
+  for name in ["z", "escape"] { tab.press(name) }
+  if not tab.is_disabled("Show all") { tab.click("Show all") }
+}
+
+test "no pinch builds or removes anything, wherever on the page its other finger is" {
+  set_time_limit(600s)
+  tab = open_phone()
+
+  // A refusal raises a notice. That's last on the page, and is tried first, before it goes.
+  tab.click("Curb")
+  touch(tab, 24.5, 10.5)
+  things =
+    tab.bounding_boxes(css(".toast, .sign, .zoom button, .toolbar > *, .panel h1")).reversed()
+  spots = things.map(box => Spot { x: box.x + box.width / 2.0, y: box.y + box.height / 2.0 })
+    + [spot(tab, 20.5, 30.5), Spot { x: 3.0, y: 100.0 }]
+  expect spots.size == 18
+
+  // One finger rests on a curb of the baker's, or slides from it onto the sidewalk.
+  (from, to) = (spot(tab, 28.5, 11.5), spot(tab, 32.5, 13.5))
+  tools = Tool.all.filter(tool => tool.builds())
+  var built = List<(Int, Tool)>()
+  for k, still in spots {
+    for turn in 0..2 {
+      tool = tools[(k + turn) % tools.size]
+      tab.press("{Int(tool) + 1}")
+      pinch(
+        tab,
+        still,
+        from,
+        if turn == 0 { to } else { from },
+        still_is_first: (k + turn) % 2 == 0,
+      )
+      if outcome(tab) != [tool.label, "132 coins"] { built.push((k, tool)) }
+      start_over(tab)
+    }
+  }
+
+  expect built == []
+}
+
+type Gesture = mouse_drag | finger_drag | pinch
+
+// Makes a gesture that begins at `at` and ends at `to`, and gives all that came of it.
+fn try_out(tab: BrowserTab, gesture: Gesture, at: Spot, to: Spot) -> List<Text> {
+  match gesture {
+    :mouse_drag => {
+      tab.point_at(css("main"), at.x, at.y)
+      tab.pointer_down()
+      tab.point_at(css("main"), to.x, to.y)
+      tab.pointer_up()
+    }
+    :finger_drag => {
+      tab.finger_down(css("main"), at.x, at.y)
+      tab.finger_move(css("main"), to.x, to.y)
+      tab.finger_up()
+    }
+    :pinch => pinch(tab, at, Spot { ..at, y: (at.y + to.y) / 2.0 }, to)
+  }
+
+  wait(500ms)
+  seen = outcome(tab) + [scale(tab).to_fixed(0), "{tab.is_focused(css("canvas"))}"]
+  start_over(tab)
+  seen
+}
+
+test "a drag, a pinch or the wheel does on each sign what it does on the roof beside it" {
+  set_time_limit(600s)
+  tab = open_paused()
+  tab.resize(1280, 720)
+  wait(500ms)
+  tab.scroll_by(css("canvas"), 0.0, -300.0)
+  wheeled = scale(tab)
+  start_over(tab)
+
+  for k, shop in Shop.all {
+    on_sign = middle_of(tab, sign(shop.label))
+    on_roof = Spot { ..on_sign, y: on_sign.y + 25.0 * F64(shop.facing()) }
+    road = Spot { ..on_sign, y: spot(tab, 0.0, 17.5).y }
+    for turn, gesture in Gesture.all {
+      tool = Tool.all[(k * 3 + turn) % Tool.all.size]
+      [from_sign, from_roof] = [on_sign, on_roof].map(at => {
+        tab.click(tool.label)
+        try_out(tab, gesture, at, road)
+      }) else {
+        panic("there are two")
+      }
+
+      expect from_sign == from_roof
+    }
+
+    tab.press("1")
+    tab.scroll_by(sign(shop.label), 0.0, -300.0)
+    expect (scale(tab) - wheeled).abs() < 0.01
+    start_over(tab)
+  }
 }
