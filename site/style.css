@@ -18,9 +18,10 @@ p { margin: 0; }
 .toasts { --toasts-inset: auto auto 132px 24px; }
 
 /* The canvas. A frame that only hid its overflow would be scrolled to a sign that has the focus. */
-.stage { grid-area: stage; position: relative; overflow: clip; border-radius: 14px; }
-.stage canvas { position: absolute; inset: 0; width: 100%; height: 100%; touch-action: none; cursor: crosshair; outline-offset: -2px; }
-.tool-trace canvas { cursor: pointer; }
+.stage { grid-area: stage; position: relative; overflow: clip; border-radius: 14px; touch-action: none; }
+.map { position: absolute; inset: 0; cursor: crosshair; }
+.map canvas { position: absolute; inset: 0; width: 100%; height: 100%; outline-offset: -2px; }
+.tool-trace .map { cursor: pointer; }
 .no-gpu { position: absolute; top: 45%; left: 50%; translate: -50%; pointer-events: none; }
 
 .zoom { position: absolute; bottom: 0; left: 0; width: 126px; }

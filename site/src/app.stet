@@ -44,6 +44,7 @@ view Page() {
 
   <main
     class="dark"
+    on.pointerdown={hands.watch_for_pinch(event)}
     on.keydown={
       if @listener.press(event, commands()) is some(shortcut) and not event.repeat { run(shortcut) }
     }

@@ -1,4 +1,5 @@
-// The player's hands: the tool that they hold, and what their pointer and keys do to the canvas.
+// The player's hands: the tool that they hold, and what their pointer and keys do to the map.
+import browser
 import shading { Vec2, vec2 }
 import extra/gestures { Motion }
 import ../block { Shop }
@@ -19,8 +20,11 @@ pub var target: Target? = none
 
 var pointers = gestures.Pointers.new()
 
-// The finger that's left when a pinch ends shouldn't start to build.
-var has_pinched = false
+// What the latest press on the map has turned out to be, so far. A pinch stays one to the end, since
+// the finger that's left shouldn't start to build.
+type Gesture = tap | sign_tap | drag | pinch
+
+var gesture = Gesture.tap
 var is_key_held = false
 
 // Whether a drag has begun a stroke, which lasts until it's let go.
@@ -34,7 +38,7 @@ pub fn choose(chosen: Tool) {
 }
 
 // Asking about the same place again puts the trace away.
-pub fn ask_about(asked: Target?) {
+fn ask_about(asked: Target?) {
   (@tool, @target) = (:trace, if asked == @target { none } else { asked })
 }
 
@@ -51,7 +55,7 @@ pub fn undo() {
 pub fn take_orders() -> List<Order> { replace(edit @orders, []) }
 
 pub fn spraying_at() -> Vec2? {
-  is_pressed = @pointers.count() == 1 and not @has_pinched
+  is_pressed = @pointers.count() == 1 and @gesture != :pinch
   if @tool == :hose and (is_pressed or @is_key_held) { @aim } else { none }
 }
 
@@ -70,15 +74,28 @@ pub fn zoom_by(scale: F64) {
 pub fn press(event: PointerEvent) {
   if event.button != 0 { return }
   @pointers.press(event)
-  @has_pinched = @pointers.count() > 1
+  is_on_sign = browser.event_of(event.handle)?.target?.as<HTMLButtonElement>() is not none
+  @gesture = if @pointers.count() > 1 { :pinch } else if is_on_sign { :sign_tap } else { :tap }
   @aim = @view_of.point_at(event.x, event.y)
+}
+
+// Call this for a press anywhere on the page, since one of a pinch's fingers may miss the map. Only
+// a finger that comes down alone is primary.
+pub fn watch_for_pinch(event: PointerEvent) {
+  if event.touch and browser.event_of(event.handle)?.as<browser.PointerEvent>()?.is_primary == false {
+    @gesture = :pinch
+  }
 }
 
 // Nothing is built until a press has become a drag or a tap, since it may be the start of a pinch.
 pub fn move(event: PointerEvent) {
   @aim = @view_of.point_at(event.x, event.y)
   motion = @pointers.move(event) else return
-  if @has_pinched or @tool == :trace {
+
+  // A mouse gives the keys to what it's pressed on, and in a drag they belong to the map.
+  if @gesture == :sign_tap and not event.touch { Window.focus("street") }
+  if @gesture != :pinch { @gesture = :drag }
+  if @gesture == :pinch or @tool == :trace {
     @view_of.follow(motion)
   } else if @tool.builds() and @tool != :drain {
     from = @view_of.point_at(motion.x - motion.dx, motion.y - motion.dy)
@@ -88,7 +105,7 @@ pub fn move(event: PointerEvent) {
 }
 
 pub fn lift(event: PointerEvent) {
-  if @pointers.lift(event) { tap(@view_of.point_at(event.x, event.y)) }
+  if @pointers.lift(event) and @gesture == :tap { tap(@view_of.point_at(event.x, event.y)) }
   end_drag()
 }
 
@@ -101,6 +118,11 @@ fn end_drag() {
   if not @is_mid_stroke or @pointers.count() > 0 { return }
   @orders.push(:end_stroke)
   @is_mid_stroke = false
+}
+
+// A browser may end a drag with a click too. One that's made by the keys has no count.
+pub fn click_sign(shop: Shop, event: PointerEvent) {
+  if event.click_count == 0 or @gesture is not :drag | :pinch { ask_about(:doorway(shop)) }
 }
 
 pub fn leave() { @aim = none }

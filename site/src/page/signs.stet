@@ -19,7 +19,7 @@ pub view Signs(found: Trace?) {
       // A click gives the focus too, and panning then would move the sign from under the pointer.
       <button
         class="plain sign"
-        on.click={hands.ask_about(:doorway(shop))}
+        on.click={hands.click_sign(shop, event)}
         on.keyup={if event.key == "Tab" { hands.look_at(at) }}
       >
         {shop.label}

@@ -8,22 +8,28 @@ import ./signs { Signs }
 
 pub view Stage() {
   <div class="stage tool-{hands.tool.name}">
-    <canvas
-      role="application"
-      aria-label="A city block seen from above, with water running down its street. The arrow keys aim your tool, and Enter uses it."
-      tabindex="0"
-      on.mount={game.draw_on(element)}
+    // The signs are inside the map, so that a gesture can begin on one.
+    <div
+      class="map"
       on.pointerdown={hands.press(event)}
       on.pointermove={hands.move(event)}
       on.pointerup={hands.lift(event)}
       on.pointercancel={hands.cancel(event)}
       on.pointerleave={hands.leave()}
       on.wheel={hands.turn_wheel(event)}
-      on.keydown={hands.press_key(event)}
-      on.keyup={if event.key == "Enter" { hands.release_key() }}
-      on.blur={hands.release_key()}
-    ></canvas>
-    <Signs found={game.found}/>
+    >
+      <canvas
+        id="street"
+        role="application"
+        aria-label="A city block seen from above, with water running down its street. The arrow keys aim your tool, and Enter uses it."
+        tabindex="0"
+        on.mount={game.draw_on(element)}
+        on.keydown={hands.press_key(event)}
+        on.keyup={if event.key == "Enter" { hands.release_key() }}
+        on.blur={hands.release_key()}
+      ></canvas>
+      <Signs found={game.found}/>
+    </div>
     if game.has_gpu == false {
       <p class="alert warning no-gpu">"This page needs WebGPU."</p>
     }
