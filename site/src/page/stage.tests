@@ -1,6 +1,12 @@
+import random
 import test_tabs { BrowserTab, css, wait }
 
-import ../helpers { brightness, draw, look_ahead, open_world, stroke }
+import ../block
+import ../helpers {
+  Spot, brightness, draw, look_ahead, open_paused, open_world, scale, spot, stroke,
+}
+import ../outlook { Outlook }
+import ../world { World }
 
 with test_tabs
 
@@ -32,4 +38,70 @@ test "after zooming out under a still mouse, the outline and the figure are of t
   expect coins(tab) == "92 coins"
   stroke(tab, "Take back", 45.0, 15.0, 45.0, 15.0)
   expect coins(tab) == "132 coins"
+}
+
+// The column and row at a place in the window, going by where the signs are.
+fn cell_at(tab: BrowserTab, at: Spot) -> (Int, Int) {
+  (corner, meter) = (spot(tab, 0.0, 0.0), scale(tab))
+  (
+    ((at.x - corner.x) / meter).floor().to_int_clamped(-99, 99),
+    ((at.y - corner.y) / meter).floor().to_int_clamped(-99, 99),
+  )
+}
+
+// What the outlook should say while this cell is aimed at.
+fn reading_of(outlook: Outlook, cell: (Int, Int)) -> Text {
+  if block.find(cell.0, cell.1) is some(at) and block.shop_at(at) is none {
+    heading = if outlook.heading(at) is some(way) { ", runs {way.name}" } else { "" }
+    return "Here: {outlook.depth(at)} mm at its deepest{heading}"
+  }
+
+  "Aim at the street for its deepest water."
+}
+
+// The ways to move the map that don't take the mouse.
+type Shift = wheel_in | wheel_out | zoom_in | zoom_out | tab_to_sign | resize
+
+fn shift_map(tab: BrowserTab, shift: Shift, choice: Int) {
+  match shift {
+    :wheel_in => tab.scroll_by(css("canvas"), 0.0, -300.0)
+    :wheel_out => tab.scroll_by(css("canvas"), 0.0, 300.0)
+    :zoom_in => tab.press_in("Zoom in", "enter")
+    :zoom_out => tab.press_in("Zoom out", "enter")
+    :tab_to_sign => {
+      tab.focus(css("canvas"))
+      for _ in 0..=choice % 6 { tab.press("tab") }
+    }
+    :resize => {
+      (width, height) = [(1280, 720), (1000, 560), (800, 1000)][choice % 3]
+      tab.resize(width, height)
+      wait(500ms)
+    }
+  }
+}
+
+test "however the map is moved, the mouse aims at the cell that's under it" {
+  set_time_limit(600s)
+  outlook = Outlook.of(World().course(), 1)
+  tab = open_paused()
+  tab.resize(1280, 720)
+  look_ahead(tab)
+
+  var chance = random.new(4)
+  for _ in 0..12 {
+    // This is on the map in each of the windows. A drag pans, if the map is zoomed in.
+    mouse = Spot { x: F64(300 + chance.below(300)), y: F64(180 + chance.below(120)) }
+    tab.point_at(css("main"), mouse.x + 60.0, mouse.y - 40.0)
+    tab.pointer_down()
+    tab.point_at(css("main"), mouse.x, mouse.y)
+    tab.pointer_up()
+    expect reading(tab) == reading_of(outlook, cell_at(tab, mouse))
+
+    // Using the tool by the keys isn't aiming by them.
+    for name in ["enter", "escape"] { tab.press(name) }
+    for _ in 0..4 {
+      shift_map(tab, Shift.all[chance.below(Shift.all.size)], chance.below(6))
+      expect reading(tab) == reading_of(outlook, cell_at(tab, mouse))
+    }
+  }
 }
