@@ -1,5 +1,6 @@
 // The player's hands: the tool that they hold, and what their pointer and keys do to the map.
 import browser
+import page
 import shading { Vec2, vec2 }
 import extra/gestures { Motion }
 import ../block { Shop }
@@ -13,8 +14,20 @@ pub type Order = work(Tool, from: Vec2, to: Vec2) | end_stroke | undo | look_ahe
 pub var tool = Tool.trace
 pub var view_of = Viewport {}
 
+// A pointer keeps its pixel of the window as the map moves, and the keys keep their point of the block.
+type Aiming = pointer(x: F64, y: F64) | keys(Vec2)
+
+var aiming: Aiming? = none
+
+// Where the map's top left corner is in the window.
+var corner = (0.0, 0.0)
+
 // Where the tool is aimed, in the block's meters.
-pub var aim: Vec2? = none
+pub live aim: Vec2? = match @aiming {
+  some(:pointer(x, y)) => @view_of.point_at(x - @corner.0, y - @corner.1)
+  some(:keys(point)) => point
+  none => none
+}
 
 pub var target: Target? = none
 
@@ -62,6 +75,7 @@ pub fn spraying_at() -> Vec2? {
 pub fn resize(width: F64, height: F64) {
   if (width, height) != (@view_of.width, @view_of.height) {
     @view_of = Viewport { ..@view_of, width, height }
+    if @aiming is some(:pointer(..)) and page.rect(".map") is some(map) { @corner = (map.x, map.y) }
   }
 }
 
@@ -76,7 +90,12 @@ pub fn press(event: PointerEvent) {
   @pointers.press(event)
   is_on_sign = browser.event_of(event.handle)?.target?.as<HTMLButtonElement>() is not none
   @gesture = if @pointers.count() > 1 { :pinch } else if is_on_sign { :sign_tap } else { :tap }
-  @aim = @view_of.point_at(event.x, event.y)
+  aim_by_pointer(event)
+}
+
+fn aim_by_pointer(event: PointerEvent) {
+  @aiming = :pointer(event.client_x, event.client_y)
+  @corner = (event.client_x - event.x, event.client_y - event.y)
 }
 
 // Call this for a press anywhere on the page, since one of a pinch's fingers may miss the map. Only
@@ -89,7 +108,7 @@ pub fn watch_for_pinch(event: PointerEvent) {
 
 // Nothing is built until a press has become a drag or a tap, since it may be the start of a pinch.
 pub fn move(event: PointerEvent) {
-  @aim = @view_of.point_at(event.x, event.y)
+  aim_by_pointer(event)
   motion = @pointers.move(event) else return
 
   // A mouse gives the keys to what it's pressed on, and in a drag they belong to the map.
@@ -125,7 +144,7 @@ pub fn click_sign(shop: Shop, event: PointerEvent) {
   if event.click_count == 0 or @gesture is not :drag | :pinch { ask_about(:doorway(shop)) }
 }
 
-pub fn leave() { @aim = none }
+pub fn leave() { @aiming = none }
 
 pub fn turn_wheel(event: PointerEvent) {
   event.prevent_default()
@@ -147,15 +166,15 @@ pub fn press_key(event: KeyEvent) {
   if event.key == "Enter" {
     if not @is_key_held { tap(from) }
     @is_key_held = true
-    aim_at(from)
+    if @aiming is not some(:pointer(..)) { aim_by_keys(from) }
   } else if arrow(event.key) is some(step) {
     event.prevent_default()
-    aim_at((from + step).max(vec2(0.4, 0.4)).min(block.size - 0.6))
+    aim_by_keys((from + step).max(vec2(0.4, 0.4)).min(block.size - 0.6))
   }
 }
 
-fn aim_at(point: Vec2) {
-  @aim = point
+fn aim_by_keys(point: Vec2) {
+  @aiming = :keys(point)
   look_at(point)
 }
 
