@@ -1,9 +1,9 @@
 import random
-import test_tabs { BrowserTab, css, wait }
+import test_tabs { BoundingBox, BrowserTab, css, wait }
 
 import ../block
 import ../helpers {
-  Spot, brightness, draw, look_ahead, open_paused, open_world, scale, spot, stroke,
+  Spot, brightness, draw, look_ahead, open_paused, open_world, run_for, scale, spot, stroke, touch,
 }
 import ../outlook { Outlook }
 import ../world { World }
@@ -104,4 +104,57 @@ test "however the map is moved, the mouse aims at the cell that's under it" {
       expect reading(tab) == reading_of(outlook, cell_at(tab, mouse))
     }
   }
+}
+
+fn press_all(tab: BrowserTab, name: Str, times: Int) {
+  for _ in 0..times { tab.press(name) }
+}
+
+// Whether the mouse's place at (12, 31) is under a notice.
+fn is_covered(tab: BrowserTab) -> Bool {
+  at = spot(tab, 12.5, 31.5)
+  tab.bounding_boxes(css(".toast")).any(box => holds(box, at))
+}
+
+fn holds(box: BoundingBox, at: Spot) -> Bool {
+  box.x <= at.x < box.x + box.width and box.y <= at.y < box.y + box.height
+}
+
+// A new game, with the mouse resting on (12, 31) and Drain aimed at the laundry's doorstep by the
+// keys.
+fn open_aimed() -> BrowserTab {
+  tab = open_paused()
+  tab.resize(1280, 720)
+  wait(500ms)
+  touch(tab, 12.5, 31.5)
+  tab.press("6")
+  press_all(tab, "left", 5)
+  press_all(tab, "up", 21)
+  tab
+}
+
+// Presses Down and Enter, and gives the fund after that and after taking back what's on (7, 11).
+fn sink_below(tab: BrowserTab) -> List<Text> {
+  for name in ["down", "enter"] { tab.press(name) }
+  wait(500ms)
+  sunk = coins(tab)
+  stroke(tab, "Take back", 7.0, 11.0, 7.0, 11.0)
+  [sunk, coins(tab)]
+}
+
+test "a refusal that opens under the mouse leaves the keyboard's aim where it was" {
+  set_time_limit(300s)
+  tab = open_aimed()
+  tab.press("enter")
+  wait(500ms)
+  expect tab.is_visible("A doorway has to stay clear for customers.") and is_covered(tab)
+  expect coins(tab) == "132 coins" and sink_below(tab) == ["92 coins", "132 coins"]
+}
+
+test "so does the morning's notice" {
+  set_time_limit(300s)
+  tab = open_aimed()
+  run_for(tab, 91s)
+  expect tab.is_visible("3 shops stayed dry, and gave 18 coins.") and is_covered(tab)
+  expect sink_below(tab) == ["110 coins", "150 coins"]
 }
