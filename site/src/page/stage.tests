@@ -3,7 +3,8 @@ import test_tabs { BoundingBox, BrowserTab, css, wait }
 
 import ../block
 import ../helpers {
-  Spot, brightness, draw, look_ahead, open_paused, open_world, run_for, scale, spot, stroke, touch,
+  Spot, brightness, draw, look_ahead, middle_of, open_paused, open_world, run_for, scale, spot,
+  stroke, touch,
 }
 import ../outlook { Outlook }
 import ../world { World }
@@ -157,4 +158,81 @@ test "so does the morning's notice" {
   run_for(tab, 91s)
   expect tab.is_visible("3 shops stayed dry, and gave 18 coins.") and is_covered(tab)
   expect sink_below(tab) == ["110 coins", "150 coins"]
+}
+
+// What the player last aimed at.
+type Meant = nothing | under_mouse | cell(Int, Int)
+
+type Step = arrow | move_mouse | same_place | refusal | ledger | time | shift
+
+test "whatever opens, closes or moves, the aim is where the player last put it" {
+  set_time_limit(600s)
+  tab = open_paused()
+  tab.resize(1280, 720)
+  wait(500ms)
+
+  // With the fund spent, Enter raises a notice and changes nothing.
+  var world = World()
+  for x in [2, 4, 6] {
+    stroke(tab, "Drain", F64(x), 17.0, F64(x), 17.0)
+    world.build(block.place(x, 17), :drain)
+  }
+
+  outlook = Outlook.of(world.course(), 1)
+  look_ahead(tab)
+  places = [
+    spot(tab, 12.5, 31.5),
+    spot(tab, 16.5, 31.5),
+    spot(tab, 40.5, 16.5),
+    middle_of(tab, css(".panel")),
+  ]
+  shifts = Shift.all.filter(shift => shift != :resize)
+  var chance = random.new(3), mouse = spot(tab, 6.5, 17.5), meant = Meant.under_mouse
+  for _ in 0..150 {
+    match Step.all[chance.below(Step.all.size)] {
+      :arrow => {
+        (name, dx, dy) =
+          [("left", -1, 0), ("right", 1, 0), ("up", 0, -1), ("down", 0, 1)][chance.below(4)]
+        (x, y) = cell_meant(tab, meant, mouse) else middle_cell(tab)
+        tab.press_in(css("canvas"), name)
+        meant = :cell((x + dx).clamp(0, 53), (y + dy).clamp(0, 35))
+      }
+      :move_mouse => {
+        others = places.filter(place => place != mouse)
+        mouse = others[chance.below(others.size)]
+        tab.point_at(css("main"), mouse.x, mouse.y)
+        is_on_map = not tab.bounding_boxes(css(".toast, .panel")).any(box => holds(box, mouse))
+        if is_on_map { meant = :under_mouse } else if meant == :under_mouse { meant = :nothing }
+      }
+      // Some browsers report a move when what's under the mouse has changed.
+      :same_place => if meant != :nothing { tab.point_at(css("main"), mouse.x, mouse.y) }
+      :refusal => if meant != :nothing {
+        tab.press_in(css("canvas"), "enter")
+        wait(500ms)
+      }
+      :ledger => {
+        tab.press_in("Count every drop", "enter")
+        wait(500ms)
+        tab.press("escape")
+      }
+      :time => wait(5s)
+      :shift => shift_map(tab, shifts[chance.below(shifts.size)], chance.below(6))
+    }
+
+    expect reading(tab) == reading_of(outlook, cell_meant(tab, meant, mouse) else (-1, -1))
+  }
+}
+
+fn cell_meant(tab: BrowserTab, meant: Meant, mouse: Spot) -> (Int, Int)? {
+  match meant {
+    :nothing => none
+    :under_mouse => cell_at(tab, mouse)
+    :cell(x, y) => (x, y)
+  }
+}
+
+// With no aim, the arrows start from the cell whose corner is nearest the middle of the view.
+fn middle_cell(tab: BrowserTab) -> (Int, Int) {
+  (middle, half) = (middle_of(tab, css("canvas")), scale(tab) / 2.0)
+  cell_at(tab, Spot { x: middle.x + half, y: middle.y + half })
 }
