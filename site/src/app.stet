@@ -45,6 +45,8 @@ view Page() {
   <main
     class="dark"
     on.pointerdown={hands.watch_for_pinch(event)}
+    // With on.pointermove as well, this element would capture every press.
+    on.mousemove={hands.watch_mouse(event)}
     on.keydown={
       if @listener.press(event, commands()) is some(shortcut) and not event.repeat { run(shortcut) }
     }

@@ -108,7 +108,8 @@ pub fn watch_for_pinch(event: PointerEvent) {
 
 // Nothing is built until a press has become a drag or a tap, since it may be the start of a pinch.
 pub fn move(event: PointerEvent) {
-  aim_by_pointer(event)
+  // A browser may report a move when it's only what lies under the mouse that has changed.
+  if event.dx != 0.0 or event.dy != 0.0 or @aiming is not some(:keys(_)) { aim_by_pointer(event) }
   motion = @pointers.move(event) else return
 
   // A mouse gives the keys to what it's pressed on, and in a drag they belong to the map.
@@ -144,7 +145,19 @@ pub fn click_sign(shop: Shop, event: PointerEvent) {
   if event.click_count == 0 or @gesture is not :drag | :pinch { ask_about(:doorway(shop)) }
 }
 
-pub fn leave() { @aiming = none }
+// A mouse that has only been covered, as by a notice, goes on aiming until it moves.
+pub fn leave(event: PointerEvent) {
+  is_within = 0.0 <= event.x < event.width and 0.0 <= event.y < event.height
+  if @aiming is some(:pointer(..)) and (event.touch or event.pen or not is_within) { @aiming = none }
+  watch_mouse(event)
+}
+
+// Call this for a move anywhere on the page. If it's on the map, the aim has already followed it, to a
+// fraction of a pixel that a mouse's event leaves out.
+pub fn watch_mouse(event: PointerEvent) {
+  some(:pointer(x, y)) = @aiming else return
+  if (event.client_x - x).abs() >= 1.0 or (event.client_y - y).abs() >= 1.0 { @aiming = none }
+}
 
 pub fn turn_wheel(event: PointerEvent) {
   event.prevent_default()

@@ -15,7 +15,7 @@ pub view Stage() {
       on.pointermove={hands.move(event)}
       on.pointerup={hands.lift(event)}
       on.pointercancel={hands.cancel(event)}
-      on.pointerleave={hands.leave()}
+      on.pointerleave={hands.leave(event)}
       on.wheel={hands.turn_wheel(event)}
     >
       <canvas

@@ -236,3 +236,23 @@ fn middle_cell(tab: BrowserTab) -> (Int, Int) {
   (middle, half) = (middle_of(tab, css("canvas")), scale(tab) / 2.0)
   cell_at(tab, Spot { x: middle.x + half, y: middle.y + half })
 }
+
+test "a finger's aim ends as it's lifted, and the mouse's when the map shrinks from under it" {
+  set_time_limit(300s)
+  tab = open_paused()
+  tab.resize(1280, 720)
+  look_ahead(tab)
+  (pond, unaimed) = (spot(tab, 45.5, 15.5), "Aim at the street for its deepest water.")
+  tab.press_in(css("canvas"), "left")
+  tab.finger_down(css("main"), pond.x, pond.y)
+  expect reading(tab).starts_with("Here: 105 mm")
+  tab.finger_up()
+  expect reading(tab) == unaimed
+
+  tab.click("Zoom in")
+  tab.point_at(css("main"), 700.0, 284.0)
+  expect reading(tab).starts_with("Here: ")
+  tab.resize(1000, 560)
+  wait(500ms)
+  expect reading(tab) == unaimed
+}
