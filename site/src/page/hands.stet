@@ -14,7 +14,8 @@ pub type Order = work(Tool, from: Vec2, to: Vec2) | end_stroke | undo | look_ahe
 pub var tool = Tool.trace
 pub var view_of = Viewport {}
 
-// A pointer keeps its pixel of the window as the map moves, and the keys keep their point of the block.
+// A pointer keeps its pixel of the window as the map moves, and the keys keep their point of the
+// block.
 type Aiming = pointer(x: F64, y: F64) | keys(Vec2)
 
 var aiming: Aiming? = none
@@ -33,8 +34,8 @@ pub var target: Target? = none
 
 var pointers = gestures.Pointers.new()
 
-// What the latest press on the map has turned out to be, so far. A pinch stays one to the end, since
-// the finger that's left shouldn't start to build.
+// What the latest press on the map has turned out to be, so far. A pinch stays one to the end,
+// since the finger that's left shouldn't start to build.
 type Gesture = tap | sign_tap | drag | pinch
 
 var gesture = Gesture.tap
@@ -101,7 +102,8 @@ fn aim_by_pointer(event: PointerEvent) {
 // Call this for a press anywhere on the page, since one of a pinch's fingers may miss the map. Only
 // a finger that comes down alone is primary.
 pub fn watch_for_pinch(event: PointerEvent) {
-  if event.touch and browser.event_of(event.handle)?.as<browser.PointerEvent>()?.is_primary == false {
+  if event.touch
+      and browser.event_of(event.handle)?.as<browser.PointerEvent>()?.is_primary == false {
     @gesture = :pinch
   }
 }
@@ -148,12 +150,15 @@ pub fn click_sign(shop: Shop, event: PointerEvent) {
 // A mouse that has only been covered, as by a notice, goes on aiming until it moves.
 pub fn leave(event: PointerEvent) {
   is_within = 0.0 <= event.x < event.width and 0.0 <= event.y < event.height
-  if @aiming is some(:pointer(..)) and (event.touch or event.pen or not is_within) { @aiming = none }
+  if @aiming is some(:pointer(..)) and (event.touch or event.pen or not is_within) {
+    @aiming = none
+  }
+
   watch_mouse(event)
 }
 
-// Call this for a move anywhere on the page. If it's on the map, the aim has already followed it, to a
-// fraction of a pixel that a mouse's event leaves out.
+// Call this for a move anywhere on the page. If it's on the map, the aim has already followed it,
+// to a fraction of a pixel that a mouse's event leaves out.
 pub fn watch_mouse(event: PointerEvent) {
   some(:pointer(x, y)) = @aiming else return
   if (event.client_x - x).abs() >= 1.0 or (event.client_y - y).abs() >= 1.0 { @aiming = none }

@@ -331,3 +331,34 @@ test "an undo that has to wait for a drain's coins says so, and works once they'
   run_for(tab, 2s)
   expect coins(tab) == "52 coins" and press_z(tab) == "32 coins"
 }
+
+test "Enter is part of a drag, even before its first move or with Drain, but not with the mouse up" {
+  set_time_limit(300s)
+  tab = open_paused()
+  tab.resize(1280, 720)
+  tab.click("Curb")
+  wait(500ms)
+  aim(tab, 5.5, 17.5)
+  tab.pointer_down()
+  tab.press("enter")
+  aim(tab, 8.5, 17.5)
+  tab.pointer_up()
+  wait(500ms)
+  expect coins(tab) == "116 coins" and press_z(tab) == "132 coins" and tab.is_disabled("Undo")
+
+  tab.click("Drain")
+  for is_down in [true, false] {
+    aim(tab, 5.5, 17.5)
+    if is_down { tab.pointer_down() }
+    for x in [8.5, 11.5] {
+      aim(tab, x, 17.5)
+      tab.press_in(css("canvas"), "enter")
+    }
+
+    if is_down { tab.pointer_up() }
+    wait(500ms)
+    expect coins(tab) == "52 coins"
+    if not is_down { expect press_z(tab) == "92 coins" }
+    expect press_z(tab) == "132 coins" and tab.is_disabled("Undo")
+  }
+}
