@@ -1,3 +1,4 @@
+import random
 import test_tabs { BrowserTab, css, wait }
 
 import ../helpers {
@@ -361,4 +362,45 @@ test "Enter is part of a drag, even before its first move or with Drain, but not
     if not is_down { expect press_z(tab) == "92 coins" }
     expect press_z(tab) == "132 coins" and tab.is_disabled("Undo")
   }
+}
+
+test "one Undo takes back all that's built from a press to its release, whatever is done between" {
+  set_time_limit(600s)
+  tab = open_paused()
+  stroke(tab, "Curb", 5.0, 22.0, 5.0, 22.0)
+  var chance = random.new(5), strokes = 0
+  for round in 0..28 {
+    is_finger = chance.below(2) == 0
+    tab.press("{round % 7 + 1}")
+    tab.focus(css("canvas"))
+    from = pixel_at(tab, 10.5, 17.5)
+    if is_finger {
+      tab.finger_down(css("canvas"), from.0, from.1)
+    } else {
+      aim(tab, 10.5, 17.5)
+      tab.pointer_down()
+    }
+
+    for _ in 0..6 {
+      to = pixel_at(tab, 10.5 + F64(chance.below(5)), 15.5 + F64(chance.below(5)))
+      match chance.below(6) {
+        0 if is_finger => tab.finger_move(css("canvas"), to.0, to.1)
+        0 => tab.point_at(css("canvas"), to.0, to.1)
+        1 => tab.press("{chance.below(7) + 1}")
+        2 => tab.press("right")
+        3 => tab.press("z")
+        else => tab.press("enter")
+      }
+    }
+
+    if is_finger { tab.finger_up() } else { tab.pointer_up() }
+    wait(500ms)
+    if coins(tab) != "128 coins" {
+      expect press_z(tab) == "128 coins"
+      strokes += 1
+    }
+  }
+
+  // The stroke from before them is next in line, so none was split or run together with it.
+  expect strokes >= 14 and press_z(tab) == "132 coins" and tab.is_disabled("Undo")
 }
