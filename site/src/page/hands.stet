@@ -40,9 +40,6 @@ type Gesture = tap | sign_tap | drag | pinch
 
 var gesture = Gesture.tap
 var is_key_held = false
-
-// Whether a drag has begun a stroke, which lasts until it's let go.
-var is_mid_stroke = false
 var orders: List<Order> = []
 
 // A trace dims the street, which would be a nuisance with any other tool.
@@ -122,24 +119,22 @@ pub fn move(event: PointerEvent) {
   } else if @tool.builds() and @tool != :drain {
     from = @view_of.point_at(motion.x - motion.dx, motion.y - motion.dy)
     @orders.push(:work(@tool, from: from, to: @view_of.point_at(motion.x, motion.y)))
-    @is_mid_stroke = true
   }
 }
 
 pub fn lift(event: PointerEvent) {
   if @pointers.lift(event) and @gesture == :tap { tap(@view_of.point_at(event.x, event.y)) }
-  end_drag()
+  end_stroke()
 }
 
 pub fn cancel(event: PointerEvent) {
   @pointers.cancel(event)
-  end_drag()
+  end_stroke()
 }
 
-fn end_drag() {
-  if not @is_mid_stroke or @pointers.count() > 0 { return }
-  @orders.push(:end_stroke)
-  @is_mid_stroke = false
+// A stroke lasts for as long as anything is down on the map.
+fn end_stroke() {
+  if @pointers.count() == 0 { @orders.push(:end_stroke) }
 }
 
 // A browser may end a drag with a click too. One that's made by the keys has no count.
@@ -171,9 +166,7 @@ pub fn turn_wheel(event: PointerEvent) {
 
 fn tap(point: Vec2) {
   if @tool == :trace { ask_about(Target.under(point)) }
-  if not @tool.builds() { return }
-  @orders.push(:work(@tool, from: point, to: point))
-  if not @is_mid_stroke { @orders.push(:end_stroke) }
+  if @tool.builds() { @orders.push(:work(@tool, from: point, to: point)) }
 }
 
 // ## The keyboard
@@ -182,7 +175,11 @@ fn tap(point: Vec2) {
 pub fn press_key(event: KeyEvent) {
   from = @aim else @view_of.middle().map(F32.round) + 0.4
   if event.key == "Enter" {
-    if not @is_key_held { tap(from) }
+    if not @is_key_held {
+      tap(from)
+      end_stroke()
+    }
+
     @is_key_held = true
     if @aiming is not some(:pointer(..)) { aim_by_keys(from) }
   } else if arrow(event.key) is some(step) {
