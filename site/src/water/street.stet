@@ -198,6 +198,7 @@ pub fn Street.visit(edit self, shop: Shop) {
   claim is_same_except(self, old self, [shop.doorstep()])
   claim identical(@groundwater, old @groundwater)
   claim has_kept_threshold(was, self, shop) and @floor(shop).outside == outside
+  claim (@reading(shop) * millimeter - outside).abs() < millimeter
 
   claim if @floor(shop).water.total > (old self).floor(shop).water.total {
     (old self).depth_outside(shop) > shop.threshold * millimeter
