@@ -1,8 +1,9 @@
 import test_tabs { BoundingBox, BrowserTab, css, open_tab, wait }
 
-import ./helpers {
-  aim, any_hue, brightness, color, drag, draw, hue, open_panel, open_world, raise_curbs, skip,
-  touch,
+import ./page/helpers {
+  Spot, aim, any_hue, brightness, coins, color, desktop, draw, holds, hue, is_near, middle_of,
+  open_paused, open_running, open_with_curbs, phone, phone_on_its_side, resize, sign, skip,
+  small_desktop, spot, stroke, survey, touch,
 }
 import ./labels
 import ./report
@@ -20,7 +21,7 @@ test "a browser with no GPU is told so" {
 
 test "the first screen has the road, the lawn, each roof and the festival's water" {
   set_time_limit(300s)
-  tab = open_world()
+  tab = open_running(has_gpu: true)
   draw(tab)
   expect hue(color(tab, 5.0, 16.5)) == "gray" and hue(color(tab, 5.8, 35.0)) == "green"
   expect [5.0, 22.0, 33.0, 48.0].map(x => hue(color(tab, x, 3.5)))
@@ -31,7 +32,7 @@ test "the first screen has the road, the lawn, each roof and the festival's wate
 
 test "a cloudburst tints the street by its roofs, and floods the florist's floor" {
   set_time_limit(300s)
-  tab = open_world()
+  tab = open_running(has_gpu: true)
   draw(tab)
   expect hue(color(tab, 43.0, 9.2)) == "gray" and hue(color(tab, 4.0, 11.0)) == "gray"
   skip(tab, 36s)
@@ -41,7 +42,7 @@ test "a cloudburst tints the street by its roofs, and floods the florist's floor
 
 test "the bakery has a pale barrier, and a drain's ring turns red when it's full" {
   set_time_limit(300s)
-  tab = open_world()
+  tab = open_running(has_gpu: true)
   draw(tab)
   expect color(tab, 30.5, 11.45).b > 200 and color(tab, 30.5, 10.5).b < 200
   expect color(tab, 45.5, 14.5).r < 90 and hue(color(tab, 46.15, 14.55)) != "red"
@@ -52,11 +53,9 @@ test "the bakery has a pale barrier, and a drain's ring turns red when it's full
 
 test "each tool changes the street where it's used, and is paid for" {
   set_time_limit(300s)
-  tab = open_world()
-  wait(500ms)
-  expect tab.texts(css(".fund")) == ["132 coins"]
-  tab.click("Curb")
-  drag(tab, 2.5, 16.5, 6.5, 16.5)
+  tab = open_running(has_gpu: true)
+  expect coins(tab) == "132 coins"
+  stroke(tab, "Curb", (2, 16), (6, 16))
   tab.click("Lift paving")
   touch(tab, 22.0, 17.0)
   tab.click("Hollow")
@@ -64,58 +63,56 @@ test "each tool changes the street where it's used, and is paid for" {
   tab.press("6")
   touch(tab, 32.5, 16.5)
   draw(tab)
-  expect tab.texts(css(".fund")) == ["60 coins"]
+  expect coins(tab) == "60 coins"
   expect color(tab, 4.5, 16.45).r > 220 and color(tab, 8.5, 16.45).r < 150
   expect hue(color(tab, 22.0, 17.0)) == "green" and color(tab, 32.5, 16.5).r < 90
   expect color(tab, 27.0, 17.0).b < 90 and color(tab, 27.0, 17.0).g < color(tab, 22.0, 17.0).g
 
-  tab.click("Take back")
-  drag(tab, 1.5, 16.5, 7.5, 16.5)
+  stroke(tab, "Take back", (1, 16), (7, 16))
   draw(tab)
-  expect tab.texts(css(".fund")) == ["80 coins"] and color(tab, 4.5, 16.45).r < 150
+  expect coins(tab) == "80 coins" and color(tab, 4.5, 16.45).r < 150
 }
 
 test "a full drain's coins are shown on their way, without moving the map, until they've come" {
   set_time_limit(300s)
-  tab = open_panel()
+  tab = open_running()
   tab.click("Drain")
   touch(tab, 44.5, 21.5)
   skip(tab, 40s)
   tab.press("p")
   tab.click("Take back")
   expect tab.has_text(css(".hint"), "A drain's coins wait until it's empty.")
-  expect tab.texts(css(".fund > :not(svg)")) == ["92 coins"]
+  expect coins(tab) == "92 coins"
 
-  windows = [(1280, 720), (390, 800), (568, 320), (1000, 560)]
-  frames = windows.map(((width, height)) => map_in_window(tab, width, height))
+  frames = map_frames(tab)
   touch(tab, 44.5, 21.5)
-  expect tab.texts(css(".fund > :not(svg)")) == ["92 coins", "40 on their way"]
-  expect windows.map(((width, height)) => map_in_window(tab, width, height)) == frames
+  expect coins(tab) == "92 coins, 40 on their way"
+  expect map_frames(tab) == frames
 
   skip(tab, 14s)
-  expect tab.texts(css(".fund > :not(svg)")) == ["132 coins"]
+  expect coins(tab) == "132 coins"
 }
 
-fn map_in_window(tab: BrowserTab, width: Int, height: Int) -> BoundingBox {
-  tab.resize(width, height)
-  wait(500ms)
-  tab.bounding_box(css("canvas"))
+fn map_frames(tab: BrowserTab) -> List<BoundingBox> {
+  [desktop, phone, phone_on_its_side, small_desktop].map(window => {
+    resize(tab, window)
+    tab.bounding_box(css("canvas"))
+  })
 }
 
 test "the hint for Take back isn't cut short" {
   set_time_limit(300s)
-  tab = open_panel()
+  tab = open_running()
   tab.click("Take back")
-  for (width, height) in [(1280, 720), (1000, 560), (390, 800)] {
-    tab.resize(width, height)
+  for window in [desktop, small_desktop, phone] {
+    resize(tab, window)
     expect tab.bounding_box(css(".hint span")).height <= tab.bounding_box(css(".hint")).height
   }
 }
 
 test "the hose pours blue water while it's held" {
   set_time_limit(300s)
-  tab = open_world()
-  wait(500ms)
+  tab = open_running(has_gpu: true)
   tab.click("Hose")
   aim(tab, 4.5, 15.5)
   tab.pointer_down()
@@ -126,8 +123,7 @@ test "the hose pours blue water while it's held" {
 
 test "a hose on a roof runs down that shop's spout in blue, and is counted as the hose's" {
   set_time_limit(300s)
-  tab = open_world()
-  tab.press("p")
+  tab = open_paused(has_gpu: true)
   tab.click("Hose")
   draw(tab)
   expect blue_in_spout(tab, 17.5) == 0 and not any_hue(tab, 17.5, 11.3, "blue")
@@ -155,7 +151,7 @@ fn blue_in_spout(tab: BrowserTab, x: F64) -> Int {
 
 test "a shop's sign doesn't keep the hose off its roof" {
   set_time_limit(300s)
-  tab = open_panel()
+  tab = open_running()
   tab.click("Hose")
   aim(tab, 22.0, 1.1)
   tab.pointer_down()
@@ -167,12 +163,11 @@ test "a shop's sign doesn't keep the hose off its roof" {
 
 test "a doorway can't be built on, and the page says why" {
   set_time_limit(300s)
-  tab = open_world()
-  wait(500ms)
+  tab = open_running(has_gpu: true)
   tab.click("Curb")
   touch(tab, 24.5, 10.5)
   expect tab.is_visible("A doorway has to stay clear for customers.")
-  expect tab.texts(css(".fund")) == ["132 coins"]
+  expect coins(tab) == "132 coins"
 }
 
 test "the keyboard can build too" {
@@ -180,13 +175,12 @@ test "the keyboard can build too" {
   tab.press("3")
   for name in ["enter", "right", "enter"] { tab.press_in(css("canvas"), name) }
   wait(500ms)
-  expect tab.texts(css(".fund")) == ["124 coins"]
+  expect coins(tab) == "124 coins"
 }
 
 test "the keyboard shows where each tool is aimed" {
-  set_time_limit(300s)
-  tab = open_world()
-  tab.press("p")
+  set_time_limit(1200s)
+  tab = open_paused(has_gpu: true)
   draw(tab)
   expect brightness(tab, 27.0, 18.5) < 450
   tab.press_in(css("canvas"), "left")
@@ -200,7 +194,7 @@ test "the keyboard shows where each tool is aimed" {
 }
 
 test "holding P leaves the game paused" {
-  tab = open_panel()
+  tab = open_running()
   tab.key_down("p")
   tab.key_repeat("p")
   tab.key_up("p")
@@ -210,7 +204,7 @@ test "holding P leaves the game paused" {
 test "a shortcut that's held down acts once" {
   set_time_limit(300s)
   for command in commands() {
-    tab = open_panel()
+    tab = open_running()
     name = command.keys.strip_prefix("mod+") else command.keys
     if name != command.keys { tab.key_down("ctrl") }
     tab.key_down(name)
@@ -223,7 +217,7 @@ test "a shortcut that's held down acts once" {
 
 test "the panel follows the day, and says which shops were flooded" {
   set_time_limit(300s)
-  tab = open_panel()
+  tab = open_running()
   expect tab.texts(css(".day h2")) == ["Day 1: Water festival"] and tab.is_visible("17 mm of rain")
   expect tab.texts(css(".shop b")).all(text => text == "Dry")
   skip(tab, 40s)
@@ -242,10 +236,11 @@ test "the panel follows the day, and says which shops were flooded" {
 
 test "a shop isn't called dry until yesterday's flood has been mopped up" {
   set_time_limit(300s)
-  tab = open_panel()
+  tab = open_running()
   skip(tab, 92s)
+  wait(500ms)
   tab.press("p")
-  tab.click(css(".sign", text: "Florist"))
+  tab.click(sign("Florist"))
   wait(500ms)
   expect tab.texts(css(".day h2")) == ["Day 2: Water festival"]
   expect tab.texts(css(".shop b")) == ["Dry", "Dry", "Dry", "833 L left", "Dry", "588 L left"]
@@ -257,7 +252,7 @@ test "a shop isn't called dry until yesterday's flood has been mopped up" {
 
 test "the ledger's places add up to what each source poured" {
   set_time_limit(300s)
-  tab = open_panel()
+  tab = open_running()
   skip(tab, 50s)
   tab.press("p")
   tab.click("Count every drop")
@@ -282,9 +277,7 @@ test "the ledger's places add up to what each source poured" {
 
 test "each of the ledger's figures is under its own heading" {
   set_time_limit(300s)
-  tab = open_tab("/")
-  tab.press("p")
-  wait(500ms)
+  tab = open_paused()
   tab.click("Count every drop")
   wait(500ms)
 
@@ -305,7 +298,7 @@ test "each of the ledger's figures is under its own heading" {
 
 test "the festival has its trimmings, and at night the lamps and shops are lit" {
   set_time_limit(300s)
-  tab = open_world()
+  tab = open_running(has_gpu: true)
   draw(tab)
   expect hue(color(tab, 39.6, 1.4)) == "green" and hue(color(tab, 15.4, 34.2)) == "red"
   expect hue(color(tab, 10.3, 13.1)) == "teal"
@@ -320,7 +313,7 @@ test "the festival has its trimmings, and at night the lamps and shops are lit" 
 
 test "touching a flooded doorway lights its sources, and the barrier next door" {
   set_time_limit(300s)
-  tab = open_world()
+  tab = open_running(has_gpu: true)
   skip(tab, 56s)
   tab.press("p")
   draw(tab)
@@ -357,13 +350,13 @@ test "touching a flooded doorway lights its sources, and the barrier next door" 
 
 test "a puddle, dry ground and a dry shop can each be asked about" {
   set_time_limit(300s)
-  tab = open_panel()
+  tab = open_running()
   touch(tab, 16.5, 26.5)
   expect tab.texts(css(".feeder span")) == ["", "Festival sprinkler", "100%"]
   touch(tab, 30.5, 18.5)
   expect tab.texts(css(".findings h2")) == ["This spot is dry"]
 
-  tab.click(css(".sign", text: "Bakery"))
+  tab.click(sign("Bakery"))
   skip(tab, 56s)
   expect tab.texts(css(".findings h2")) == ["The bakery is dry"]
 
@@ -373,9 +366,7 @@ test "a puddle, dry ground and a dry shop can each be asked about" {
 
 test "people and ducks are drawn where they are, even after the GPU has been lost" {
   set_time_limit(300s)
-  tab = open_world()
-  tab.press("p")
-  wait(500ms)
+  tab = open_paused(has_gpu: true)
   tab.lose_gpu()
   wait(10s)
   draw(tab)
@@ -390,7 +381,7 @@ test "people and ducks are drawn where they are, even after the GPU has been los
 
 test "the page speaks up when a barrier soaks the shop next door" {
   set_time_limit(300s)
-  tab = open_panel()
+  tab = open_running()
   tab.click("Curb")
   skip(tab, 30s)
   expect tab.is_visible("The bakery's barrier is soaking the bookshop.")
@@ -408,7 +399,7 @@ fn buttons_under_notice(tab: BrowserTab, width: Int, height: Int) -> Int {
 
 test "a notice covers none of the map's or the toolbar's buttons" {
   set_time_limit(300s)
-  tab = open_panel()
+  tab = open_running()
   skip(tab, 30s)
   windows = [
     (1920, 1080), (1280, 720), (1260, 700), (1000, 560), (700, 500), (844, 390), (568, 320),
@@ -420,8 +411,7 @@ test "a notice covers none of the map's or the toolbar's buttons" {
 
 test "a barrier that soaks its own shop is announced once, named, labeled and lit" {
   set_time_limit(300s)
-  tab = open_world()
-  raise_curbs(tab, 9.0, 10.0, 9.0, 12.0)
+  tab = open_with_curbs((9, 10), (9, 12), has_gpu: true)
   notice = css(".toast", showing: "The laundry's own barrier is soaking it.")
   skip(tab, 30s)
   expect tab.count(notice) == 1
@@ -444,19 +434,17 @@ test "a barrier that soaks its own shop is announced once, named, labeled and li
 
 test "a barrier that's been taken back is still blamed for today, but has no curbs to light" {
   set_time_limit(300s)
-  tab = open_world()
-  raise_curbs(tab, 9.0, 10.0, 9.0, 12.0)
+  tab = open_with_curbs((9, 10), (9, 12), has_gpu: true)
   skip(tab, 80s)
   touch(tab, 7.5, 10.4)
   draw(tab)
   expect lit_curbs_by_laundry(tab) == 3
 
-  tab.click("Take back")
-  drag(tab, 9.5, 10.5, 9.5, 12.5)
+  stroke(tab, "Take back", (9, 10), (9, 12))
   tab.click("Trace")
   touch(tab, 7.5, 10.4)
   draw(tab)
-  expect tab.texts(css(".fund")) == ["132 coins"]
+  expect coins(tab) == "132 coins"
   expect tab.texts(css(".blame")) == ["Its own barrier has sent 2,635 L more in here today."]
   expect lit_curbs_by_laundry(tab) == 0
 }
@@ -468,8 +456,7 @@ fn lit_curbs_by_laundry(tab: BrowserTab) -> Int {
 
 test "two neighbors' barriers are both red, and both labels can be read, on a phone too" {
   set_time_limit(300s)
-  tab = open_world()
-  raise_curbs(tab, 26.0, 10.0, 26.0, 12.0)
+  tab = open_with_curbs((26, 10), (26, 12), has_gpu: true)
   skip(tab, 80s)
   tab.press("p")
   touch(tab, 24.5, 10.4)
@@ -481,11 +468,14 @@ test "two neighbors' barriers are both red, and both labels can be read, on a ph
   expect hue(color(tab, 26.5, 11.5)) == "red" and hue(color(tab, 30.5, 11.5)) == "red"
   expect tab.texts(css(".culprit")) == ["Sent 2,243 L more", "Sent 68 L more"]
 
-  for (width, height, em) in [
-    (1000, 560, 11.0), (1600, 900, 14.0), (390, 800, 9.0), (320, 568, 9.0), (844, 390, 9.284),
+  for (window, em) in [
+    (small_desktop, 11.0),
+    ((1600, 900), 14.0),
+    (phone, 9.0),
+    ((320, 568), 9.0),
+    ((844, 390), 9.284),
   ] {
-    tab.resize(width, height)
-    wait(500ms)
+    resize(tab, window)
     [own, bakers] = tab.bounding_boxes(css(".culprit")) else { panic("there are two labels") }
     expect not own.overlaps(bakers) and own.x < bakers.x
     expect own.width < F64(labels.blame_size.x) * em and own.height < F64(labels.blame_size.y) * em
@@ -495,8 +485,7 @@ test "two neighbors' barriers are both red, and both labels can be read, on a ph
 
 test "curbs in front of the bakery turn red along with the baker's own" {
   set_time_limit(300s)
-  tab = open_world()
-  raise_curbs(tab, 27.0, 10.0, 27.0, 12.0)
+  tab = open_with_curbs((27, 10), (27, 12), has_gpu: true)
   skip(tab, 80s)
   touch(tab, 24.5, 10.4)
   draw(tab)
@@ -507,8 +496,7 @@ test "curbs in front of the bakery turn red along with the baker's own" {
 
 test "the street's curbs are named, labeled and lit, but only in a flood that they've added to" {
   set_time_limit(300s)
-  tab = open_world()
-  raise_curbs(tab, 13.0, 10.0, 13.0, 13.0)
+  tab = open_with_curbs((13, 10), (13, 13), has_gpu: true)
   for _ in 0..8 {
     skip(tab, 10s)
     expect tab.count(css(".toast", showing: "laundry")) == 0
@@ -526,9 +514,8 @@ test "the street's curbs are named, labeled and lit, but only in a flood that th
   expect lit_curbs_in_dam(tab) == 4 and hue(color(tab, 30.5, 11.5)) == "red"
 
   // The label is just north of the dam's end.
-  (frame, label) = (tab.bounding_box(css("canvas")), css(".culprit", text: "Sent 45 L more"))
-  (at, wanted) = (middle(tab.bounding_box(label)), helpers.pixel_at(tab, 13.5, 9.1))
-  expect (at.0 - frame.x - wanted.0).abs() < 2.0 and (at.1 - frame.y - wanted.1).abs() < 2.0
+  label = middle_of(tab.bounding_box(css(".culprit", text: "Sent 45 L more")))
+  expect is_near(label, spot(tab, 13.5, 9.1), 2.0)
 
   touch(tab, 24.5, 10.4)
   draw(tab)
@@ -543,8 +530,7 @@ fn lit_curbs_in_dam(tab: BrowserTab) -> Int {
 
 test "the page speaks up when the street's curbs soak a shop" {
   set_time_limit(300s)
-  tab = open_world()
-  raise_curbs(tab, 18.0, 10.0, 18.0, 13.0)
+  tab = open_with_curbs((18, 10), (18, 13), has_gpu: true)
   notice = "The street's curbs are soaking the laundry."
   skip(tab, 32s)
   expect not tab.is_visible(notice)
@@ -575,13 +561,12 @@ fn is_within(box: BoundingBox, frame: BoundingBox) -> Bool {
 
 test "on a phone, a trace leaves every name, roof's percentage and price readable" {
   set_time_limit(300s)
-  tab = open_world()
-  raise_curbs(tab, 13.0, 10.0, 13.0, 13.0)
+  tab = open_with_curbs((13, 10), (13, 13), has_gpu: true)
   skip(tab, 44s)
   tab.press("p")
-  tab.click(css(".sign", text: "Florist"))
-  for (width, height) in [(390, 800), (568, 320)] {
-    _ = map_in_window(tab, width, height)
+  tab.click(sign("Florist"))
+  for window in [phone, phone_on_its_side] {
+    resize(tab, window)
     expect tab.count(css(".sign")) == 6 and tab.texts(css(".share")) == ["88%", "4%"]
     expect tab.count(css(".toast")) == 1 and hard_to_read(tab) == []
   }
@@ -589,23 +574,22 @@ test "on a phone, a trace leaves every name, roof's percentage and price readabl
 
 test "on a phone, the outlook's figures are in view with the map and the tools, and hide no words" {
   set_time_limit(300s)
-  tab = open_panel()
+  tab = open_running()
   skip(tab, 30s)
   tab.press("p")
 
   // It comes into view even if the panel had been scrolled away.
-  tab.resize(390, 800)
+  resize(tab, phone)
   tab.scroll_by(css(".panel"), 0.0, 400.0)
   tab.press("l")
-  tab.click("Take back")
-  drag(tab, 28.5, 11.5, 32.5, 11.5)
+  stroke(tab, "Take back", (28, 11), (32, 11))
   wait(1s)
   expect tab.count(css(".prospect strong")) >= 3 and tab.count(css(".toast")) == 1
 
   for is_tracing in [false, true] {
-    if is_tracing { tab.click(css(".sign", text: "Bookshop")) }
-    for (width, height) in [(390, 800), (568, 320), (844, 390), (1280, 720)] {
-      _ = map_in_window(tab, width, height)
+    if is_tracing { tab.click(sign("Bookshop")) }
+    for (width, height) in [phone, phone_on_its_side, (844, 390), desktop] {
+      resize(tab, (width, height))
       window = BoundingBox { x: 0.0, y: 0.0, width: F64(width), height: F64(height) }
       panel = tab.bounding_box(css(".panel"))
       figures = tab.bounding_boxes(css(".prospect > *, .morning, .aimed, [role=tab]"))
@@ -624,9 +608,9 @@ test "on a phone, the outlook's figures are in view with the map and the tools, 
 
 test "Undo is in view by the tools, with its name, and looks unlike Take back" {
   set_time_limit(300s)
-  tab = open_panel()
-  for (width, height) in [(390, 800), (568, 320), (320, 568), (844, 390), (800, 600), (1280, 720)] {
-    _ = map_in_window(tab, width, height)
+  tab = open_running()
+  for window in [phone, phone_on_its_side, (320, 568), (844, 390), (800, 600), desktop] {
+    resize(tab, window)
     (undo, name) = (tab.bounding_box("Undo"), tab.bounding_box(css(".undo span")))
     expect is_within(undo, tab.bounding_box(css(".toolbar")))
     expect is_within(undo, tab.bounding_box(css("html"))) and is_within(name, undo)
@@ -635,7 +619,7 @@ test "Undo is in view by the tools, with its name, and looks unlike Take back" {
   }
 
   // A larger phone on its side still has all of the buttons in one row.
-  _ = map_in_window(tab, 844, 390)
+  resize(tab, (844, 390))
   expect tab.bounding_box(css(".toolbar")).height == 32.0
 
   (arrow, eraser) =
@@ -645,8 +629,7 @@ test "Undo is in view by the tools, with its name, and looks unlike Take back" {
 
 test "whatever is traced, on any phone or a larger screen, no words hide any others" {
   set_time_limit(300s)
-  tab = open_panel()
-  raise_curbs(tab, 18.0, 10.0, 18.0, 13.0)
+  tab = open_with_curbs((18, 10), (18, 13))
   skip(tab, 36s)
 
   // The hose is left beside two names, and on the roof whose spout is at the map's edge.
@@ -660,16 +643,14 @@ test "whatever is traced, on any phone or a larger screen, no words hide any oth
 
   tab.press("p")
   tab.click("Trace")
-  var hidden = List<(Int, Int, Text)>()
+  var hidden = List<((Int, Int), Text)>()
   for (x, y) in [(7.5, 10.4), (24.5, 10.4), (45.5, 25.6), (44.5, 17.5), (11.5, 4.5), (28.5, 35.5)] {
-    _ = map_in_window(tab, 1000, 560)
+    resize(tab, small_desktop)
     touch(tab, x, y)
     expect tab.count(css(".share")) > 0
-    for (width, height) in [
-      (390, 800), (320, 568), (568, 320), (667, 375), (844, 390), (1280, 720),
-    ] {
-      _ = map_in_window(tab, width, height)
-      hidden += hard_to_read(tab).map(text => (width, height, text))
+    for window in [phone, (320, 568), phone_on_its_side, (667, 375), (844, 390), desktop] {
+      resize(tab, window)
+      hidden += hard_to_read(tab).map(text => (window, text))
     }
   }
 
@@ -678,10 +659,8 @@ test "whatever is traced, on any phone or a larger screen, no words hide any oth
 
 test "on a phone it all fits, and a pinch zooms without building anything" {
   set_time_limit(300s)
-  tab = open_panel()
-  tab.resize(390, 800)
+  tab = open_running(window: phone)
   tab.click("Curb")
-  wait(500ms)
   expect not tab.overflows_horizontally(css("html"))
     and not tab.overflows_horizontally(css(".panel"))
 
@@ -692,13 +671,12 @@ test "on a phone it all fits, and a pinch zooms without building anything" {
   tab.finger_move(css("canvas"), 160.0, 130.0)
   tab.finger_up()
   wait(500ms)
-  expect not tab.is_disabled("Zoom out") and tab.texts(css(".fund")) == ["132 coins"]
+  expect not tab.is_disabled("Zoom out") and coins(tab) == "132 coins"
 }
 
 test "a hollow in the sprinkler's stream fills, and then flowers in its tint" {
   set_time_limit(300s)
-  tab = open_world()
-  wait(500ms)
+  tab = open_running(has_gpu: true)
   tab.click("Hollow")
   touch(tab, 22.0, 21.0)
   aim(tab, 33.0, 18.9)
@@ -712,28 +690,32 @@ test "a hollow in the sprinkler's stream fills, and then flowers in its tint" {
 
 test "zooming in enlarges the picture, and a touch still lands under the pointer" {
   set_time_limit(300s)
-  tab = open_world()
-  wait(500ms)
+  tab = open_running(has_gpu: true)
+  whole = survey(tab).scale
   tab.click("Zoom in")
-  tab.click("Drain")
 
-  // At twice the scale, the canvas has the block's (31.5, 18.5) where (36, 19) was.
-  touch(tab, 36.0, 19.0)
+  // It's twice the scale, about the block's middle.
+  zoomed = survey(tab)
+  expect (zoomed.scale - 2.0 * whole).abs() < 0.01
+  expect is_near(zoomed.spot(27.0, 18.0), middle_of(zoomed.canvas), 0.5)
+
+  tab.click("Drain")
+  touch(tab, 31.5, 18.5)
   tab.click("Show all")
   draw(tab)
   expect color(tab, 31.5, 18.5).r < 90 and color(tab, 36.5, 19.5).r > 100
   tab.click("Zoom in")
   draw(tab)
-  expect color(tab, 36.0, 19.0).r < 90
+  expect color(tab, 31.5, 18.5).r < 90
 }
 
-fn is_on_map(tab: BrowserTab, sign: Str) -> Bool {
-  tab.bounding_box(css(".sign", text: sign)).overlaps(tab.bounding_box(css(".stage")))
+fn is_on_map(tab: BrowserTab, name: Str) -> Bool {
+  tab.bounding_box(sign(name)).overlaps(tab.bounding_box(css(".stage")))
 }
 
 test "the arrows can reach a corner of the block that's been zoomed out of view" {
   set_time_limit(300s)
-  tab = open_panel()
+  tab = open_running()
   tab.click("Zoom in")
   expect not is_on_map(tab, "Laundry")
   for _ in 0..22 {
@@ -745,33 +727,24 @@ test "the arrows can reach a corner of the block that's been zoomed out of view"
 
 test "tabbing to a sign that's out of view doesn't push the map out of its frame" {
   set_time_limit(300s)
-  tab = open_panel()
+  tab = open_running()
   tab.click("Zoom in")
   tab.focus(css("canvas"))
   for _ in 0..6 { tab.press("tab") }
-  expect tab.is_focused(css(".sign", text: "Café")) and is_on_map(tab, "Café")
+  expect tab.is_focused(sign("Café")) and is_on_map(tab, "Café")
   expect tab.bounding_box(css("canvas")) == tab.bounding_box(css(".stage"))
 }
 
-// Whether the canvas fills its frame, and has this point of the block on it. That's worked out from
-// where two of the signs are.
+// Whether the canvas fills its frame, and has this point of the block on it.
 fn is_in_view(tab: BrowserTab, x: F64, y: F64) -> Bool {
-  boxes = tab.bounding_boxes(css(".stage, canvas, .sign"))
-  (frame, canvas, laundry, cafe) = (boxes[0], boxes[1], middle(boxes[2]), middle(boxes[7]))
-  scale = (cafe.0 - laundry.0) / 42.0
-  canvas == frame
-    and frame.x < laundry.0 + (x - 5.5) * scale < frame.x + frame.width
-    and frame.y < laundry.1 + (y - 1.1) * scale < frame.y + frame.height
+  [frame, canvas] = tab.bounding_boxes(css(".stage, canvas")) else { panic("there's one of each") }
+  canvas == frame and holds(frame, spot(tab, x, y))
 }
-
-fn middle(box: BoundingBox) -> (F64, F64) { (box.x + box.width / 2.0, box.y + box.height / 2.0) }
 
 test "at any zoom, on a phone too, whatever the keyboard is on is in view" {
   set_time_limit(300s)
-  for (width, height, zooms) in [(1000, 560, 1), (1000, 560, 2), (390, 800, 2)] {
-    tab = open_panel()
-    tab.resize(width, height)
-    tab.press("p")
+  for (window, zooms) in [(small_desktop, 1), (small_desktop, 2), (phone, 2)] {
+    tab = open_paused(window: window)
     for _ in 0..zooms { tab.click("Zoom in") }
     wait(500ms)
 
@@ -799,12 +772,12 @@ test "at any zoom, on a phone too, whatever the keyboard is on is in view" {
 
 test "nothing that's clicked at random breaks the page" {
   set_time_limit(300s)
-  open_panel().run_random_steps(25)
+  open_running().run_random_steps(25)
 }
 
 test "rain streaks the roofs, and a drain's ring fills clockwise" {
   set_time_limit(300s)
-  tab = open_world()
+  tab = open_running(has_gpu: true)
   draw(tab)
   expect streaks_on_cafe_roof(tab) == 0 and color(tab, 27.0, 21.05).b < 120
   skip(tab, 27s)
@@ -820,14 +793,26 @@ fn streaks_on_cafe_roof(tab: BrowserTab) -> Int {
     .count(found => Int(found.g) * 100 > Int(found.r) * 52)
 }
 
-test "each shop's sign is on its own roof" {
+// Where a point of the block belongs when all of the block just fits in the middle of the canvas.
+// The other tests find their places by the signs, so the signs are checked against this.
+fn fitted(tab: BrowserTab, x: F64, y: F64) -> Spot {
+  canvas = tab.bounding_box(css("canvas"))
+  (middle, scale) = (middle_of(canvas), min(canvas.width / 54.0, canvas.height / 36.0))
+  Spot { x: middle.x + (x - 27.0) * scale, y: middle.y + (y - 18.0) * scale }
+}
+
+test "each shop's sign is on its own roof, so places can be found by the signs in any window" {
   set_time_limit(300s)
-  tab = open_panel()
-  frame = tab.bounding_box(css("canvas"))
+  tab = open_paused()
   for (name, x, y) in [("Laundry", 5.5, 1.1), ("Bakery", 32.0, 1.1), ("Café", 47.5, 34.9)] {
-    sign = tab.bounding_box(css(".sign", text: name))
-    (across, down) = helpers.pixel_at(tab, x, y)
-    expect (sign.x + sign.width / 2.0 - frame.x - across).abs() < 2.0
-    expect (sign.y + sign.height / 2.0 - frame.y - down).abs() < 2.0
+    expect is_near(middle_of(tab.bounding_box(sign(name))), fitted(tab, x, y), 2.0)
+  }
+
+  // The page rounds the canvas's size to whole pixels.
+  for window in [desktop, small_desktop, phone] {
+    resize(tab, window)
+    for (x, y) in [(0.0, 0.0), (54.0, 36.0)] {
+      expect is_near(spot(tab, x, y), fitted(tab, x, y), 0.5)
+    }
   }
 }

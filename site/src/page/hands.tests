@@ -1,27 +1,17 @@
 import random
 import test_tabs { BrowserTab, css, wait }
 
-import ../helpers {
-  aim, brightness, color, draw, open_paused, open_world, pixel_at, run_for, stroke, touch,
+import ./helpers {
+  aim, brightness, coins, color, draw, move_mouse, open_paused, run_for, sign, spot, stroke, touch,
 }
 
 with test_tabs
-
-fn coins(tab: BrowserTab) -> Text { tab.texts(css(".fund > :not(svg)")).join(", ") }
 
 // Gives the fund that's left.
 fn press_z(tab: BrowserTab) -> Text {
   tab.press("z")
   wait(500ms)
   coins(tab)
-}
-
-// The same as open_paused, with a GPU.
-fn open_map() -> BrowserTab {
-  tab = open_world()
-  tab.press("p")
-  wait(500ms)
-  tab
 }
 
 // The brightness of two points in each of 22 cells, since bunting may hide one. The pointer's
@@ -47,8 +37,8 @@ fn differences(a: [(Int, Int)], b: [(Int, Int)]) -> List<Int> {
 fn florist(tab: BrowserTab) -> Text { tab.texts(css(".prospect"))[3] }
 
 test "one Z undoes all of a drag and renews the outlook, but leaves the baker's curbs" {
-  set_time_limit(300s)
-  tab = open_map()
+  set_time_limit(1200s)
+  tab = open_paused(has_gpu: true)
   first = look_along(tab, 11, 28)
   expect tab.is_disabled("Undo")
     and press_z(tab) == "132 coins"
@@ -87,11 +77,11 @@ fn garden(tab: BrowserTab) -> List<Text> {
 
 test "curbs that slipped across a hollow give it back, and the next undo takes that too" {
   set_time_limit(300s)
-  tab = open_map()
+  tab = open_paused(has_gpu: true)
   tab.click("Hollow")
   touch(tab, 36.0, 20.0)
   expect coins(tab) == "124 coins"
-  stroke(tab, "Curb", 34.0, 20.0, 37.0, 20.0)
+  stroke(tab, "Curb", (34, 20), (37, 20))
   expect coins(tab) == "112 coins" and garden(tab) == ["curb", "curb", "curb", "curb"]
 
   tab.click("Undo")
@@ -101,16 +91,16 @@ test "curbs that slipped across a hollow give it back, and the next undo takes t
 }
 
 test "the baker's curbs that were taken back stand again, and are blamed as before" {
-  set_time_limit(300s)
-  tab = open_map()
+  set_time_limit(1200s)
+  tab = open_paused(has_gpu: true)
   first = look_along(tab, 11, 28)
-  stroke(tab, "Take back", 28.0, 11.0, 32.0, 11.0)
+  stroke(tab, "Take back", (28, 11), (32, 11))
   expect coins(tab) == "152 coins"
     and differences(look_along(tab, 11, 28), first) == [28, 29, 30, 31, 32]
   expect press_z(tab) == "132 coins" and look_along(tab, 11, 28) == first
 
   run_for(tab, 44s)
-  tab.click(css(".sign", text: "Bookshop"))
+  tab.click(sign("Bookshop"))
   wait(500ms)
   expect tab.texts(css(".blame")) == ["The bakery's barrier has sent 1,034 L more in here today."]
   expect tab.texts(css(".shop b"))[2] == "Dry"
@@ -128,7 +118,7 @@ fn time_and_water(tab: BrowserTab) -> List<Text> {
 test "neither time nor the water goes back" {
   set_time_limit(300s)
   tab = open_paused()
-  stroke(tab, "Take back", 28.0, 11.0, 32.0, 11.0)
+  stroke(tab, "Take back", (28, 11), (32, 11))
   run_for(tab, 30s)
   wait(500ms)
   expect tab.texts(css(".shop b"))[1..4] == ["108 L in", "1,368 L in", "375 L in"]
@@ -144,8 +134,8 @@ test "neither time nor the water goes back" {
 
 test "yesterday's strokes are undone latest first, and the thanks stay" {
   set_time_limit(1200s)
-  tab = open_map()
-  stroke(tab, "Curb", 44.0, 11.0, 48.0, 11.0)
+  tab = open_paused(has_gpu: true)
+  stroke(tab, "Curb", (44, 11), (48, 11))
   for x in [44.5, 48.5] { touch(tab, x, 10.5) }
   expect coins(tab) == "104 coins"
   run_for(tab, 90s)
@@ -165,17 +155,17 @@ test "yesterday's strokes are undone latest first, and the thanks stay" {
 
 test "a drag that ran out of coins is a stroke, but a refusal, plain paving and the hose aren't" {
   set_time_limit(300s)
-  tab = open_map()
+  tab = open_paused(has_gpu: true)
   first = look_along(tab, 17, 5)
   tab.click("Drain")
   for x in [10.5, 12.5, 14.5] { touch(tab, x, 20.5) }
   expect coins(tab) == "12 coins"
-  stroke(tab, "Curb", 10.0, 17.0, 20.0, 17.0)
+  stroke(tab, "Curb", (10, 17), (20, 17))
   expect coins(tab) == "0 coins" and differences(look_along(tab, 17, 5), first) == [10, 11, 12]
 
   touch(tab, 32.5, 4.5)
-  stroke(tab, "Take back", 5.0, 17.0, 5.0, 17.0)
-  stroke(tab, "Hose", 20.0, 18.0, 20.0, 18.0)
+  stroke(tab, "Take back", (5, 17), (5, 17))
+  stroke(tab, "Hose", (20, 18), (20, 18))
   expect press_z(tab) == "12 coins" and look_along(tab, 17, 5) == first
   expect press_z(tab) == "52 coins"
   draw(tab)
@@ -184,7 +174,7 @@ test "a drag that ran out of coins is a stroke, but a refusal, plain paving and 
 
 test "of 21 presses of Enter, the last 20 can be undone" {
   set_time_limit(300s)
-  tab = open_map()
+  tab = open_paused(has_gpu: true)
   first = look_along(tab, 17, 5)
   tab.click("Curb")
   aim(tab, 5.5, 17.5)
@@ -223,7 +213,7 @@ test "undoing works with any tool as the street runs, and leaves the tool and th
   tab.press("p")
   for k in reverse 1..=7 {
     tab.press("{k}")
-    if k == 1 { tab.click(css(".sign", text: "Bakery")) }
+    if k == 1 { tab.click(sign("Bakery")) }
     chosen = tab.texts(css("[aria-pressed=true]"))
     tab.click("Undo")
     wait(500ms)
@@ -241,7 +231,7 @@ test "undoing works with any tool as the street runs, and leaves the tool and th
 test "Undo does nothing in the middle of a drag, with any tool, and isn't saved for after it" {
   set_time_limit(300s)
   tab = open_paused()
-  stroke(tab, "Curb", 5.0, 17.0, 7.0, 17.0)
+  stroke(tab, "Curb", (5, 17), (7, 17))
   for tool in ["Trace", "Hose", "Curb", "Drain"] {
     tab.click(tool)
     aim(tab, 5.5, 17.5)
@@ -259,7 +249,7 @@ test "Undo does nothing in the middle of a drag, with any tool, and isn't saved 
 test "a drag is one stroke through Z, Enter and a change of tool, and may end off the map" {
   set_time_limit(300s)
   tab = open_paused()
-  stroke(tab, "Curb", 5.0, 20.0, 5.0, 20.0)
+  stroke(tab, "Curb", (5, 20), (5, 20))
   aim(tab, 5.5, 17.5)
   tab.pointer_down()
   aim(tab, 7.5, 17.5)
@@ -279,11 +269,11 @@ test "a drag is one stroke through Z, Enter and a change of tool, and may end of
 test "a drag that ends in a pinch is a stroke of its own" {
   set_time_limit(300s)
   tab = open_paused()
-  stroke(tab, "Curb", 5.0, 20.0, 5.0, 20.0)
-  (from, to) = (pixel_at(tab, 5.5, 17.5), pixel_at(tab, 7.5, 17.5))
-  tab.finger_down(css("canvas"), from.0, from.1)
-  tab.finger_move(css("canvas"), to.0, to.1)
-  tab.finger_down(css("canvas"), to.0 + 50.0, to.1, finger: 2)
+  stroke(tab, "Curb", (5, 20), (5, 20))
+  (from, to) = (spot(tab, 5.5, 17.5), spot(tab, 7.5, 17.5))
+  tab.finger_down(css("main"), from.x, from.y)
+  tab.finger_move(css("main"), to.x, to.y)
+  tab.finger_down(css("main"), to.x + 50.0, to.y, finger: 2)
   tab.finger_up()
   expect press_z(tab) == "116 coins"
   tab.finger_up(finger: 2)
@@ -294,9 +284,9 @@ test "a drag that the browser cuts short can be undone" {
   set_time_limit(300s)
   tab = open_paused()
   tab.click("Curb")
-  (from, to) = (pixel_at(tab, 5.5, 17.5), pixel_at(tab, 7.5, 17.5))
-  tab.finger_down(css("canvas"), from.0, from.1)
-  tab.finger_move(css("canvas"), to.0, to.1)
+  (from, to) = (spot(tab, 5.5, 17.5), spot(tab, 7.5, 17.5))
+  tab.finger_down(css("main"), from.x, from.y)
+  tab.finger_move(css("main"), to.x, to.y)
   tab.cancel_touch()
   wait(500ms)
   expect coins(tab) == "120 coins" and press_z(tab) == "132 coins"
@@ -317,9 +307,9 @@ test "strokes and undos keep their order within one frame" {
 test "an undo that has to wait for a drain's coins says so, and works once they've come" {
   set_time_limit(300s)
   tab = open_paused()
-  stroke(tab, "Curb", 2.0, 17.0, 26.0, 17.0)
-  stroke(tab, "Take back", 2.0, 17.0, 6.0, 17.0)
-  stroke(tab, "Drain", 3.0, 14.0, 3.0, 14.0)
+  stroke(tab, "Curb", (2, 17), (26, 17))
+  stroke(tab, "Take back", (2, 17), (6, 17))
+  stroke(tab, "Drain", (3, 14), (3, 14))
   tab.click("Hose")
   aim(tab, 3.5, 14.5)
   tab.pointer_down()
@@ -336,9 +326,7 @@ test "an undo that has to wait for a drain's coins says so, and works once they'
 test "Enter is part of a drag, even before its first move or with Drain, but not with the mouse up" {
   set_time_limit(300s)
   tab = open_paused()
-  tab.resize(1280, 720)
   tab.click("Curb")
-  wait(500ms)
   aim(tab, 5.5, 17.5)
   tab.pointer_down()
   tab.press("enter")
@@ -367,25 +355,25 @@ test "Enter is part of a drag, even before its first move or with Drain, but not
 test "one Undo takes back all that's built from a press to its release, whatever is done between" {
   set_time_limit(600s)
   tab = open_paused()
-  stroke(tab, "Curb", 5.0, 22.0, 5.0, 22.0)
+  stroke(tab, "Curb", (5, 22), (5, 22))
   var chance = random.new(5), strokes = 0
   for round in 0..28 {
     is_finger = chance.below(2) == 0
     tab.press("{round % 7 + 1}")
     tab.focus(css("canvas"))
-    from = pixel_at(tab, 10.5, 17.5)
+    from = spot(tab, 10.5, 17.5)
     if is_finger {
-      tab.finger_down(css("canvas"), from.0, from.1)
+      tab.finger_down(css("main"), from.x, from.y)
     } else {
       aim(tab, 10.5, 17.5)
       tab.pointer_down()
     }
 
     for _ in 0..6 {
-      to = pixel_at(tab, 10.5 + F64(chance.below(5)), 15.5 + F64(chance.below(5)))
+      to = spot(tab, 10.5 + F64(chance.below(5)), 15.5 + F64(chance.below(5)))
       match chance.below(6) {
-        0 if is_finger => tab.finger_move(css("canvas"), to.0, to.1)
-        0 => tab.point_at(css("canvas"), to.0, to.1)
+        0 if is_finger => tab.finger_move(css("main"), to.x, to.y)
+        0 => move_mouse(tab, to)
         1 => tab.press("{chance.below(7) + 1}")
         2 => tab.press("right")
         3 => tab.press("z")

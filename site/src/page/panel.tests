@@ -1,6 +1,6 @@
 import test_tabs { BrowserTab, css, wait }
 
-import ../helpers { aim, look_ahead, open_paused, run_for, stroke, touch }
+import ./helpers { coins, deepest_at, look_ahead, open_paused, run_for, stroke, touch }
 
 with test_tabs
 
@@ -9,11 +9,6 @@ fn first_number(text: Str) -> Int {
 }
 
 fn traced_depth(tab: BrowserTab) -> Int { first_number(tab.texts(css(".findings p.muted"))[0]) }
-
-fn deepest(tab: BrowserTab, x: F64, y: F64) -> Int {
-  aim(tab, x, y)
-  first_number(tab.texts(css(".aimed"))[0])
-}
 
 // `row` is the shop's place in the panel, from 1.
 fn is_over(tab: BrowserTab, row: Int) -> Bool {
@@ -30,9 +25,9 @@ test "a flood of two liters is shown above its threshold, in the outlook, the tr
   set_time_limit(300s)
   tab = open_paused()
   look_ahead(tab)
-  stroke(tab, "Curb", 15.0, 10.0, 15.0, 13.0)
-  expect tab.texts(css(".fund")) == ["116 coins"] and tab.texts(css(".prospect b"))[0] == "2 L"
-  expect deepest(tab, 7.5, 10.5) == 43
+  stroke(tab, "Curb", (15, 10), (15, 13))
+  expect coins(tab) == "116 coins" and tab.texts(css(".prospect b"))[0] == "2 L"
+  expect first_number(deepest_at(tab, 7.5, 10.5)) == 43
 
   tab.click("Trace")
   touch(tab, 7.5, 10.5)
@@ -52,7 +47,8 @@ test "left alone, the bookshop reads above its threshold as it floods, and the l
   set_time_limit(300s)
   tab = open_paused()
   look_ahead(tab)
-  expect deepest(tab, 7.5, 10.5) <= 42 and deepest(tab, 24.5, 10.5) > 52
+  expect first_number(deepest_at(tab, 7.5, 10.5)) <= 42
+    and first_number(deepest_at(tab, 24.5, 10.5)) > 52
   touch(tab, 24.5, 10.5)
 
   // This is the 637th step since the page opened, and the flood's third.

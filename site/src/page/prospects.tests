@@ -1,15 +1,16 @@
 import test_tabs { BrowserTab, css, role, wait }
 
-import ../helpers {
-  aim, brightness, drag, draw, look_ahead, open_paused, open_world, run_for, skip, stroke,
+import ./helpers {
+  aim, brightness, coins, deepest_at, desktop, draw, look_ahead, open_paused, open_running, run_for,
+  sign, skip, stroke, touch,
 }
 
 with test_tabs
 
 // A line of five cells in row 11, and the two that close it off from a door.
-fn ring(tab: BrowserTab, tool: Str, left: F64) {
-  stroke(tab, tool, left, 11.0, left + 4.0, 11.0)
-  for x in [left, left + 4.0] { stroke(tab, tool, x, 10.0, x, 10.0) }
+fn ring(tab: BrowserTab, tool: Str, left: Int) {
+  stroke(tab, tool, (left, 11), (left + 4, 11))
+  for x in [left, left + 4] { stroke(tab, tool, (x, 10), (x, 10)) }
 }
 
 // The rows that say more than "No flood".
@@ -25,11 +26,6 @@ fn day(tab: BrowserTab) -> List<Text> { tab.texts(css(".outlook header > *")) }
 
 fn is_working(tab: BrowserTab) -> Bool {
   morning(tab) == "Working it out" and tab.count(css(".prospect b")) == 0
-}
-
-fn reading(tab: BrowserTab, x: F64, y: F64) -> Text {
-  aim(tab, x, y)
-  tab.texts(css(".aimed")).join("")
 }
 
 const first_day: List<Text> = ["Bookshop 1,034 L", "Florist 2,914 L", "Café 2,312 L"]
@@ -62,7 +58,7 @@ test "taking back the baker's curbs is better for three shops and worse for his,
   set_time_limit(300s)
   tab = open_paused()
   look_ahead(tab)
-  ring(tab, "Take back", 28.0)
+  ring(tab, "Take back", 28)
   expect rows(tab) == [
     "Bookshop No flood was 1,034 L Better",
     "Bakery 2,185 L was no flood Worse",
@@ -83,12 +79,12 @@ test "a straight curb is worse for the florist, and a closed one saves it but so
   set_time_limit(300s)
   tab = open_paused()
   look_ahead(tab)
-  stroke(tab, "Curb", 44.0, 11.0, 48.0, 11.0)
+  stroke(tab, "Curb", (44, 11), (48, 11))
   expect rows(tab) == ["Bookshop 1,034 L", "Florist 3,063 L was 2,914 L Worse", "Café 2,306 L"]
 
   // This goes over the same line again, which changes nothing.
-  always(() => not is_working(tab), () => stroke(tab, "Curb", 44.0, 11.0, 48.0, 11.0))
-  for x in [44.0, 48.0] { stroke(tab, "Curb", x, 10.0, x, 10.0) }
+  always(() => not is_working(tab), () => stroke(tab, "Curb", (44, 11), (48, 11)))
+  for x in [44, 48] { stroke(tab, "Curb", (x, 10), (x, 10)) }
   expect rows(tab)
     == ["Bookshop 1,034 L", "Florist No flood was 2,914 L Better", "Café 2,663 L was 2,312 L Worse"]
   expect morning(tab) == "128 coins the morning after"
@@ -105,8 +101,8 @@ test "a far day can be chosen, and its figures are never shown as another's" {
   expect rows(tab)
     == ["Laundry 900 L", "Bookshop 1,720 L", "Florist 4,460 L", "Grocer 3,382 L", "Café 4,571 L"]
   expect morning(tab) == "204 coins the morning after"
-  expect reading(tab, 45.5, 14.5).starts_with("Here: 193 mm at its deepest")
-  expect tab.texts(css(".fund")) == ["132 coins"] and tab.count(css(".toast")) == 0
+  expect deepest_at(tab, 45.5, 14.5).starts_with("Here: 193 mm at its deepest")
+  expect coins(tab) == "132 coins" and tab.count(css(".toast")) == 0
 
   // The sixth day is being worked out afresh as the second is chosen.
   tab.press("l")
@@ -148,17 +144,17 @@ test "it's working while the hose is held, and then says what the hose has done"
 test "the morning's fund counts a drain's coins, which can't be spent yet" {
   set_time_limit(300s)
   tab = open_paused()
-  stroke(tab, "Drain", 44.0, 21.0, 44.0, 21.0)
+  stroke(tab, "Drain", (44, 21), (44, 21))
   run_for(tab, 40s)
   look_ahead(tab)
   expect rows(tab) == ["Bookshop 1,034 L", "Florist 1,628 L", "Café 541 L"]
   expect morning(tab) == "110 coins the morning after"
 
-  stroke(tab, "Take back", 44.0, 21.0, 44.0, 21.0)
+  stroke(tab, "Take back", (44, 21), (44, 21))
   expect rows(tab)
     == ["Bookshop 1,034 L", "Florist 1,759 L was 1,628 L Worse", "Café 840 L was 541 L Worse"]
   expect morning(tab) == "150 coins the morning after"
-  expect tab.texts(css(".fund > :not(svg)")) == ["92 coins", "40 on their way"]
+  expect coins(tab) == "92 coins, 40 on their way"
 }
 
 test "at night it opens on tomorrow, and the comparison begins again at dawn" {
@@ -168,7 +164,7 @@ test "at night it opens on tomorrow, and the comparison begins again at dawn" {
   look_ahead(tab)
   expect day(tab)[0] == "Outlook for day 2" and rows(tab) == second_day
 
-  ring(tab, "Curb", 22.0)
+  ring(tab, "Curb", 22)
   expect rows(tab)
     == ["Bookshop No flood was 776 L Better", "Florist 912 L", "Café 230 L was 161 L Worse"]
   expect morning(tab) == "146 coins the morning after"
@@ -197,7 +193,7 @@ test "a stroke is compared only if it came after the switch, even within one fra
 
 // The ledger, the fund, the shops, the time, a trace with its blame, and the notices.
 fn real_street(tab: BrowserTab) -> List<Text> {
-  tab.click(css(".sign", text: "Bookshop"))
+  tab.click(sign("Bookshop"))
   tab.click("Count every drop")
   wait(500ms)
   tab.texts(css(".ledger td, .fund, .shop, .day, .findings, .share, .toast"))
@@ -209,7 +205,7 @@ test "looking ahead changes nothing in the real street" {
   [plain, watched] = [false, true].map(looks => {
     tab = open_paused()
     if looks { look_ahead(tab) }
-    stroke(tab, "Curb", 26.0, 10.0, 26.0, 12.0)
+    stroke(tab, "Curb", (26, 10), (26, 12))
     if looks { tab.click("Day 2") }
     run_for(tab, 44s)
     seen = real_street(tab)
@@ -227,11 +223,11 @@ test "aiming at a street cell, by pointer or keys, gives its deepest water" {
   set_time_limit(300s)
   tab = open_paused()
   look_ahead(tab)
-  expect reading(tab, 45.5, 14.5).starts_with("Here: 141 mm at its deepest")
-  expect reading(tab, 24.5, 10.5).starts_with("Here: 60 mm at its deepest")
-  expect reading(tab, 30.5, 10.5) == "Here: 0 mm at its deepest"
-  expect reading(tab, 22.5, 4.5) == "Aim at the street for its deepest water."
-  expect reading(tab, 20.5, 11.5) == "Here: 39 mm at its deepest, runs east"
+  expect deepest_at(tab, 45.5, 14.5).starts_with("Here: 141 mm at its deepest")
+  expect deepest_at(tab, 24.5, 10.5).starts_with("Here: 60 mm at its deepest")
+  expect deepest_at(tab, 30.5, 10.5) == "Here: 0 mm at its deepest"
+  expect deepest_at(tab, 22.5, 4.5) == "Aim at the street for its deepest water."
+  expect deepest_at(tab, 20.5, 11.5) == "Here: 39 mm at its deepest, runs east"
   for name in ["up", "right", "right", "right", "right"] { tab.press_in(css("canvas"), name) }
   expect tab.has_text(css(".aimed"), "Here: 60 mm")
   expect tab.texts(css(".chalk li"))
@@ -255,8 +251,7 @@ const road = [(9, 16), (33, 16), (41, 17), (45, 20)]
 
 test "the map marks each band, the way that water runs and the doors that will flood, even at dusk" {
   set_time_limit(300s)
-  tab = open_world()
-  tab.resize(1280, 720)
+  tab = open_running(has_gpu: true, window: desktop)
   skip(tab, 72s)
   tab.press("p")
   draw(tab)
@@ -290,12 +285,11 @@ const barbs = [(8.63, 11.25), (8.37, 11.25)]
 
 test "a trace is just as it is with the outlook off, and the marks wait until it's put away" {
   set_time_limit(300s)
-  tab = open_world()
-  tab.resize(1280, 720)
+  tab = open_running(has_gpu: true, window: desktop)
   skip(tab, 44s)
   tab.press("p")
   points = road.flat_map(((x, y)) => probe(x, y)) + doors[3..]
-  tab.click(css(".sign", text: "Bookshop"))
+  tab.click(sign("Bookshop"))
   draw(tab)
   (plain, words) = (brightnesses(tab, points), tab.texts(css(".findings, .share")))
   tab.press("escape")
@@ -307,7 +301,7 @@ test "a trace is just as it is with the outlook off, and the marks wait until it
   always(
     () => rows(tab) == first_day,
     () => {
-      tab.click(css(".sign", text: "Bookshop"))
+      tab.click(sign("Bookshop"))
       draw(tab)
       expect brightnesses(tab, points) == plain and tab.texts(css(".findings, .share")) == words
       expect tab.count(css(".chalk")) == 0
@@ -321,12 +315,11 @@ test "a trace is just as it is with the outlook off, and the marks wait until it
 
 test "a hollow's plants can be seen around its marks" {
   set_time_limit(300s)
-  tab = open_world()
-  tab.resize(1280, 720)
+  tab = open_running(has_gpu: true, window: desktop)
   skip(tab, 60s)
   tab.press("p")
   tab.click("Hollow")
-  drag(tab, 45.0, 18.0, 45.0, 18.0)
+  touch(tab, 45.0, 18.0)
   tab.click("Trace")
   aim(tab, 3.5, 3.5)
   draw(tab)

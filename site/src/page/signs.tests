@@ -1,8 +1,8 @@
 import test_tabs { BrowserTab, css, wait }
 
 import ../block { Shop }
-import ../helpers {
-  Spot, middle_of, open_paused, open_phone, pinch, run_for, scale, sign, spot, touch,
+import ./helpers {
+  Spot, middle_of, move_mouse, open_paused, phone, pinch, run_for, sign, spot, survey, touch,
 }
 import ../tools { Tool }
 
@@ -15,10 +15,10 @@ fn outcome(tab: BrowserTab) -> List<Text> {
 
 test "a pinch with a finger on a sign zooms and builds nothing, whichever finger comes first" {
   set_time_limit(300s)
-  tab = open_phone()
+  tab = open_paused(window: phone)
   tab.click("Curb")
   (on_sign, from, to) =
-    (middle_of(tab, sign("Bookshop")), spot(tab, 22.5, 12.5), spot(tab, 22.5, 23.5))
+    (middle_of(tab.bounding_box(sign("Bookshop"))), spot(tab, 22.5, 12.5), spot(tab, 22.5, 23.5))
   for is_first in [true, false] {
     pinch(tab, on_sign, from, to, still_is_first: is_first)
     expect outcome(tab) == ["Curb", "132 coins"] and not tab.is_disabled("Zoom out")
@@ -28,32 +28,35 @@ test "a pinch with a finger on a sign zooms and builds nothing, whichever finger
 
 test "a pinch from a zoom button builds nothing, and one from a sign takes nothing back" {
   set_time_limit(300s)
-  tab = open_phone()
+  tab = open_paused(window: phone)
   tab.click("Curb")
-  pinch(tab, middle_of(tab, "Zoom out"), spot(tab, 22.5, 12.5), spot(tab, 22.5, 23.5))
+  pinch(tab, middle_of(tab.bounding_box("Zoom out")), spot(tab, 22.5, 12.5), spot(tab, 22.5, 23.5))
   expect outcome(tab) == ["Curb", "132 coins"]
 
   tab.click("Take back")
-  pinch(tab, middle_of(tab, sign("Bakery")), spot(tab, 28.5, 8.5), spot(tab, 28.5, 19.5))
+  pinch(
+    tab,
+    middle_of(tab.bounding_box(sign("Bakery"))),
+    spot(tab, 28.5, 8.5),
+    spot(tab, 28.5, 19.5),
+  )
   expect outcome(tab) == ["Take back", "132 coins"]
 }
 
 test "the wheel zooms over a sign and a drag pans from it, but a click still traces its doorway" {
   set_time_limit(300s)
   tab = open_paused()
-  tab.resize(1280, 720)
-  wait(500ms)
-  whole = scale(tab)
+  whole = survey(tab).scale
   tab.scroll_by(sign("Laundry"), 0.0, -300.0)
-  expect scale(tab) > whole * 1.2
+  expect survey(tab).scale > whole * 1.2
 
-  before = middle_of(tab, sign("Laundry"))
+  before = middle_of(tab.bounding_box(sign("Laundry")))
   tab.hover(sign("Laundry"))
   tab.pointer_down()
   tab.point_at(css("main"), before.x - 20.0, before.y - 8.0)
   tab.pointer_up()
   wait(500ms)
-  expect (middle_of(tab, sign("Laundry")).x - before.x + 20.0).abs() < 1.0
+  expect (middle_of(tab.bounding_box(sign("Laundry"))).x - before.x + 20.0).abs() < 1.0
   expect outcome(tab) == ["Trace", "132 coins"]
 
   tab.click("Curb")
@@ -78,15 +81,14 @@ fn start_over(tab: BrowserTab) {
 
 test "no pinch builds or removes anything, wherever on the page its other finger is" {
   set_time_limit(600s)
-  tab = open_phone()
+  tab = open_paused(window: phone)
 
   // A refusal raises a notice. That's last on the page, and is tried first, before it goes.
   tab.click("Curb")
   touch(tab, 24.5, 10.5)
   things =
     tab.bounding_boxes(css(".toast, .sign, .zoom button, .toolbar > *, .panel h1")).reversed()
-  spots = things.map(box => Spot { x: box.x + box.width / 2.0, y: box.y + box.height / 2.0 })
-    + [spot(tab, 20.5, 30.5), Spot { x: 3.0, y: 100.0 }]
+  spots = things.map(middle_of) + [spot(tab, 20.5, 30.5), Spot { x: 3.0, y: 100.0 }]
   expect spots.size == 18
 
   // One finger rests on a curb of the baker's, or slides from it onto the sidewalk.
@@ -118,9 +120,9 @@ type Gesture = mouse_drag | finger_drag | pinch
 fn try_out(tab: BrowserTab, gesture: Gesture, at: Spot, to: Spot) -> List<Text> {
   match gesture {
     :mouse_drag => {
-      tab.point_at(css("main"), at.x, at.y)
+      move_mouse(tab, at)
       tab.pointer_down()
-      tab.point_at(css("main"), to.x, to.y)
+      move_mouse(tab, to)
       tab.pointer_up()
     }
     :finger_drag => {
@@ -132,7 +134,7 @@ fn try_out(tab: BrowserTab, gesture: Gesture, at: Spot, to: Spot) -> List<Text> 
   }
 
   wait(500ms)
-  seen = outcome(tab) + [scale(tab).to_fixed(0), "{tab.is_focused(css("canvas"))}"]
+  seen = outcome(tab) + [survey(tab).scale.to_fixed(0), "{tab.is_focused(css("canvas"))}"]
   start_over(tab)
   seen
 }
@@ -140,14 +142,12 @@ fn try_out(tab: BrowserTab, gesture: Gesture, at: Spot, to: Spot) -> List<Text> 
 test "a drag, a pinch or the wheel does on each sign what it does on the roof beside it" {
   set_time_limit(600s)
   tab = open_paused()
-  tab.resize(1280, 720)
-  wait(500ms)
   tab.scroll_by(css("canvas"), 0.0, -300.0)
-  wheeled = scale(tab)
+  wheeled = survey(tab).scale
   start_over(tab)
 
   for k, shop in Shop.all {
-    on_sign = middle_of(tab, sign(shop.label))
+    on_sign = middle_of(tab.bounding_box(sign(shop.label)))
     on_roof = Spot { ..on_sign, y: on_sign.y + 25.0 * F64(shop.facing()) }
     road = Spot { ..on_sign, y: spot(tab, 0.0, 17.5).y }
     for turn, gesture in Gesture.all {
@@ -164,7 +164,7 @@ test "a drag, a pinch or the wheel does on each sign what it does on the roof be
 
     tab.press("1")
     tab.scroll_by(sign(shop.label), 0.0, -300.0)
-    expect (scale(tab) - wheeled).abs() < 0.01
+    expect (survey(tab).scale - wheeled).abs() < 0.01
     start_over(tab)
   }
 }

@@ -1,35 +1,29 @@
 import random
-import test_tabs { BoundingBox, BrowserTab, css, wait }
+import test_tabs { BrowserTab, css, wait }
 
 import ../block
-import ../helpers {
-  Spot, brightness, draw, look_ahead, middle_of, open_paused, open_world, run_for, scale, spot,
-  stroke, touch,
+import ./helpers {
+  Spot, Survey, brightness, coins, deepest_here, desktop, draw, holds, look_ahead, middle_of,
+  move_mouse, open_paused, resize, run_for, small_desktop, spot, stroke, survey, touch,
 }
 import ../outlook { Outlook }
 import ../world { World }
 
 with test_tabs
 
-fn coins(tab: BrowserTab) -> Text { tab.texts(css(".fund"))[0] }
-
-fn reading(tab: BrowserTab) -> Text { tab.texts(css(".aimed"))[0] }
-
 // Whether a cell has the outline, going by the middle of its west side.
 fn is_outlined(tab: BrowserTab, x: F64, y: F64) -> Bool { brightness(tab, x, y + 0.5) > 700 }
 
 test "after zooming out under a still mouse, the outline and the figure are of the cell under it" {
   set_time_limit(300s)
-  tab = open_world()
-  tab.press("p")
-  tab.resize(1280, 720)
+  tab = open_paused(has_gpu: true, window: desktop)
   look_ahead(tab)
   tab.press("6")
   while not tab.is_disabled("Zoom in") { tab.click("Zoom in") }
   tab.point_at(css("main"), 792.0, 284.0)
   while not tab.is_disabled("Zoom out") { tab.scroll_by(css("canvas"), 0.0, 300.0) }
   draw(tab)
-  expect reading(tab).starts_with("Here: 105 mm at its deepest")
+  expect deepest_here(tab).starts_with("Here: 105 mm at its deepest")
   expect is_outlined(tab, 45.0, 15.0) and not is_outlined(tab, 31.0, 17.0)
 
   tab.press("l")
@@ -37,21 +31,21 @@ test "after zooming out under a still mouse, the outline and the figure are of t
   tab.pointer_up()
   wait(500ms)
   expect coins(tab) == "92 coins"
-  stroke(tab, "Take back", 45.0, 15.0, 45.0, 15.0)
+  stroke(tab, "Take back", (45, 15), (45, 15))
   expect coins(tab) == "132 coins"
 }
 
 // The column and row at a place in the window, going by where the signs are.
 fn cell_at(tab: BrowserTab, at: Spot) -> (Int, Int) {
-  (corner, meter) = (spot(tab, 0.0, 0.0), scale(tab))
+  Survey { corner, scale, .. } = survey(tab)
   (
-    ((at.x - corner.x) / meter).floor().to_int_clamped(-99, 99),
-    ((at.y - corner.y) / meter).floor().to_int_clamped(-99, 99),
+    ((at.x - corner.x) / scale).floor().to_int_clamped(-99, 99),
+    ((at.y - corner.y) / scale).floor().to_int_clamped(-99, 99),
   )
 }
 
 // What the outlook should say while this cell is aimed at.
-fn reading_of(outlook: Outlook, cell: (Int, Int)) -> Text {
+fn words_for(outlook: Outlook, cell: (Int, Int)) -> Text {
   if block.find(cell.0, cell.1) is some(at) and block.shop_at(at) is none {
     heading = if outlook.heading(at) is some(way) { ", runs {way.name}" } else { "" }
     return "Here: {outlook.depth(at)} mm at its deepest{heading}"
@@ -73,11 +67,7 @@ fn shift_map(tab: BrowserTab, shift: Shift, choice: Int) {
       tab.focus(css("canvas"))
       for _ in 0..=choice % 6 { tab.press("tab") }
     }
-    :resize => {
-      (width, height) = [(1280, 720), (1000, 560), (800, 1000)][choice % 3]
-      tab.resize(width, height)
-      wait(500ms)
-    }
+    :resize => resize(tab, [desktop, small_desktop, (800, 1000)][choice % 3])
   }
 }
 
@@ -85,7 +75,6 @@ test "however the map is moved, the mouse aims at the cell that's under it" {
   set_time_limit(600s)
   outlook = Outlook.of(World().course(), 1)
   tab = open_paused()
-  tab.resize(1280, 720)
   look_ahead(tab)
 
   var chance = random.new(4)
@@ -94,15 +83,15 @@ test "however the map is moved, the mouse aims at the cell that's under it" {
     mouse = Spot { x: F64(300 + chance.below(300)), y: F64(180 + chance.below(120)) }
     tab.point_at(css("main"), mouse.x + 60.0, mouse.y - 40.0)
     tab.pointer_down()
-    tab.point_at(css("main"), mouse.x, mouse.y)
+    move_mouse(tab, mouse)
     tab.pointer_up()
-    expect reading(tab) == reading_of(outlook, cell_at(tab, mouse))
+    expect deepest_here(tab) == words_for(outlook, cell_at(tab, mouse))
 
     // Using the tool by the keys isn't aiming by them.
     for name in ["enter", "escape"] { tab.press(name) }
     for _ in 0..4 {
       shift_map(tab, Shift.all[chance.below(Shift.all.size)], chance.below(6))
-      expect reading(tab) == reading_of(outlook, cell_at(tab, mouse))
+      expect deepest_here(tab) == words_for(outlook, cell_at(tab, mouse))
     }
   }
 }
@@ -117,16 +106,10 @@ fn is_covered(tab: BrowserTab) -> Bool {
   tab.bounding_boxes(css(".toast")).any(box => holds(box, at))
 }
 
-fn holds(box: BoundingBox, at: Spot) -> Bool {
-  box.x <= at.x < box.x + box.width and box.y <= at.y < box.y + box.height
-}
-
 // A new game, with the mouse resting on (12, 31) and Drain aimed at the laundry's doorstep by the
 // keys.
 fn open_aimed() -> BrowserTab {
   tab = open_paused()
-  tab.resize(1280, 720)
-  wait(500ms)
   touch(tab, 12.5, 31.5)
   tab.press("6")
   press_all(tab, "left", 5)
@@ -139,7 +122,7 @@ fn sink_below(tab: BrowserTab) -> List<Text> {
   for name in ["down", "enter"] { tab.press(name) }
   wait(500ms)
   sunk = coins(tab)
-  stroke(tab, "Take back", 7.0, 11.0, 7.0, 11.0)
+  stroke(tab, "Take back", (7, 11), (7, 11))
   [sunk, coins(tab)]
 }
 
@@ -168,13 +151,11 @@ type Step = arrow | move_mouse | same_place | refusal | ledger | time | shift
 test "whatever opens, closes or moves, the aim is where the player last put it" {
   set_time_limit(600s)
   tab = open_paused()
-  tab.resize(1280, 720)
-  wait(500ms)
 
   // With the fund spent, Enter raises a notice and changes nothing.
   var world = World()
   for x in [2, 4, 6] {
-    stroke(tab, "Drain", F64(x), 17.0, F64(x), 17.0)
+    stroke(tab, "Drain", (x, 17), (x, 17))
     world.build(block.place(x, 17), :drain)
   }
 
@@ -184,7 +165,7 @@ test "whatever opens, closes or moves, the aim is where the player last put it" 
     spot(tab, 12.5, 31.5),
     spot(tab, 16.5, 31.5),
     spot(tab, 40.5, 16.5),
-    middle_of(tab, css(".panel")),
+    middle_of(tab.bounding_box(css(".panel"))),
   ]
   shifts = Shift.all.filter(shift => shift != :resize)
   var chance = random.new(3), mouse = spot(tab, 6.5, 17.5), meant = Meant.under_mouse
@@ -200,12 +181,12 @@ test "whatever opens, closes or moves, the aim is where the player last put it" 
       :move_mouse => {
         others = places.filter(place => place != mouse)
         mouse = others[chance.below(others.size)]
-        tab.point_at(css("main"), mouse.x, mouse.y)
+        move_mouse(tab, mouse)
         is_on_map = not tab.bounding_boxes(css(".toast, .panel")).any(box => holds(box, mouse))
         if is_on_map { meant = :under_mouse } else if meant == :under_mouse { meant = :nothing }
       }
       // Some browsers report a move when what's under the mouse has changed.
-      :same_place => if meant != :nothing { tab.point_at(css("main"), mouse.x, mouse.y) }
+      :same_place => if meant != :nothing { move_mouse(tab, mouse) }
       :refusal => if meant != :nothing {
         tab.press_in(css("canvas"), "enter")
         wait(500ms)
@@ -219,7 +200,7 @@ test "whatever opens, closes or moves, the aim is where the player last put it" 
       :shift => shift_map(tab, shifts[chance.below(shifts.size)], chance.below(6))
     }
 
-    expect reading(tab) == reading_of(outlook, cell_meant(tab, meant, mouse) else (-1, -1))
+    expect deepest_here(tab) == words_for(outlook, cell_meant(tab, meant, mouse) else (-1, -1))
   }
 }
 
@@ -233,26 +214,24 @@ fn cell_meant(tab: BrowserTab, meant: Meant, mouse: Spot) -> (Int, Int)? {
 
 // With no aim, the arrows start from the cell whose corner is nearest the middle of the view.
 fn middle_cell(tab: BrowserTab) -> (Int, Int) {
-  (middle, half) = (middle_of(tab, css("canvas")), scale(tab) / 2.0)
+  (middle, half) = (middle_of(survey(tab).canvas), survey(tab).scale / 2.0)
   cell_at(tab, Spot { x: middle.x + half, y: middle.y + half })
 }
 
 test "a finger's aim ends as it's lifted, and the mouse's when the map shrinks from under it" {
   set_time_limit(300s)
   tab = open_paused()
-  tab.resize(1280, 720)
   look_ahead(tab)
   (pond, unaimed) = (spot(tab, 45.5, 15.5), "Aim at the street for its deepest water.")
   tab.press_in(css("canvas"), "left")
   tab.finger_down(css("main"), pond.x, pond.y)
-  expect reading(tab).starts_with("Here: 105 mm")
+  expect deepest_here(tab).starts_with("Here: 105 mm")
   tab.finger_up()
-  expect reading(tab) == unaimed
+  expect deepest_here(tab) == unaimed
 
   tab.click("Zoom in")
   tab.point_at(css("main"), 700.0, 284.0)
-  expect reading(tab).starts_with("Here: ")
-  tab.resize(1000, 560)
-  wait(500ms)
-  expect reading(tab) == unaimed
+  expect deepest_here(tab).starts_with("Here: ")
+  resize(tab, small_desktop)
+  expect deepest_here(tab) == unaimed
 }
