@@ -135,7 +135,7 @@ test "a refusal that opens under the mouse leaves the keyboard's aim where it wa
   expect coins(tab) == "132 coins" and sink_below(tab) == ["92 coins", "132 coins"]
 }
 
-test "so does the morning's notice" {
+test "the morning's notice leaves the keyboard's aim where it was too" {
   set_time_limit(300s)
   tab = open_aimed()
   run_for(tab, 91s)

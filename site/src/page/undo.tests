@@ -1,8 +1,10 @@
+// Undo as the player meets it, and where a stroke begins and ends.
 import random
 import test_tabs { BrowserTab, css, wait }
 
 import ./helpers {
-  aim, brightness, coins, color, draw, move_mouse, open_paused, run_for, sign, spot, stroke, touch,
+  aim, brightness, coins, color, draw, look_ahead, move_mouse, open_paused, run_for, sign, spot,
+  stroke, touch,
 }
 
 with test_tabs
@@ -44,7 +46,7 @@ test "one Z undoes all of a drag and renews the outlook, but leaves the baker's 
     and press_z(tab) == "132 coins"
     and look_along(tab, 11, 28) == first
 
-  helpers.look_ahead(tab)
+  look_ahead(tab)
   tab.click("Curb")
   aim(tab, 44.5, 11.5)
   tab.pointer_down()
