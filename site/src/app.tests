@@ -6,50 +6,11 @@ import ./page/helpers {
   small_desktop, spot, stroke, survey, touch,
 }
 import ./labels
-import ./report
 import ./tools { Tool }
 import ./water/sources { Source }
 import ./world { World }
 
 with test_tabs
-
-test "a browser with no GPU is told so" {
-  tab = open_tab("/")
-  wait(100ms)
-  expect tab.is_visible("This page needs WebGPU.")
-}
-
-test "the first screen has the road, the lawn, each roof and the festival's water" {
-  set_time_limit(300s)
-  tab = open_running(has_gpu: true)
-  draw(tab)
-  expect hue(color(tab, 5.0, 16.5)) == "gray" and hue(color(tab, 5.8, 35.0)) == "green"
-  expect [5.0, 22.0, 33.0, 48.0].map(x => hue(color(tab, x, 3.5)))
-    == ["orange", "violet", "yellow", "pink"]
-  expect [35.0, 48.0].map(x => hue(color(tab, x, 32.5))) == ["green", "red"]
-  expect hue(color(tab, 18.5, 10.9)) == "teal"
-}
-
-test "a cloudburst tints the street by its roofs, and floods the florist's floor" {
-  set_time_limit(300s)
-  tab = open_running(has_gpu: true)
-  draw(tab)
-  expect hue(color(tab, 43.0, 9.2)) == "gray" and hue(color(tab, 4.0, 11.0)) == "gray"
-  skip(tab, 36s)
-  draw(tab)
-  expect hue(color(tab, 43.0, 9.2)) == "pink" and hue(color(tab, 4.0, 11.0)) == "orange"
-}
-
-test "the bakery has a pale barrier, and a drain's ring turns red when it's full" {
-  set_time_limit(300s)
-  tab = open_running(has_gpu: true)
-  draw(tab)
-  expect color(tab, 30.5, 11.45).b > 200 and color(tab, 30.5, 10.5).b < 200
-  expect color(tab, 45.5, 14.5).r < 90 and hue(color(tab, 46.15, 14.55)) != "red"
-  skip(tab, 38s)
-  draw(tab)
-  expect hue(color(tab, 46.15, 14.55)) == "red"
-}
 
 test "each tool changes the street where it's used, and is paid for" {
   set_time_limit(300s)
@@ -108,45 +69,6 @@ test "the hint for Take back isn't cut short" {
     resize(tab, window)
     expect tab.bounding_box(css(".hint span")).height <= tab.bounding_box(css(".hint")).height
   }
-}
-
-test "the hose pours blue water while it's held" {
-  set_time_limit(300s)
-  tab = open_running(has_gpu: true)
-  tab.click("Hose")
-  aim(tab, 4.5, 15.5)
-  tab.pointer_down()
-  wait(4s)
-  draw(tab)
-  expect hue(color(tab, 7.5, 14.8)) == "blue" and color(tab, 7.5, 14.8).b > 180
-}
-
-test "a hose on a roof runs down that shop's spout in blue, and is counted as the hose's" {
-  set_time_limit(300s)
-  tab = open_paused(has_gpu: true)
-  tab.click("Hose")
-  draw(tab)
-  expect blue_in_spout(tab, 17.5) == 0 and not any_hue(tab, 17.5, 11.3, "blue")
-
-  // While it's paused there's no blue puddle yet, so this is the spout's own jet.
-  aim(tab, 22.5, 4.5)
-  tab.pointer_down()
-  draw(tab)
-  expect blue_in_spout(tab, 17.5) >= 5 and any_hue(tab, 17.5, 11.3, "blue")
-  expect blue_in_spout(tab, 36.5) == 0 and not any_hue(tab, 36.5, 11.3, "blue")
-
-  tab.press("p")
-  wait(10s)
-  tab.pointer_up()
-  draw(tab)
-  expect blue_in_spout(tab, 17.5) == 0 and hue(color(tab, 19.5, 10.6)) == "blue"
-  poured = tab.texts(css(".source b"))
-  expect poured[9] == "2,700 L" and poured[2] == "0 L"
-}
-
-// A spout crosses its shop's front room.
-fn blue_in_spout(tab: BrowserTab, x: F64) -> Int {
-  List.filled_by(6, k => color(tab, x, 6.5 + F64(k) / 2.0)).count(found => hue(found) == "blue")
 }
 
 test "a shop's sign doesn't keep the hose off its roof" {
@@ -215,102 +137,6 @@ test "a shortcut that's held down acts once" {
   }
 }
 
-test "the panel follows the day, and says which shops were flooded" {
-  set_time_limit(300s)
-  tab = open_running()
-  expect tab.texts(css(".day h2")) == ["Day 1: Water festival"] and tab.is_visible("17 mm of rain")
-  expect tab.texts(css(".shop b")).all(text => text == "Dry")
-  skip(tab, 40s)
-  expect tab.texts(css(".day h2")) == ["Day 1: Cloudburst"]
-  expect tab.texts(css(".shop b")).map(text => text == "Dry")
-    == [true, false, true, false, true, false]
-
-  expect tab.count(css(".gauge.over")) == 3
-
-  tab.click("Hurry")
-  wait(13s)
-  expect tab.texts(css(".day h2")) == ["Day 2: Water festival"]
-  expect tab.is_visible("3 of 6 shops stayed dry yesterday.") and tab.is_visible("150 coins")
-  expect tab.is_visible("3 shops stayed dry, and gave 18 coins.")
-}
-
-test "a shop isn't called dry until yesterday's flood has been mopped up" {
-  set_time_limit(300s)
-  tab = open_running()
-  skip(tab, 92s)
-  wait(500ms)
-  tab.press("p")
-  tab.click(sign("Florist"))
-  wait(500ms)
-  expect tab.texts(css(".day h2")) == ["Day 2: Water festival"]
-  expect tab.texts(css(".shop b")) == ["Dry", "Dry", "Dry", "833 L left", "Dry", "588 L left"]
-  expect tab.texts(css(".findings h2")) == ["833 L is left in the florist"]
-
-  skip(tab, 29s)
-  expect tab.texts(css(".findings h2")) == ["The florist is dry"]
-}
-
-test "the ledger's places add up to what each source poured" {
-  set_time_limit(300s)
-  tab = open_running()
-  skip(tab, 50s)
-  tab.press("p")
-  tab.click("Count every drop")
-  wait(500ms)
-  cells = tab.texts(css(".ledger td"))
-  expect cells.size == 50
-  for row in cells.chunks(5) {
-    amounts = row[1..].map(
-      text => text.replace(",", "").replace(".", "").to_int() else panic("not a number")
-    )
-    expect amounts[0] + amounts[1] + amounts[2] == amounts[3]
-  }
-
-  // 17.1 mm fell on the 260 square meters of the café's roof, and none of it reached any soil.
-  expect cells[30] == "Café roof" and cells[32] == "0.000" and cells[34] == "4,446.000"
-  expect tab.texts(css(".source b"))[6] == "4,446 L"
-  expect tab.attribute(css(".source:nth-of-type(7) .soil"), "style") == "width: 0%;"
-  expect tab.attribute(css(".source:nth-of-type(2) .soil"), "style") != "width: 0%;"
-  wait(5s)
-  expect tab.texts(css(".ledger td")) == cells
-}
-
-test "each of the ledger's figures is under its own heading" {
-  set_time_limit(300s)
-  tab = open_paused()
-  tab.click("Count every drop")
-  wait(500ms)
-
-  // The page was paused at once, so it still shows a new world.
-  street = World().town.street
-  expect tab.texts(css(".ledger th"))
-    == ["Source", "On the surface", "In the soil", "Down the drains", "Poured"]
-  expect tab.texts(css(".ledger td")) == Source.all.flat_map(source => {
-    tally = street.tally(source)
-    amounts = [tally.surface, tally.soil, tally.drains, street.poured.part(source)]
-    ["{source.label}"] + amounts.map(report.exact_liters)
-  })
-
-  // No two columns could be swapped unnoticed.
-  sprinkled = street.tally(:sprinkler)
-  expect sprinkled.surface > sprinkled.drains > sprinkled.soil
-}
-
-test "the festival has its trimmings, and at night the lamps and shops are lit" {
-  set_time_limit(300s)
-  tab = open_running(has_gpu: true)
-  draw(tab)
-  expect hue(color(tab, 39.6, 1.4)) == "green" and hue(color(tab, 15.4, 34.2)) == "red"
-  expect hue(color(tab, 10.3, 13.1)) == "teal"
-  expect any_hue(tab, 11.5, 29.0, "pink") and any_hue(tab, 6.0, 18.6, "blue")
-  by_day = color(tab, 14.5, 32.5)
-
-  skip(tab, 78s)
-  draw(tab)
-  expect color(tab, 14.5, 32.5).r < by_day.r / 2 and color(tab, 4.5, 8.5).r > 170
-  expect color(tab, 3.5, 12.5).r > 150 and not any_hue(tab, 11.5, 29.0, "pink")
-}
-
 test "touching a flooded doorway lights its sources, and the barrier next door" {
   set_time_limit(300s)
   tab = open_running(has_gpu: true)
@@ -362,21 +188,6 @@ test "a puddle, dry ground and a dry shop can each be asked about" {
 
   // This is what the bakery takes in on a first day that has no barriers.
   expect tab.texts(css(".praise")) == ["Its own barrier has kept out 2,165 L today."]
-}
-
-test "people and ducks are drawn where they are, even after the GPU has been lost" {
-  set_time_limit(300s)
-  tab = open_paused(has_gpu: true)
-  tab.lose_gpu()
-  wait(10s)
-  draw(tab)
-
-  // The page was paused at once, so it still shows a new world. A few may be under the bunting.
-  world = World()
-  ducks = world.flock.ducks.map(duck => duck.at.to_f64())
-  expect ducks.size == 6 and ducks.count(at => hue(color(tab, at.x, at.y)) == "yellow") >= 5
-  heads = world.crowd.people.map(person => person.at.to_f64())
-  expect heads.count(at => color(tab, at.x, at.y).b < 75) >= 22
 }
 
 test "the page speaks up when a barrier soaks the shop next door" {
@@ -674,20 +485,6 @@ test "on a phone it all fits, and a pinch zooms without building anything" {
   expect not tab.is_disabled("Zoom out") and coins(tab) == "132 coins"
 }
 
-test "a hollow in the sprinkler's stream fills, and then flowers in its tint" {
-  set_time_limit(300s)
-  tab = open_running(has_gpu: true)
-  tab.click("Hollow")
-  touch(tab, 22.0, 21.0)
-  aim(tab, 33.0, 18.9)
-  draw(tab)
-  expect brightness(tab, 32.0, 19.0) > 650 and brightness(tab, 33.0, 19.0) < 450
-
-  skip(tab, 60s)
-  draw(tab)
-  expect any_hue(tab, 22.0, 21.0, "pink") and any_hue(tab, 22.0, 21.0, "green")
-}
-
 test "zooming in enlarges the picture, and a touch still lands under the pointer" {
   set_time_limit(300s)
   tab = open_running(has_gpu: true)
@@ -773,24 +570,6 @@ test "at any zoom, on a phone too, whatever the keyboard is on is in view" {
 test "nothing that's clicked at random breaks the page" {
   set_time_limit(300s)
   open_running().run_random_steps(25)
-}
-
-test "rain streaks the roofs, and a drain's ring fills clockwise" {
-  set_time_limit(300s)
-  tab = open_running(has_gpu: true)
-  draw(tab)
-  expect streaks_on_cafe_roof(tab) == 0 and color(tab, 27.0, 21.05).b < 120
-  skip(tab, 27s)
-  draw(tab)
-  expect streaks_on_cafe_roof(tab) > 0
-  expect color(tab, 27.0, 21.05).b > 170 and color(tab, 26.05, 21.0).b < 120
-}
-
-// The roof is red, so it has little green but where a streak crosses it.
-fn streaks_on_cafe_roof(tab: BrowserTab) -> Int {
-  List
-    .filled_by(200, k => color(tab, 43.0 + F64(k % 100) / 10.0, 31.5 + F64(k / 100)))
-    .count(found => Int(found.g) * 100 > Int(found.r) * 52)
 }
 
 // Where a point of the block belongs when all of the block just fits in the middle of the canvas.

@@ -1,8 +1,45 @@
 import test_tabs { BrowserTab, css, wait }
 
-import ./helpers { coins, deepest_at, look_ahead, open_paused, run_for, stroke, touch }
+import ./helpers {
+  coins, deepest_at, look_ahead, open_paused, open_running, run_for, sign, skip, stroke, touch,
+}
 
 with test_tabs
+
+test "the panel follows the day, and says which shops were flooded" {
+  set_time_limit(300s)
+  tab = open_running()
+  expect tab.texts(css(".day h2")) == ["Day 1: Water festival"] and tab.is_visible("17 mm of rain")
+  expect tab.texts(css(".shop b")).all(text => text == "Dry")
+  skip(tab, 40s)
+  expect tab.texts(css(".day h2")) == ["Day 1: Cloudburst"]
+  expect tab.texts(css(".shop b")).map(text => text == "Dry")
+    == [true, false, true, false, true, false]
+
+  expect tab.count(css(".gauge.over")) == 3
+
+  tab.click("Hurry")
+  wait(13s)
+  expect tab.texts(css(".day h2")) == ["Day 2: Water festival"]
+  expect tab.is_visible("3 of 6 shops stayed dry yesterday.") and tab.is_visible("150 coins")
+  expect tab.is_visible("3 shops stayed dry, and gave 18 coins.")
+}
+
+test "a shop isn't called dry until yesterday's flood has been mopped up" {
+  set_time_limit(300s)
+  tab = open_running()
+  skip(tab, 92s)
+  wait(500ms)
+  tab.press("p")
+  tab.click(sign("Florist"))
+  wait(500ms)
+  expect tab.texts(css(".day h2")) == ["Day 2: Water festival"]
+  expect tab.texts(css(".shop b")) == ["Dry", "Dry", "Dry", "833 L left", "Dry", "588 L left"]
+  expect tab.texts(css(".findings h2")) == ["833 L is left in the florist"]
+
+  skip(tab, 29s)
+  expect tab.texts(css(".findings h2")) == ["The florist is dry"]
+}
 
 fn first_number(text: Str) -> Int {
   text.words().list().filter_map(word => word.to_int()).first() else panic("there's no figure")
