@@ -8,6 +8,7 @@ import ./helpers {
 }
 import ../outlook { Outlook }
 import ../world { World }
+import ../tools { Tool }
 
 with test_tabs
 
@@ -234,4 +235,19 @@ test "a finger's aim ends as it's lifted, and the mouse's when the map shrinks f
   expect deepest_here(tab).starts_with("Here: ")
   resize(tab, small_desktop)
   expect deepest_here(tab) == unaimed
+}
+
+test "the keyboard shows where each tool is aimed" {
+  set_time_limit(1200s)
+  tab = open_paused(has_gpu: true)
+  draw(tab)
+  expect brightness(tab, 27.0, 18.5) < 450
+  tab.press_in(css("canvas"), "left")
+  unseen = Tool.all.filter(tool => {
+    tab.press("{Int(tool) + 1}")
+    draw(tab)
+    brightness(tab, 27.0, 18.5) <= 650
+  })
+
+  expect unseen == []
 }

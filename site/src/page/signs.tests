@@ -2,7 +2,8 @@ import test_tabs { BrowserTab, css, wait }
 
 import ../block { Shop }
 import ./helpers {
-  Spot, middle_of, move_mouse, open_paused, phone, pinch, run_for, sign, spot, survey, touch,
+  Spot, aim, desktop, is_near, middle_of, move_mouse, open_paused, open_running, phone, pinch,
+  resize, run_for, sign, small_desktop, spot, survey, touch,
 }
 import ../tools { Tool }
 
@@ -166,5 +167,41 @@ test "a drag, a pinch or the wheel does on each sign what it does on the roof be
     tab.scroll_by(sign(shop.label), 0.0, -300.0)
     expect (survey(tab).scale - wheeled).abs() < 0.01
     start_over(tab)
+  }
+}
+
+test "a shop's sign doesn't keep the hose off its roof" {
+  set_time_limit(300s)
+  tab = open_running()
+  tab.click("Hose")
+  aim(tab, 22.0, 1.1)
+  tab.pointer_down()
+  wait(1s)
+  tab.pointer_up()
+  wait(500ms)
+  expect tab.texts(css(".source b"))[9] == "270 L" and tab.count(css(".findings")) == 0
+}
+
+// Where a point of the block belongs when all of the block just fits in the middle of the canvas.
+// The other tests find their places by the signs, so the signs are checked against this.
+fn fitted(tab: BrowserTab, x: F64, y: F64) -> Spot {
+  canvas = tab.bounding_box(css("canvas"))
+  (middle, scale) = (middle_of(canvas), min(canvas.width / 54.0, canvas.height / 36.0))
+  Spot { x: middle.x + (x - 27.0) * scale, y: middle.y + (y - 18.0) * scale }
+}
+
+test "each shop's sign is on its own roof, so places can be found by the signs in any window" {
+  set_time_limit(300s)
+  tab = open_paused()
+  for (name, x, y) in [("Laundry", 5.5, 1.1), ("Bakery", 32.0, 1.1), ("Café", 47.5, 34.9)] {
+    expect is_near(middle_of(tab.bounding_box(sign(name))), fitted(tab, x, y), 2.0)
+  }
+
+  // The page rounds the canvas's size to whole pixels.
+  for window in [desktop, small_desktop, phone] {
+    resize(tab, window)
+    for (x, y) in [(0.0, 0.0), (54.0, 36.0)] {
+      expect is_near(spot(tab, x, y), fitted(tab, x, y), 0.5)
+    }
   }
 }
