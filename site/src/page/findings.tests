@@ -1,8 +1,8 @@
 import test_tabs { BrowserTab, css, wait }
 
 import ./helpers {
-  any_hue, brightness, coins, color, draw, hue, is_near, middle_of, open_running, open_with_curbs,
-  phone, resize, sign, skip, small_desktop, spot, stroke, touch,
+  any_hue, brightness, coins, color, draw, hue, is_near, middle_of, open_paused, open_running,
+  open_with_curbs, phone, resize, run_for, sign, skip, small_desktop, spot, stroke, touch,
 }
 import ../labels
 import ../water/sources { Source }
@@ -24,6 +24,32 @@ test "a puddle, dry ground and a dry shop can each be asked about" {
 
   // This is what the bakery takes in on a first day that has no barriers.
   expect tab.texts(css(".praise")) == ["Its own barrier has kept out 2,165 L today."]
+}
+
+test "a drain's trace lists its sources, and is put away by a touch, its button or another tool" {
+  set_time_limit(300s)
+  tab = open_paused()
+  run_for(tab, 30s)
+  touch(tab, 45.5, 14.5)
+  expect tab.texts(css(".findings h2")) == ["1,232 L at this spot"]
+  expect tab.texts(css(".feeder")) == [
+    "Rain on the street 37% 460 L",
+    "Florist roof 20% 249 L",
+    "Bakery roof 17% 205 L",
+    "Festival hydrant 13% 156 L",
+    "Bookshop roof 9% 113 L",
+    "Grocer roof 3% 40 L",
+  ]
+
+  touch(tab, 45.5, 14.5)
+  expect tab.count(css(".findings")) == 0
+  for button in ["Stop tracing", "Curb"] {
+    touch(tab, 45.5, 14.5)
+    expect tab.count(css(".findings")) == 1
+    tab.click(button)
+    wait(500ms)
+    expect tab.count(css(".findings")) == 0
+  }
 }
 
 test "touching a flooded doorway lights its sources, and the barrier next door" {

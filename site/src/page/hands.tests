@@ -1,6 +1,8 @@
 import test_tabs { css, open_tab, wait }
 
-import ./helpers { coins, color, draw, hue, open_running, phone, stroke, touch }
+import ./helpers {
+  coins, color, draw, hue, open_paused, open_running, phone, run_for, stroke, touch,
+}
 
 with test_tabs
 
@@ -33,6 +35,57 @@ test "a doorway can't be built on, and the page says why" {
   touch(tab, 24.5, 10.5)
   expect tab.is_visible("A doorway has to stay clear for customers.")
   expect coins(tab) == "132 coins"
+}
+
+test "a shop, a town's drain and a short fund each refuse a work with their own notice" {
+  set_time_limit(300s)
+  tab = open_paused()
+  stroke(tab, "Take back", (22, 4), (22, 4))
+  expect tab.count(css(".toast")) == 0
+  stroke(tab, "Curb", (22, 4), (22, 4))
+  expect tab.is_visible("That's someone's shop. Work on the street around it.")
+  stroke(tab, "Curb", (45, 14), (45, 14))
+  expect tab.is_visible("The town's own drains have to stay.")
+  expect coins(tab) == "132 coins" and tab.is_disabled("Undo")
+
+  too_dear = "The fund can't cover that. Take something back, or keep shops dry to earn more."
+  for x in [5, 8, 11, 14] {
+    expect not tab.is_visible(too_dear)
+    stroke(tab, "Drain", (x, 17), (x, 17))
+  }
+
+  expect tab.is_visible(too_dear) and coins(tab) == "12 coins"
+}
+
+test "a right click builds nothing" {
+  set_time_limit(300s)
+  tab = open_paused(window: phone)
+  tab.click("Curb")
+  tab.right_click(css("canvas"))
+  wait(500ms)
+  expect coins(tab) == "132 coins"
+
+  tab.click(css("canvas"))
+  wait(500ms)
+  expect coins(tab) == "128 coins"
+}
+
+test "Enter holds the hose until it's let go, or the keys leave the map" {
+  set_time_limit(300s)
+  tab = open_paused()
+  tab.click("Hose")
+  tab.focus(css("canvas"))
+  tab.key_down("enter")
+  run_for(tab, 2s)
+  tab.key_up("enter")
+  run_for(tab, 1s)
+  expect tab.texts(css(".source"))[9] == "Your hose 540 L"
+
+  tab.key_down("enter")
+  run_for(tab, 1s)
+  tab.press("tab")
+  run_for(tab, 1s)
+  expect tab.texts(css(".source"))[9] == "Your hose 810 L"
 }
 
 test "the keyboard can build too" {

@@ -2,6 +2,8 @@
 // block is two floats in meters, a cell is its whole column and row, and a `Spot` is in the window.
 import test_tabs { BoundingBox, BrowserTab, TestColor, css, open_blank_tab, wait }
 
+import ../block { Shop }
+
 // ## Opening a game
 
 // A window's width and height.
@@ -133,6 +135,22 @@ pub fn stroke(tab: BrowserTab, tool: Str, from: (Int, Int), to: (Int, Int)) {
   wait(1s)
 }
 
+// Works on the five cells in front of a shop's porch, and then on the one at each of its ends.
+pub fn ring(tab: BrowserTab, tool: Str, shop: Shop) {
+  (left, right, porch) = (shop.door - 2, shop.door + 2, block.row(shop.doorstep()))
+  stroke(tab, tool, (left, porch + shop.facing()), (right, porch + shop.facing()))
+  for x in [left, right] { stroke(tab, tool, (x, porch), (x, porch)) }
+}
+
+// Holds the hose on a point while a paused street runs.
+pub fn hose_for(tab: BrowserTab, x: F64, y: F64, time: Duration) {
+  tab.click("Hose")
+  aim(tab, x, y)
+  tab.pointer_down()
+  run_for(tab, time)
+  tab.pointer_up()
+}
+
 // One finger stays still while the other slides, and they're lifted in the order that they came.
 pub fn pinch(tab: BrowserTab, still: Spot, from: Spot, to: Spot, still_is_first: Bool = true) {
   fingers = if still_is_first { [(1, still), (2, from)] } else { [(2, from), (1, still)] }
@@ -151,6 +169,9 @@ pub fn look_ahead(tab: BrowserTab) {
 
 // The fund, as in "92 coins" or "92 coins, 40 on their way".
 pub fn coins(tab: BrowserTab) -> Text { tab.texts(css(".fund > :not(svg)")).join(", ") }
+
+// What the panel says of each shop, as in "Dry" or "1,034 L in".
+pub fn shop_figures(tab: BrowserTab) -> List<Text> { tab.texts(css(".shop b")) }
 
 // What the outlook says of the cell that's aimed at.
 pub fn deepest_here(tab: BrowserTab) -> Text { tab.texts(css(".aimed"))[0] }

@@ -1,7 +1,8 @@
 import test_tabs { BrowserTab, css, wait }
 
 import ./helpers {
-  coins, deepest_at, look_ahead, open_paused, open_running, run_for, sign, skip, stroke, touch,
+  coins, deepest_at, hose_for, look_ahead, open_paused, open_running, ring, run_for, shop_figures,
+  sign, skip, stroke, touch,
 }
 
 with test_tabs
@@ -10,11 +11,10 @@ test "the panel follows the day, and says which shops were flooded" {
   set_time_limit(300s)
   tab = open_running()
   expect tab.texts(css(".day h2")) == ["Day 1: Water festival"] and tab.is_visible("17 mm of rain")
-  expect tab.texts(css(".shop b")).all(text => text == "Dry")
+  expect shop_figures(tab).all(text => text == "Dry")
   skip(tab, 40s)
   expect tab.texts(css(".day h2")) == ["Day 1: Cloudburst"]
-  expect tab.texts(css(".shop b")).map(text => text == "Dry")
-    == [true, false, true, false, true, false]
+  expect shop_figures(tab).map(text => text == "Dry") == [true, false, true, false, true, false]
 
   expect tab.count(css(".gauge.over")) == 3
 
@@ -34,7 +34,7 @@ test "a shop isn't called dry until yesterday's flood has been mopped up" {
   tab.click(sign("Florist"))
   wait(500ms)
   expect tab.texts(css(".day h2")) == ["Day 2: Water festival"]
-  expect tab.texts(css(".shop b")) == ["Dry", "Dry", "Dry", "833 L left", "Dry", "588 L left"]
+  expect shop_figures(tab) == ["Dry", "Dry", "Dry", "833 L left", "Dry", "588 L left"]
   expect tab.texts(css(".findings h2")) == ["833 L is left in the florist"]
 
   skip(tab, 29s)
@@ -74,8 +74,7 @@ test "a flood of two liters is shown above its threshold, in the outlook, the tr
   expect traced_depth(tab) < 42 and not is_over(tab, 1)
 
   run_and_look(tab, 47s)
-  expect tab.texts(css(".shop b"))
-    == ["2 L in", "939 L in", "Dry", "2,807 L in", "Dry", "2,255 L in"]
+  expect shop_figures(tab) == ["2 L in", "939 L in", "Dry", "2,807 L in", "Dry", "2,255 L in"]
   run_and_look(tab, 1s)
   expect tab.texts(css(".day h2, .fund")) == ["128 coins", "Day 2: Water festival"]
 }
@@ -97,5 +96,20 @@ test "left alone, the bookshop reads above its threshold as it floods, and the l
   wait(500ms)
   touch(tab, 7.5, 10.5)
   always(() => traced_depth(tab) <= 42 and not is_over(tab, 1), () => wait(88s))
-  expect tab.texts(css(".shop b"))[..2] == ["Dry", "1,034 L in"]
+  expect shop_figures(tab)[..2] == ["Dry", "1,034 L in"]
+}
+
+test "a shop that's deep in yesterday's flood reads above its threshold, with none coming in" {
+  set_time_limit(1200s)
+  tab = open_paused()
+  ring(tab, "Curb", :grocer)
+  run_for(tab, 70s)
+  hose_for(tab, 37.5, 25.5, 15s)
+  run_for(tab, 6s)
+  tab.click("Trace")
+  touch(tab, 37.5, 25.5)
+  expect tab.texts(css(".day h2")) == ["Day 2: Water festival"]
+  expect tab.texts(css(".findings h2")) == ["2,494 L is left in the grocer"]
+  expect tab.is_visible("62 mm stands at its 30 mm threshold.") and is_over(tab, 5)
+  expect shop_figures(tab)[4] == "2,494 L left"
 }

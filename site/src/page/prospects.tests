@@ -1,17 +1,11 @@
 import test_tabs { BrowserTab, css, role, wait }
 
 import ./helpers {
-  aim, brightness, coins, deepest_at, desktop, draw, look_ahead, open_paused, open_running, run_for,
-  sign, skip, stroke, touch,
+  aim, brightness, coins, deepest_at, desktop, draw, look_ahead, open_paused, open_running, ring,
+  run_for, shop_figures, sign, skip, stroke, touch,
 }
 
 with test_tabs
-
-// A line of five cells in row 11, and the two that close it off from a door.
-fn ring(tab: BrowserTab, tool: Str, left: Int) {
-  stroke(tab, tool, (left, 11), (left + 4, 11))
-  for x in [left, left + 4] { stroke(tab, tool, (x, 10), (x, 10)) }
-}
 
 // The rows that say more than "No flood".
 fn rows(tab: BrowserTab) -> List<Text> {
@@ -39,15 +33,14 @@ test "the outlook starts off, says how the day will end, and keeps to it as the 
   wait(1s)
   expect tab.attribute("Look ahead", "aria-pressed") == "true"
   expect day(tab) == ["Outlook for day 1", "17 mm of rain"]
-  expect tab.texts(css(".shop b")).all(text => text == "Dry")
+  expect shop_figures(tab).all(text => text == "Dry")
 
   tab.press("h")
   always(
     () => rows(tab) == first_day and morning(tab) == "150 coins the morning after",
     () => wait(22s),
   )
-  expect tab.texts(css(".shop b"))
-    == ["Dry", "1,034 L in", "Dry", "2,914 L in", "Dry", "2,312 L in"]
+  expect shop_figures(tab) == ["Dry", "1,034 L in", "Dry", "2,914 L in", "Dry", "2,312 L in"]
 
   wait(2s)
   expect tab.texts(css(".day h2, .fund")) == ["150 coins", "Day 2: Water festival"]
@@ -58,7 +51,7 @@ test "taking back the baker's curbs is better for three shops and worse for his,
   set_time_limit(300s)
   tab = open_paused()
   look_ahead(tab)
-  ring(tab, "Take back", 28)
+  ring(tab, "Take back", :bakery)
   expect rows(tab) == [
     "Bookshop No flood was 1,034 L Better",
     "Bakery 2,185 L was no flood Worse",
@@ -164,7 +157,7 @@ test "at night it opens on tomorrow, and the comparison begins again at dawn" {
   look_ahead(tab)
   expect day(tab)[0] == "Outlook for day 2" and rows(tab) == second_day
 
-  ring(tab, "Curb", 22)
+  ring(tab, "Curb", :bookshop)
   expect rows(tab)
     == ["Bookshop No flood was 776 L Better", "Florist 912 L", "Café 230 L was 161 L Worse"]
   expect morning(tab) == "146 coins the morning after"

@@ -14,6 +14,23 @@ fn outcome(tab: BrowserTab) -> List<Text> {
   tab.texts(css(".fund, .tool[aria-pressed=true] span, .undo:enabled, .findings h2"))
 }
 
+test "a tap or Enter on a sign traces its doorway, and a second tap puts that away" {
+  set_time_limit(300s)
+  tab = open_paused(window: phone)
+  tab.click("Curb")
+  tab.tap(sign("Bakery"))
+  wait(500ms)
+  expect outcome(tab) == ["Trace", "132 coins", "The bakery is dry"]
+
+  tab.tap(sign("Bakery"))
+  wait(500ms)
+  expect outcome(tab) == ["Trace", "132 coins"]
+
+  tab.press_in(sign("Café"), "enter")
+  wait(500ms)
+  expect outcome(tab) == ["Trace", "132 coins", "The café is dry"]
+}
+
 test "a pinch with a finger on a sign zooms and builds nothing, whichever finger comes first" {
   set_time_limit(300s)
   tab = open_paused(window: phone)

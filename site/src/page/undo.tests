@@ -3,8 +3,8 @@ import random
 import test_tabs { BrowserTab, css, wait }
 
 import ./helpers {
-  aim, brightness, coins, color, draw, look_ahead, move_mouse, open_paused, run_for, sign, spot,
-  stroke, touch,
+  aim, brightness, coins, color, draw, hose_for, look_ahead, move_mouse, open_paused, run_for,
+  shop_figures, sign, spot, stroke, touch,
 }
 
 with test_tabs
@@ -105,7 +105,7 @@ test "the baker's curbs that were taken back stand again, and are blamed as befo
   tab.click(sign("Bookshop"))
   wait(500ms)
   expect tab.texts(css(".blame")) == ["The bakery's barrier has sent 1,034 L more in here today."]
-  expect tab.texts(css(".shop b"))[2] == "Dry"
+  expect shop_figures(tab)[2] == "Dry"
 }
 
 // The time, the shops' floods and the ledger.
@@ -123,13 +123,12 @@ test "neither time nor the water goes back" {
   stroke(tab, "Take back", (28, 11), (32, 11))
   run_for(tab, 30s)
   wait(500ms)
-  expect tab.texts(css(".shop b"))[1..4] == ["108 L in", "1,368 L in", "375 L in"]
+  expect shop_figures(tab)[1..4] == ["108 L in", "1,368 L in", "375 L in"]
   before = time_and_water(tab)
   expect press_z(tab) == "132 coins" and time_and_water(tab) == before and before.size == 58
 
   run_for(tab, 59750ms)
-  expect tab.texts(css(".shop b"))
-    == ["Dry", "709 L in", "1,410 L in", "2,629 L in", "Dry", "2,008 L in"]
+  expect shop_figures(tab) == ["Dry", "709 L in", "1,410 L in", "2,629 L in", "Dry", "2,008 L in"]
   run_for(tab, 500ms)
   expect tab.texts(css(".day h2")) == ["Day 2: Water festival"] and coins(tab) == "144 coins"
 }
@@ -312,11 +311,7 @@ test "an undo that has to wait for a drain's coins says so, and works once they'
   stroke(tab, "Curb", (2, 17), (26, 17))
   stroke(tab, "Take back", (2, 17), (6, 17))
   stroke(tab, "Drain", (3, 14), (3, 14))
-  tab.click("Hose")
-  aim(tab, 3.5, 14.5)
-  tab.pointer_down()
-  run_for(tab, 1s)
-  tab.pointer_up()
+  hose_for(tab, 3.5, 14.5, 1s)
 
   notice = "The fund can't cover that undo, since a drain's coins wait until it's empty."
   expect press_z(tab) == "12 coins, 40 on their way" and not tab.is_visible(notice)
