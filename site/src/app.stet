@@ -8,6 +8,7 @@ import ./page/hands
 import ./page/panel { Panel }
 import ./page/stage { Stage }
 import ./page/toolbar { Toolbar }
+import ./page/toolbox
 import ./tools { Tool }
 
 type Shortcut = choose(Tool) | undo | pause | hurry | look_ahead | stop_tracing
@@ -30,12 +31,12 @@ fn commands() -> List<Command<Shortcut>> {
 
 fn run(shortcut: Shortcut) {
   match shortcut {
-    :choose(tool) => hands.choose(tool)
+    :choose(tool) => toolbox.choose(tool)
     :undo => hands.undo()
     :pause => game.toggle_pause()
     :hurry => game.toggle_hurry()
     :look_ahead => foresight.toggle()
-    :stop_tracing => hands.stop_tracing()
+    :stop_tracing => toolbox.stop_tracing()
   }
 }
 

@@ -3,14 +3,14 @@ import icons { Icon }
 import ../block { Shop }
 import ../report { Blame, ShopReport, liters }
 import ../trace { Feeder, Trace }
-import ./hands
 import ./swatch { Swatch }
+import ./toolbox
 
 pub view Findings(found: Trace) {
   <section class="findings" aria-label="Where the water came from">
     <header>
       <h2>{heading(found)}</h2>
-      <button class="icon ghost small" aria-label="Stop tracing" on.click={hands.stop_tracing()}>
+      <button class="icon ghost small" aria-label="Stop tracing" on.click={toolbox.stop_tracing()}>
         <Icon name={icons.x}/>
       </button>
     </header>

@@ -5,6 +5,7 @@ import ../lookahead { Lookahead, Question }
 import ../outlook { Outlook }
 import ../world { World }
 import ./hands
+import ./orders
 
 // A drag changes the street at every cell, so it's given this long to settle.
 const settling_time = 100ms
@@ -24,7 +25,7 @@ pub live current = if @is_hosing { none } else { @ahead?.current() }
 pub fn toggle() {
   (@is_on, @ahead) = (not @is_on, none)
   keep_asking([])
-  if @is_on { hands.look_ahead() }
+  if @is_on { orders.give(:look_ahead) }
 }
 
 pub fn open(world: World) {

@@ -12,6 +12,8 @@ import ../world { World }
 import ./foresight
 import ./hands
 import ./news
+import ./orders
+import ./toolbox
 
 // A hidden tab gets no frames, so the time that one frame can stand for is limited.
 const longest_frame_seconds = 0.25
@@ -54,8 +56,8 @@ task play {
   var last_frame = await Window.next_frame(), last_report = last_frame, touched = last_frame
   loop {
     now = await Window.next_frame()
-    orders = hands.take_orders()
-    for order in orders {
+    given = orders.take_all()
+    for order in given {
       match order {
         :work(tool, from, to) => world.work(tool, from, to) catch refusal { explain(refusal) }
         :end_stroke => world.end_stroke()
@@ -69,9 +71,9 @@ task play {
     foresight.follow(world)
 
     // Figures that changed on every frame would be hard to read.
-    is_new_trace = hands.target != @found?.target
+    is_new_trace = toolbox.target != @found?.target
     if is_new_trace { touched = now }
-    if is_new_trace or not orders.is_empty() or now - last_report >= report_milliseconds {
+    if is_new_trace or not given.is_empty() or now - last_report >= report_milliseconds {
       publish(world)
       last_report = now
     }
@@ -91,7 +93,7 @@ fn publish(world: World) {
   figures = Report.of(world)
   news.follow(figures)
   @latest = figures
-  @found = hands.target.map(target => Trace.of(world, target))
+  @found = toolbox.target.map(target => Trace.of(world, target))
 }
 
 // A drag may be refused at every move, and once is enough to say so.
@@ -109,7 +111,7 @@ fn show(world: World, canvas: HTMLCanvasElement, now: F64, touched: F64) {
   picture.draw(world, canvas, Viewer {
     camera: hands.view_of.camera(),
     clock: F32(now / 1000.0 % 3600.0),
-    tool: hands.tool,
+    tool: toolbox.tool,
     aim: hands.aim,
     trace: @found,
     trace_age: F32((now - touched) / 1000.0),

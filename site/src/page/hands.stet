@@ -1,17 +1,14 @@
-// The player's hands: the tool that they hold, and what their pointer and keys do to the map.
+// The player's hands: what their pointer and keys do to the map.
 import browser
 import page
 import shading { Vec2, vec2 }
 import extra/gestures { Motion }
 import ../block { Shop }
-import ../tools { Tool }
 import ../trace { Target }
 import ../viewport { Viewport }
+import ./orders
+import ./toolbox
 
-// The world belongs to the task that runs it, so handlers leave their orders here.
-pub type Order = work(Tool, from: Vec2, to: Vec2) | end_stroke | undo | look_ahead
-
-pub var tool = Tool.trace
 pub var view_of = Viewport {}
 
 // A pointer keeps its pixel of the window as the map moves, and the keys keep their point of the
@@ -30,8 +27,6 @@ pub live aim: Vec2? = match @aiming {
   none => none
 }
 
-pub var target: Target? = none
-
 var pointers = gestures.Pointers.new()
 
 // What the latest press on the map has turned out to be, so far. A pinch stays one to the end,
@@ -40,34 +35,14 @@ type Gesture = tap | sign_tap | drag | pinch
 
 var gesture = Gesture.tap
 var is_key_held = false
-var orders: List<Order> = []
-
-// A trace dims the street, which would be a nuisance with any other tool.
-pub fn choose(chosen: Tool) {
-  @tool = chosen
-  if chosen != :trace { stop_tracing() }
-}
-
-// Asking about the same place again puts the trace away.
-fn ask_about(asked: Target?) {
-  (@tool, @target) = (:trace, if asked == @target { none } else { asked })
-}
-
-pub fn trace_doorway(shop: Shop) { (@tool, @target) = (:trace, Target.doorway(shop)) }
-
-pub fn stop_tracing() { @target = none }
-
-pub fn look_ahead() { @orders.push(:look_ahead) }
 
 pub fn undo() {
-  if @pointers.count() == 0 { @orders.push(:undo) }
+  if @pointers.count() == 0 { orders.give(:undo) }
 }
-
-pub fn take_orders() -> List<Order> { replace(edit @orders, []) }
 
 pub fn spraying_at() -> Vec2? {
   is_pressed = @pointers.count() == 1 and @gesture != :pinch
-  if @tool == :hose and (is_pressed or @is_key_held) { @aim } else { none }
+  if toolbox.tool == :hose and (is_pressed or @is_key_held) { @aim } else { none }
 }
 
 pub fn resize(width: F64, height: F64) {
@@ -114,11 +89,11 @@ pub fn move(event: PointerEvent) {
   // A mouse gives the keys to what it's pressed on, and in a drag they belong to the map.
   if @gesture == :sign_tap and not event.touch { Window.focus("street") }
   if @gesture != :pinch { @gesture = :drag }
-  if @gesture == :pinch or @tool == :trace {
+  if @gesture == :pinch or toolbox.tool == :trace {
     @view_of.follow(motion)
-  } else if @tool.builds() and @tool != :drain {
+  } else if toolbox.tool.builds() and toolbox.tool != :drain {
     from = @view_of.point_at(motion.x - motion.dx, motion.y - motion.dy)
-    @orders.push(:work(@tool, from: from, to: @view_of.point_at(motion.x, motion.y)))
+    orders.give(:work(toolbox.tool, from: from, to: @view_of.point_at(motion.x, motion.y)))
   }
 }
 
@@ -134,12 +109,12 @@ pub fn cancel(event: PointerEvent) {
 
 // A stroke lasts for as long as anything is down on the map.
 fn end_stroke() {
-  if @pointers.count() == 0 { @orders.push(:end_stroke) }
+  if @pointers.count() == 0 { orders.give(:end_stroke) }
 }
 
 // A browser may end a drag with a click too. One that's made by the keys has no count.
 pub fn click_sign(shop: Shop, event: PointerEvent) {
-  if event.click_count == 0 or @gesture is not :drag | :pinch { ask_about(:doorway(shop)) }
+  if event.click_count == 0 or @gesture is not :drag | :pinch { toolbox.ask_about(:doorway(shop)) }
 }
 
 // A mouse that has only been covered, as by a notice, goes on aiming until it moves.
@@ -165,8 +140,8 @@ pub fn turn_wheel(event: PointerEvent) {
 }
 
 fn tap(point: Vec2) {
-  if @tool == :trace { ask_about(Target.under(point)) }
-  if @tool.builds() { @orders.push(:work(@tool, from: point, to: point)) }
+  if toolbox.tool == :trace { toolbox.ask_about(Target.under(point)) }
+  if toolbox.tool.builds() { orders.give(:work(toolbox.tool, from: point, to: point)) }
 }
 
 // ## The keyboard

@@ -3,7 +3,7 @@ import widgets/toasts
 import ../block { Shop }
 import ../report { Report }
 import ../works { Barrier }
-import ./hands
+import ./toolbox
 
 var day = 1
 
@@ -41,5 +41,7 @@ action accuse(barrier: Barrier, soaked: Shop) {
     :street => "The street's curbs are soaking the {soaked.noun()}."
   }
 
-  if await toasts.show_with_button(news, "Show me", kind: :warning) { hands.trace_doorway(soaked) }
+  if await toasts.show_with_button(news, "Show me", kind: :warning) {
+    toolbox.trace_doorway(soaked)
+  }
 }

@@ -5,9 +5,10 @@ import ../viewport
 import ./game
 import ./hands
 import ./signs { Signs }
+import ./toolbox
 
 pub view Stage() {
-  <div class="stage tool-{hands.tool.name}">
+  <div class="stage tool-{toolbox.tool.name}">
     // The signs are inside the map, so that a gesture can begin on one.
     <div
       class="map"

@@ -5,6 +5,7 @@ import ../works
 import ./foresight
 import ./game
 import ./hands
+import ./toolbox
 
 table icon(tool: Tool) -> Drawing {
   :trace   => icons.route
@@ -31,7 +32,7 @@ pub view Toolbar() {
       <Icon name={icons.undo_2}/>
       <span>"Undo"</span>
     </button>
-    <p class="hint"><span>{hands.tool.hint}</span></p>
+    <p class="hint"><span>{toolbox.tool.hint}</span></p>
     <p class="fund">
       <Icon name={icons.coins}/>
       <span>{(game.latest?.coins else 0).with_noun("coin", "coins")}</span>
@@ -78,10 +79,10 @@ view ToolButton(tool: Tool) {
   <button
     class="tool"
     aria-label={tool.label}
-    aria-pressed={hands.tool == tool}
+    aria-pressed={toolbox.tool == tool}
     data-tip={tool.hint}
     data-tip-keys="{Int(tool) + 1}"
-    on.click={hands.choose(tool)}
+    on.click={toolbox.choose(tool)}
   >
     <Icon name={icon(tool)}/>
     <span>{tool.label}</span>
