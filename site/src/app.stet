@@ -2,6 +2,7 @@
 import widgets/shortcuts { Command }
 import widgets/toasts
 import widgets/tooltips
+import ./page/aim
 import ./page/foresight
 import ./page/game
 import ./page/hands
@@ -47,7 +48,7 @@ view Page() {
     class="dark"
     on.pointerdown={hands.watch_for_pinch(event)}
     // With on.pointermove as well, this element would capture every press.
-    on.mousemove={hands.watch_mouse(event)}
+    on.mousemove={aim.watch_mouse(event)}
     on.keydown={
       if @listener.press(event, commands()) is some(shortcut) and not event.repeat { run(shortcut) }
     }

@@ -16,6 +16,9 @@ pub table Tool | label: Str    | width: Int | hint: Str {
 
 pub fn Tool.builds(self) -> Bool { self is not :trace | :hose }
 
+// Drains are sunk a touch at a time, since a drag of them would spend the fund in a few cells.
+pub fn Tool.builds_along_a_drag(self) -> Bool { @builds() and self != :drain }
+
 // The cover that this tool lays wherever it's used.
 pub table Tool.cover(self) -> Cover? {
   :curb   => :curb

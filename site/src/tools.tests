@@ -15,3 +15,4 @@ test "a stroke leaves no gap for water to get through" (a: u8, b: u8, c: u8, d: 
 }
 
 expect Tool.lift.reach(vec2(-9, -9), vec2(-5, 70)).is_empty()
+expect Tool.all.filter(tool => tool.builds_along_a_drag()) == [:curb, :lift, :hollow, :restore]

@@ -9,8 +9,10 @@ import ../report { Report }
 import ../trace { Trace }
 import ../works { Refusal }
 import ../world { World }
+import ./aim
 import ./foresight
 import ./hands
+import ./map
 import ./news
 import ./orders
 import ./toolbox
@@ -105,14 +107,14 @@ action explain(refusal: Refusal) {
 }
 
 fn show(world: World, canvas: HTMLCanvasElement, now: F64, touched: F64) {
-  hands.resize(F64(max(canvas.client_width, 1)), F64(max(canvas.client_height, 1)))
+  map.resize(F64(max(canvas.client_width, 1)), F64(max(canvas.client_height, 1)))
   if @has_gpu != true { return }
   graphics.resize_to_display(canvas)
   picture.draw(world, canvas, Viewer {
-    camera: hands.view_of.camera(),
+    camera: map.framing.camera(),
     clock: F32(now / 1000.0 % 3600.0),
     tool: toolbox.tool,
-    aim: hands.aim,
+    aim: aim.point,
     trace: @found,
     trace_age: F32((now - touched) / 1000.0),
     outlook: foresight.current?.now,

@@ -7,8 +7,8 @@ import ../lookahead { Comparison, days_in_view }
 import ../outlook { Band, Outlook }
 import ../report { liters }
 import ../weather
+import ./aim
 import ./foresight
-import ./hands
 import ./swatch { Swatch }
 
 pub view Prospects(today: Int, day: Int, found: Comparison?, is_tracing: Bool) {
@@ -51,7 +51,7 @@ pub view Prospects(today: Int, day: Int, found: Comparison?, is_tracing: Bool) {
 
 // The figure for the cell that the tool is aimed at.
 view Reading(outlook: Frozen<Outlook>) {
-  if hands.aim is some(point) and block.under(point) is some(at) and block.shop_at(at) is none {
+  if aim.point is some(point) and block.under(point) is some(at) and block.shop_at(at) is none {
     "Here: " <b>"{outlook.depth(at)} mm"</b> " at its deepest"
     if outlook.heading(at) is some(heading) { ", runs {heading.name}" }
   } else {

@@ -7,6 +7,7 @@ import ../report { liters }
 import ../trace { Trace }
 import ./findings { share_text }
 import ./hands
+import ./map
 import ./swatch { Swatch }
 
 // A trace's text, in pixels. It's set here and not in the styles, since labels are laid out by it.
@@ -20,7 +21,7 @@ pub view Signs(found: Trace?) {
       <button
         class="plain sign"
         on.click={hands.click_sign(shop, event)}
-        on.keyup={if event.key == "Tab" { hands.look_at(at) }}
+        on.keyup={if event.key == "Tab" { map.look_at(at) }}
       >
         {shop.label}
       </button>
@@ -33,7 +34,7 @@ pub view Signs(found: Trace?) {
 }
 
 view Captions(found: Trace) {
-  em = hands.view_of.meters(@text_size)
+  em = map.framing.meters(@text_size)
 
   for k, label in labels.lay_out(labels.captions(found), found.street_curbs, em) key k {
     <Pin at={label.room.at}>
@@ -48,7 +49,7 @@ view Captions(found: Trace) {
 }
 
 view Pin(at: Vec2, children: view()) {
-  (x, y) = hands.view_of.pixel_of(at)
+  (x, y) = map.framing.pixel_of(at)
 
   <div class="pin" style.left="{x}px" style.top="{y}px">children()</div>
 }

@@ -2,8 +2,10 @@
 import browser
 import extra/zoomable/buttons
 import ../viewport
+import ./aim
 import ./game
 import ./hands
+import ./map
 import ./signs { Signs }
 import ./toolbox
 
@@ -16,8 +18,8 @@ pub view Stage() {
       on.pointermove={hands.move(event)}
       on.pointerup={hands.lift(event)}
       on.pointercancel={hands.cancel(event)}
-      on.pointerleave={hands.leave(event)}
-      on.wheel={hands.turn_wheel(event)}
+      on.pointerleave={aim.leave_map(event)}
+      on.wheel={map.turn_wheel(event)}
     >
       <canvas
         id="street"
@@ -26,8 +28,8 @@ pub view Stage() {
         tabindex="0"
         on.mount={game.draw_on(element)}
         on.keydown={hands.press_key(event)}
-        on.keyup={if event.key == "Enter" { hands.release_key() }}
-        on.blur={hands.release_key()}
+        on.keyup={if event.key == "Enter" { hands.release_enter() }}
+        on.blur={hands.release_enter()}
       ></canvas>
       <Signs found={game.found}/>
     </div>
@@ -36,9 +38,9 @@ pub view Stage() {
     }
     <div class="zoom">
       <buttons.Buttons
-        can_zoom_in={hands.view_of.zoom.scale < viewport.most_zoom}
-        can_zoom_out={hands.view_of.zoom.scale > 1.0}
-        on.zoom={hands.zoom_by(value)}
+        can_zoom_in={map.framing.zoom.scale < viewport.most_zoom}
+        can_zoom_out={map.framing.zoom.scale > 1.0}
+        on.zoom={map.zoom_by(value)}
       />
     </div>
   </div>
