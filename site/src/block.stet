@@ -2,7 +2,7 @@
 // south. From north to south there are shops, a sidewalk, the road, a sidewalk, and more shops
 // beside the festival square.
 import shading { Vec2, vec2 }
-import ./water/cell { Cover, millimeter }
+import ./water/cell { Cover, Micrometers, millimeter }
 import ./water/sources { Source }
 
 pub const width = 54
@@ -36,9 +36,9 @@ pub fn under(point: Vec2) -> Place? {
   find(try point.x.floor().to_int(), try point.y.floor().to_int())
 }
 
-// `left`, `right`, `door` and `spout` are columns, and `threshold` is in millimeters.
+// `left`, `right`, `door` and `spout` are columns.
 pub table Shop | label: Str | roof: Source | left: Int | right: Int | door: Int | spout: Int
-    | threshold: Size {
+    | threshold_mm: Size {
   laundry  | "Laundry"  | :laundry_roof  | 0  | 11 | 7  | 0  | 42
   bookshop | "Bookshop" | :bookshop_roof | 17 | 27 | 24 | 17 | 52
   bakery   | "Bakery"   | :bakery_roof   | 27 | 37 | 30 | 36 | 30
@@ -50,6 +50,10 @@ pub table Shop | label: Str | roof: Source | left: Int | right: Int | door: Int 
 pub const shop_count = 6
 
 pub fn Shop.with_roof(source: Source) -> Shop? { Shop.all.first_where(shop => shop.roof == source) }
+
+pub fn Shop.with_doorstep(at: Place) -> Shop? {
+  Shop.all.first_where(shop => shop.doorstep() == at)
+}
 
 // Its name in the middle of a sentence.
 pub fn Shop.noun(self) -> Text { @label.lower_ascii() }
@@ -70,14 +74,14 @@ pub fn Shop.doorstep(self) -> Place {
   place(@door, @front_row())
 }
 
-// A depth on the doorstep in whole millimeters. It's rounded down, unless that would put water
-// that's over the threshold level with it.
-pub fn Shop.reading(self, depth: Size) -> Int {
-  claim (result > @threshold) == (depth > @threshold * millimeter)
+// The figure that the page gives for water that met this shop's door. It's rounded down, unless
+// that would put water that's over the threshold level with it.
+pub fn Shop.door_depth_mm(self, depth: Micrometers) -> Int {
+  claim (result > @threshold_mm) == (depth > @threshold_mm * millimeter)
   claim (result * millimeter - depth).abs() < millimeter
 
   whole = depth / millimeter
-  if whole == @threshold { depth.ceil_div(millimeter) } else { whole }
+  if whole == @threshold_mm { depth.ceil_div(millimeter) } else { whole }
 }
 
 // The middle of the threshold.

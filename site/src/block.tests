@@ -16,5 +16,5 @@ test "the lowest ground in the block has a drain" {
   for at in 0..cell_count { expect base(at) >= base(drain) }
 }
 
-expect [0, 41_999, 42_000, 42_001, 43_000, 43_999].map(depth => Shop.laundry.reading(depth))
+expect [0, 41_999, 42_000, 42_001, 43_000, 43_999].map(depth => Shop.laundry.door_depth_mm(depth))
   == [0, 41, 42, 43, 43, 43]

@@ -3,7 +3,7 @@ import math { tau }
 import shading { Vec2, direction, vec2 }
 import ./block { Place, Shop }
 import ./course { Course }
-import ./water/cell { liter, millimeter }
+import ./water/cell { Micrometers, liter, millimeter }
 import ./water/currents { Drift }
 
 // `floods` has all that comes into each shop that day, and `coins` is the fund as the next begins.
@@ -13,7 +13,7 @@ pub type Outlook {
   pub readonly edition: Int,
   floods: List<Size>,
   pub readonly coins: Int,
-  pub readonly deepest: List<Size>,
+  pub readonly deepest: List<Micrometers>,
   pub readonly drifts: List<Drift>,
 }
 
@@ -25,7 +25,7 @@ pub fn Outlook.of(course: Course, day: Int) -> Outlook {
 
   // A shop that will flood has its doorstep above the threshold.
   claim every shop: Shop {
-    result.flood(shop) == 0 or result.depth(shop.doorstep()) > shop.threshold
+    result.flood(shop) == 0 or result.deepest_mm(shop.doorstep()) > shop.threshold_mm
   }
 
   // That's the very last step of the day that was asked for.
@@ -59,23 +59,20 @@ pub spec fn Outlook.tells_of(self, last: Course) -> Bool {
 
 pub fn Outlook.flood(self, shop: Shop) -> Size { @floods[Int(shop)] }
 
-// `from` is in millimeters.
-pub table Band | from: Int {
+pub table Band | from_mm: Int {
   shallow      | 30
   deep         | 50
   deepest      | 100
 }
 
-// The deepest that water stands on a cell, in whole millimeters.
-pub fn Outlook.depth(self, at: Place) -> Int {
+// The deepest that water stands on a cell, rounded down. On a doorstep it's the deepest that meets
+// the door, and is rounded as that shop's other figures are.
+pub fn Outlook.deepest_mm(self, at: Place) -> Int {
   claim every shop: Shop {
-    at != shop.doorstep() or result == shop.reading(@deepest[at])
+    at != shop.doorstep() or result == shop.door_depth_mm(@deepest[at])
   }
 
-  if block.porch_at(at) is some(shop) and at == shop.doorstep() {
-    return shop.reading(@deepest[at])
-  }
-
+  if Shop.with_doorstep(at) is some(shop) { return shop.door_depth_mm(@deepest[at]) }
   @deepest[at] / millimeter
 }
 
@@ -84,7 +81,7 @@ pub fn Outlook.band(self, at: Place) -> Band? {
   claim (result is none) == (depth < 30_000) and (result == :deepest) == (depth >= 100_000)
   claim (result == :shallow) == (30_000 <= depth < 50_000)
 
-  Band.all.last_where(band => band.from <= @depth(at))
+  Band.all.last_where(band => band.from_mm <= @deepest_mm(at))
 }
 
 // Less than this is hardly more than the rain that falls on a cell.

@@ -6,7 +6,7 @@ import ./world { World }
 
 fn floods(outlook: Outlook) -> List<Text> { Shop.all.map(shop => liters(outlook.flood(shop))) }
 
-fn depth(outlook: Outlook, x: Int, y: Int) -> Int { outlook.depth(block.place(x, y)) }
+fn deepest_mm(outlook: Outlook, x: Int, y: Int) -> Int { outlook.deepest_mm(block.place(x, y)) }
 
 fn take_step(edit world: World) { world.advance(1.0 / 30.0) }
 
@@ -28,7 +28,7 @@ fn watch(world: World, edit deepest: List<Size>) {
   if world.weather.steps == 0 { deepest.fill(0) }
   street = world.town.street
   var depths = street.cells.map(here => here.puddle.total)
-  for shop in Shop.all { depths[shop.doorstep()] = street.floor(shop).outside }
+  for shop in Shop.all { depths[shop.doorstep()] = street.floor(shop).door_depth }
   for at, depth in depths { deepest[at] = max(deepest[at], depth) }
 }
 
@@ -38,7 +38,7 @@ test "the first day's outlook has three floods, and comes true" {
   outlook = Outlook.of(world.course(), 1)
   expect floods(outlook) == ["0 L", "1,034 L", "0 L", "2,914 L", "0 L", "2,312 L"]
   expect outlook.coins == 150
-  expect [(45, 14), (24, 10), (30, 10), (20, 11)].map(((x, y)) => depth(outlook, x, y))
+  expect [(45, 14), (24, 10), (30, 10), (20, 11)].map(((x, y)) => deepest_mm(outlook, x, y))
     == [141, 60, 0, 39]
 
   // Water runs along the sidewalk, down the ramp and off the south side, and back from the far end.
@@ -52,7 +52,7 @@ test "the sixth day's outlook counts the water that's left from the days between
   set_time_limit(120s)
   outlook = Outlook.of(World().course(), 6)
   expect floods(outlook) == ["900 L", "1,720 L", "0 L", "4,460 L", "3,382 L", "4,571 L"]
-  expect outlook.coins == 204 and depth(outlook, 45, 14) == 193
+  expect outlook.coins == 204 and deepest_mm(outlook, 45, 14) == 193
 }
 
 test "a day's outlook is the same from any of its steps, even the last" {

@@ -17,11 +17,11 @@ const least_scandal = 200 * liter
 // How much more water has come into a shop today because of a barrier, which may be its own.
 pub data Blame { key barrier: Barrier, amount: Int }
 
-// `reading` is the depth at its door in millimeters, and `inside` is what's on its floor now.
+// `door_depth_mm` is the depth that last met its door, and `inside` is what's on its floor now.
 // `kept_out` is what the shop's own barrier has spared it, and `blames` has the worst first.
 pub data ShopReport {
   key shop: Shop,
-  reading: Int,
+  door_depth_mm: Int,
   inside: Int,
   taken_in: Int,
   kept_out: Int,
@@ -71,14 +71,14 @@ pub fn Report.of(world: World) -> Report {
 }
 
 pub fn ShopReport.of(world: World, shop: Shop) -> ShopReport {
-  claim result.shop == shop and result.reading == world.town.street.reading(shop)
+  claim result.shop == shop and result.door_depth_mm == world.town.street.door_depth_mm(shop)
   claim result.taken_in == world.town.street.floor(shop).taken_in.total
   claim result.inside == world.town.street.floor(shop).water.total
   claim result.is_dry() == (result.taken_in == 0 and world.town.street.floor(shop).water.total == 0)
   claim result.kept_out == max(-world.what_if.effect(world.town, :shop(shop), shop), 0)
 
   // No dry shop is shown water above its threshold.
-  claim if result.is_dry() { result.reading <= shop.threshold }
+  claim if result.is_dry() { result.door_depth_mm <= shop.threshold_mm }
 
   // A barrier is named, with its own amount, just when it has sent in 10 L more.
   claim every barrier: Barrier {
@@ -116,7 +116,7 @@ pub fn ShopReport.of(world: World, shop: Shop) -> ShopReport {
   proof permutation_distinct(harms, blames, each => each.barrier)
   ShopReport {
     shop,
-    reading: world.town.street.reading(shop),
+    door_depth_mm: world.town.street.door_depth_mm(shop),
     inside: world.town.street.floor(shop).water.total,
     taken_in: world.town.street.floor(shop).taken_in.total,
     kept_out: max(-effects[Int(shop)].amount, 0),

@@ -138,7 +138,7 @@ fn steps_over_threshold(edit world: World, shop: Shop) -> List<Int> {
   for step in 1..=world.weather.steps_left(1) {
     world.advance(1.0 / 30.0)
     state = ShopReport.of(world, shop)
-    if state.reading > shop.threshold {
+    if state.door_depth_mm > shop.threshold_mm {
       steps.push(step)
     } else {
       expect state.taken_in == taken_in

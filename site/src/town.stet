@@ -167,7 +167,7 @@ pub fn Town.resurface(edit self, at: Place, cover: Cover) {
   }
 
   claim every shop: Shop {
-    @street.depth_outside(shop) == (old @street).depth_outside(shop)
+    @street.left_on_doorstep(shop) == (old @street).left_on_doorstep(shop)
   }
 
   // Only this cell's water moves, and only toward the road.

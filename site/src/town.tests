@@ -21,7 +21,7 @@ test "a roof sheds the rain that falls on it, at its own downspout" (shop: Shop)
   town.rain(10)
   expect town.street.cells[shop.outlet()].puddle.part(shop.roof) == 2600
   expect town.street.poured.part(shop.roof) == 2600
-  expect town.street.depth_outside(shop) == 0
+  expect town.street.left_on_doorstep(shop) == 0
 }
 
 test "the hose pours as much on a roof as on the street" {

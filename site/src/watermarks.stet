@@ -1,11 +1,12 @@
 // What a day's water has done on each cell so far: how deep it has stood, and which way it has run.
 import ./block { Place, Shop }
 import ./town { Town }
+import ./water/cell { Micrometers }
 import ./water/currents { Drift }
 import ./water/street { Street }
 
 // The currents remember a little of earlier days, and `earlier` is that part.
-pub type Watermarks { pub readonly deepest: List<Size>, earlier: List<Drift> }
+pub type Watermarks { pub readonly deepest: List<Micrometers>, earlier: List<Drift> }
   where deepest.size == block.cell_count
 
 // Begins a day, before its first step.

@@ -163,7 +163,7 @@ pub fn World.work(edit self, tool: Tool, from: Vec2, to: Vec2) {
   // No stroke floods a shop, or changes the water at its door.
   claim identical(@town.street.floors, old @town.street.floors)
   claim every shop: Shop {
-    @town.street.depth_outside(shop) == (old @town).street.depth_outside(shop)
+    @town.street.left_on_doorstep(shop) == (old @town).street.left_on_doorstep(shop)
   }
 
   var refusal: Refusal? = none, has_built = false
@@ -307,7 +307,7 @@ spec fn has_kept_time_and_water(before: World, after: World) -> Bool {
         (was.cells[at].soil, was.cells[at].sump),
       )
     }
-    and every shop: Shop { street.depth_outside(shop) == was.depth_outside(shop) }
+    and every shop: Shop { street.left_on_doorstep(shop) == was.left_on_doorstep(shop) }
 }
 
 pub fn World.advance(edit self, seconds: F64) {

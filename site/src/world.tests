@@ -31,7 +31,7 @@ test "the first fund is enough to keep every shop dry" {
 test "the rain that drips behind a barrier doesn't build up" {
   var world = World()
   world.advance(89.0)
-  expect world.town.street.depth_outside(:bakery) == 0
+  expect world.town.street.left_on_doorstep(:bakery) == 0
 }
 
 test "a work that's refused changes nothing in the street" {

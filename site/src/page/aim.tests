@@ -49,7 +49,7 @@ fn cell_at(tab: BrowserTab, at: Spot) -> (Int, Int) {
 fn words_for(outlook: Outlook, cell: (Int, Int)) -> Text {
   if block.find(cell.0, cell.1) is some(at) and block.shop_at(at) is none {
     heading = if outlook.heading(at) is some(way) { ", runs {way.name}" } else { "" }
-    return "Here: {outlook.depth(at)} mm at its deepest{heading}"
+    return "Here: {outlook.deepest_mm(at)} mm at its deepest{heading}"
   }
 
   "Aim at the street for its deepest water."

@@ -33,7 +33,9 @@ fn heading(found: Trace) -> Text {
 }
 
 view Verdict(state: ShopReport) {
-  <p class="muted">"{state.reading} mm stands at its {state.shop.threshold} mm threshold."</p>
+  <p class="muted">
+    "{state.door_depth_mm} mm stands at its {state.shop.threshold_mm} mm threshold."
+  </p>
   for blame in state.blames {
     <p class="blame">{accusation(blame, state.shop)}</p>
   }

@@ -71,13 +71,13 @@ view Day(today: Weather, dry_days: List<Int>) {
 
 // The gauge has the threshold at its middle.
 view ShopRow(state: ShopReport) {
-  threshold = state.shop.threshold
+  threshold_mm = state.shop.threshold_mm
 
   <div class="shop line" class.dry={state.is_dry()} class.flooded={state.is_flooded()}>
     <Swatch source={state.shop.roof}/>
     <span>{state.shop.label}</span>
-    <span class="bar gauge" class.over={state.reading > threshold}>
-      <i style.width="{min(percent(state.reading, threshold * 2), 100.0)}%"></i>
+    <span class="bar gauge" class.over={state.door_depth_mm > threshold_mm}>
+      <i style.width="{min(percent(state.door_depth_mm, threshold_mm * 2), 100.0)}%"></i>
     </span>
     <b>
       if state.is_dry() {

@@ -42,7 +42,7 @@ pub view Prospects(today: Int, day: Int, found: Comparison?, is_tracing: Bool) {
         }
       </p>
       <p class="aimed">
-        if found is some(ready) { <Reading outlook={ready.now}/> }
+        if found is some(ready) { <DeepestHere outlook={ready.now}/> }
       </p>
       if not is_tracing { <Key/> }
     </tabs.Panel>
@@ -50,9 +50,9 @@ pub view Prospects(today: Int, day: Int, found: Comparison?, is_tracing: Bool) {
 }
 
 // The figure for the cell that the tool is aimed at.
-view Reading(outlook: Frozen<Outlook>) {
+view DeepestHere(outlook: Frozen<Outlook>) {
   if aim.point is some(point) and block.under(point) is some(at) and block.shop_at(at) is none {
-    "Here: " <b>"{outlook.depth(at)} mm"</b> " at its deepest"
+    "Here: " <b>"{outlook.deepest_mm(at)} mm"</b> " at its deepest"
     if outlook.heading(at) is some(heading) { ", runs {heading.name}" }
   } else {
     <span class="muted">"Aim at the street for its deepest water."</span>
@@ -68,7 +68,7 @@ table sample(band: Band) -> Drawing {
 view Key() {
   <ul class="chalk" aria-label="Key to the map's marks">
     for band in Band.all {
-      <li class={band.name}><Icon name={sample(band)}/>"{band.from}+ mm"</li>
+      <li class={band.name}><Icon name={sample(band)}/>"{band.from_mm}+ mm"</li>
     }
     <li class="drift"><Icon name={icons.arrow_right}/>"Water runs"</li>
     <li><Icon name={icons.triangle_alert}/>"Door will flood"</li>

@@ -1,7 +1,10 @@
 // One square meter of the block, with the water that's on it, in its soil and in its drain.
-// Heights are in micrometers, since a milliliter lies one micrometer deep on a square meter.
 import ./mix { Mix }
 import ./sources { Source }
+
+// Heights and depths are in micrometers, since a milliliter lies one micrometer deep on a square
+// meter. One that's in whole millimeters has a name that ends in `_mm`.
+pub type Micrometers = Size
 
 pub const millimeter = 1000
 pub const liter = 1000

@@ -1,5 +1,5 @@
 // The floor of a shop, which lies behind a threshold and level with the doorstep.
-import ./cell { liter }
+import ./cell { Micrometers, liter }
 import ./mix { Mix }
 import ./sources { Source }
 
@@ -9,43 +9,46 @@ pub const square_meters = 40
 pub const mop_rate = liter
 
 // `taken_in` is a record of all that has come over the threshold today, and outlasts the mopping.
-// `outside` is how deep the water stood on the doorstep as it last met the threshold.
+// `door_depth` is how deep the water stood on the doorstep as it last met the threshold, before any
+// crossed it. That's the depth that decides a flood.
 pub type Floor {
-  pub readonly threshold: Size,
+  pub readonly threshold: Micrometers,
   pub readonly water: Mix = Mix(),
   pub readonly taken_in: Mix = Mix(),
-  pub readonly outside: Size = 0,
+  pub readonly door_depth: Micrometers = 0,
 }
 
-pub fn Floor.new(threshold: Size) -> Floor {
+pub fn Floor.new(threshold: Micrometers) -> Floor {
   claim result.threshold == threshold and result.water.total == 0 and result.taken_in.total == 0
 
   Floor { threshold }
 }
 
-pub fn Floor.depth(self) -> Size { @water.total / square_meters }
+pub fn Floor.depth_inside(self) -> Micrometers { @water.total / square_meters }
 
 // Water runs over the threshold from whichever side is higher.
 pub fn Floor.meet(edit self, edit doorstep: Mix) {
-  claim (@water.total > old @water.total) == (old doorstep.total > max(@threshold, old @depth()))
+  claim (@water.total > old @water.total)
+    == (old doorstep.total > max(@threshold, old @depth_inside()))
   claim if @water.total > old @water.total { doorstep.total >= @threshold }
   claim @taken_in.total == old @taken_in.total + max(@water.total - old @water.total, 0)
-  claim @threshold == old @threshold and @outside == old doorstep.total
+  claim @threshold == old @threshold and @door_depth == old doorstep.total
   claim every source: Source {
     gained = @water.part(source) - (old @water).part(source)
     doorstep.part(source) == (old doorstep).part(source) - gained
       and @taken_in.part(source) == (old @taken_in).part(source) + max(gained, 0)
   }
 
-  @outside = doorstep.total
-  (outside, inside) = (max(doorstep.total, @threshold), max(@depth(), @threshold))
-  if outside > inside {
+  @door_depth = doorstep.total
+  street_level = max(@door_depth, @threshold)
+  shop_level = max(@depth_inside(), @threshold)
+  if street_level > shop_level {
     var wave = Mix()
-    doorstep.pour_into(edit wave, (outside - inside).ceil_div(4))
+    doorstep.pour_into(edit wave, (street_level - shop_level).ceil_div(4))
     @taken_in = @taken_in.plus(wave)
     @water = @water.plus(wave)
   } else {
-    @water.pour_into(edit doorstep, (inside - outside) / 4)
+    @water.pour_into(edit doorstep, (shop_level - street_level) / 4)
   }
 }
 

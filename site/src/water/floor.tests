@@ -21,13 +21,13 @@ test "a deep flood runs back out as far as the threshold" {
     floor.meet(edit doorstep)
   }
 
-  expect floor.depth() == 100_000
+  expect floor.depth_inside() == 100_000
   for _ in 0..2000 {
     var doorstep = Mix()
     floor.meet(edit doorstep)
   }
 
-  expect 40_000 <= floor.depth() < 40_010
+  expect 40_000 <= floor.depth_inside() < 40_010
 }
 
 test "a shop remembers today's flood after it has been mopped up" {

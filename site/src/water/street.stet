@@ -2,7 +2,8 @@
 // can only move it through these methods, so the count holds whatever they ask for.
 import ../block { Place, Shop }
 import ./cell {
-  Cell, Cover, has_sunk, piping, seeping, held, is_same_ground, is_same_water, millimeter,
+  Cell, Cover, Micrometers, has_sunk, piping, seeping, held, is_same_ground, is_same_water,
+  millimeter,
 }
 import ./floor { Floor, mop_rate, square_meters }
 import ./mix { Mix }
@@ -27,9 +28,11 @@ pub type Street {
         + @groundwater.part(source)
         + @sewer.part(source)
   }
-  claim every shop: Shop { @floors[Int(shop)].threshold == shop.threshold * millimeter }
+  claim every shop: Shop {
+    @floors[Int(shop)].threshold == shop.threshold_mm * millimeter
+  }
   // Water that has met a door above its threshold has left the floor wet.
-  claim every floor in @floors { floor.outside <= floor.threshold or floor.water.total > 0 }
+  claim every floor in @floors { floor.door_depth <= floor.threshold or floor.water.total > 0 }
   // No method that's added later can flood a shop, repave a cell or make up water either.
   claim every method except [visit, start_day] { identical(@floors, old @floors) }
   claim every method except [resurface] { has_same_covers(self, old self) }
@@ -75,7 +78,7 @@ pub fn Street.new() -> Street {
 
   var cells = List<Cell>(), floors = List<Floor>()
   for at in 0..block.cell_count { cells.push(Cell(block.base(at), block.first_cover(at))) }
-  for shop in Shop.all { floors.push(Floor(shop.threshold * millimeter)) }
+  for shop in Shop.all { floors.push(Floor(shop.threshold_mm * millimeter)) }
   Street { cells, floors }
 }
 
@@ -90,23 +93,26 @@ pub fn Street.covered_by(self, cover: Cover) -> List<Place> {
   places
 }
 
-// How deep the water that's left outside a shop's door is, once some has gone in or been swept.
-pub fn Street.depth_outside(self, shop: Shop) -> Size { @cells[shop.doorstep()].puddle.total }
+// How deep the doorstep's puddle is now. After a step that may be less than the floor's
+// `door_depth`, since some has gone in or been sponged up.
+pub fn Street.left_on_doorstep(self, shop: Shop) -> Micrometers {
+  @cells[shop.doorstep()].puddle.total
+}
 
-// The depth at a shop's door as the page gives it, in whole millimeters.
-pub fn Street.reading(self, shop: Shop) -> Int { shop.reading(@floor(shop).outside) }
+// The depth that last met a shop's door, as the page gives it.
+pub fn Street.door_depth_mm(self, shop: Shop) -> Int { shop.door_depth_mm(@floor(shop).door_depth) }
 
 // How deep the water stood on each cell in the last step. A doorstep's is taken as it met the door,
 // since that's what decides a flood.
-pub fn Street.depths(self) -> List<Size> {
+pub fn Street.depths(self) -> List<Micrometers> {
   claim result.size == block.cell_count
-  claim every shop: Shop { result[shop.doorstep()] == @floor(shop).outside }
+  claim every shop: Shop { result[shop.doorstep()] == @floor(shop).door_depth }
   claim every at: Place {
     result[at] == @cells[at].puddle.total or any shop: Shop { at == shop.doorstep() }
   }
 
   var depths = @cells.map(cell => cell.puddle.total)
-  for shop in Shop.all { depths[shop.doorstep()] = @floor(shop).outside }
+  for shop in Shop.all { depths[shop.doorstep()] = @floor(shop).door_depth }
   depths
 }
 
@@ -172,13 +178,13 @@ pub fn Street.sink(edit self) {
 // doorstep is swept.
 pub fn Street.visit(edit self, shop: Shop) {
   spec was = (old self).floor(shop)
-  spec outside = (old self).depth_outside(shop)
+  spec door_depth = (old self).left_on_doorstep(shop)
   spec mopped = min(was.water.total, mop_rate)
   spec left = was.water.total - mopped
 
   // Water comes in just when it's above both the threshold and the depth inside, and is recorded.
   claim (@floor(shop).water.total > left)
-    == (outside > max(shop.threshold * millimeter, left / square_meters))
+    == (door_depth > max(shop.threshold_mm * millimeter, left / square_meters))
   claim @floor(shop).taken_in.total == was.taken_in.total + max(@floor(shop).water.total - left, 0)
 
   // A flood is only put down to sources whose water was on the doorstep.
@@ -189,22 +195,22 @@ pub fn Street.visit(edit self, shop: Shop) {
 
   // The sewer gets what's mopped and swept, and the rest stays on the doorstep.
   claim {
-    unswept = outside + left - @floor(shop).water.total
+    unswept = door_depth + left - @floor(shop).water.total
     @sewer.total == old @sewer.total + mopped + min(unswept, sweep_rate)
-      and @depth_outside(shop) == max(unswept - sweep_rate, 0)
+      and @left_on_doorstep(shop) == max(unswept - sweep_rate, 0)
   }
 
   claim is_same_ground(@cells[shop.doorstep()], (old @cells)[shop.doorstep()])
   claim is_same_except(self, old self, [shop.doorstep()])
   claim identical(@groundwater, old @groundwater)
-  claim has_kept_threshold(was, self, shop) and @floor(shop).outside == outside
-  claim (@reading(shop) * millimeter - outside).abs() < millimeter
+  claim has_kept_threshold(was, self, shop) and @floor(shop).door_depth == door_depth
+  claim (@door_depth_mm(shop) * millimeter - door_depth).abs() < millimeter
 
   claim if @floor(shop).water.total > (old self).floor(shop).water.total {
-    (old self).depth_outside(shop) > shop.threshold * millimeter
+    (old self).left_on_doorstep(shop) > shop.threshold_mm * millimeter
   }
 
-  claim if (old self).depth_outside(shop) <= shop.threshold * millimeter {
+  claim if (old self).left_on_doorstep(shop) <= shop.threshold_mm * millimeter {
     @floor(shop).taken_in.total == (old self).floor(shop).taken_in.total
   }
 
@@ -225,12 +231,12 @@ pub fn Street.visit(edit self, shop: Shop) {
 // threshold, and is left with it at the brim, but for what was swept. Water that's left above both
 // the threshold and the depth inside has come in. The floor has gained nothing else.
 pub spec fn has_kept_threshold(before: Floor, street: Street, shop: Shop) -> Bool {
-  (after, outside) = (street.floor(shop), street.depth_outside(shop))
+  (after, standing) = (street.floor(shop), street.left_on_doorstep(shop))
   came_in = after.taken_in.total - before.taken_in.total
   came_in >= 0
-    and (came_in == 0 or street.reading(shop) > shop.threshold)
-    and (came_in == 0 or outside + sweep_rate >= shop.threshold * millimeter)
-    and (came_in > 0 or outside <= max(shop.threshold * millimeter, after.depth()))
+    and (came_in == 0 or street.door_depth_mm(shop) > shop.threshold_mm)
+    and (came_in == 0 or standing + sweep_rate >= shop.threshold_mm * millimeter)
+    and (came_in > 0 or standing <= max(shop.threshold_mm * millimeter, after.depth_inside()))
     and after.water.total <= max(before.water.total - mop_rate, 0) + came_in
 }
 

@@ -12,7 +12,7 @@ test "each source's water is tallied where it has gone" {
 
 test "a shop floods through its own door, above its own threshold" (shop: Shop) {
   var street = Street()
-  street.pour(:hose, shop.doorstep(), shop.threshold * liter)
+  street.pour(:hose, shop.doorstep(), shop.threshold_mm * liter)
   for each in Shop.all { street.visit(each) }
   expect street.floors.all(floor => floor.water.total == 0)
 
