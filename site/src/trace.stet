@@ -120,7 +120,7 @@ fn outlets(world: World, source: Source) -> List<Place> {
   match source {
     :hydrant => [town.hydrant_splash]
     :sprinkler => [town.sprinkler_splash]
-    :hose => world.hosed
+    :hose => world.splashes.places
     else => Shop.all.filter(shop => shop.roof == source).map(shop => shop.outlet())
   }
 }

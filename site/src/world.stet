@@ -6,6 +6,7 @@ import ./ducks { Flock }
 import ./history { History, has_recorded }
 import ./patches { Patch }
 import ./people { Crowd }
+import ./splashes { Splashes }
 import ./tools { Tool }
 import ./town { Town, has_poured, has_same_water, is_repaved, stepped }
 import ./water/cell { Cover, has_had_turn }
@@ -20,8 +21,7 @@ const step_seconds = 1.0 / F64(weather.steps_per_second)
 // The page opens on a festival that's already under way.
 const opening_seconds = 10.0
 
-// `hose` is where the player is spraying. `hosed` is where its water has lately reached the street,
-// and `hosed_on` is the last day that it did. `dry_days` has how many shops stayed dry on each day.
+// `hose` is where the player is spraying. `dry_days` has how many shops stayed dry on each day.
 // `edition` counts the works that have changed a cell, and the steps in which the hose has poured.
 // `eve` is the course that the street was on just before the last dawn.
 pub type World {
@@ -39,8 +39,7 @@ pub type World {
   pub readonly edition: Int = 0,
   pub readonly eve: Course,
   pub hose: Place? = none,
-  pub readonly hosed: List<Place> = [],
-  hosed_on: Int = 1,
+  pub readonly splashes: Splashes = Splashes(),
   seconds: F64 = 0.0,
   unspent: F64 = step_seconds / 4.0,
 }
@@ -53,9 +52,8 @@ pub type World {
   }
   // A barrier's copy of the town differs by just that barrier.
   claim every barrier: Barrier { lacks_only(barrier, @what_if.without(barrier, @town), @town) }
-  // Once the hose has poured, there's always somewhere to trace it to, and that's never a roof.
-  claim @town.street.poured.part(:hose) == 0 or not @hosed.is_empty()
-  claim every at in @hosed { block.shop_at(at) is none }
+  // Once the hose has poured, there's always somewhere to trace it to.
+  claim @town.street.poured.part(:hose) == 0 or not @splashes.places.is_empty()
   claim @watermarks.explains_floods(@town.street)
   // An edition never comes back, so an old outlook can't pass for a new one.
   claim every method { @edition >= old @edition }
@@ -392,7 +390,7 @@ fn World.step(edit self) {
   if @weather.steps_left(@weather.day) == 0 { @eve = @course() }
   if @weather.step() { @start_day() }
   if @hose is some(aim) {
-    @remember_hose(town.hose_splash(aim))
+    @splashes.note(town.hose_splash(aim), @weather.day, @town.street)
     @edition += 1
   }
 
@@ -401,24 +399,9 @@ fn World.step(edit self) {
   for at, here in @town.street.cells { @patches[at].step(at, here) }
 }
 
-// When the hose is first used on a day, the earlier places that its water has left are forgotten,
-// so that they aren't mistaken for today's.
-fn World.remember_hose(edit self, at: Place) {
-  proved require block.shop_at(at) is none
-  claim @hosed.has(at)
-  claim identical(self, World { ..old self, hosed: @hosed, hosed_on: @hosed_on })
-
-  if @hosed_on != @weather.day {
-    @hosed = @hosed.filter(each => @town.street.cells[each].water().main_sources().has(:hose))
-    @hosed_on = @weather.day
-  }
-
-  if not @hosed.has(at) { @hosed.push(at) }
-}
-
 // The town and its copies take the very same step, and any chamber that it empties is refunded.
 fn World.run_water(edit self) {
-  proved require @hose is none or not @hosed.is_empty()
+  proved require @hose is none or not @splashes.places.is_empty()
   claim identical(self, World {
     ..old self,
     town: @town,
