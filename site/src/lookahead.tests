@@ -1,10 +1,7 @@
 import shading { vec2 }
+import ./helpers { build_all, take_steps }
 import ./report { liters }
 import ./works
-
-fn take_steps(edit world: World, count: Int) {
-  for _ in 0..count { world.advance(1.0 / 30.0) }
-}
 
 fn answer(ahead: Lookahead, question: Question, world: World) -> Outlook {
   Outlook.of(ahead.course_for(question, world), question.day)
@@ -90,7 +87,7 @@ test "an answer that comes late isn't taken for the current one" {
 test "another day is compared from the same starting point" {
   set_time_limit(120s)
   var world = World(), ahead = Lookahead(world)
-  for at in works.ring_around(:bakery) { world.build(at, :paving) }
+  build_all(edit world, works.ring_around(:bakery), :paving)
   ahead.choose(2)
   found = catch_up(edit ahead, world)
   expect Shop.all.map(shop => liters(found.before.flood(shop)))

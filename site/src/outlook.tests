@@ -1,5 +1,6 @@
 import random
 import shading { vec2 }
+import ./helpers { spray, take_steps }
 import ./report { liters }
 import ./tools { Tool }
 import ./world { World }
@@ -8,8 +9,6 @@ fn floods(outlook: Outlook) -> List<Text> { Shop.all.map(shop => liters(outlook.
 
 fn deepest_mm(outlook: Outlook, x: Int, y: Int) -> Int { outlook.deepest_mm(block.place(x, y)) }
 
-fn take_step(edit world: World) { world.advance(1.0 / 30.0) }
-
 // Lets the real street live through the outlook's day, and watches its cells without their marks.
 // `deepest` is what was seen before now.
 fn expect_comes_true(outlook: Outlook, take world: World, take deepest: List<Size>) {
@@ -17,7 +16,7 @@ fn expect_comes_true(outlook: Outlook, take world: World, take deepest: List<Siz
   while world.weather.day <= outlook.day {
     came_in = Shop.all.map(shop => world.town.street.floor(shop).taken_in.total)
     watch(world, edit deepest)
-    take_step(edit world)
+    take_steps(edit world, 1)
   }
 
   expect world.weather.steps == 0 and world.works.coins == outlook.coins
@@ -60,7 +59,7 @@ test "a day's outlook is the same from any of its steps, even the last" {
   var world = World()
   first = Outlook.of(world.course(), 1)
   for steps in [1500, 2998, 2999] {
-    while world.weather.steps < steps { take_step(edit world) }
+    take_steps(edit world, steps - world.weather.steps)
     expect Outlook.of(world.course(), 1) == first
   }
 }
@@ -72,9 +71,7 @@ test "the morning's fund has a drain's coins just if they're back by the morning
   var world = World()
   world.build(pond, :drain)
   for (steps_left, refund) in [(399, 40), (398, 0)] {
-    world.hose = pond
-    while world.weather.steps_left(1) > steps_left { take_step(edit world) }
-    world.hose = none
+    spray(edit world, pond, world.weather.steps_left(1) - steps_left)
     expect world.town.street.cells[pond].has_full_drain()
 
     var undone = copy world
@@ -97,7 +94,7 @@ fn play_and_look(take world: World, seed: Int, day: Int) {
     }
 
     for _ in 0..1 + chance.below(10) {
-      take_step(edit world)
+      take_steps(edit world, 1)
       watch(world, edit deepest)
     }
   }

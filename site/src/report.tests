@@ -1,3 +1,6 @@
+import ./block { Place }
+import ./helpers { build_all, cells, take_steps }
+
 expect [0, 1, 1000, 1_234_001].map(liters) == ["0 L", "1 L", "1 L", "1,235 L"]
 expect [0, 7, 1_234_056].map(exact_liters) == ["0.000", "0.007", "1,234.056"]
 expect percent(1, 8) == 12.5 and percent(0, 0) == 0.0
@@ -15,13 +18,11 @@ test "the first storm's flood in the bookshop is all the fault of the bakery's b
   expect not bakery.is_flooded() and bakery.kept_out > 1000 * liter and bakery.blames.is_empty()
 }
 
-// A new world on its first night, with a straight line of curbs that was built before any step.
-fn first_night(from: (Int, Int), to: (Int, Int)) -> World {
+// A new world on its first night. Before any step, it had some curbs taken back and others raised.
+fn first_night(curbs: List<Place>, taken_back: List<Place> = []) -> World {
   var world = World()
-  for x in from.0..=to.0 {
-    for y in from.1..=to.1 { world.build(block.place(x, y), :curb) }
-  }
-
+  build_all(edit world, taken_back, :paving)
+  build_all(edit world, curbs, :curb)
   world.advance(80.0)
   world
 }
@@ -32,44 +33,42 @@ fn blamed(state: ShopReport) -> List<(Barrier, Text)> {
 
 test "curbs just downhill of the laundry's door are blamed for all of its flood" {
   set_time_limit(120s)
-  laundry = ShopReport.of(first_night((9, 10), (9, 12)), :laundry)
+  laundry = ShopReport.of(first_night(cells((9, 10), (9, 12))), :laundry)
   expect liters(laundry.taken_in) == "2,635 L" and blamed(laundry) == [(:shop(:laundry), "2,635 L")]
   expect laundry.kept_out == 0 and laundry.culprit() == :shop(:laundry)
 }
 
 test "a shop's own barrier is listed before one that did less harm" {
   set_time_limit(120s)
-  bookshop = ShopReport.of(first_night((26, 10), (26, 12)), :bookshop)
+  bookshop = ShopReport.of(first_night(cells((26, 10), (26, 12))), :bookshop)
   expect liters(bookshop.taken_in) == "3,276 L" and bookshop.culprit() == :shop(:bookshop)
   expect blamed(bookshop) == [(:shop(:bookshop), "2,243 L"), (:shop(:bakery), "68 L")]
 }
 
 test "a shop's own barrier is listed after one that did more, and the two can exceed the flood" {
   set_time_limit(120s)
-  bookshop = ShopReport.of(first_night((22, 11), (26, 11)), :bookshop)
+  bookshop = ShopReport.of(first_night(cells((22, 11), (26, 11))), :bookshop)
   expect liters(bookshop.taken_in) == "1,690 L" and bookshop.culprit() == :shop(:bakery)
   expect blamed(bookshop) == [(:shop(:bakery), "1,687 L"), (:shop(:bookshop), "656 L")]
 }
 
 test "a shop's own barrier is only praised when it has kept water out" {
   set_time_limit(120s)
-  bookshop = ShopReport.of(first_night((22, 10), (22, 12)), :bookshop)
+  bookshop = ShopReport.of(first_night(cells((22, 10), (22, 12))), :bookshop)
   expect not bookshop.is_flooded() and liters(bookshop.kept_out) == "1,034 L"
   expect bookshop.blames.is_empty()
 }
 
 test "with no new curbs, the bakery's barrier is the only one that's blamed for the bookshop" {
   set_time_limit(120s)
-  var world = World()
-  world.advance(80.0)
-  bookshop = ShopReport.of(world, :bookshop)
+  bookshop = ShopReport.of(first_night([]), :bookshop)
   expect liters(bookshop.taken_in) == "1,034 L"
     and blamed(bookshop) == [(:shop(:bakery), "1,034 L")]
 }
 
 test "curbs in front of the bakery are its barrier, though the bookshop's door is as near" {
   set_time_limit(120s)
-  world = first_night((27, 10), (27, 12))
+  world = first_night(cells((27, 10), (27, 12)))
   bookshop = ShopReport.of(world, :bookshop)
   expect liters(bookshop.taken_in) == "2,261 L"
     and blamed(bookshop) == [(:shop(:bakery), "2,261 L")]
@@ -79,7 +78,7 @@ test "curbs in front of the bakery are its barrier, though the bookshop's door i
 
 test "curbs in front of the café are its barrier, though the grocer's door is as near" {
   set_time_limit(120s)
-  world = first_night((41, 23), (41, 25))
+  world = first_night(cells((41, 23), (41, 25)))
   expect world.works.curbs(:shop(:cafe)) == [23, 24, 25].map(y => block.place(41, y))
   expect world.works.curbs(:shop(:grocer)).is_empty()
   expect liters(ShopReport.of(world, :cafe).kept_out) == "18 L"
@@ -89,7 +88,7 @@ test "curbs in front of the café are its barrier, though the grocer's door is a
 
 test "a dam that's far from every door is blamed for the flood that it causes" {
   set_time_limit(120s)
-  world = first_night((13, 10), (13, 13))
+  world = first_night(cells((13, 10), (13, 13)))
   (laundry, bookshop) = (ShopReport.of(world, :laundry), ShopReport.of(world, :bookshop))
   expect liters(laundry.taken_in) == "45 L" and laundry.culprit() is none
   expect blamed(laundry) == [(:street, "45 L"), (:shop(:bakery), "24 L")]
@@ -101,17 +100,14 @@ test "a dam that's far from every door is blamed for the flood that it causes" {
 
 test "the street's curbs can be a flood's only culprit" {
   set_time_limit(120s)
-  laundry = ShopReport.of(first_night((18, 10), (18, 13)), :laundry)
+  laundry = ShopReport.of(first_night(cells((18, 10), (18, 13))), :laundry)
   expect liters(laundry.taken_in) == "305 L" and blamed(laundry) == [(:street, "305 L")]
   expect laundry.culprit() == :street
 }
 
 test "the street's curbs are listed before a shop's own barrier that did less harm" {
   set_time_limit(120s)
-  var world = World()
-  for at in works.ring_around(:bakery) { world.build(at, :paving) }
-  for y in 10..=13 { world.build(block.place(36, y), :curb) }
-  world.advance(80.0)
+  world = first_night(cells((36, 10), (36, 13)), taken_back: works.ring_around(:bakery))
   bakery = ShopReport.of(world, :bakery)
   expect liters(bakery.taken_in) == "3,371 L"
   expect blamed(bakery) == [(:street, "1,186 L"), (:shop(:bakery), "71 L")]
@@ -121,9 +117,7 @@ test "the street's curbs come last in a tie" {
   set_time_limit(120s)
 
   // Only the first of these is the laundry's, and neither part would flood it without the other.
-  var world = World()
-  for (x, y) in [(12, 10), (13, 11), (13, 12), (13, 13)] { world.build(block.place(x, y), :curb) }
-  world.advance(80.0)
+  world = first_night([block.place(12, 10)] + cells((13, 11), (13, 13)))
   laundry = ShopReport.of(world, :laundry)
   expect laundry.blames[..2] == [
     Blame { barrier: :shop(:laundry), amount: laundry.taken_in },
@@ -136,7 +130,7 @@ test "the street's curbs come last in a tie" {
 fn steps_over_threshold(edit world: World, shop: Shop) -> List<Int> {
   var steps = List<Int>(), taken_in = 0
   for step in 1..=world.weather.steps_left(1) {
-    world.advance(1.0 / 30.0)
+    take_steps(edit world, 1)
     state = ShopReport.of(world, shop)
     if state.door_depth_mm > shop.threshold_mm {
       steps.push(step)
@@ -165,7 +159,7 @@ test "left alone, the bookshop reads above its threshold after each step of its 
 test "so does the laundry, in a flood that's too slight to leave water at the brim" {
   set_time_limit(120s)
   var world = World()
-  for y in 10..=13 { world.build(block.place(15, y), :curb) }
+  build_all(edit world, cells((15, 10), (15, 13)), :curb)
   expect steps_over_threshold(edit world, :laundry).has(31 * 30)
   expect floods(world) == [1695, 938_528, 0, 2_806_651, 0, 2_254_157]
 }

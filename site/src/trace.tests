@@ -1,4 +1,5 @@
 import shading { vec2 }
+import ./helpers { second, spray }
 
 test "a touch on a shop or its porch asks about the doorway" {
   expect Target.under(vec2(20, 3)) == Target.doorway(:bookshop)
@@ -40,8 +41,7 @@ test "a route goes around a barrier, a cell at a time" {
 test "the hose's water is traced to the spraying that's uphill" {
   var world = World()
   for at in [block.place(50, 18), block.place(3, 14), block.place(3, 28)] {
-    world.hose = at
-    world.advance(2.0)
+    spray(edit world, at, 2 * second)
   }
 
   feeders = Trace.of(world, :puddle(block.place(8, 14))).feeders
@@ -81,7 +81,7 @@ test "a shop that's still being mopped after dawn is traced by the water on its 
 test "a gutter that a whole storm has rinsed isn't traced to the morning's hose" {
   set_time_limit(120s)
   var world = World()
-  spray(edit world, block.place(6, 14), 2.0)
+  spray(edit world, block.place(6, 14), 2 * second)
   world.advance(80.0)
   for x in 3..14 {
     feeders = Trace.of(world, :puddle(block.place(x, 14))).feeders
@@ -95,22 +95,16 @@ fn hose_start(world: World, at: Place) -> Place? {
   hose.route.first()
 }
 
-fn spray(edit world: World, at: Place, seconds: F64) {
-  world.hose = at
-  world.advance(seconds)
-  world.hose = none
-}
-
 test "last night's spraying is still traced after dawn, even once the hose has moved on" {
   set_time_limit(120s)
   (tap, puddle) = (block.place(3, 14), block.place(8, 14))
   var world = World()
   world.advance(85.0)
-  spray(edit world, tap, 3.0)
+  spray(edit world, tap, 3 * second)
   world.advance(2.5)
   expect world.weather.day == 2 and hose_start(world, puddle) == tap
 
-  spray(edit world, block.place(50, 18), 0.2)
+  spray(edit world, block.place(50, 18), second / 5)
   expect hose_start(world, puddle) == tap
 }
 
@@ -118,18 +112,18 @@ test "a roof that the hose was pointed at isn't where its water came from" {
   set_time_limit(120s)
   var world = World()
   world.advance(85.0)
-  spray(edit world, block.place(3, 14), 3.0)
+  spray(edit world, block.place(3, 14), 3 * second)
   world.advance(2.5)
-  spray(edit world, block.place(20, 3), 0.2)
+  spray(edit world, block.place(20, 3), second / 5)
   expect hose_start(world, block.place(8, 14)) == block.place(3, 14)
 }
 
 test "spraying that the rain has washed away isn't mistaken for today's" {
   set_time_limit(120s)
   var world = World()
-  spray(edit world, block.place(6, 14), 2.0)
+  spray(edit world, block.place(6, 14), 2 * second)
   world.advance(90.0)
-  spray(edit world, block.place(3, 14), 3.0)
+  spray(edit world, block.place(3, 14), 3 * second)
   expect hose_start(world, block.place(8, 14)) == block.place(3, 14)
 }
 
@@ -154,8 +148,8 @@ test "a hose that's held on the bookshop's roof pours at its usual rate, from it
   set_time_limit(120s)
   spout = block.place(17, 10)
   var world = World(), direct = World()
-  spray(edit world, block.place(22, 4), 10.0)
-  spray(edit direct, spout, 10.0)
+  spray(edit world, block.place(22, 4), 10 * second)
+  spray(edit direct, spout, 10 * second)
   expect world.town.street.poured.part(:hose) == 2_700_000
   expect world.town == direct.town and world.what_if == direct.what_if
 

@@ -1,3 +1,4 @@
+import ./helpers { take_steps }
 import ./water/cell { liter, millimeter }
 import ./world { World }
 
@@ -14,7 +15,7 @@ test "a day's marks outlast its water, and begin again at dawn" {
   expect drifts[sidewalk].east > 1000 * liter + drifts[sidewalk].south.abs()
   expect drifts[block.place(40, 12)].south > 1000 * liter
 
-  while world.weather.day == 1 { world.advance(1.0 / 30.0) }
+  while world.weather.day == 1 { take_steps(edit world, 1) }
   expect world.watermarks.deepest == world.town.street.depths()
   expect world.watermarks.drifts(world.town)[sidewalk].east.abs() < liter
 }

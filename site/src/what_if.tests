@@ -1,3 +1,4 @@
+import ./helpers { build_all, cells }
 import ./water/cell { liter }
 import ./world { World }
 
@@ -178,7 +179,7 @@ test "a barrier is blamed for the hose's water, even after its curbs are taken b
 test "the street's curbs are judged afresh each day that they stand" {
   set_time_limit(120s)
   var world = World()
-  for y in 10..=13 { world.build(block.place(18, y), :curb) }
+  build_all(edit world, cells((18, 10), (18, 13)), :curb)
   world.advance(91.0)
   expect world.what_if.effect(world.town, :street, :laundry) == 0
   world.advance(20.0)

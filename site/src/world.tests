@@ -1,9 +1,6 @@
+import ./helpers { build_all, cells, chamber, cost_with, covers, spray, take_steps }
 import ./water/cell { liter }
 import ./water/sources { Source }
-
-fn build_all(edit world: World, places: [Place], cover: Cover) {
-  for at in places { world.build(at, cover) }
-}
 
 test "left alone, three shops stay dry on the first day, and give their thanks" {
   var world = World()
@@ -23,7 +20,7 @@ test "the first fund is enough to keep every shop dry" {
     build_all(edit world, works.ring_around(shop), :curb)
   }
 
-  build_all(edit world, List.filled_by(24, k => block.place(36 + k / 2, 19 + k % 2)), :hollow)
+  build_all(edit world, cells((36, 19), (47, 20)), :hollow)
   world.advance(91.0)
   expect world.dry_days == [6]
 }
@@ -126,12 +123,6 @@ test "a dam that's dragged across the pond doesn't throw its water at the floris
 
 const pond = block.place(44, 21)
 
-fn take_steps(edit world: World, count: Int) {
-  for _ in 0..count { world.step() }
-}
-
-fn chamber(world: World, at: Place) -> Int { world.town.street.cells[at].sump.total }
-
 fn fund(world: World) -> (Int, Int) { (world.works.coins, world.works.coins_on_their_way()) }
 
 fn with_full_drain() -> World {
@@ -185,9 +176,7 @@ test "coins that are on their way at dawn still come, and only once" {
   var world = World()
   world.advance(89.0)
   world.build(pond, :drain)
-  world.hose = pond
-  take_steps(edit world, 25)
-  world.hose = none
+  spray(edit world, pond, 25)
   world.build(pond, :paving)
   take_steps(edit world, 6)
   expect world.dry_days == [3] and fund(world) == (110, 40)
@@ -201,18 +190,6 @@ type Job = drain | curb | hollow | take_back
 // few more.
 data Chore { cell: u8, job: Job, sprayed: u8, left: u8 }
 
-// What the street has cost, going by just what's in it. A chamber that holds water is still at
-// work, whatever covers it.
-fn cost_of_street(world: World) -> Int {
-  var cost = 0
-  for at, here in world.town.street.cells {
-    if here.cover != block.first_cover(at) { cost += works.price(here.cover) }
-    if here.cover != :drain and here.sump.total > 0 { cost += 40 }
-  }
-
-  cost
-}
-
 test "whatever is built or undone, the fund lacks the price of each work and each chamber in use" (
   chores: [Chore; 12],
 ) {
@@ -221,11 +198,11 @@ test "whatever is built or undone, the fund lacks the price of each work and eac
   for chore in chores {
     at = block.place(2 + Int(chore.cell) % 4, 14)
     world.build(at, Cover.from_name(chore.job.name) else :paving) catch :too_dear {}
-    expect world.works.coins == works.first_fund - cost_of_street(world)
+    expect world.works.coins == works.first_fund - cost_with(world, covers(world))
     for step in 0..chore.sprayed % 12 + chore.left % 4 {
       world.hose = if step < chore.sprayed % 12 { at } else { none }
-      world.step()
-      expect world.works.coins == works.first_fund - cost_of_street(world)
+      take_steps(edit world, 1)
+      expect world.works.coins == works.first_fund - cost_with(world, covers(world))
     }
   }
 }
@@ -234,16 +211,6 @@ test "whatever is built or undone, the fund lacks the price of each work and eac
 fn sweep(edit world: World, tool: Tool, from: Place, to: Place) {
   world.work(tool, block.center(from), block.center(to)) catch _ {}
   world.end_stroke()
-}
-
-fn covers(world: World) -> List<Cover> { world.town.street.cells.map(here => here.cover) }
-
-// Sprays a drain until its chamber holds water for a while.
-fn fill(edit world: World, at: Place) {
-  world.hose = at
-  take_steps(edit world, 20)
-  world.hose = none
-  expect chamber(world, at) > 0
 }
 
 const road = block.place(2, 17)
@@ -304,7 +271,8 @@ test "an undo that needs a drain's waiting coins is refused whole, until they've
   walled = covers(world)
   sweep(edit world, :restore, road, road + 4)
   sweep(edit world, :drain, gutter, gutter)
-  fill(edit world, gutter)
+  spray(edit world, gutter, 20)
+  expect chamber(world, gutter) > 0
   world.undo()
   expect fund(world) == (12, 40)
 
@@ -323,7 +291,8 @@ test "a drain's own coins don't pay for the curb that it replaced" {
   sweep(edit world, :curb, road, road + 22)
   sweep(edit world, :curb, gutter, gutter)
   sweep(edit world, :drain, gutter, gutter)
-  fill(edit world, gutter)
+  spray(edit world, gutter, 20)
+  expect chamber(world, gutter) > 0
   expect world.undo() fails Refusal.too_dear_to_undo
   expect world.works.cover(gutter) == :drain and fund(world) == (0, 0)
 
@@ -343,7 +312,8 @@ test "an undo's refunds pay for its other cells, wherever in the stroke they are
     // Nine curbs cost just what's gained by putting a tenth in the drain's place.
     sweep(edit world, :curb, road, road + 9)
     sweep(edit world, :drain, gutter, gutter)
-    fill(edit world, gutter)
+    spray(edit world, gutter, 20)
+    expect chamber(world, gutter) > 0
     world.undo()
     expect fund(world) == (0, 40)
     world.undo()
@@ -370,17 +340,6 @@ data Touch { tool: Tool, from: u8, to: u8 }
 type Turn = stroke([Touch; 2]) | spray(u8) | rest | undo
 
 fn in_gutter(cell: u8) -> Place { block.place(2 + Int(cell) % 6, 14) }
-
-// What the street would cost with these covers, over the chambers that it has now.
-fn cost_with(world: World, wanted: [Cover]) -> Int {
-  var cost = 0
-  for at, cover in wanted {
-    if cover != block.first_cover(at) { cost += works.price(cover) }
-    if cover != :drain and chamber(world, at) > 0 { cost += 40 }
-  }
-
-  cost
-}
 
 test "whatever is played, undoing matches a plain list of the cells that each stroke changed" (
   turns: [Turn; 24],
@@ -409,11 +368,7 @@ test "whatever is played, undoing matches a plain list of the cells that each st
         if changed.size > 0 { strokes.push(changed) }
         if strokes.size > 20 { _ = strokes.remove(0) }
       }
-      :spray(cell) => {
-        world.hose = in_gutter(cell)
-        take_steps(edit world, 6)
-        world.hose = none
-      }
+      :spray(cell) => spray(edit world, in_gutter(cell), 6)
       :rest => take_steps(edit world, 4)
       :undo => {
         wanted = List.filled_by(before.size, at => strokes.last()?.get(at) else before[at])
@@ -430,7 +385,7 @@ test "whatever is played, undoing matches a plain list of the cells that each st
     }
 
     expect world.history.before.size == strokes.size
-    expect world.works.coins == works.first_fund - cost_of_street(world)
+    expect world.works.coins == works.first_fund - cost_with(world, covers(world))
   }
 
   expect all_water(world) == world.town.street.poured.total
