@@ -1,6 +1,6 @@
 // Steps and questions for the tests that play a world without the page.
 import ./block { Place }
-import ./water/cell { Cover }
+import ./water/cell { Cover, liter }
 import ./weather
 import ./works
 import ./world { World }
@@ -46,4 +46,26 @@ pub fn cost_with(world: World, wanted: [Cover]) -> Int {
   }
 
   cost
+}
+
+// The coins in the fund, and those on their way back.
+pub fn fund(world: World) -> (Int, Int) { (world.works.coins, world.works.coins_on_their_way()) }
+
+// Every cell's and every floor's water is added up here, apart from the street's own tally.
+pub fn all_water(world: World) -> Int {
+  street = world.town.street
+  outdoors = street.cells.sum(here => here.puddle.total + here.soil.total + here.sump.total)
+  indoors = street.floors.sum(floor => floor.water.total)
+  outdoors + indoors + street.groundwater.total + street.sewer.total
+}
+
+pub const pond = block.place(44, 21)
+
+// A new world with a drain in the pond, which the first storm has filled.
+pub fn with_full_drain() -> World {
+  var world = World()
+  world.build(pond, :drain)
+  take_steps(edit world, 1200)
+  expect world.works.coins == 92 and chamber(world, pond) == 2000 * liter
+  world
 }
