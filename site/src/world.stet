@@ -20,12 +20,17 @@ part undoing
 
 const step_seconds = 1.0 / F64(weather.steps_per_second)
 
+// Frames often last a whole or a half number of steps. Counted from zero they would end on the very
+// brink of a step, and a float's rounding would decide which frame took it.
+const head_start_seconds = step_seconds / 4.0
+
 // The page opens on a festival that's already under way.
 const opening_seconds = 10.0
 
 // `hose` is where the player is spraying. `dry_days` has how many shops stayed dry on each day.
 // `edition` counts the works that have changed a cell, and the steps in which the hose has poured.
-// `eve` is the course that the street was on just before the last dawn.
+// `eve` is the course that the street was on just before the last dawn. `unspent` is the time that
+// has passed but isn't yet enough for a step.
 pub type World {
   pub readonly town: Town,
   pub readonly works: Works = Works(),
@@ -43,7 +48,7 @@ pub type World {
   pub hose: Place? = none,
   pub readonly splashes: Splashes = Splashes(),
   seconds: F64 = 0.0,
-  unspent: F64 = step_seconds / 4.0,
+  unspent: F64 = head_start_seconds,
 }
   // The street is what was paid for.
   claim every at: Place { @town.street.cells[at].cover == @works.cover(at) }
@@ -276,7 +281,8 @@ fn World.step(edit self) {
   for at, here in @town.street.cells { @patches[at].step(at, here) }
 }
 
-// The town and its copies take the very same step, and any chamber that it empties is refunded.
+// The town and its copies take the very same step. Any chamber that it empties is refunded, and the
+// watermarks note how deep the water stood.
 fn World.run_water(edit self) {
   proved require @hose is none or not @splashes.places.is_empty()
   claim identical(self, World {
