@@ -11,7 +11,7 @@ import ./sources { Source }
 
 // A shopkeeper sponges this much off the doorstep in a step. Otherwise the rain that drips behind a
 // barrier would build up from day to day.
-const sweep_rate = 120
+const sponge_rate = 120
 
 pub type Street {
   pub readonly cells: List<Cell>,
@@ -175,7 +175,7 @@ pub fn Street.sink(edit self) {
 }
 
 // This is the only way into a shop. The shopkeeper mops, water crosses the threshold, and then the
-// doorstep is swept.
+// doorstep is sponged.
 pub fn Street.visit(edit self, shop: Shop) {
   spec was = (old self).floor(shop)
   spec door_depth = (old self).left_on_doorstep(shop)
@@ -193,11 +193,11 @@ pub fn Street.visit(edit self, shop: Shop) {
     0 <= recorded <= (old @cells)[shop.doorstep()].puddle.part(source)
   }
 
-  // The sewer gets what's mopped and swept, and the rest stays on the doorstep.
+  // The sewer gets what's mopped and sponged, and the rest stays on the doorstep.
   claim {
-    unswept = door_depth + left - @floor(shop).water.total
-    @sewer.total == old @sewer.total + mopped + min(unswept, sweep_rate)
-      and @left_on_doorstep(shop) == max(unswept - sweep_rate, 0)
+    unsponged = door_depth + left - @floor(shop).water.total
+    @sewer.total == old @sewer.total + mopped + min(unsponged, sponge_rate)
+      and @left_on_doorstep(shop) == max(unsponged - sponge_rate, 0)
   }
 
   claim is_same_ground(@cells[shop.doorstep()], (old @cells)[shop.doorstep()])
@@ -224,18 +224,18 @@ pub fn Street.visit(edit self, shop: Shop) {
   edit doorstep = @cells[shop.doorstep()].puddle
   floor.mop(edit @sewer)
   floor.meet(edit doorstep)
-  doorstep.pour_into(edit @sewer, sweep_rate)
+  doorstep.pour_into(edit @sewer, sponge_rate)
 }
 
 // The threshold's rule, seen across a whole step. A shop that took in water reads above its
-// threshold, and is left with it at the brim, but for what was swept. Water that's left above both
-// the threshold and the depth inside has come in. The floor has gained nothing else.
+// threshold, and is left with it at the brim, but for what was sponged. Water that's left above
+// both the threshold and the depth inside has come in. The floor has gained nothing else.
 pub spec fn has_kept_threshold(before: Floor, street: Street, shop: Shop) -> Bool {
   (after, standing) = (street.floor(shop), street.left_on_doorstep(shop))
   came_in = after.taken_in.total - before.taken_in.total
   came_in >= 0
     and (came_in == 0 or street.door_depth_mm(shop) > shop.threshold_mm)
-    and (came_in == 0 or standing + sweep_rate >= shop.threshold_mm * millimeter)
+    and (came_in == 0 or standing + sponge_rate >= shop.threshold_mm * millimeter)
     and (came_in > 0 or standing <= max(shop.threshold_mm * millimeter, after.depth_inside()))
     and after.water.total <= max(before.water.total - mop_rate, 0) + came_in
 }

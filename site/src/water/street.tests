@@ -16,7 +16,7 @@ test "a shop floods through its own door, above its own threshold" (shop: Shop) 
   for each in Shop.all { street.visit(each) }
   expect street.floors.all(floor => floor.water.total == 0)
 
-  street.pour(:hose, shop.doorstep(), 4 * liter + sweep_rate)
+  street.pour(:hose, shop.doorstep(), 4 * liter + sponge_rate)
   for each in Shop.all { street.visit(each) }
   expect street.floor(shop).water.total == liter
   expect street.floors.sum(floor => floor.water.total) == liter
