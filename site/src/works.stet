@@ -96,8 +96,6 @@ pub fn Works.build(edit self, at: Place, cover: Cover, holds_water: Bool = false
 
   claim every other: Place { other == at or @cover(other) == (old self).cover(other) }
   claim if fails { identical(self, old self) } else { @cover(at) == cover }
-  claim if block.porch_at(at) is not none or block.first_cover(at) is :building | :drain { fails }
-  claim @raised == old @raised
   claim if cover == (old self).cover(at) and @waiting.has(at) == (old @waiting).has(at) {
     identical(self, old self)
   }

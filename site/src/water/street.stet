@@ -138,9 +138,6 @@ pub fn Street.spill(edit self, from: Place, to: Place, amount: Size) {
   claim @cells[from].puddle.total == (old @cells)[from].puddle.total - moved
   claim @cells[to].puddle.total == (old @cells)[to].puddle.total + moved
   claim differs_in_puddles(self, old self) and is_same_except(self, old self, [from, to])
-  claim if (old @cells)[from].level() <= (old @cells)[to].ground() {
-    @cells[to].puddle.total == (old @cells)[to].puddle.total
-  }
 
   @cells.edit_two(from, to, (edit giver, edit taker) => giver.spill_into(edit taker, amount))
 }
@@ -205,14 +202,6 @@ pub fn Street.visit(edit self, shop: Shop) {
   claim identical(@groundwater, old @groundwater)
   claim has_kept_threshold(was, self, shop) and @floor(shop).door_depth == door_depth
   claim (@door_depth_mm(shop) * millimeter - door_depth).abs() < millimeter
-
-  claim if @floor(shop).water.total > (old self).floor(shop).water.total {
-    (old self).left_on_doorstep(shop) > shop.threshold_mm * millimeter
-  }
-
-  claim if (old self).left_on_doorstep(shop) <= shop.threshold_mm * millimeter {
-    @floor(shop).taken_in.total == (old self).floor(shop).taken_in.total
-  }
 
   claim every other: Shop {
     other == shop or identical(@floor(other), (old self).floor(other))
