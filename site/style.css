@@ -6,16 +6,26 @@ html, body { height: 100%; margin: 0; background: #18222d; }
 
 main {
   --panel-width: 316px;
+  --page-margin: 12px;
+  --toolbar-gap: 10px;
+  /* This is roughly its tallest, and is only for placing the notices. Its contents set its height. */
+  --toolbar-height: 56px;
   display: grid;
   grid-template: "stage panel" minmax(0, 1fr) "toolbar panel" auto / minmax(0, 1fr) var(--panel-width);
-  gap: 10px 14px;
+  gap: var(--toolbar-gap) 14px;
   box-sizing: border-box;
   height: 100dvh;
-  padding: 12px;
+  padding: var(--page-margin);
   background: #18222d;
 }
 p { margin: 0; }
-.toasts { --toasts-inset: auto auto 132px 24px; }
+
+/* Notices stand just inside the map's left edge, clear of the toolbar and the zoom buttons above it. */
+.toasts {
+  --zoom-height: 40px;
+  --zoom-top: calc(var(--page-margin) + var(--toolbar-height) + var(--toolbar-gap) + var(--zoom-height));
+  --toasts-inset: auto auto calc(var(--zoom-top) + 14px) calc(var(--page-margin) + 12px);
+}
 
 /* The canvas. A frame that only hid its overflow would be scrolled to a sign that has the focus. */
 .stage { grid-area: stage; position: relative; overflow: clip; border-radius: 14px; touch-action: none; }
@@ -112,22 +122,22 @@ dialog.ledger { width: min(46rem, 94vw); max-width: none; }
 .ledger h2 { font: 500 22px var(--font-heading); }
 .ledger > * + * { margin-top: 12px; }
 
+/* The tools take a row of their own. */
 @media (max-width: 1260px) {
-  .toasts { --toasts-inset: auto auto 184px 24px; }
+  main { --toolbar-height: 108px; }
   .tools { flex: 1 0 100%; gap: 3px; }
   .tool { flex: 1; min-width: 0; height: 48px; padding-inline: 0; }
   .undo { flex-direction: row; gap: 5px; height: 32px; padding: 0 9px; }
 }
 
-/* A small button has no corner to spare, so its price stands beside its icon. */
+/* A phone, either way up */
 @media (max-width: 660px), (max-height: 480px) {
+  /* A small button has no corner to spare, so its price stands beside its icon. */
   .tool { flex-flow: row wrap; align-content: center; gap: 2px 1px; }
   .tool small { position: static; line-height: 1; }
   .tool span { order: 1; flex-basis: 100%; }
-}
 
-/* A phone shows little of its panel, so the outlook comes first, and then any trace. */
-@media (max-width: 660px), (max-height: 480px) {
+  /* Little of the panel shows, so the outlook comes first, and then any trace. */
   .panel:has(.outlook) h1 { display: none; }
   .outlook { order: -2; }
   .outlook ~ .findings { order: -1; }
@@ -144,11 +154,13 @@ dialog.ledger { width: min(46rem, 94vw); max-width: none; }
   .prospect .swatch { display: none; }
 }
 
-/* A notice would hide much of so low a map, so it lies over the panel. */
+/* A phone on its side */
 @media (max-height: 480px) {
+  /* A notice would hide much of so low a map, so it lies over the panel's bottom corner. */
   .toasts { --toasts-inset: auto 8px 8px auto; width: var(--panel-width); }
   .toast { gap: 4px; font-size: 12px; }
   .toast kbd { display: none; }
+
   .tool { min-width: 38px; height: 32px; }
   .tool span, .hint { display: none; }
   .tools { flex: 1 0 0; }
@@ -166,6 +178,7 @@ dialog.ledger { width: min(46rem, 94vw); max-width: none; }
   .undo { flex-direction: column; gap: 0; height: 32px; padding: 0 4px; font-size: 10px; line-height: 1.1; }
 }
 
+/* An upright window has the panel below the toolbar, so notices lie over the panel's foot. */
 @media (max-width: 860px) and (orientation: portrait) {
   main { grid-template: "stage" 68vw "toolbar" auto "panel" minmax(0, 1fr) / minmax(0, 1fr); padding: 8px; }
   .toasts { --toasts-inset: auto auto 16px 16px; }
@@ -176,10 +189,7 @@ dialog.ledger { width: min(46rem, 94vw); max-width: none; }
 /* A narrow toolbar has no room for the hint beside Undo, so the hint has a line of its own. */
 @media (max-width: 480px) and (orientation: portrait),
   (max-width: 860px) and (min-height: 481px) and (orientation: landscape) {
+  main { --toolbar-height: 128px; }
   .hint { order: 1; flex-basis: 100%; font-size: 12px; }
   .fund { margin-left: auto; }
-}
-
-@media (max-width: 860px) and (min-height: 481px) and (orientation: landscape) {
-  .toasts { --toasts-inset: auto auto 204px 24px; }
 }
