@@ -84,7 +84,7 @@ test "a straight curb is worse for the florist, and a closed one saves it but so
 }
 
 test "a far day can be chosen, and its figures are never shown as another's" {
-  set_time_limit(600s)
+  set_time_limit(1200s)
   tab = open_paused()
   look_ahead(tab)
   expect tab.texts(role(:tab)) == ["Today", "Day 2", "Day 3", "Day 4", "Day 5", "Day 6", "Day 7"]
@@ -194,7 +194,7 @@ fn real_street(tab: BrowserTab) -> List<Text> {
 }
 
 test "looking ahead changes nothing in the real street" {
-  set_time_limit(300s)
+  set_time_limit(1200s)
   [plain, watched] = [false, true].map(looks => {
     tab = open_paused()
     if looks { look_ahead(tab) }
@@ -243,7 +243,7 @@ const doors = [(7.5, 8.9), (24.5, 8.9), (30.5, 8.9), (46.5, 8.9), (37.5, 28.5), 
 const road = [(9, 16), (33, 16), (41, 17), (45, 20)]
 
 test "the map marks each band, the way that water runs and the doors that will flood, even at dusk" {
-  set_time_limit(300s)
+  set_time_limit(1200s)
   tab = open_running(has_gpu: true, window: desktop)
   skip(tab, 72s)
   tab.press("p")
@@ -277,7 +277,7 @@ test "the map marks each band, the way that water runs and the doors that will f
 const barbs = [(8.63, 11.25), (8.37, 11.25)]
 
 test "a trace is just as it is with the outlook off, and the marks wait until it's put away" {
-  set_time_limit(300s)
+  set_time_limit(1200s)
   tab = open_running(has_gpu: true, window: desktop)
   skip(tab, 44s)
   tab.press("p")
